@@ -1,0 +1,69 @@
+// Reads what people write as a name, a number, or a yes or no.
+import unicode
+import ./digits
+
+// Splits text into its words, in lower case and with Western digits.
+pub fn of(text: Str) -> List<Text> {
+  var found = List<Text>(), word = ""
+  for char in unicode.lower(unicode.nfc(digits.unify(text))).chars {
+    if unicode.is_default_ignorable(char) { continue }
+    if unicode.is_word_char(char) {
+      word.push_char(char)
+    } else if not word.is_empty() {
+      found.push(replace(edit word, ""))
+    }
+  }
+
+  if not word.is_empty() { found.push(word) }
+
+  found
+}
+
+// Two spellings have the same key if they differ only in case, punctuation or the script of their
+// digits. Text that has no words, such as "#", is its own key.
+pub fn key(text: Str) -> Text {
+  found = of(text)
+  if found.is_empty() { unicode.trim(text) } else { found.join(" ") }
+}
+
+pub fn has_phrase(text: Str, phrase: Str) -> Bool { " {key(text)} ".contains(" {key(phrase)} ") }
+
+pub fn yes_or_no(text: Str) -> Bool? {
+  match key(text) {
+    "yes" | "y" | "हो" | "छ" | "ho" | "chha" => true
+    "no" | "n" | "होइन" | "हैन" | "छैन" | "hoina" | "chhaina" => false
+    else => none
+  }
+}
+
+// Commas may group the digits in thousands or in lakhs, as in 120,000 and 1,20,000.
+pub fn number(text: Str) -> F64? {
+  (whole, fraction) = (text.strip_prefix("-") else text).cut('.')
+  groups = whole.split(',').list()
+  if not groups.all(is_digits) or not is_digits(fraction else "0") { return none }
+
+  // A list of choices such as "1,3" isn't thirteen.
+  if groups.size > 1 and groups[groups.size - 1].size != 3 { return none }
+
+  text.replace(",", "").to_float()
+}
+
+fn is_digits(text: Str) -> Bool {
+  not text.is_empty() and text.bytes.all(byte => byte.is_digit())
+}
+
+expect key(" HH_Size? ") == "hh size"
+expect key("प्रश्न ३") == "प्रश्न 3"
+expect key("#") == "#"
+
+expect has_phrase("Maize, RICE", "rice")
+expect has_phrase("maize sweet_potato", "sweet potato")
+expect not has_phrase("ricebean", "rice")
+
+expect yes_or_no("Yes") == some(true) and yes_or_no("छ") == some(true)
+expect yes_or_no("होइन") == some(false) and yes_or_no("छैन।") == some(false)
+expect ["", "0", "1", "not sure", "थाहा छैन"].all(text => yes_or_no(text) is none)
+
+expect number("007") == some(7.0) and number("-2.5") == some(-2.5)
+expect number("1,20,000") == some(120_000.0)
+expect ["", "-", "1,3", "1e5", "inf", "3 goats", "1.2.3"].all(text => number(text) is none)
