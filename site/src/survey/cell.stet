@@ -1,0 +1,64 @@
+// What's known about one question in one interview.
+
+// Whether an interview's path went through a question.
+pub type Route = through | around | unknown
+
+// A blank has nowhere to keep a value, so no later stage can read one as a zero or a no.
+pub type Cell =
+  | answered(Text)     // It was on the path, and has an answer.
+  | off_path(Text)     // The rules skip it, and yet it has an answer.
+  | unconfirmed(Text)  // It has an answer, but nobody can tell whether it was on the path.
+  | missing            // It was on the path, and is blank.
+  | skipped            // The rules skip it, and it's blank.
+  | undecided          // It's blank, and nobody can tell whether it was on the path.
+  | absent             // The interview's version doesn't have the question.
+
+pub table Status | label: Str        | meaning: Str {
+  answered       | "Answered"        | "Asked, and answered."
+  skipped        | "Rightly skipped" | "Blank, because a rule says not to ask."
+  absent         | "Not in version"  | "Blank, because that version doesn't have the question."
+  missing        | "Missing"         | "Blank, though it should have been asked."
+  undecided      | "Can't tell"      | "Blank, and the answer that decides it is missing or unclear."
+  off_path       | "Off the path"    | "Answered, though a rule says not to ask. Kept and flagged."
+  unconfirmed    | "Unconfirmed"     | "Answered, but the answer that decides it is missing or unclear."
+}
+
+pub fn Cell.status(self) -> Status {
+  match self {
+    :answered(_) => :answered
+    :off_path(_) => :off_path
+    :unconfirmed(_) => :unconfirmed
+    :missing => :missing
+    :skipped => :skipped
+    :undecided => :undecided
+    :absent => :absent
+  }
+}
+
+pub fn Cell.answer(self) -> Text? {
+  claim (result is none) == (@status() is :missing | :skipped | :undecided | :absent)
+
+  match self {
+    :answered(answer) | :off_path(answer) | :unconfirmed(answer) => answer
+    :missing | :skipped | :undecided | :absent => none
+  }
+}
+
+pub fn classify(answer: Text?, route: Route) -> Cell {
+  // No answer is dropped or changed, and none is made up.
+  claim result.answer() == answer
+  claim (result.status() == :off_path) == (answer is not none and route == :around)
+  claim (result.status() == :skipped) == (answer is none and route == :around)
+  claim (result.status() == :missing) == (answer is none and route == :through)
+  claim (result.status() == :answered) == (answer is not none and route == :through)
+  claim result.status() != :absent
+
+  match (answer, route) {
+    (some(given), :through) => :answered(given)
+    (some(given), :around) => :off_path(given)
+    (some(given), :unknown) => :unconfirmed(given)
+    (none, :through) => :missing
+    (none, :around) => :skipped
+    (none, :unknown) => :undecided
+  }
+}

@@ -1,0 +1,90 @@
+// The condition of a skip rule, such as `farms = yes and land > 0`. It can be true, false, or
+// unknown for want of an answer.
+import ./cell { Cell }
+import ./words
+
+pub type Verdict = holds | does_not_hold | unknown
+
+pub table Comparison | wording: Str {
+  equal              | "is"
+  different          | "isn't"
+  more               | "is more than"
+  at_least           | "is at least"
+  less               | "is less than"
+  at_most            | "is at most"
+  has                | "includes"
+}
+
+// Compares the answer in a column with a value.
+pub data Test { column: Size, comparison: Comparison, value: Text }
+
+// It holds if all the tests of any one alternative do.
+pub data Condition { alternatives: List<List<Test>> }
+
+pub fn Condition.tests(self) -> List<Test> { @alternatives.flatten() }
+
+// `earlier` has the interview's cells so far, which include every column that's tested.
+pub fn Condition.verdict(self, earlier: [Cell]) -> Verdict {
+  if @alternatives.any(tests => tests.all(it => it.verdict(earlier[it.column]) == :holds)) {
+    :holds
+  } else if @alternatives.all(tests => rules_out(tests, earlier)) {
+    :does_not_hold
+  } else {
+    :unknown
+  }
+}
+
+pub fn rules_out(tests: [Test], earlier: [Cell]) -> Bool {
+  tests.any(it => it.verdict(earlier[it.column]) == :does_not_hold)
+}
+
+pub fn Test.verdict(self, cell: Cell) -> Verdict {
+  // A blank never passes a test, so it can't count as a no, or as less than one.
+  claim if cell.answer() is none { result != :holds }
+
+  // An answer that shouldn't exist doesn't steer the interview.
+  claim if cell is :off_path(_) { result == :does_not_hold }
+
+  // Nothing is guessed about an answer that's missing.
+  claim if cell is :missing | :undecided { result == :unknown }
+
+  match cell {
+    :answered(answer) => @compare(answer)
+    :skipped | :absent | :off_path(_) => :does_not_hold
+    :missing | :undecided => :unknown
+
+    // A test that this answer fails would also fail if the question had been skipped.
+    :unconfirmed(answer) if @compare(answer) == :does_not_hold => :does_not_hold
+    :unconfirmed(_) => :unknown
+  }
+}
+
+// An answer of the wrong kind, such as "a few" where a number is needed, decides nothing.
+pub fn Test.compare(self, answer: Str) -> Verdict {
+  outcome = match @comparison {
+    :equal => is_same(answer, @value)
+    :different => is_same(answer, @value).map(same => not same)
+    :more => excess(answer, @value).map(it => it > 0.0)
+    :at_least => excess(answer, @value).map(it => it >= 0.0)
+    :less => excess(answer, @value).map(it => it < 0.0)
+    :at_most => excess(answer, @value).map(it => it <= 0.0)
+    :has => some(words.has_phrase(answer, @value))
+  }
+
+  match outcome {
+    some(true) => :holds
+    some(false) => :does_not_hold
+    none => :unknown
+  }
+}
+
+fn is_same(answer: Str, value: Str) -> Bool? {
+  if words.yes_or_no(value) is some(wanted) { return (try words.yes_or_no(answer)) == wanted }
+  if words.number(value) is some(wanted) { return (try words.number(answer)) == wanted }
+
+  words.key(answer) == words.key(value)
+}
+
+fn excess(answer: Str, value: Str) -> F64? {
+  (try words.number(answer)) - (try words.number(value))
+}

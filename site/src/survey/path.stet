@@ -1,0 +1,53 @@
+// Retraces an interview, a question at a time, by its version's skip rules.
+import ./cell { Cell, Route, classify }
+import ./condition { Condition }
+
+pub type Effect = ask | skip
+
+// `targets` are the columns that the rule asks or skips. They come after those that it tests.
+pub data Rule { line: Size, effect: Effect, targets: List<Size>, condition: Condition }
+
+pub fn Rule.route(self, earlier: [Cell]) -> Route {
+  match (@effect, @condition.verdict(earlier)) {
+    (_, :unknown) => :unknown
+    (:ask, :holds) | (:skip, :does_not_hold) => :through
+    (:ask, :does_not_hold) | (:skip, :holds) => :around
+  }
+}
+
+// Returns the route at the column that follows `earlier`. Every rule about it has to let it be
+// asked, so a section's rule and a question's own can be written separately.
+pub fn route(rules: [Rule], earlier: [Cell]) -> Route {
+  if any_rule_goes(:around, rules, earlier) {
+    :around
+  } else if any_rule_goes(:unknown, rules, earlier) {
+    :unknown
+  } else {
+    :through
+  }
+}
+
+fn any_rule_goes(way: Route, rules: [Rule], earlier: [Cell]) -> Bool {
+  rules.any(rule => rule.targets.has(earlier.size) and rule.route(earlier) == way)
+}
+
+// `answers` has an interview's answer to each column, or none for a blank.
+pub fn retrace(rules: [Rule], answers: [Text?]) -> List<Cell> {
+  claim result.size == answers.size
+  claim every column in 0..answers.size {
+    result[column] == classify(answers[column], route(rules, result[..column]))
+  }
+
+  // Whatever the rules say, every answer is kept, and every blank stays blank.
+  claim every column in 0..answers.size { result[column].answer() == answers[column] }
+
+  // A blank is never excused, and an answer is never flagged, unless there's a rule about it.
+  claim every column in 0..answers.size {
+    result[column].status() is :answered | :missing or rules.any(rule => rule.targets.has(column))
+  }
+
+  var cells = List<Cell>()
+  for answer in answers { cells.push(classify(answer, route(rules, cells))) }
+
+  cells
+}

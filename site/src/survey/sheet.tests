@@ -1,0 +1,42 @@
+import csv
+
+fn entries(text: Str) -> List<List<Text>> { parse(text).rows.map(row => row.entries) }
+
+test "commas, semicolons and a spreadsheet's tabs all separate answers" {
+  separator = each(",", ";", "\t")
+  text = "id,farms,crops\n1,yes,rice\n2,,".replace(",", separator)
+  expect parse(text).columns == ["id", "farms", "crops"]
+  expect entries(text) == [["1", "yes", "rice"], ["2", "", ""]]
+}
+
+test "a byte-order mark, empty rows and empty last columns are left out" {
+  sheet = parse("\u{feff}id, farms ,,\r\n\r\n1,yes,,\r\n,,,\r\n")
+  expect sheet.columns == ["id", "farms"]
+  expect sheet.rows == [Row { line: 3, entries: ["1", "yes"] }]
+}
+
+test "a row that stops early is filled with blanks, and marked" {
+  expect parse("id,a,b\n1,x").rows == [Row { line: 2, entries: ["1", "x", ""], was_short: true }]
+}
+
+test "an export that could lose or misplace an answer is refused, at its line" {
+  expect parse(" \n") fails Problem { line: 1, .. }
+  expect parse("id,crops\n1,rice\n2,rice,maize") fails Problem { line: 3, .. }
+  expect parse("id,crops\n1,\"rice\n2,maize") fails Problem { line: 2, .. }
+  expect parse("id,,crops\n1,2,3") fails Problem { line: 1, message: "Column 2 has no name." }
+  expect parse("id,Q१,q1\n1,2,3") fails Problem {
+    line: 1,
+    message: "Two columns are called “q1”. Rename one.",
+  }
+}
+
+test "whatever a program exports is read back exactly" (answers: List<(Text, Text)>) {
+  var writer = csv.Writer.for_programs(','), written = List<List<Text>>()
+  writer.write_row(["id", "a", "b"])
+  for index, (a, b) in answers {
+    written.push(["{index}", a, b])
+    writer.write_row(written[index])
+  }
+
+  expect entries(writer.take_text()) == written
+}
