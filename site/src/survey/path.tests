@@ -1,4 +1,3 @@
-import ./cell { Status }
 import ./condition { Comparison, Condition, Test, Verdict }
 
 fn when(column: Size, comparison: Comparison, value: Str) -> Test {

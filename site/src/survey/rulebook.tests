@@ -1,0 +1,89 @@
+const columns: List<Text> = [
+  "Q1. farms", "land", "crops", "has goats", "distance to school", "fees",
+]
+
+fn only_rule(line: Str) -> Rule {
+  book = parse(line, columns)
+  expect book.problems.is_empty() and book.rules.size == 1
+  book.rules[0]
+}
+
+fn tests_of(condition: Str) -> List<List<(Size, Comparison, Text)>> {
+  only_rule("ask fees if {condition}").condition.alternatives
+    .map(tests => tests.map(it => (it.column, it.comparison, it.value)))
+}
+
+fn complaint(line: Str) -> Text {
+  parse(line, columns).problems.map(it => it.message).join("; ")
+}
+
+test "a rule names its questions one by one, or as a range" {
+  expect only_rule("ask crops if farms = yes").targets == [2]
+  expect only_rule("Ask fees, land to has goats only when Q1 = yes").targets == [1, 2, 3, 5]
+  expect only_rule("ask distance to school and land if farms = yes").targets == [1, 4]
+  expect only_rule("skip crops if farms = no").effect == :skip
+}
+
+test "“and” binds tighter than “or”" {
+  expect tests_of("farms = yes and land>२.५ or has goats is not no")
+    == [[(0, :equal, "yes"), (1, :more, "2.5")], [(3, :different, "no")]]
+}
+
+test "each sign stands for its comparison" {
+  signs = ["=", "is", "!=", ">", ">=", "<", "<=", "has"]
+  expect signs.map(sign => tests_of("land {sign} 1")[0][0].1)
+    == [:equal, :equal, :different, :more, :at_least, :less, :at_most, :has]
+  expect tests_of(`crops is "not rice or maize"`) == [[(2, :equal, "not rice or maize")]]
+}
+
+test "a comparison can be written in the words that the page uses for it" (comparison: Comparison) {
+  expect tests_of("land {comparison.wording} 1") == [[(1, comparison, "1")]]
+}
+
+test "codes apply to each question that's listed" {
+  expect parse("in farms, has goats: १ means yes, 2 means no", columns).codes == [
+    Code { column: 0, written: "1", meaning: "yes" },
+    Code { column: 0, written: "2", meaning: "no" },
+    Code { column: 3, written: "1", meaning: "yes" },
+    Code { column: 3, written: "2", meaning: "no" },
+  ]
+}
+
+test "each mistake is reported at its line, and the other lines are still read" {
+  book = parse("# Farming\nask crop if farms = yes\n\nask land if farms = yes\ncrops", columns)
+  expect book.rules.map(it => it.line) == [4]
+  expect book.problems.map(it => it.line) == [2, 5]
+}
+
+test "a mistake is explained" {
+  expect complaint("ask crop if farms = yes") == "This export has no question called “crop”."
+  expect complaint("ask land if crops has rice")
+    == "“crops” can't decide “land”, since it doesn't come before it in the export."
+  expect complaint("ask land if land > 0").starts_with("“land” can't decide “land”")
+  expect complaint("ask crops to land if farms = yes")
+    == "“crops” comes after “land” in the export."
+  expect complaint("ask crops if land > some")
+    == "“>” needs a number after it, and “some” isn't one."
+  expect complaint("ask crops").starts_with("Say when")
+  expect complaint("ask if farms = yes") == "A question's name is missing."
+  expect complaint("ask crops if farms =") == "A value is missing."
+  expect complaint("ask fees if crops = rice or maize").starts_with("Each part of a condition")
+  expect complaint("ask fees if crops = rice, maize").contains("isn't one value")
+  expect complaint("ask fees if (farms = yes)").starts_with("Brackets")
+  expect complaint(`ask fees if crops = "rice`) == "A quote isn't closed."
+  expect complaint("in farms 1 means yes").starts_with("Write codes")
+}
+
+const pieces = [
+  "ask", "skip", "in", "if", "only", "to", "and", "or", "is", "not", "means", ",", ":", "=", ">",
+  "\"", "farms", "crops", "fees", "1", "ask fees if", "land = 1",
+]
+
+test "any jumble of words is either a mistake or a rule that only looks back" (picks: List<u8>) {
+  jumble = picks.map(it => Text(pieces[it % pieces.size])).join(" ")
+  lines =
+    "{jumble}\nask {jumble} if land = 1\nask crops if {jumble} = 1\nask fees if land = 1 {jumble}"
+  for rule in parse(lines, columns).rules {
+    expect rule.condition.tests().all(it => rule.targets.all(target => it.column < target))
+  }
+}
