@@ -1,0 +1,93 @@
+// One version of the questionnaire, with its interviews read, tidied and retraced.
+import ./cell { Cell }
+import ./path { Rule }
+import ./rulebook { Code, Rulebook }
+import ./sheet { Sheet }
+import ./tidy { Entry, Style }
+
+// `entries` and `cells` have an item for each of the version's columns.
+pub data Retraced { line: Size, household: Text, entries: List<Entry>, cells: List<Cell> }
+
+pub type Form {
+  pub readonly id: Int,
+  pub readonly name: Text,
+  pub readonly columns: List<Text>,
+  pub readonly household_column: Size,
+  pub readonly rules: List<Rule>,
+  pub readonly interviews: List<Retraced>,
+}
+  claim every interview in @interviews { interview.cells.size == @columns.size }
+
+pub fn Form.new(
+  id: Int,
+  name: Str,
+  pasted: Sheet,
+  household_column: Size,
+  book: Rulebook,
+  blank_marks: [Text],
+) -> Form {
+  claim result.interviews.size == pasted.rows.size
+
+  styles = List.filled_by(pasted.columns.size, column => {
+    written = pasted.rows.map(row => row.entries[column])
+    tidy.style_of(written, blank_marks, codes_in(column, book))
+  })
+
+  rules = book.rules.map(rule => decode_values(rule, book))
+  interviews = pasted.rows.map(row => retrace_row(row, household_column, styles, rules))
+  Form { id, name, columns: pasted.columns, household_column, rules, interviews }
+}
+
+fn codes_in(column: Size, book: Rulebook) -> List<Code> {
+  book.codes.filter(code => code.column == column)
+}
+
+// A rule may test for a code or for its meaning, and the answers will have the meaning.
+fn decode_values(take rule: Rule, book: Rulebook) -> Rule {
+  for edit tests in rule.condition.alternatives {
+    for edit one in tests {
+      if one.comparison is :equal | :different | :has {
+        one.value = tidy.decode(one.value, codes_in(one.column, book))
+      }
+    }
+  }
+
+  rule
+}
+
+fn retrace_row(row: sheet.Row, household_column: Size, styles: [Style], rules: [Rule]) -> Retraced {
+  claim result.cells.size == styles.size
+
+  // From the pasted text to the cell, a blank stays a blank and an answer stays an answer.
+  claim every column in 0..styles.size {
+    (result.cells[column].answer() is none) == styles[column].is_blank(row.entries[column])
+  }
+
+  entries = List.filled_by(styles.size, column => styles[column].tidy(row.entries[column]))
+  Retraced {
+    line: row.line,
+    household: entries[household_column].answer else "",
+    entries,
+    cells: path.retrace(rules, entries.map(entry => entry.answer)),
+  }
+}
+
+// Returns the columns that are questions, which are all but the household's id.
+pub fn Form.questions(self) -> List<Size> {
+  List
+    .filled_by(@columns.size, column => Size(column))
+    .filter(column => column != @household_column)
+}
+
+test "a rule sees answers after they're tidied, whether it names a code or its meaning" {
+  pasted = sheet.parse("id,farms,land,crops\n०७,१,०,\n8,2,NA,rice\n,1,२,")
+  rules = "in farms: 1 means yes, 2 means no\nask land if farms = 1\nask crops if farms = yes and land > 0"
+  book = rulebook.parse(rules, pasted.columns)
+  form = Form(1, "A", pasted, 0, book, tidy.blank_marks("NA"))
+  expect form.interviews.map(it => it.household) == ["07", "8", ""]
+  expect form.interviews.map(it => it.cells[1..].list()) == [
+    [:answered("yes"), :answered("0"), :skipped],
+    [:answered("no"), :skipped, :off_path("rice")],
+    [:answered("yes"), :answered("2"), :missing],
+  ]
+}

@@ -1,0 +1,88 @@
+// Puts answers into one spelling, so that they can be compared between versions.
+import unicode
+import ./digits
+import ./rulebook { Code }
+import ./words
+
+// Enumerators and survey apps often write one of these where there's no answer.
+pub const usual_blank_marks = "NA, N/A, -, ."
+
+pub table Change | label: Str {
+  digits         | "Devanagari digits"
+  yes_or_no      | "Words for yes and no"
+  code           | "Codes"
+  blank_mark     | "Marks for a blank"
+}
+
+// `answer` is none for a blank. `change` is none if it's as it was written, apart from spaces.
+pub data Entry { written: Text, answer: Text?, change: Change? }
+
+// How the answers in one column are to be read.
+pub data Style { blank_marks: List<Text>, codes: List<Code>, is_yes_or_no: Bool }
+
+// Reads a list of marks, such as "NA, -".
+pub fn blank_marks(list: Str) -> List<Text> { list.split(',').list().map(as_mark) }
+
+fn as_mark(text: Str) -> Text { unicode.lower(digits.unify(unicode.trim(text))) }
+
+// छ is both "yes" and "six", and छैन can be a count of none. So such words are only rewritten in
+// a column where they make up most of the answers.
+pub fn style_of(column: [Text], blank_marks: [Text], codes: [Code]) -> Style {
+  plain = Style { blank_marks, codes, is_yes_or_no: false }
+  answers = column.filter_map(written => plain.tidy(written).answer)
+  yes_or_no = answers.count(answer => words.yes_or_no(answer) is not none)
+  Style { ..plain, is_yes_or_no: yes_or_no * 2 > answers.size }
+}
+
+pub fn Style.is_blank(self, written: Str) -> Bool {
+  unicode.trim(written).is_empty() or @blank_marks.has(as_mark(written))
+}
+
+pub fn Style.tidy(self, written: Str) -> Entry {
+  claim result.written == written
+
+  // Tidying never fills in a blank, and never wipes out an answer.
+  claim (result.answer is none) == @is_blank(written)
+
+  trimmed = unicode.trim(written)
+  if trimmed.is_empty() { return Entry { written, answer: none, change: none } }
+  if @is_blank(written) { return Entry { written, answer: none, change: :blank_mark } }
+
+  western = digits.unify(trimmed)
+  decoded = decode(western, @codes)
+  answer = if @is_yes_or_no { as_yes_or_no(decoded) } else { decoded }
+  change: Change? = if decoded != western {
+    :code
+  } else if answer != western {
+    :yes_or_no
+  } else if western != trimmed {
+    :digits
+  } else {
+    none
+  }
+
+  Entry { written, answer, change }
+}
+
+fn as_yes_or_no(answer: Str) -> Text {
+  match words.yes_or_no(answer) {
+    some(true) => "yes"
+    some(false) => "no"
+    none => answer
+  }
+}
+
+// An answer may be one code, or several choices, as "1 3" is.
+pub fn decode(answer: Str, codes: [Code]) -> Text {
+  if codes.is_empty() { return answer }
+  if meaning(answer, codes) is some(whole) { return whole }
+
+  choices = answer.replace(",", " ").replace(";", " ").words().list().map(choice => Text(choice))
+  if choices.all(choice => meaning(choice, codes) is none) { return answer }
+
+  choices.map(choice => meaning(choice, codes) else choice).join(" ")
+}
+
+fn meaning(choice: Str, codes: [Code]) -> Text? {
+  codes.first_where(code => unicode.equals_no_case(code.written, choice))?.meaning
+}

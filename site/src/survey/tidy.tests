@@ -1,0 +1,34 @@
+fn tidied(column: List<Text>, codes: [Code] = []) -> List<(Text?, Change?)> {
+  style = style_of(column, blank_marks(usual_blank_marks), codes)
+  column.map(written => style.tidy(written)).map(entry => (entry.answer, entry.change))
+}
+
+test "digits are unified, and a zero stays an answer" {
+  expect tidied(["१२", " 7 ", "०", "९८०१"])
+    == [("12", :digits), ("7", none), ("0", :digits), ("9801", :digits)]
+}
+
+test "spaces and blank marks are blanks, but a negative number isn't" {
+  expect tidied(["", "\u{a0}", "n/a", " - ", "-1"])
+    == [(none, none), (none, none), (none, :blank_mark), (none, :blank_mark), ("-1", none)]
+}
+
+test "a blank mark can be a number, in either script" {
+  style = style_of([], blank_marks("-९९"), [])
+  expect style.tidy("-99").answer is none and style.tidy("99").answer == "99"
+}
+
+test "yes and no are only rewritten where most answers are one of them" {
+  expect tidied(["छ", "छैन", "yes", "थाहा छैन", "", "", ""])[..4]
+    == [("yes", :yes_or_no), ("no", :yes_or_no), ("yes", none), ("थाहा छैन", none)]
+  expect tidied(["छ", "4"]) == [("छ", none), ("4", none)]
+}
+
+test "codes are replaced, alone or in a list, and an unknown one is kept" {
+  codes = [
+    Code { column: 0, written: "1", meaning: "rice" },
+    Code { column: 0, written: "2", meaning: "maize" },
+  ]
+  expect tidied(["१", "2, 1", "1 7", "12", "1.5", ""], codes: codes).map(it => it.0)
+    == ["rice", "maize rice", "rice 7", "12", "1.5", none]
+}
