@@ -1,0 +1,88 @@
+// Decides which columns of different versions are the same question. They match by name, unless
+// the supervisor has said otherwise.
+import json { Json }
+import ./form { Form }
+import ./header
+import ./lineup { Line, Wish }
+import ./words
+
+// The supervisor's choice of a group for one column. It names the column, and so still applies
+// after a newer export is pasted.
+pub data Link is Json { form_id: Int, column: Text, group: Text }
+
+// `columns` has the question's column in each version, or none where that version lacks it.
+pub data Question { key name: Text, group: Text, columns: List<Size?> }
+
+pub fn questions(forms: [Form], links: [Link]) -> List<Question> {
+  lines = lineup.line_up(forms.map(version => wishes(version, links)))
+  names = unique_names(lines, forms)
+  List.filled_by(lines.size, at => {
+    Question { name: names[at], group: lines[at].group, columns: lines[at].columns }
+  })
+}
+
+fn wishes(version: Form, links: [Link]) -> List<Wish> {
+  own_links = links.filter(link => link.form_id == version.id and version.columns.has(link.column))
+  topics = version.columns.map(name => header.topic(name))
+  version.questions().map(column => {
+    name = version.columns[column]
+    linked = own_links.first_where(link => link.column == name)?.group
+    Wish { column, group: linked else usual_group(version, column, topics, own_links) }
+  })
+}
+
+fn usual_group(version: Form, column: Size, topics: [Text], own_links: [Link]) -> Text {
+  // Where a version has two questions called "Other", only their numbers tell them apart.
+  is_repeated = topics.count(topic => topic == topics[column]) > 1
+  group = if is_repeated { words.key(version.columns[column]) } else { topics[column] }
+  first_free(group, version, column, own_links)
+}
+
+// Returns `wanted`, unless another of the version's columns has been linked to that.
+fn first_free(wanted: Str, version: Form, column: Size, links: [Link]) -> Text {
+  var group = Text(wanted)
+  while links.any(link => link.form_id == version.id and link.group == group) {
+    group = apart_from(group, version, column)
+  }
+
+  group
+}
+
+// Returns a group that no name leads to, since a name's key has no punctuation.
+fn apart_from(group: Str, version: Form, column: Size) -> Text {
+  "{group}/{version.id}/{version.columns[column]}"
+}
+
+// A question takes its name from the first version that has it. If two would have the same name,
+// the later version's gets that version's name too.
+fn unique_names(lines: [Line], forms: [Form]) -> List<Text> {
+  var names = List.filled(lines.size, Text("")), taken = Set<Text>()
+  for index, version in forms {
+    for at, line in lines {
+      column = line.columns[index] else continue
+      if not names[at].is_empty() { continue }
+      names[at] = version.columns[column]
+      while taken.has(names[at]) { names[at].add(" ({version.name})") }
+      taken.add(names[at])
+    }
+  }
+
+  names
+}
+
+// Makes `column` the one that `version` has for `question`, in place of any other.
+pub fn link(edit links: List<Link>, question: Question, version: Form, column: Size) {
+  name = version.columns[column]
+  links.retain(it => it.form_id != version.id or (it.column != name and it.group != question.group))
+  links.push(Link { form_id: version.id, column: name, group: question.group })
+}
+
+// Leaves `version` with no column for `question`. The one that it had goes back to where its name
+// belongs, or else stands alone.
+pub fn unlink(edit links: List<Link>, question: Question, version: Form) {
+  links.retain(it => it.form_id != version.id or it.group != question.group)
+  namesake =
+    wishes(version, links).first_where(it => it.group == question.group)?.column else return
+  group = first_free(apart_from(question.group, version, namesake), version, namesake, links)
+  links.push(Link { form_id: version.id, column: version.columns[namesake], group })
+}

@@ -1,0 +1,77 @@
+import ./helpers { make_form }
+
+// Writes each question as its name and then its columns, such as "farms=1,-".
+fn show(forms: [Form], links: [Link]) -> List<Text> {
+  questions(forms, links).map(question => {
+    "{question.name}={question.columns.map(it => it.map(n => "{n}") else "-").join(",")}"
+  })
+}
+
+fn named(name: Str, forms: [Form], links: [Link]) -> Question {
+  questions(forms, links).first_where(it => it.name == name) else panic("no question is {name}")
+}
+
+test "names match across case, punctuation and renumbering, and ids aren't questions" {
+  forms = [make_form(1, "id,Q1. HH size,farms"), make_form(2, "house,Farms?,q२_hh_size,goats")]
+  expect show(forms, []) == ["Q1. HH size=1,2", "goats=-,3", "farms=2,1"]
+}
+
+test "questions that share a topic within a version only match by their whole names" {
+  forms = [make_form(1, "id,Q1 Other,Q2 Other"), make_form(2, "id,Q2 Other,Q3 Other")]
+  expect show(forms, []) == ["Q1 Other=1,-", "Q2 Other=2,1", "Q3 Other=-,2"]
+}
+
+test "the supervisor can join two columns, and part them again" {
+  forms = [make_form(1, "id,farms,crops"), make_form(2, "id,kheti,crops")]
+  var links = List<Link>()
+  link(edit links, named("farms", forms, links), forms[1], 1)
+  expect show(forms, links) == ["farms=1,1", "crops=2,2"]
+  unlink(edit links, named("farms", forms, links), forms[1])
+  expect links.is_empty()
+  unlink(edit links, named("crops", forms, links), forms[1])
+  expect show(forms, links) == ["farms=1,-", "crops=2,-", "kheti=-,1", "crops (V2)=-,2"]
+}
+
+test "a column that's displaced becomes a question of its own" {
+  forms = [make_form(1, "id,q1,q2"), make_form(2, "id,q1,q2")]
+  var links = List<Link>()
+  link(edit links, named("q1", forms, links), forms[1], 2)
+  expect show(forms, links) == ["q1 (V2)=-,1", "q1=1,2", "q2=2,-"]
+}
+
+test "a displaced column doesn't slip back when its question is emptied" {
+  forms = [make_form(1, "id,a,b"), make_form(2, "id,a")]
+  var links = List<Link>()
+  link(edit links, named("a", forms, links), forms[0], 2)
+  unlink(edit links, named("b", forms, links), forms[0])
+  expect show(forms, links) == ["a=1,-", "b=2,-", "a (V2)=-,1"]
+}
+
+test "a link to a column that's no longer in the export does nothing" {
+  forms = [make_form(1, "id,farms"), make_form(2, "id,farms")]
+  expect show(forms, [Link { form_id: 2, column: "kheti", group: "farms" }]) == ["farms=1,1"]
+}
+
+test "after any choices, the latest one shows and each column is in one question" (
+  choices: List<(u8, u8, u8, Bool)>,
+) {
+  forms = [make_form(1, "id,a,b,c"), make_form(2, "id,b,1 d,2 d"), make_form(3, "id,c,a,d")]
+  var links = List<Link>()
+  for (which, version_pick, column_pick, is_linking) in choices {
+    before = questions(forms, links)
+    question = before[which % before.size]
+    version = version_pick % 3
+    column: Size? = if is_linking { Size(column_pick % 3 + 1) } else { none }
+    if column is some(chosen) {
+      link(edit links, question, forms[version], chosen)
+    } else {
+      unlink(edit links, question, forms[version])
+    }
+
+    after = questions(forms, links)
+    expect after.all(it => it.group != question.group or it.columns[version] == column)
+    for each_version in 0..3 {
+      expect after.filter_map(it => it.columns[each_version]).sorted() == [1, 2, 3]
+    }
+  }
+}
