@@ -3,6 +3,8 @@ import csv
 import unicode
 import ./words
 
+const blank_space = ascii_set(" \r\n")
+
 // A mistake in pasted text, and the line that it's on.
 pub data Problem { line: Size, message: Text }
 
@@ -30,7 +32,7 @@ pub fn parse(text: Str) -> Sheet fails Problem {
 
 // Leaves out the rows that have nothing in them, which spreadsheets often add at the end.
 fn split_into_rows(text: Str) -> List<Row> fails Problem {
-  separator = csv.guess_separator(text)
+  separator = separator_of(text)
   repaired =
     csv.repair(text, separator, csv.Leniency { quotes: :allow_bare, trim_around_quotes: true })
   var reader = csv.reader(repaired, separator), rows = List<Row>()
@@ -40,6 +42,24 @@ fn split_into_rows(text: Str) -> List<Row> fails Problem {
   }
 
   rows
+}
+
+// This goes by the row of names alone, since free-text answers can mislead `csv.guess_separator`.
+fn separator_of(text: Str) -> csv.Separator {
+  var is_quoted = false, commas = 0, semicolons = 0
+  for byte in text.bytes[text.bytes.skip(0, blank_space)..] {
+    match byte {
+      '"' => is_quoted = not is_quoted
+      _ if is_quoted => continue
+      '\t' => return '\t'
+      ',' => commas += 1
+      ';' => semicolons += 1
+      '\r' | '\n' => break
+      else => {}
+    }
+  }
+
+  if semicolons > commas { ';' } else { ',' }
 }
 
 fn unreadable(error: csv.ParseError) -> Problem {

@@ -9,6 +9,11 @@ test "commas, semicolons and a spreadsheet's tabs all separate answers" {
   expect entries(text) == [["1", "yes", "rice"], ["2", "", ""]]
 }
 
+test "what's inside an answer or a name doesn't change the separator" {
+  expect entries("id,a,b\n0,,\"\t\n\t\n\ta\"") == [["0", "", "\t\n\t\n\ta"]]
+  expect parse("\nid\tRice, maize, or both?").columns == ["id", "Rice, maize, or both?"]
+}
+
 test "a byte-order mark, empty rows and empty last columns are left out" {
   sheet = parse("\u{feff}id, farms ,,\r\n\r\n1,yes,,\r\n,,,\r\n")
   expect sheet.columns == ["id", "farms"]
