@@ -34,7 +34,7 @@ pub fn Condition.verdict(self, earlier: [Cell]) -> Verdict {
   }
 }
 
-pub fn rules_out(tests: [Test], earlier: [Cell]) -> Bool {
+fn rules_out(tests: [Test], earlier: [Cell]) -> Bool {
   tests.any(it => it.verdict(earlier[it.column]) == :does_not_hold)
 }
 
@@ -87,4 +87,16 @@ fn is_same(answer: Str, value: Str) -> Bool? {
 
 fn excess(answer: Str, value: Str) -> F64? {
   (try words.number(answer)) - (try words.number(value))
+}
+
+// Returns the tests that its verdict turns on, and none that made no difference.
+pub fn Condition.deciding_tests(self, earlier: [Cell]) -> List<Test> {
+  verdict = @verdict(earlier)
+  relevant = @alternatives.filter(tests => match verdict {
+    :holds => tests.all(it => it.verdict(earlier[it.column]) == :holds)
+    :unknown => not rules_out(tests, earlier)
+    :does_not_hold => true
+  })
+
+  relevant.flatten().filter(it => it.verdict(earlier[it.column]) == verdict)
 }

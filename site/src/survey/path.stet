@@ -51,3 +51,16 @@ pub fn retrace(rules: [Rule], answers: [Text?]) -> List<Cell> {
 
   cells
 }
+
+// Returns the rules that gave `column` its route. `cells` is the whole retraced interview.
+pub fn deciding_rules(rules: [Rule], cells: [Cell], column: Size) -> List<Rule> {
+  way = route(rules, cells[..column])
+  rules.filter(rule => rule.targets.has(column) and rule.route(cells) == way)
+}
+
+// Returns the earlier columns that gave `column` its route.
+pub fn deciding_columns(rules: [Rule], cells: [Cell], column: Size) -> List<Size> {
+  tests =
+    deciding_rules(rules, cells, column).flat_map(rule => rule.condition.deciding_tests(cells))
+  Set.of(tests.map(it => it.column)).keys()
+}

@@ -1,0 +1,66 @@
+// Says in plain sentences what a rule means, and why a cell has its status.
+import ./cell { Cell }
+import ./condition { Condition }
+import ./dataset { Dataset, Interview }
+import ./form { Form }
+import ./matching { Question }
+import ./path { Rule }
+
+// Joins items as in "a, b and c".
+pub fn listed(items: [Text]) -> Text {
+  last = items.last() else return ""
+  if items.size == 1 { last } else { "{items[..items.size - 1].join(", ")} and {last}" }
+}
+
+pub fn describe_rule(rule: Rule, columns: [Text]) -> Text {
+  targets = listed(rule.targets.map(column => columns[column]))
+  when = describe_condition(rule.condition, columns)
+  match rule.effect {
+    :ask => "Ask {targets} only if {when}."
+    :skip => "Skip {targets} if {when}."
+  }
+}
+
+fn describe_condition(when: Condition, columns: [Text]) -> Text {
+  alternatives = when.alternatives.map(tests => {
+    tests.map(it => "{columns[it.column]} {it.comparison.wording} {it.value}").join(" and ")
+  })
+
+  alternatives.join(", or ")
+}
+
+pub fn explain(combined: Dataset, interview: Interview, question: Question) -> Text {
+  version = combined.forms[interview.version]
+  column =
+    question.columns[interview.version] else return "{version.name} doesn't have this question."
+  explain_column(version, combined.retraced(interview).cells, column)
+}
+
+pub fn explain_column(version: Form, cells: [Cell], column: Size) -> Text {
+  deciders = path.deciding_columns(version.rules, cells, column)
+  is_unsure = cells[column] is :undecided | :unconfirmed(_)
+  facts = listed(deciders.map(at => fact(version.columns[at], cells[at], is_unsure)))
+  match cells[column] {
+    :answered(_) if facts.is_empty() => "Every household is asked this."
+    :answered(_) => "Asked, because {facts}."
+    :missing if facts.is_empty() => "Every household is asked this, but it was left blank."
+    :missing => "Should have been asked, because {facts}."
+    :skipped => "Not asked, because {facts}."
+    :off_path(_) => "Shouldn't have been asked, because {facts}."
+    :undecided | :unconfirmed(_) => "May or may not apply, because {facts}."
+    :absent => "{version.name} doesn't have this question."
+  }
+}
+
+// `is_unsure` says that the cell left a rule undecided.
+fn fact(name: Str, cell: Cell, is_unsure: Bool) -> Text {
+  match cell {
+    :answered(answer) if is_unsure => "{name} is “{answer}”, which the rule can't read"
+    :answered(answer) => "{name} is “{answer}”"
+    :unconfirmed(answer) => "{name} is an unconfirmed “{answer}”"
+    :off_path(_) => "{name} should have been skipped"
+    :skipped | :absent => "{name} was skipped"
+    :missing => "{name} is missing"
+    :undecided => "{name} is blank"
+  }
+}
