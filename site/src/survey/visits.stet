@@ -1,0 +1,154 @@
+// Works out what's worth going back to a household for.
+import ./cell { Cell }
+import ./dataset { Dataset, Interview }
+import ./form { Form }
+import ./matching { Question }
+import ./path { Rule }
+import ./reasons { listed }
+import ./words
+
+pub table Need | label: Str {
+  ask          | "Ask"      // The answer is missing.
+  clarify      | "Clarify"  // A rule can't read the answer.
+  recheck      | "Recheck"  // Later answers contradict it.
+}
+
+// One question to put to a household. `knock_ons` are the later columns that are in doubt, or off
+// the path, because of this one.
+pub data Errand { column: Size, need: Need, knock_ons: List<Size> }
+
+// A doubt is listed once, at the question where it began, which keeps the list short.
+pub fn errands(rules: [Rule], cells: [Cell]) -> List<Errand> {
+  // Every missing answer is asked for.
+  claim every column in 0..cells.size {
+    if cells[column] == :missing { result.any(it => it.column == column and it.need == :ask) }
+  }
+
+  // No other blank is, so nobody walks back for a question that was rightly skipped.
+  claim every errand in result {
+    errand.column < cells.size
+      and (cells[errand.column] == :missing or cells[errand.column].answer() is not none)
+  }
+
+  knock_ons = knock_ons_of(rules, cells)
+  var found = List<Errand>()
+  for column in 0..cells.size {
+    need = need_at(cells[column], knock_ons[column].map(later => cells[later])) else continue
+    found.push(Errand { column, need, knock_ons: knock_ons[column] })
+  }
+
+  found
+}
+
+fn need_at(cell: Cell, knock_ons: [Cell]) -> Need? {
+  if cell == :missing { return :ask }
+  if cell.answer() is none or knock_ons.is_empty() { return none }
+
+  if knock_ons.all(it => it is :off_path(_)) { :recheck } else { :clarify }
+}
+
+// For each column, returns the later ones whose trouble goes back to it.
+fn knock_ons_of(rules: [Rule], cells: [Cell]) -> List<List<Size>> {
+  var origins = List<List<Size>>(), knock_ons = List.filled(cells.size, List<Size>())
+  for column, cell in cells {
+    origins.push(origins_of(column, rules, cells, origins))
+    if cell is :undecided | :unconfirmed(_) | :off_path(_) {
+      for origin in origins[column] { knock_ons[origin].push(column) }
+    }
+  }
+
+  knock_ons
+}
+
+// Follows a detour or a doubt back through the earlier questions that shared it.
+fn origins_of(column: Size, rules: [Rule], cells: [Cell], earlier: [List<Size>]) -> List<Size> {
+  if cells[column] is :answered(_) | :missing { return [] }
+
+  is_ruled_out = cells[column] is :skipped | :off_path(_)
+  origins = path.deciding_columns(rules, cells, column).flat_map(at => match cells[at] {
+    :answered(_) | :missing => [at]
+    :unconfirmed(_) if is_ruled_out => [at]
+    else => earlier[at]
+  })
+
+  Set.of(origins).keys()
+}
+
+// An errand as the enumerator reads it. `question` has the name in the household's own version.
+pub data Item { key question: Text, group: Text, need: Need, note: Text }
+
+pub data Visit {
+  key position: Size,
+  household: Text,
+  version: Text,
+  place: Text?,
+  items: List<Item>,
+}
+
+// Lists the households to go back to, a place at a time. `waived` has the groups of the questions
+// that the supervisor says aren't worth the trip.
+pub fn plan(combined: Dataset, place: Question?, waived: [Text]) -> List<Visit> {
+  var found = List<Visit>()
+  for position, interview in combined.interviews {
+    items = items_for(combined, interview).filter(item => not waived.has(item.group))
+    if items.is_empty() { continue }
+    found.push(Visit {
+      position,
+      household: combined.label(interview),
+      version: combined.forms[interview.version].name,
+      place: if place is some(question) {
+        combined.cell(interview, question).answer()
+      } else {
+        none
+      },
+      items,
+    })
+  }
+
+  found.sorted_by(visit => place_order(visit.place))
+}
+
+// Ward 2 comes before ward 10, and households with no place come last.
+fn place_order(place: Text?) -> (Bool, Int, Text) {
+  name = place else return (true, 0, "")
+  (false, name.to_int() else Int.max_value(), words.key(name))
+}
+
+fn items_for(combined: Dataset, interview: Interview) -> List<Item> {
+  version = combined.forms[interview.version]
+  cells = combined.retraced(interview).cells
+  errands(version.rules, cells).filter_map(errand => {
+    // The household's id is the one column that isn't a question.
+    question =
+      try combined.questions.first_where(it => it.columns[interview.version] == errand.column)
+    note = note_for(errand, version, cells)
+    Item {
+      question: version.columns[errand.column],
+      group: question.group,
+      need: errand.need,
+      note,
+    }
+  })
+}
+
+fn note_for(errand: Errand, version: Form, cells: [Cell]) -> Text {
+  later = listed(errand.knock_ons.map(column => version.columns[column]))
+  answer = cells[errand.column].answer() else ""
+  match errand.need {
+    :ask if later.is_empty() => "It was left blank."
+    :ask => "It was left blank. The answer decides whether to ask {later}."
+    :clarify => "It says “{answer}”, which doesn't settle whether to ask {later}."
+    :recheck => "It says “{answer}”, and yet there's an answer for {later}."
+  }
+}
+
+const place_words = ["village", "गाउँ", "tole", "टोल", "ward", "वडा"]
+
+// Guesses which question says where a household is.
+pub fn likely_place(questions: [Question]) -> Question? {
+  for word in place_words {
+    if questions.first_where(it => words.has_phrase(it.name, word)) is some(found) { return found }
+  }
+
+  none
+}
