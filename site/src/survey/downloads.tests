@@ -1,0 +1,49 @@
+import ./helpers { farm_survey, make_form }
+
+fn lines(rows: [List<Text>]) -> List<Text> { rows.map(row => row.join("|")) }
+
+test "the dataset has each answer beside its status, and nothing in a blank" {
+  expect lines(dataset_rows(farm_survey())) == [
+    "household|version|goats|goats_status|ward|ward_status|farms|farms_status|land|land_status|crops|crops_status",
+    "A|V1||absent|1|answered|yes|answered|2|answered|rice|answered",
+    "B|V1||absent|1|answered|no|answered||skipped||skipped",
+    "C|V1||absent|2|answered|no|answered|0|off_path||skipped",
+    "D|V1||absent|2|answered||missing||undecided||undecided",
+    "E|V1||absent|2|answered|yes|answered||missing|maize|unconfirmed",
+    "F|V2|3|answered|1|answered|हो|answered|4|answered||absent",
+    "A|V2||missing||missing|yse|answered||undecided||absent",
+  ]
+}
+
+test "there's a reason for each of the 17 blanks and the 2 flagged answers" {
+  found = lines(reason_rows(farm_survey()))
+  expect found.size == 1 + 17 + 2
+  expect found.filter(line => line.starts_with("C|")) == [
+    "C|V1|goats||absent|V1 doesn't have this question.",
+    "C|V1|land|0|off_path|Shouldn't have been asked, because farms is “no”.",
+    "C|V1|crops||skipped|Not asked, because land should have been skipped.",
+  ]
+}
+
+test "the counts have a column for each status" {
+  expect lines(count_rows(farm_survey())) == [
+    "question|answered|skipped|absent|missing|undecided|off_path|unconfirmed|interviews",
+    "goats|1|0|5|1|0|0|0|7",
+    "ward|6|0|0|1|0|0|0|7",
+    "farms|6|0|0|1|0|0|0|7",
+    "land|2|1|0|1|2|1|0|7",
+    "crops|1|2|2|0|1|0|1|7",
+  ]
+}
+
+test "the visits have a row for each question" {
+  combined = Dataset([make_form(1, "id,ward,a\nA,4,")], [])
+  expect lines(visit_rows(visits.plan(combined, combined.questions[0], [])))
+    == ["place|household|version|task|question|note", "4|A|V1|Ask|a|It was left blank."]
+}
+
+test "a spreadsheet won't run an answer as a formula" {
+  file = as_csv([["-1", "a,b", ""], ["=1+1"]])
+  expect file.starts_with("\u{feff}")
+  expect csv.rows(file, ',') == [["-1", "a,b", ""], ["'=1+1"]]
+}
