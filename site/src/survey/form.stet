@@ -12,7 +12,7 @@ pub type Form {
   pub readonly id: Int,
   pub readonly name: Text,
   pub readonly columns: List<Text>,
-  pub readonly household_column: Size,
+  pub readonly household_column: Size?,
   pub readonly rules: List<Rule>,
   pub readonly interviews: List<Retraced>,
 }
@@ -22,7 +22,7 @@ pub fn Form.new(
   id: Int,
   name: Str,
   pasted: Sheet,
-  household_column: Size,
+  household_column: Size?,
   book: Rulebook,
   blank_marks: [Text],
 ) -> Form {
@@ -55,7 +55,12 @@ fn decode_values(take rule: Rule, book: Rulebook) -> Rule {
   rule
 }
 
-fn retrace_row(row: sheet.Row, household_column: Size, styles: [Style], rules: [Rule]) -> Retraced {
+fn retrace_row(
+  row: sheet.Row,
+  household_column: Size?,
+  styles: [Style],
+  rules: [Rule],
+) -> Retraced {
   claim result.cells.size == styles.size
 
   // From the pasted text to the cell, a blank stays a blank and an answer stays an answer.
@@ -66,7 +71,7 @@ fn retrace_row(row: sheet.Row, household_column: Size, styles: [Style], rules: [
   entries = List.filled_by(styles.size, column => styles[column].tidy(row.entries[column]))
   Retraced {
     line: row.line,
-    household: entries[household_column].answer else "",
+    household: if household_column is some(column) { entries[column].answer else "" } else { "" },
     entries,
     cells: path.retrace(rules, entries.map(entry => entry.answer)),
   }
@@ -76,7 +81,7 @@ fn retrace_row(row: sheet.Row, household_column: Size, styles: [Style], rules: [
 pub fn Form.questions(self) -> List<Size> {
   List
     .filled_by(@columns.size, column => Size(column))
-    .filter(column => column != @household_column)
+    .filter(column => some(column) != @household_column)
 }
 
 test "a rule sees answers after they're tidied, whether it names a code or its meaning" {

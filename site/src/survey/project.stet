@@ -1,0 +1,95 @@
+// All that the supervisor has pasted and chosen. It's what the page saves, and everything else is
+// worked out from it.
+import json { Json }
+import unicode
+import ./form { Form }
+import ./matching { Link }
+import ./rulebook { Rulebook }
+import ./sheet { Problem, Sheet }
+import ./tidy
+import ./words
+
+// A choice of a column or a question, which the page guesses at until the supervisor makes it.
+pub type Choice is Json = guess | nothing | named(Text)
+
+pub data Version is Json {
+  key id: Int,
+  name: Text,
+  export_text: Text = "",
+  rules_text: Text = "",
+  household_column: Choice = :guess,
+}
+
+pub data Project is Json {
+  versions: List<Version> = [],
+  next_id: Int = 1,
+  is_example: Bool = false,
+  blank_marks: Text = tidy.usual_blank_marks,
+  links: List<Link> = [],
+  kept_apart: List<(Text, Text)> = [],  // Pairs of groups that were suggested as a match in vain.
+  place: Choice = :guess,               // The group of the question that says where a household is.
+  waived: List<Text> = [],              // The groups of the questions that aren't worth a visit.
+}
+
+pub fn Project.blank() -> Project {
+  var project = Project {}
+  _ = project.add_version()
+  project
+}
+
+// Returns the new version's id.
+pub fn Project.add_version(edit self) -> Int {
+  var number = @versions.size + 1
+  while @versions.any(version => version.name == "Version {number}") { number += 1 }
+
+  @versions.push(Version { id: @next_id, name: "Version {number}" })
+  @next_id += 1
+  @next_id - 1
+}
+
+pub fn Project.remove_version(edit self, id: Int) {
+  @versions.retain(version => version.id != id)
+  @links.retain(link => link.form_id != id)
+  if @versions.is_empty() { _ = @add_version() }
+}
+
+pub fn Version.title(self) -> Text {
+  if @name.is_blank() { "Unnamed version {@id}" } else { unicode.trim(@name) }
+}
+
+pub fn Version.is_empty(self) -> Bool { @export_text.is_blank() and @rules_text.is_blank() }
+
+// How far a version could be read. One with a mistake in its rules has no form, since its skipped
+// questions would be called missing.
+pub type Reading = empty | bad_export(Problem) | bad_rules(Sheet, Rulebook) | ready(Sheet, Form)
+
+pub fn Version.reading(self, blank_marks: Str) -> Reading {
+  if @is_empty() { return :empty }
+  pasted = sheet.parse(@export_text) catch problem { return :bad_export(problem) }
+  book = rulebook.parse(@rules_text, pasted.columns)
+  if not book.problems.is_empty() { return :bad_rules(pasted, book) }
+
+  household_column = @find_household_column(pasted.columns)
+  :ready(pasted, Form(@id, @title(), pasted, household_column, book, tidy.blank_marks(blank_marks)))
+}
+
+pub fn Reading.form(self) -> Form? {
+  if self is :ready(_, version) { version } else { none }
+}
+
+pub fn Reading.has_mistake(self) -> Bool { self is :bad_export(_) | :bad_rules(_, _) }
+
+const usual_id_names = [
+  "hh id", "hhid", "hh no", "household id", "household no", "household", "घर नं", "घरधुरी नं", "id",
+]
+
+// A guess only goes by a usual name, so that a real question is never taken for an id.
+pub fn Version.find_household_column(self, columns: [Text]) -> Size? {
+  if @household_column == :nothing { return none }
+  if @household_column is :named(name) and columns.find(name) is some(chosen) { return chosen }
+  for usual in usual_id_names {
+    if columns.find_where(column => words.key(column) == usual) is some(found) { return found }
+  }
+
+  none
+}
