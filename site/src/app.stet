@@ -1,8 +1,25 @@
 // A cleanup for survey exports, which gives a reason for every blank.
+import widgets/dialog
 import widgets/tooltips
+import ./navigation
+import ./parts/notices { NoResults, Notices }
+import ./parts/sidebar { Sidebar }
 import ./stages/overview { Overview }
+import ./stages/paste { Paste }
+import ./workspace
 
 view Page() {
-  <main class="flow"><Overview/></main>
+  <div class="shell side">
+    <Sidebar/>
+    <main class="flow">
+      <Notices/>
+      match navigation.stage {
+        :paste => <Paste/>
+        _ if not workspace.has_results => <NoResults/>
+        :overview => <Overview/>
+      }
+    </main>
+  </div>
+  <dialog.ConfirmDialog/>
   <tooltips.Tooltips/>
 }

@@ -17,9 +17,12 @@ pub fn example() -> Project {
       Version { id: 3, name: "Version 3", export_text: third_export, rules_text: third_rules },
     ],
     next_id: 4,
-    is_example: true,
     links: [Link { form_id: 2, column: "गाउँ", group: "village" }],
   }
+}
+
+pub fn is_made_up(version: Version) -> Bool {
+  [first_export, second_export, third_export].has(version.export_text)
 }
 
 test "the example has no mistakes" {

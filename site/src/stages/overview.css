@@ -45,5 +45,8 @@
   background: color-mix(in oklab, var(--status-color) 13%, var(--card));
 }
 
+.explanation h2,
+.explanation p { margin: 0; }
+
 .explanation h2 { font: 600 1rem / 1.5 var(--font-sans); overflow-wrap: anywhere; }
 .explanation p { display: flex; flex-wrap: wrap; gap: 0 0.6rem; }

@@ -23,7 +23,6 @@ pub data Version is Json {
 pub data Project is Json {
   versions: List<Version> = [],
   next_id: Int = 1,
-  is_example: Bool = false,
   blank_marks: Text = tidy.usual_blank_marks,
   links: List<Link> = [],
   kept_apart: List<(Text, Text)> = [],  // Pairs of groups that were suggested as a match in vain.

@@ -1,0 +1,19 @@
+// Which stage is showing. It's in the query string, so Back works, and any static host will do.
+import router
+
+pub table Stage | label: Str {
+  overview      | "Overview"
+  paste         | "Paste exports"
+}
+
+pub live stage = Stage.from_name(router.query("stage") else "") else :overview
+
+// The id of the version that's open for pasting.
+pub var open_version: Int? = none
+
+pub fn go_to(next: Stage) { router.push("?stage={next.name}") }
+
+pub fn show_version(id: Int) {
+  @open_version = id
+  if @stage != :paste { go_to(:paste) }
+}

@@ -1,0 +1,120 @@
+import test_tabs { BrowserTab, css, open_tab, role }
+import ./helpers { farm_survey, open_with }
+
+with test_tabs
+
+fn open_blank() -> BrowserTab {
+  tab = open_tab("/")
+  tab.click("Use my own exports")
+  tab
+}
+
+fn go_to_overview(tab: BrowserTab) { tab.click(css("nav a", showing: "Overview")) }
+
+test "two versions are pasted, combined, and still there after a reload" {
+  tab = open_blank()
+  tab.type("Export text", farm_survey[0].0)
+  expect tab.is_visible("5 interviews and 4 questions")
+  expect tab.is_visible("With no rules, every blank in this version counts as missing.")
+  tab.type("Skip rules text", farm_survey[0].1)
+  expect tab.texts(css(".read-back p"))
+    == ["Ask land only if farms is yes.", "Ask crops only if land is more than 0."]
+
+  tab.click("Add a version")
+  expect tab.value("Export text") == "" and tab.value("Skip rules text") == ""
+  tab.type("Export text", farm_survey[1].0.replace(",", "\t"))
+  tab.type("Skip rules text", farm_survey[1].1)
+  tab.type("Name of this version", "Monsoon")
+  tab.reload()
+  expect tab.value("Export text") == farm_survey[0].0
+  go_to_overview(tab)
+  expect tab.texts(css(".legend strong")) == ["16", "4", "7", "4", "2", "1", "1"]
+  expect tab.texts(css(".band .band-title")) == ["Version 1", "Monsoon"]
+}
+
+test "there are no results while a version has a mistake, and the page leads to it" {
+  tab = open_with([farm_survey[0], (farm_survey[1].0, "\nskip land if farm = no")])
+  expect tab.texts(css("h1")) == ["V2 needs mending"]
+  tab.click("Show me the mistake")
+  expect tab.texts(role(:alert)) == ["Line 2: This export has no question called “farm”."]
+  tab.type("Skip rules text", farm_survey[1].1)
+  tab.back()
+  expect tab.texts(css("h1")) == ["17 blanks, each with a reason"]
+}
+
+test "an export's mistakes and short rows are pointed out" {
+  tab = open_blank()
+  tab.type("Export text", "id,crops\nA,rice,maize")
+  expect tab.has_text(role(:alert), "Line 2: This row has more answers than there are columns.")
+  tab.type("Export text", "id,crops\nA,rice\nB")
+  expect tab.has_text(
+    css(".alert.warning", showing: "early"),
+    "1 row stops early, starting with line 3.",
+  )
+}
+
+test "with nothing to combine, the page says what to do" {
+  tab = open_with([(each("", "id,farms", "id\nA"), "")])
+  expect tab.texts(css("h1")) == ["No answers yet"]
+  tab.click("Paste an export")
+  expect tab.texts(css("h1")) == ["Paste the exports"]
+}
+
+test "the supervisor says which column is the household's id" {
+  tab = open_with([("farms,house\nyes,K7", "")], address: "/?stage=paste")
+  expect tab.is_visible("1 interview and 2 questions")
+  tab.type("Column that identifies the household", "house")
+  expect tab.is_visible("1 interview and 1 question")
+  go_to_overview(tab)
+  expect tab.texts(css(".explanation h2")) == ["K7 · farms · “yes”"]
+}
+
+test "a file can be dropped in, unless it isn't text" {
+  tab = open_blank()
+  tab.add_file("ward.csv", "text/csv", "id,farms\nA,yes".bytes)
+  tab.add_file("ward.xlsx", "application/zip", [0x50, 0x4b, 0xff, 0xfe])
+  tab.drop_files(css(".drop-zone"), ["ward.csv"])
+  tab.drop_files(css(".drop-zone"), ["ward.xlsx"])
+  expect tab.has_text(role(:alert), "ward.xlsx isn't UTF-8 text.")
+  expect tab.is_visible("1 interview and 1 question")
+}
+
+test "pasted work is only erased after a yes" {
+  tab = open_with(farm_survey, address: "/?stage=paste")
+  tab.click(each("Remove this version", "Clear everything", "Load the example"))
+  tab.click("Cancel")
+  expect tab.texts(role(:tab)) == ["V1", "V2"]
+  tab.click("Remove this version")
+  tab.click("Remove")
+  expect tab.texts(role(:tab)) == ["V2"] and tab.value("Export text") == farm_survey[1].0
+  tab.click("Clear everything")
+  tab.click("Erase")
+  expect tab.texts(role(:tab)) == ["Version 1"] and tab.value("Export text") == ""
+}
+
+test "made-up interviews aren't left among real ones unnoticed" {
+  tab = open_tab("/?stage=paste")
+  tab.type("Export text", "id,farms\nA,yes")
+  expect tab.is_visible("There are still made-up interviews in Version 2 and Version 3.")
+}
+
+test "two tabs can each change a version without undoing the other" {
+  first = open_with(farm_survey, address: "/?stage=paste")
+  second = open_tab("/?stage=paste")
+  first.type("Export text", "id,farms,land\nZ,no,")
+  second.type("Skip rules text", "ask land if farms = yes")
+  for tab in [first, second] {
+    expect tab.value("Export text") == "id,farms,land\nZ,no,"
+    expect tab.value("Skip rules text") == "ask land if farms = yes"
+  }
+}
+
+test "if the browser can't save, the page says so and goes on working" {
+  tab = open_blank()
+  tab.set_storage_full(true)
+  tab.type("Export text", farm_survey[0].0)
+  tab.type("Skip rules text", farm_survey[0].1)
+  expect tab.has_text(role(:alert), "couldn't save")
+  go_to_overview(tab)
+  expect tab.texts(css("h1")) == ["7 blanks, each with a reason"]
+}

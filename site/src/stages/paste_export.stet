@@ -1,0 +1,99 @@
+// The field for a version's export, and what was found in it.
+import icons { Icon }
+import uploads
+import extra/code_view { CodeField }
+import ../parts/problems { Problems, marks_for }
+import ../survey/project { Choice, Reading, Version }
+import ../survey/sheet { Problem, Sheet }
+import ../workspace
+
+pub view ExportPanel(version: Version, reading: Reading) {
+  var text = version.export_text
+  var file_problem: Text? = none
+
+  live problems: List<Problem> = if reading is :bad_export(problem) { [problem] } else { [] }
+
+  task save {
+    restart on @text
+
+    typed = copy @text
+    if typed != version.export_text {
+      @file_problem = none
+      workspace.change_version(version.id, it => it.export_text = typed)
+    }
+  }
+
+  action open(files: List<File>) {
+    restart if running
+
+    [file] = files else {
+      @file_problem = "Open one file at a time, each in a version of its own."
+      return
+    }
+
+    match await Files.read_text(file) {
+      some(contents) => (@text, @file_problem) = (contents, none)
+      none => @file_problem = "{Files.name(file)} isn't UTF-8 text. Save it as “CSV UTF-8”, or copy its cells and paste them."
+    }
+  }
+
+  <uploads.DropZone class="card stack" on.files={open(value)}>
+    <div class="row">
+      <h2>"Export"</h2>
+      <uploads.FileButton
+        class="small end"
+        accept=".csv,.tsv,.txt"
+        multiple={false}
+        on.files={open(value)}
+      >
+        <Icon name={icons.folder_open}/>"Open a file"
+      </uploads.FileButton>
+    </div>
+    <CodeField
+      aria-label="Export text"
+      placeholder="Paste a CSV, or cells from a spreadsheet."
+      marks={marks_for(@problems, version.export_text)}
+      value={edit @text}
+    />
+    if @file_problem is some(message) { <p class="alert danger" role="alert">{message}</p> }
+    match reading {
+      :empty => <p class="muted">
+        "The first row names the questions, in the order that they're asked. Each later row is an interview."
+      </p>
+      :bad_export(_) => <Problems problems={@problems}/>
+      :bad_rules(found, _) | :ready(found, _) => <Findings version={version} found={found}/>
+    }
+  </uploads.DropZone>
+}
+
+view Findings(version: Version, found: Sheet) {
+  live household_column = version.find_household_column(found.columns)
+  live short_lines = found.rows.filter(row => row.was_short).map(row => "{row.line}")
+
+  fn choose_household_column(name: Text) {
+    choice: Choice = if name.is_empty() { :nothing } else { :named(name) }
+    workspace.change_version(version.id, it => it.household_column = choice)
+  }
+
+  questions = found.columns.size - (if @household_column is none { 0 } else { 1 })
+
+  <p class="status success">
+    "{found.rows.size.with_noun("interview", "interviews")} and {questions.with_noun("question", "questions")}"
+  </p>
+  if @short_lines.first() is some(first) {
+    <p class="alert warning">
+      "{@short_lines.size.with_noun("row stops", "rows stop")} early, starting with line {first}. "
+      "The rest of such a row is read as blank."
+    </p>
+  }
+  <label>
+    "Column that identifies the household"
+    <select
+      value={@household_column.map(column => found.columns[column]) else ""}
+      on.change={choose_household_column(value)}
+    >
+      <option value="">"None"</option>
+      for name in found.columns { <option value={name}>{name}</option> }
+    </select>
+  </label>
+}

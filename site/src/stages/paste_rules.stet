@@ -1,0 +1,73 @@
+// The field for a version's skip rules, and how each one was understood.
+import extra/code_view { CodeField }
+import ../parts/problems { Problems, marks_for }
+import ../survey/form { Form }
+import ../survey/project { Reading, Version }
+import ../survey/reasons
+import ../survey/sheet { Problem }
+import ../workspace
+
+pub view RulesPanel(version: Version, reading: Reading) {
+  var text = version.rules_text
+
+  live problems: List<Problem> = if reading is :bad_rules(_, book) { book.problems } else { [] }
+
+  task save {
+    restart on @text
+
+    typed = copy @text
+    if typed != version.rules_text {
+      workspace.change_version(version.id, it => it.rules_text = typed)
+    }
+  }
+
+  <div class="card stack">
+    <h2>"Skip rules"</h2>
+    <CodeField
+      aria-label="Skip rules text"
+      placeholder="ask crops if farms = yes"
+      marks={marks_for(@problems, version.rules_text)}
+      value={edit @text}
+    />
+    <Problems problems={@problems}/>
+    if reading is :ready(_, understood) { <ReadBack version={understood}/> }
+    <Help is_open={version.is_empty()}/>
+  </div>
+}
+
+view ReadBack(version: Form) {
+  if version.rules.is_empty() {
+    <p class="alert warning">"With no rules, every blank in this version counts as missing."</p>
+  }
+  <ul class="read-back">
+    for rule in version.rules key rule.line {
+      <li><p>{reasons.describe_rule(rule, version.columns)}</p></li>
+    }
+  </ul>
+}
+
+const examples = [
+  ("ask crops if farms = yes", "A question that's only sometimes asked."),
+  ("skip land to harvest, goats if farms = no", "A run of questions, and a list."),
+  ("ask fees if children > 0 and school != public", "Also <, >=, <= and “or”."),
+  ("ask rice_kg if crops has rice", "One of several choices."),
+  ("in farms, toilet: 1 means yes, 2 means no", "Codes that stand for answers."),
+]
+
+view Help(is_open: Bool) {
+  var was_open_at_first = is_open
+
+  <details open={@was_open_at_first}>
+    <summary>"How to write rules"</summary>
+    <dl class="help">
+      for (rule, meaning) in examples key rule {
+        <dt><code>{rule}</code></dt>
+        <dd>{meaning}</dd>
+      }
+    </dl>
+    <p class="muted">
+      "Write one on each line. A question with several rules is asked only if they all allow it. "
+      "A condition about a skipped question is never met, so it doesn't count as a no or a zero."
+    </p>
+  </details>
+}
