@@ -53,6 +53,11 @@ test "an export's mistakes and short rows are pointed out" {
   )
 }
 
+test "a rule that doesn't fit the answers gets a warning" {
+  tab = open_with([(farm_survey[0].0, "ask crops if farms = yse")], address: "/?stage=paste")
+  expect tab.texts(css(".read-back small")) == ["No answer to farms is “yse”. Check its spelling."]
+}
+
 test "with nothing to combine, the page says what to do" {
   tab = open_with([(each("", "id,farms", "id\nA"), "")])
   expect tab.texts(css("h1")) == ["No answers yet"]

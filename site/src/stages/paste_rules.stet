@@ -1,6 +1,7 @@
 // The field for a version's skip rules, and how each one was understood.
 import extra/code_view { CodeField }
 import ../parts/problems { Problems, marks_for }
+import ../survey/doubts
 import ../survey/form { Form }
 import ../survey/project { Reading, Version }
 import ../survey/reasons
@@ -41,7 +42,10 @@ view ReadBack(version: Form) {
   }
   <ul class="read-back">
     for rule in version.rules key rule.line {
-      <li><p>{reasons.describe_rule(rule, version.columns)}</p></li>
+      <li>
+        <p>{reasons.describe_rule(rule, version.columns)}</p>
+        for doubt in doubts.about(rule, version) { <small class="warning">{doubt}</small> }
+      </li>
     }
   </ul>
 }
