@@ -1,0 +1,106 @@
+// Finds questions that may have been renamed between versions. They're only ever suggested, since
+// two that look alike can differ, as rice in kilograms and rice in muri do.
+import ./dataset { Dataset }
+import ./header
+import ./matching { Question }
+import ./words
+
+pub type Evidence = similar_names | same_place
+
+pub data Suggestion { earlier: Question, later: Question, evidence: Evidence }
+
+pub fn Suggestion.groups(self) -> (Text, Text) { (@earlier.group, @later.group) }
+
+type Kind = yes_or_no | number | other
+
+// What's compared of a question that some version lacks. `follows` has the groups of the questions
+// that come just before it, and none for a version that begins with it.
+data Profile {
+  question: Question,
+  kind: Kind?,
+  letter_pairs: Set<(Char, Char)>,
+  follows: List<Text?>,
+}
+
+// Names count as similar if they share at least this many of their letter pairs, in percent.
+const similar_percent = 40
+
+// No question is in more than one suggestion, and the likeliest pairs are taken first.
+pub fn find(combined: Dataset, kept_apart: [(Text, Text)]) -> List<Suggestion> {
+  profiles = combined.questions.filter(it => it.columns.has(none)).map(it => profile(it, combined))
+  var ranked = List<(Int, Suggestion)>()
+  for a in profiles {
+    for b in profiles {
+      (score, evidence) = compare(a, b) else continue
+      ranked.push((score, Suggestion { earlier: a.question, later: b.question, evidence }))
+    }
+  }
+
+  var found = List<Suggestion>(), used = Set<Text>()
+  for (_, suggestion) in ranked.sorted_by(it => -it.0) {
+    (earlier, later) = suggestion.groups()
+    if kept_apart.has((earlier, later)) or used.has(earlier) or used.has(later) { continue }
+    used.add(earlier)
+    used.add(later)
+    found.push(suggestion)
+  }
+
+  found
+}
+
+fn compare(earlier: Profile, later: Profile) -> (Int, Evidence)? {
+  if not could_join(earlier.question, later.question) { return none }
+  if earlier.kind is not none and later.kind is not none and earlier.kind != later.kind {
+    return none
+  }
+
+  shared = earlier.letter_pairs.keys().count(pair => later.letter_pairs.has(pair))
+  percent = 200 * shared / max(1, earlier.letter_pairs.size + later.letter_pairs.size)
+  if percent >= similar_percent { return (percent, :similar_names) }
+  if earlier.follows.any(group => later.follows.has(group)) { return (percent, :same_place) }
+
+  none
+}
+
+// Two questions that one version both has can't be the same.
+fn could_join(earlier: Question, later: Question) -> Bool {
+  var has_begun = false
+  for version, column in earlier.columns {
+    if column is not none { has_begun = true }
+    if later.columns[version] is not none and (column is not none or not has_begun) { return false }
+  }
+
+  true
+}
+
+fn profile(question: Question, combined: Dataset) -> Profile {
+  letters = " {header.topic(question.name)} ".chars.list()
+  var follows = List<Text?>()
+  for version, column in question.columns {
+    if column is some(at) { follows.push(group_before(at, version, combined)) }
+  }
+
+  Profile {
+    question,
+    kind: usual_kind(combined.cells(question).filter_map(it => it.answer())),
+    letter_pairs: Set.of(List.filled_by(letters.size - 1, at => (letters[at], letters[at + 1]))),
+    follows,
+  }
+}
+
+fn group_before(column: Size, version: Size, combined: Dataset) -> Text? {
+  if column == 0 { return none }
+
+  combined.questions.first_where(it => it.columns[version] == column - 1)?.group
+}
+
+fn usual_kind(answers: [Text]) -> Kind? {
+  if answers.is_empty() { return none }
+  if answers.count(it => words.yes_or_no(it) is not none) * 2 > answers.size { return :yes_or_no }
+
+  if answers.count(it => words.number(it) is not none) * 2 > answers.size {
+    :number
+  } else {
+    :other
+  }
+}
