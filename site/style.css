@@ -7,14 +7,17 @@
   --font-size: 15px;
   --font-heading: "Iowan Old Style", Charter, Georgia, "Noto Serif", serif;
   --paper: light-dark(#faf7f1, #171513);
+  --answered: light-dark(#7fb0a8, #47807a);
   --bottom-bar: 0rem;
 }
 
 body { background: var(--paper); }
 
+main > * { margin-block: 0 1.1rem; }
+
 h1 { font-size: 2rem; font-weight: 600; letter-spacing: -0.015em; }
 
-[data-status="answered"] { --status-color: light-dark(#7fb0a8, #47807a); }
+[data-status="answered"] { --status-color: var(--answered); }
 [data-status="skipped"] { --status-color: light-dark(#8c96a3, #78828f); }
 [data-status="absent"] { --status-color: light-dark(#c2b8a5, #5f584c); }
 [data-status="missing"] { --status-color: light-dark(#d01f3c, #ff6b7f); }

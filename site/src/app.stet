@@ -6,6 +6,7 @@ import ./parts/notices { NoResults, Notices }
 import ./parts/sidebar { Sidebar }
 import ./stages/overview { Overview }
 import ./stages/paste { Paste }
+import ./stages/match_questions { MatchQuestions }
 import ./workspace
 
 view Page() {
@@ -17,6 +18,7 @@ view Page() {
         :paste => <Paste/>
         _ if not workspace.has_results => <NoResults/>
         :overview => <Overview/>
+        :match_questions => <MatchQuestions/>
       }
     </main>
   </div>

@@ -1,9 +1,10 @@
 // Which stage is showing. It's in the query string, so Back works, and any static host will do.
 import router
 
-pub table Stage | label: Str {
-  overview      | "Overview"
-  paste         | "Paste exports"
+pub table Stage   | label: Str {
+  overview        | "Overview"
+  paste           | "Paste exports"
+  match_questions | "Match questions"
 }
 
 pub live stage = Stage.from_name(router.query("stage") else "") else :overview

@@ -1,8 +1,12 @@
 // The supervisor's project, which is saved in the browser, and all that follows from it.
 import storage
+import widgets/dialog
 import ./sample/sample
 import ./survey/dataset { Dataset }
+import ./survey/form { Form }
+import ./survey/matching { Question }
 import ./survey/project { Project, Version }
+import ./survey/suggestions { Suggestion }
 
 // This goes up whenever the project is replaced, so that fields which hold a copy start over.
 pub var generation = 0
@@ -21,10 +25,13 @@ pub live has_save_failed = @saved.has_failed
 pub live versions = @current.versions
 pub live blank_marks = @current.blank_marks
 live links = @current.links
+live kept_apart = @current.kept_apart
 
 pub live readings = @versions.map(version => version.reading(@blank_marks))
 pub live combined = Dataset(@readings.filter_map(reading => reading.form()), @links)
 pub live totals = @combined.tally_everything()
+pub live suggested = suggestions.find(@combined, @kept_apart)
+pub live has_own_matches = not (@links.is_empty() and @kept_apart.is_empty())
 
 // Results that left a version out would look complete, so there are none until it's mended.
 pub live unmended: Version? = @readings.find_where(it => it.has_mistake()).map(at => @versions[at])
@@ -46,4 +53,33 @@ pub fn change_version(id: Int, change: pure fn(edit Version)) {
       change(edit found)
     }
   })
+}
+
+// Makes `column` the one that `version` has for `question`, or leaves it with none.
+pub fn choose_column(question: Question, version: Form, column: Size?) {
+  @saved.change(it => match column {
+    some(chosen) => matching.link(edit it.links, question, version, chosen)
+    none => matching.unlink(edit it.links, question, version)
+  })
+}
+
+pub fn join(suggestion: Suggestion) {
+  forms = copy @combined.forms
+  @saved.change(it => matching.join(edit it.links, suggestion.earlier, suggestion.later, forms))
+}
+
+pub fn keep_apart(suggestion: Suggestion) {
+  @saved.change(it => it.kept_apart.push(suggestion.groups()))
+}
+
+pub action reset_matches() {
+  skip if running
+
+  question = "Forget the matches that you've chosen?"
+  if await dialog.confirm(question, accept: "Forget them", is_destructive: true) {
+    @saved.change(it => {
+      it.links.clear()
+      it.kept_apart.clear()
+    })
+  }
 }

@@ -42,5 +42,11 @@ view Standing(stage: Stage) {
     :paste => "{workspace.combined.interviews.size.with_noun("interview", "interviews")}"
     _ if not workspace.has_results => ""
     :overview => "{workspace.totals.blanks().with_noun("blank", "blanks")}"
+    :match_questions => {
+      "{workspace.combined.questions.size.with_noun("question", "questions")}"
+      if not workspace.suggested.is_empty() {
+        <span class="warning">", {workspace.suggested.size} to check"</span>
+      }
+    }
   }
 }

@@ -53,6 +53,8 @@ fn apart_from(group: Str, version: Form, column: Size) -> Text {
   "{group}/{version.id}/{version.columns[column]}"
 }
 
+pub fn Question.was_set_apart(self) -> Bool { @group.has('/') }
+
 // A question takes its name from the first version that has it. If two would have the same name,
 // the later version's gets that version's name too.
 fn unique_names(lines: [Line], forms: [Form]) -> List<Text> {
@@ -85,4 +87,11 @@ pub fn unlink(edit links: List<Link>, question: Question, version: Form) {
     wishes(version, links).first_where(it => it.group == question.group)?.column else return
   group = first_free(apart_from(question.group, version, namesake), version, namesake, links)
   links.push(Link { form_id: version.id, column: version.columns[namesake], group })
+}
+
+// Moves all of `later`'s columns to `earlier`.
+pub fn join(edit links: List<Link>, earlier: Question, later: Question, forms: [Form]) {
+  for index, version in forms {
+    if later.columns[index] is some(column) { link(edit links, earlier, version, column) }
+  }
 }

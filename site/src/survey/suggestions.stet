@@ -27,7 +27,8 @@ const similar_percent = 40
 
 // No question is in more than one suggestion, and the likeliest pairs are taken first.
 pub fn find(combined: Dataset, kept_apart: [(Text, Text)]) -> List<Suggestion> {
-  profiles = combined.questions.filter(it => it.columns.has(none)).map(it => profile(it, combined))
+  candidates = combined.questions.filter(it => it.columns.has(none) and not it.was_set_apart())
+  profiles = candidates.map(it => profile(it, combined))
   var ranked = List<(Int, Suggestion)>()
   for a in profiles {
     for b in profiles {
@@ -57,10 +58,17 @@ fn compare(earlier: Profile, later: Profile) -> (Int, Evidence)? {
   shared = earlier.letter_pairs.keys().count(pair => later.letter_pairs.has(pair))
   percent = 200 * shared / max(1, earlier.letter_pairs.size + later.letter_pairs.size)
   if percent >= similar_percent { return (percent, :similar_names) }
-  if earlier.follows.any(group => later.follows.has(group)) { return (percent, :same_place) }
+
+  // A name in English and one in Nepali have no letters in common, so their places have to do.
+  is_translated = is_english(earlier.question.name) != is_english(later.question.name)
+  if is_translated and earlier.follows.any(group => later.follows.has(group)) {
+    return (0, :same_place)
+  }
 
   none
 }
+
+fn is_english(name: Str) -> Bool { header.topic(name).bytes.all(byte => byte < 128) }
 
 // Two questions that one version both has can't be the same.
 fn could_join(earlier: Question, later: Question) -> Bool {

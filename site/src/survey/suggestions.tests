@@ -13,6 +13,7 @@ test "a similar name is suggested wherever it is, and only the most similar" {
 test "a name in another language is suggested by its place" {
   expect suggested("id,a,farms\n1,x,yes", "id,a,खेती\n1,x,छ") == ["farms~खेती same_place"]
   expect suggested("id,a,farms\n1,x,yes", "id,खेती,a\n1,छ,x").is_empty()
+  expect suggested("id,a,farms\n1,x,yes", "id,a,toilet\n1,x,no").is_empty()
 }
 
 test "questions with different kinds of answer, or in one version, aren't suggested" {

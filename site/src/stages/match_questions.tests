@@ -1,0 +1,52 @@
+import test_tabs { BrowserTab, css, open_tab }
+import ./helpers { open_with }
+
+with test_tabs
+
+const address = "/?stage=match_questions"
+
+fn questions(tab: BrowserTab) -> List<Text> { tab.texts(css("tbody b")) }
+
+test "a suggestion changes nothing until it's accepted, and isn't asked again once answered" {
+  tab = open_tab(address)
+  expect tab.texts(css(".pair b")) == ["rice_kg", "Q9_rice_muri", "goats", "Q11_goat_count"]
+  expect tab.texts(css(".pair small"))[..2] == ["640 · 900 · 1200 · 520 · 750", "14 · 22 · 30 · 9"]
+  expect tab.value("goats in Version 3") == "" and questions(tab).size == 16
+  tab.click("Join goats and Q11_goat_count")
+  tab.click("Keep rice_kg and Q9_rice_muri apart")
+  tab.reload()
+  expect tab.count(css(".pair")) == 0 and questions(tab).size == 15
+  expect tab.value("goats in Version 3") == "Q11_goat_count"
+  expect tab.value("rice_kg in Version 3") == ""
+
+  // All 36 interviews had one of the two questions marked as not in their version.
+  tab.visit("/")
+  expect tab.texts(css(".legend strong")) == ["336", "95", "94", "5", "6", "3", "1"]
+}
+
+test "renumbered questions are matched by hand, and the column that's displaced is kept" {
+  tab = open_with([("id,q1,q2\nA,yes,4", ""), ("id,q1,q2\nB,7,no", "")], address: address)
+  tab.type("q1 in V2", "q2")
+  expect questions(tab) == ["q1 (V2)", "q1", "q2"]
+  tab.type("q2 in V2", "q1")
+  expect questions(tab) == ["q1", "q2"]
+  expect tab.value("q1 in V2") == "q2" and tab.value("q2 in V2") == "q1"
+  tab.visit("/")
+  tab.click("B, q2: Answered")
+  expect tab.texts(css(".explanation h2")) == ["B · q2 · “7”"]
+}
+
+test "a wrong match can be parted, and all such choices forgotten" {
+  tab = open_with([("id,land\nA,4", ""), ("id,land\nB,80", "")], address: address)
+  expect tab.is_disabled("Match by name only")
+  tab.type("land in V2", "not in this version")
+  expect questions(tab) == ["land", "land (V2)"] and tab.count(css(".pair")) == 0
+  tab.click("Match by name only")
+  tab.click("Forget them")
+  expect questions(tab) == ["land"]
+}
+
+test "a question's only column can't be thrown away" {
+  tab = open_with([("id,land\nA,4", "")], address: address)
+  expect tab.texts(css("tbody option:not([disabled])")) == ["land"]
+}
