@@ -7,6 +7,7 @@ import ./parts/sidebar { Sidebar }
 import ./stages/overview { Overview }
 import ./stages/paste { Paste }
 import ./stages/match_questions { MatchQuestions }
+import ./stages/unify_digits { UnifyDigits }
 import ./workspace
 
 view Page() {
@@ -19,6 +20,7 @@ view Page() {
         _ if not workspace.has_results => <NoResults/>
         :overview => <Overview/>
         :match_questions => <MatchQuestions/>
+        :unify_digits => <UnifyDigits/>
       }
     </main>
   </div>

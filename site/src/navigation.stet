@@ -5,6 +5,7 @@ pub table Stage   | label: Str {
   overview        | "Overview"
   paste           | "Paste exports"
   match_questions | "Match questions"
+  unify_digits    | "Unify digits"
 }
 
 pub live stage = Stage.from_name(router.query("stage") else "") else :overview

@@ -2,6 +2,7 @@
 import storage
 import widgets/dialog
 import ./sample/sample
+import ./survey/changes
 import ./survey/dataset { Dataset }
 import ./survey/form { Form }
 import ./survey/matching { Question }
@@ -30,6 +31,7 @@ live kept_apart = @current.kept_apart
 pub live readings = @versions.map(version => version.reading(@blank_marks))
 pub live combined = Dataset(@readings.filter_map(reading => reading.form()), @links)
 pub live totals = @combined.tally_everything()
+pub live rewrites = changes.list(@combined)
 pub live suggested = suggestions.find(@combined, @kept_apart)
 pub live has_own_matches = not (@links.is_empty() and @kept_apart.is_empty())
 
@@ -83,3 +85,5 @@ pub action reset_matches() {
     })
   }
 }
+
+pub fn set_blank_marks(marks: Text) { @saved.change(it => it.blank_marks = marks) }

@@ -48,5 +48,6 @@ view Standing(stage: Stage) {
         <span class="warning">", {workspace.suggested.size} to check"</span>
       }
     }
+    :unify_digits => "{workspace.rewrites.sum(it => it.times).with_noun("entry", "entries")} tidied"
   }
 }

@@ -1,0 +1,29 @@
+import test_tabs { css }
+import ./helpers { open_with }
+
+with test_tabs
+
+const address = "/?stage=unify_digits"
+
+test "each change is listed once, with how often it was made" {
+  export_text = "id,size,farms,water\nA,१२,हो,1\nB,१२,no,NA\nC,0,छैन,१\nD,४.५,yes,tap"
+  tab = open_with([(export_text, "in water: 1 means well")], address: address)
+  expect tab.texts(css(".stats dd")) == ["3", "2", "2", "1"]
+  expect tab.texts(css("tbody td")).chunks(5).list().map(row => row.join("|")) == [
+    "size|१२|12|Devanagari digits|2",
+    "size|४.५|4.5|Devanagari digits|1",
+    "farms|हो|yes|Words for yes and no|1",
+    "farms|छैन|no|Words for yes and no|1",
+    "water|1|well|Codes|1",
+    "water|१|well|Codes|1",
+    "water|NA|a blank|Marks for a blank|1",
+  ]
+}
+
+test "the supervisor decides which marks are blanks" {
+  tab = open_with([("id,size\nA,-99\nB,4", "")], address: address)
+  expect tab.is_visible("Every entry was read just as it was written.")
+  tab.type(css(".marks input"), "-99")
+  tab.click(css("nav a", showing: "Overview"))
+  expect tab.is_visible("A, size: Missing") and tab.is_visible("B, size: Answered")
+}
