@@ -8,6 +8,7 @@ import ./stages/overview { Overview }
 import ./stages/paste { Paste }
 import ./stages/match_questions { MatchQuestions }
 import ./stages/unify_digits { UnifyDigits }
+import ./stages/retrace_paths { RetracePaths }
 import ./workspace
 
 view Page() {
@@ -21,6 +22,7 @@ view Page() {
         :overview => <Overview/>
         :match_questions => <MatchQuestions/>
         :unify_digits => <UnifyDigits/>
+        :retrace_paths => <RetracePaths/>
       }
     </main>
   </div>

@@ -6,6 +6,7 @@ pub table Stage   | label: Str {
   paste           | "Paste exports"
   match_questions | "Match questions"
   unify_digits    | "Unify digits"
+  retrace_paths   | "Retrace paths"
 }
 
 pub live stage = Stage.from_name(router.query("stage") else "") else :overview
@@ -13,9 +14,19 @@ pub live stage = Stage.from_name(router.query("stage") else "") else :overview
 // The id of the version that's open for pasting.
 pub var open_version: Int? = none
 
-pub fn go_to(next: Stage) { router.push("?stage={next.name}") }
+// The position of the interview whose path is drawn.
+pub var open_interview: Int? = none
+
+pub fn go_to(next: Stage) {
+  if @stage != next { router.push("?stage={next.name}") }
+}
 
 pub fn show_version(id: Int) {
   @open_version = id
-  if @stage != :paste { go_to(:paste) }
+  go_to(:paste)
+}
+
+pub fn show_interview(position: Int) {
+  @open_interview = position
+  go_to(:retrace_paths)
 }

@@ -32,6 +32,7 @@ pub live readings = @versions.map(version => version.reading(@blank_marks))
 pub live combined = Dataset(@readings.filter_map(reading => reading.form()), @links)
 pub live totals = @combined.tally_everything()
 pub live rewrites = changes.list(@combined)
+pub live troubles = @combined.interviews.map(interview => @combined.troubles(interview))
 pub live suggested = suggestions.find(@combined, @kept_apart)
 pub live has_own_matches = not (@links.is_empty() and @kept_apart.is_empty())
 

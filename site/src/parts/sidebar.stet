@@ -49,5 +49,6 @@ view Standing(stage: Stage) {
       }
     }
     :unify_digits => "{workspace.rewrites.sum(it => it.times).with_noun("entry", "entries")} tidied"
+    :retrace_paths => "{workspace.troubles.count(found => not found.is_empty())} with trouble"
   }
 }

@@ -45,6 +45,8 @@
   background: color-mix(in oklab, var(--status-color) 13%, var(--card));
 }
 
+.explanation button { background: var(--card); }
+
 .explanation h2,
 .explanation p { margin: 0; }
 

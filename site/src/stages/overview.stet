@@ -1,4 +1,5 @@
 // The first screen, which shows what became of every cell and explains any one of them.
+import ../navigation
 import ../parts/status { Mark, StatusLabel }
 import ../survey/cell { Status }
 import ../survey/dataset { Dataset }
@@ -96,5 +97,6 @@ view Explanation(combined: Dataset, spot: Spot) {
         <span>{reasons.explain(combined, interview, question)}</span>
       </p>
     </div>
+    <button on.click={navigation.show_interview(spot.interview)}>"Retrace this interview"</button>
   </div>
 }

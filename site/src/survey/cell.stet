@@ -23,6 +23,8 @@ pub table Status | label: Str        | meaning: Str {
   unconfirmed    | "Unconfirmed"     | "Answered, but the answer that decides it is missing or unclear."
 }
 
+pub fn Status.is_trouble(self) -> Bool { self is :missing | :undecided | :off_path | :unconfirmed }
+
 pub fn Cell.status(self) -> Status {
   match self {
     :answered(_) => :answered

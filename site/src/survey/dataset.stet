@@ -60,6 +60,12 @@ pub fn Dataset.tally_everything(self) -> Tally {
   tally_of(@questions.flat_map(question => @cells(question)))
 }
 
+// Returns the kinds of trouble that an interview has, each once.
+pub fn Dataset.troubles(self, interview: Interview) -> List<Status> {
+  found = @questions.map(question => @cell(interview, question).status())
+  Status.all.filter(status => status.is_trouble() and found.has(status))
+}
+
 // Returns the household's id, or says where the interview is if it has none.
 pub fn Dataset.label(self, interview: Interview) -> Text {
   found = @retraced(interview)

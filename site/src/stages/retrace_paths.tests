@@ -1,0 +1,45 @@
+import test_tabs { BrowserTab, css, open_tab }
+import ./helpers { farm_survey, open_with }
+
+with test_tabs
+
+const address = "/?stage=retrace_paths"
+
+fn households(tab: BrowserTab) -> List<Text> { tab.texts(css(".picker li b")) }
+
+test "the first interview with trouble is open, with its skipped questions beside the line" {
+  tab = open_with(farm_survey, address: address)
+  expect tab.texts(css("article h2")) == ["C"] and tab.is_visible("V1, line 4 of its export")
+  expect tab.texts(css(".trail .answer b")) == ["2", "no", "0"]
+  expect tab.texts(css(".beside .question")) == ["land", "crops"]
+  expect tab.texts(css(".trouble .reason"))
+    == ["Off the path. Shouldn't have been asked, because farms is “no”."]
+  expect tab.is_visible("Not in this version: goats.")
+}
+
+test "an interview shows what was written, where that was changed" {
+  tab = open_with(farm_survey, address: address)
+  tab.click("F, V2")
+  expect tab.texts(css(".trail .answer"))
+    == ["1 written १", "yes written हो", "4 written ४", "3 written ३"]
+  expect tab.count(css(".beside")) == 0
+  tab.click("D, V1")
+  expect tab.texts(css(".unsure .question")) == ["land", "crops"]
+}
+
+test "the list can be narrowed, in either script's digits" {
+  tab = open_tab(address)
+  tab.click("Only those with trouble")
+  expect households(tab) == ["H04", "H06", "H09", "H16", "H17", "H20", "H28", "H30"]
+  tab.type("Find a household", "१")
+  expect households(tab) == ["H16", "H17"]
+  tab.type("Find a household", "zz")
+  expect tab.is_visible("No interview fits.")
+}
+
+test "a mark on the overview leads to its interview" {
+  tab = open_with(farm_survey)
+  tab.click("E, land: Missing")
+  tab.click("Retrace this interview")
+  expect tab.texts(css("article h2")) == ["E"]
+}
