@@ -9,6 +9,7 @@ import ./stages/paste { Paste }
 import ./stages/match_questions { MatchQuestions }
 import ./stages/unify_digits { UnifyDigits }
 import ./stages/retrace_paths { RetracePaths }
+import ./stages/results { Results }
 import ./workspace
 
 view Page() {
@@ -23,6 +24,7 @@ view Page() {
         :match_questions => <MatchQuestions/>
         :unify_digits => <UnifyDigits/>
         :retrace_paths => <RetracePaths/>
+        :results => <Results/>
       }
     </main>
   </div>

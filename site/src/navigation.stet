@@ -7,6 +7,7 @@ pub table Stage   | label: Str {
   match_questions | "Match questions"
   unify_digits    | "Unify digits"
   retrace_paths   | "Retrace paths"
+  results         | "Dataset"
 }
 
 pub live stage = Stage.from_name(router.query("stage") else "") else :overview

@@ -1,4 +1,5 @@
 // Every version's interviews, under one list of questions.
+import fields
 import ./cell { Cell, Status }
 import ./form { Form, Retraced }
 import ./matching { Link, Question }
@@ -90,6 +91,8 @@ pub data Tally {
   off_path: Int,
   unconfirmed: Int,
 }
+
+pub Tally is fields.Fields
 
 pub fn Tally.count(self, status: Status) -> Int {
   match status {

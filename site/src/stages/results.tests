@@ -1,0 +1,72 @@
+import csv
+import test_tabs { BrowserTab, css }
+import ../survey/cell { Status }
+import ./helpers { farm_survey, open_with }
+
+with test_tabs
+
+const address = "/?stage=results"
+
+fn table_rows(tab: BrowserTab, width: Int) -> List<Text> {
+  tab.texts(css("tbody td")).chunks(width).list().map(row => row.join("|"))
+}
+
+fn downloaded(tab: BrowserTab, name: Str) -> List<Text> {
+  file = tab.downloads().first_where(it => it.name == name)?.text() else panic("there's no {name}")
+  csv.rows(file, ',').map(row => row.join("|"))
+}
+
+test "the table shows an answer or a status in every cell" {
+  tab = open_with(farm_survey, address: address)
+  expect tab.texts(css("thead th"))
+    == ["Household", "Version", "ward", "farms", "land", "crops", "goats"]
+  expect table_rows(tab, 7) == [
+    "A|V1|1|yes|2|rice|Not in version",
+    "B|V1|1|no|Rightly skipped|Rightly skipped|Not in version",
+    "C|V1|2|no|0 Off the path|Rightly skipped|Not in version",
+    "D|V1|2|Missing|Can't tell|Can't tell|Not in version",
+    "E|V1|2|yes|Missing|maize Unconfirmed|Not in version",
+    "F|V2|1|yes|4|Not in version|3",
+    "G|V2|Missing|no|Rightly skipped|Not in version|Missing",
+  ]
+  tab.click("G")
+  expect tab.texts(css("article h2")) == ["G"]
+}
+
+test "each question's counts add up to the seven interviews" {
+  tab = open_with(farm_survey, address: address)
+  tab.click("Counts by question")
+  expect tab.texts(css("thead th"))[1..8] == Status.all.map(it => Text(it.label))
+  expect table_rows(tab, 9) == [
+    "ward|6|0|0|1|0|0|0|7",
+    "farms|6|0|0|1|0|0|0|7",
+    "land|2|2|0|1|1|1|0|7",
+    "crops|1|2|2|0|1|0|1|7",
+    "goats|1|0|5|1|0|0|0|7",
+  ]
+  expect tab.attribute(css("tbody tr:last-child .bar [data-status=absent]"), "style")
+    == "flex-grow: 5;"
+}
+
+test "the downloads have every interview, whatever the table is narrowed to" {
+  tab = open_with(farm_survey, address: address)
+  tab.type(css("input[type=search]"), "maize")
+  expect tab.texts(css("tbody button")) == ["E"]
+  tab.click("Download the dataset")
+  for item in ["Reasons for blanks and flags", "Status counts"] {
+    tab.click("Other files")
+    tab.click(item)
+  }
+
+  expect downloaded(tab, "dataset.csv").size == 8
+  expect downloaded(tab, "dataset.csv")[3]
+    == "C|V1|2|answered|no|answered|0|off_path||skipped||absent"
+  expect downloaded(tab, "reasons.csv").has("G|V2|land||skipped|Not asked, because farms is “no”.")
+  expect downloaded(tab, "counts.csv")[3] == "land|2|2|0|1|1|1|0|7"
+}
+
+test "a household that comes twice is pointed out" {
+  tab = open_with([("id,a\nK7,1\nK8,1", ""), ("id,a\nK७,2", "")], address: address)
+  expect tab.has_text(css(".alert"), "There's more than one interview for K7. All are kept")
+  expect table_rows(tab, 3) == ["K7|V1|1", "K8|V1|1", "K7|V2|2"]
+}

@@ -1,0 +1,14 @@
+.question { display: grid; gap: 2px; min-width: 10rem; line-height: 1.3; }
+
+.bar { display: flex; gap: 1px; height: 7px; overflow: hidden; border-radius: 4px; }
+.bar span { min-width: 2px; background: var(--status-color); }
+.bar span[data-status="absent"] { background: repeating-linear-gradient(135deg, var(--status-color) 0 1px, transparent 1px 4px); }
+.bar span[data-status="skipped"] { opacity: 0.5; }
+
+/* The headings wrap, so that the total is in view. */
+.counts :global(th),
+.counts :global(th *) { white-space: normal; text-align: inherit; }
+
+.counts :global(th button) { height: auto; }
+
+.muted { opacity: 0.6; }
