@@ -17,6 +17,11 @@ main > * { margin-block: 0 1.1rem; }
 
 h1 { font-size: 2rem; font-weight: 600; letter-spacing: -0.015em; }
 
+@media print {
+  body { background: none; }
+  .screen-only { display: none !important; }
+}
+
 [data-status="answered"] { --status-color: var(--answered); }
 [data-status="skipped"] { --status-color: light-dark(#8c96a3, #78828f); }
 [data-status="absent"] { --status-color: light-dark(#c2b8a5, #5f584c); }

@@ -1,5 +1,6 @@
 // A cleanup for survey exports, which gives a reason for every blank.
 import widgets/dialog
+import widgets/toasts
 import widgets/tooltips
 import ./navigation
 import ./parts/notices { NoResults, Notices }
@@ -10,6 +11,7 @@ import ./stages/match_questions { MatchQuestions }
 import ./stages/unify_digits { UnifyDigits }
 import ./stages/retrace_paths { RetracePaths }
 import ./stages/results { Results }
+import ./stages/return_visits { ReturnVisits }
 import ./workspace
 
 view Page() {
@@ -25,9 +27,11 @@ view Page() {
         :unify_digits => <UnifyDigits/>
         :retrace_paths => <RetracePaths/>
         :results => <Results/>
+        :return_visits => <ReturnVisits/>
       }
     </main>
   </div>
   <dialog.ConfirmDialog/>
+  <toasts.ToastList/>
   <tooltips.Tooltips/>
 }

@@ -8,6 +8,7 @@ pub table Stage   | label: Str {
   unify_digits    | "Unify digits"
   retrace_paths   | "Retrace paths"
   results         | "Dataset"
+  return_visits   | "Return visits"
 }
 
 pub live stage = Stage.from_name(router.query("stage") else "") else :overview

@@ -6,8 +6,9 @@ import ./survey/changes
 import ./survey/dataset { Dataset }
 import ./survey/form { Form }
 import ./survey/matching { Question }
-import ./survey/project { Project, Version }
+import ./survey/project { Choice, Project, Version }
 import ./survey/suggestions { Suggestion }
+import ./survey/visits
 
 // This goes up whenever the project is replaced, so that fields which hold a copy start over.
 pub var generation = 0
@@ -27,6 +28,8 @@ pub live versions = @current.versions
 pub live blank_marks = @current.blank_marks
 live links = @current.links
 live kept_apart = @current.kept_apart
+live place_choice = @current.place
+pub live waived = @current.waived
 
 pub live readings = @versions.map(version => version.reading(@blank_marks))
 pub live combined = Dataset(@readings.filter_map(reading => reading.form()), @links)
@@ -35,6 +38,10 @@ pub live rewrites = changes.list(@combined)
 pub live troubles = @combined.interviews.map(interview => @combined.troubles(interview))
 pub live suggested = suggestions.find(@combined, @kept_apart)
 pub live has_own_matches = not (@links.is_empty() and @kept_apart.is_empty())
+
+pub live place = visits.place_question(@place_choice, @combined.questions)
+pub live possible_visits = visits.plan(@combined, @place)
+pub live planned = visits.without(@waived, @possible_visits)
 
 // Results that left a version out would look complete, so there are none until it's mended.
 pub live unmended: Version? = @readings.find_where(it => it.has_mistake()).map(at => @versions[at])
@@ -88,3 +95,12 @@ pub action reset_matches() {
 }
 
 pub fn set_blank_marks(marks: Text) { @saved.change(it => it.blank_marks = marks) }
+
+pub fn set_place(choice: Choice) { @saved.change(it => it.place = choice) }
+
+pub fn set_waived(group: Text, is_waived: Bool) {
+  @saved.change(it => {
+    it.waived.retain(other => other != group)
+    if is_waived { it.waived.push(group) }
+  })
+}

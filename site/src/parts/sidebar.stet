@@ -51,5 +51,6 @@ view Standing(stage: Stage) {
     :unify_digits => "{workspace.rewrites.sum(it => it.times).with_noun("entry", "entries")} tidied"
     :retrace_paths => "{workspace.troubles.count(found => not found.is_empty())} with trouble"
     :results => "{workspace.totals.flagged().with_noun("answer", "answers")} flagged"
+    :return_visits => "{workspace.planned.size.with_noun("household", "households")}"
   }
 }

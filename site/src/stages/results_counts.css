@@ -6,8 +6,8 @@
 .bar span[data-status="skipped"] { opacity: 0.5; }
 
 /* The headings wrap, so that the total is in view. */
-.counts :global(th),
-.counts :global(th *) { white-space: normal; text-align: inherit; }
+.counts :global(th:not(:first-child)),
+.counts :global(th:not(:first-child) *) { white-space: normal; text-align: end; }
 
 .counts :global(th button) { height: auto; }
 

@@ -4,6 +4,7 @@ import ./dataset { Dataset, Interview }
 import ./form { Form }
 import ./matching { Question }
 import ./path { Rule }
+import ./project { Choice }
 import ./reasons { listed }
 import ./words
 
@@ -85,12 +86,11 @@ pub data Visit {
   items: List<Item>,
 }
 
-// Lists the households to go back to, a place at a time. `waived` has the groups of the questions
-// that the supervisor says aren't worth the trip.
-pub fn plan(combined: Dataset, place: Question?, waived: [Text]) -> List<Visit> {
+// Lists the households to go back to, a place at a time.
+pub fn plan(combined: Dataset, place: Question?) -> List<Visit> {
   var found = List<Visit>()
   for position, interview in combined.interviews {
-    items = items_for(combined, interview).filter(item => not waived.has(item.group))
+    items = items_for(combined, interview)
     if items.is_empty() { continue }
     found.push(Visit {
       position,
@@ -106,6 +106,16 @@ pub fn plan(combined: Dataset, place: Question?, waived: [Text]) -> List<Visit> 
   }
 
   found.sorted_by(visit => place_order(visit.place))
+}
+
+// `waived` has the groups of the questions that the supervisor says aren't worth the trip.
+pub fn without(waived: [Text], planned: [Visit]) -> List<Visit> {
+  shortened = planned.map(visit => Visit {
+    ..visit,
+    items: visit.items.filter(it => not waived.has(it.group)),
+  })
+
+  shortened.filter(visit => not visit.items.is_empty())
 }
 
 // Ward 2 comes before ward 10, and households with no place come last.
@@ -145,10 +155,46 @@ fn note_for(errand: Errand, version: Form, cells: [Cell]) -> Text {
 const place_words = ["village", "गाउँ", "tole", "टोल", "ward", "वडा"]
 
 // Guesses which question says where a household is.
-pub fn likely_place(questions: [Question]) -> Question? {
+fn likely_place(questions: [Question]) -> Question? {
   for word in place_words {
     if questions.first_where(it => words.has_phrase(it.name, word)) is some(found) { return found }
   }
 
   none
+}
+
+pub fn place_question(choice: Choice, questions: [Question]) -> Question? {
+  if choice == :nothing { return none }
+  if choice is :named(group) and questions.first_where(it => it.group == group) is some(chosen) {
+    return chosen
+  }
+
+  likely_place(questions)
+}
+
+// The visits to one place, however its name was capitalized.
+pub data Trip { key title: Text, visits: List<Visit> }
+
+pub fn trips(planned: [Visit], place: Question?) -> List<Trip> {
+  planned.chunks_by(visit => place_order(visit.place)).map(together => {
+    title = match place {
+      some(question) => "{question.name}: {together[0].place else "not recorded"}"
+      none => "All households"
+    }
+
+    Trip { title, visits: together }
+  })
+}
+
+// Writes the list plainly, to send to the team's phones.
+pub fn as_message(planned: [Trip]) -> Text {
+  paragraphs = planned.map(trip => {
+    lines = trip.visits.flat_map(visit => {
+      visit.items.map(it => "{visit.household} – {it.need.label} {it.question}. {it.note}")
+    })
+
+    "{trip.title}\n{lines.join("\n")}"
+  })
+
+  paragraphs.join("\n\n")
 }

@@ -7,7 +7,7 @@ fn show(found: [Visit]) -> List<Text> {
 }
 
 test "each trouble is listed once, at the question where it began" {
-  expect show(plan(farm_survey(), none, [])) == [
+  expect show(plan(farm_survey(), none)) == [
     "C Recheck farms: It says “no”, and yet there's an answer for land.",
     "D Ask farms: It was left blank. The answer decides whether to ask land and crops.",
     "E Ask land: It was left blank. The answer decides whether to ask crops.",
@@ -20,7 +20,7 @@ test "each trouble is listed once, at the question where it began" {
 test "an answer off the path is traced back through the questions that were skipped" {
   rules = "ask land if farms = yes\nask crops if land > 0"
   combined = Dataset([make_form(1, "id,farms,land,crops\nA,no,,rice\nB,,0,rice", rules: rules)], [])
-  expect show(plan(combined, none, [])) == [
+  expect show(plan(combined, none)) == [
     "A Recheck farms: It says “no”, and yet there's an answer for crops.",
     "B Ask farms: It was left blank. The answer decides whether to ask land.",
     "B Recheck land: It says “0”, and yet there's an answer for crops.",
@@ -28,12 +28,13 @@ test "an answer off the path is traced back through the questions that were skip
 }
 
 test "a household drops off the list when all its questions are waived" {
-  expect plan(farm_survey(), none, ["farms", "goats"]).map(it => (it.household, it.items.size))
+  expect without(["farms", "goats"], plan(farm_survey(), none))
+      .map(it => (it.household, it.items.size))
     == [("E", 1), ("A", 1)]
 }
 
 test "visits go in order of place, with unknown places last" {
   combined = Dataset([make_form(1, "id,Ward no,a\nA,,1\nB,१०,\nC,2,\nD,Besi,\nE,10,\n,3,1")], [])
-  expect plan(combined, likely_place(combined.questions), []).map(it => (it.household, it.place))
+  expect plan(combined, likely_place(combined.questions)).map(it => (it.household, it.place))
     == [("C", "2"), ("B", "10"), ("E", "10"), ("D", "Besi"), ("A", none)]
 }

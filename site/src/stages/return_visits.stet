@@ -1,0 +1,87 @@
+// The last stage, which lists the households to go back to, and what to ask each one.
+import icons { Icon }
+import widgets/toasts
+import ../navigation
+import ../parts/download { download_csv }
+import ../parts/status { Mark }
+import ../survey/cell { Status }
+import ../survey/downloads
+import ../survey/visits { Need, Visit }
+import ../workspace
+import ./return_choices { Choices }
+
+table cause_of(need: Need) -> Status {
+  :ask     => :missing
+  :clarify => :undecided
+  :recheck => :off_path
+}
+
+pub view ReturnVisits() {
+  live trips = visits.trips(workspace.planned, workspace.place)
+  live questions = workspace.planned.sum(visit => visit.items.size)
+
+  action copy_list() {
+    skip if running
+
+    if await Clipboard.write(visits.as_message(@trips)) {
+      toasts.show("Copied, to paste into a message.", kind: :success)
+    } else {
+      toasts.show("This browser wouldn't copy the list.", kind: :error)
+    }
+  }
+
+  <header>
+    <hgroup>
+      <h1>"Return visits"</h1>
+      <p>
+        "{@questions.with_noun("question", "questions")} for "
+        "{workspace.planned.size.with_noun("household", "households")}. "
+        "Put the answers into the export, and they'll drop off this list."
+      </p>
+    </hgroup>
+    if not @trips.is_empty() {
+      <div class="row screen-only">
+        <button on.click={copy_list()}><Icon name={icons.clipboard_copy}/>"Copy"</button>
+        <button
+          on.click={download_csv("return-visits.csv", downloads.visit_rows(workspace.planned))}
+        >
+          <Icon name={icons.download}/>"Download"
+        </button>
+        <button class="primary" on.click={Window.print()}>
+          <Icon name={icons.printer}/>"Print"
+        </button>
+      </div>
+    }
+  </header>
+  <Choices/>
+  if @trips.is_empty() {
+    <div class="empty"><Icon name={icons.house}/><h2>"Nobody needs a return visit"</h2></div>
+  }
+  <div class="trips">
+    for index, trip in @trips key index {
+      <div class="card trip">
+        <h2><Icon name={icons.map_pin}/>{trip.title}</h2>
+        for visit in trip.visits { <Household visit={visit}/> }
+      </div>
+    }
+  </div>
+}
+
+view Household(visit: Visit) {
+  <div class="visit">
+    <h3>
+      <button class="link" on.click={navigation.show_interview(visit.position)}>
+        {visit.household}
+      </button>
+      <small class="muted">" {visit.version}"</small>
+    </h3>
+    <ul>
+      for item in visit.items {
+        <li>
+          <Mark status={cause_of(item.need)}/>
+          <p><b>"{item.need.label} {item.question}. "</b><span class="muted">{item.note}</span></p>
+        </li>
+      }
+    </ul>
+  </div>
+}

@@ -1,0 +1,60 @@
+import test_tabs { BrowserTab, css, open_tab }
+import ./helpers { farm_survey, open_with }
+
+with test_tabs
+
+const address = "/?stage=return_visits"
+
+fn outline(tab: BrowserTab) -> Text {
+  tab.texts(css(".trip h2, .visit button, .visit b")).join(" ")
+}
+
+test "households are listed by place, each with its questions" {
+  tab = open_with(farm_survey, address: address)
+  expect tab.has_text(css("hgroup p"), "5 questions for 4 households.")
+  expect outline(tab)
+    == "ward: 2 C Recheck farms. D Ask farms. E Ask land. ward: not recorded G Ask ward. Ask goats."
+  tab.type("Group by", "farms")
+  expect tab.texts(css(".trip h2")) == ["farms: no", "farms: yes", "farms: not recorded"]
+  tab.type("Group by", "Nothing")
+  expect tab.texts(css(".trip h2")) == ["All households"]
+}
+
+test "the example's visits are the slips that were put in it" {
+  expect outline(open_tab(address))
+    == [
+      "village: Bhujung H06 Recheck farms. H16 Ask rice_kg. H17 Recheck keeps_animals.",
+      "H30 Clarify Q6_land_ropani.",
+      "village: Ghalegaun H04 Ask in_school. H28 Ask Q13_remittance_rs.",
+      "village: Khudi H09 Ask farms. H20 Ask works_abroad.",
+    ]
+      .map(it => Text(it))
+      .join(" ")
+}
+
+test "a question that isn't worth the walk leaves the list, but still counts as missing" {
+  tab = open_with(farm_survey, address: address)
+  for label in ["farms (2)", "ward (1)", "goats (1)"] { tab.click(label) }
+  tab.reload()
+  expect outline(tab) == "ward: 2 E Ask land."
+  tab.click("Copy")
+  expect tab.copied()
+    == "ward: 2\nE – Ask land. It was left blank. The answer decides whether to ask crops."
+  tab.click("Download")
+  expect tab.downloads()[0].text().lines().size == 2
+  tab.click("land (1)")
+  expect tab.is_visible("Nobody needs a return visit")
+  tab.click("goats (1)")
+  expect outline(tab) == "ward: not recorded G Ask goats."
+  tab.visit("/")
+  expect tab.is_visible("Missing: 4")
+}
+
+test "an answer that's put into the export leaves the list, and may open the next question" {
+  tab = open_with([("id,farms,land\nA,,", "ask land if farms = yes")], address: address)
+  expect outline(tab) == "All households A Ask farms."
+  tab.click(css("nav a", showing: "Paste exports"))
+  tab.type("Export text", "id,farms,land\nA,yes,")
+  tab.back()
+  expect outline(tab) == "All households A Ask land."
+}
