@@ -1,11 +1,11 @@
 // The names at the top of an export's columns, such as "farms" or "Q4. Farms".
 import ./words
 
-// Whether a word is a question's number, as 4, q4 and q4b are.
+// Whether a word is a question's number, as 4, q4 and q4b are. A year isn't.
 fn is_number(word: Str) -> Bool {
   rest = word.strip_prefix("q") else word
   digits = rest.bytes.count(byte => byte.is_digit())
-  digits > 0 and rest[0].is_digit() and rest.size <= digits + 1
+  1 <= digits <= 3 and rest[0].is_digit() and rest.size <= digits + 1
 }
 
 // Returns the words of a name, split into the question's number and the rest.
@@ -33,7 +33,7 @@ pub fn find(name: Str, columns: [Text]) -> List<Size> {
 }
 
 expect topic("Q४. HH size") == "hh size" and topic("q12b_crops") == "crops"
-expect topic("3.1 Crops") == "crops"
+expect topic("3.1 Crops") == "crops" and topic("2082 harvest") == "2082 harvest"
 expect topic("Q4") == "q4" and topic("2nd crop") == "2nd crop"
 
 test "a column is found by its whole name, its topic or its number" {

@@ -2,16 +2,19 @@
 import unicode
 import ./digits
 
-// Splits text into its words, in lower case and with Western digits.
+// Splits text into its words, in lower case and with Western digits. A sign that changes the
+// meaning counts as a word, so that "children <5" isn't taken for "children >5".
 pub fn of(text: Str) -> List<Text> {
   var found = List<Text>(), word = ""
   for char in unicode.lower(unicode.nfc(digits.unify(text))).chars {
     if unicode.is_default_ignorable(char) { continue }
     if unicode.is_word_char(char) {
       word.push_char(char)
-    } else if not word.is_empty() {
-      found.push(replace(edit word, ""))
+      continue
     }
+
+    if not word.is_empty() { found.push(replace(edit word, "")) }
+    if char is '<' | '>' | '≤' | '≥' | '+' | '%' { found.push("{char}") }
   }
 
   if not word.is_empty() { found.push(word) }
@@ -54,6 +57,7 @@ fn is_digits(text: Str) -> Bool {
 
 expect key(" HH_Size? ") == "hh size"
 expect key("प्रश्न ३") == "प्रश्न 3"
+expect key("children<5") == "children < 5" and key("children >5") == "children > 5"
 expect key("#") == "#"
 
 expect has_phrase("Maize, RICE", "rice")
