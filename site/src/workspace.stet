@@ -10,6 +10,8 @@ import ./survey/project { Choice, Project, Version }
 import ./survey/suggestions { Suggestion }
 import ./survey/visits
 
+pub const typing_pause = 300ms
+
 // This goes up whenever the project is replaced, so that fields which hold a copy start over.
 pub var generation = 0
 
@@ -48,6 +50,7 @@ pub live unmended: Version? = @readings.find_where(it => it.has_mistake()).map(a
 pub live has_results = @unmended is none and @totals.total() > 0
 
 pub fn replace_project(next: Project) {
+  set_rules_after_pause.stop()
   @saved.set(next)
   @generation += 1
 }
@@ -63,6 +66,15 @@ pub fn change_version(id: Int, change: pure fn(edit Version)) {
       change(edit found)
     }
   })
+}
+
+// The pause keeps a half-typed rule from being called a mistake, and a large survey from being
+// retraced at every key. It's here, and not in a view, so that leaving the field loses nothing.
+pub action set_rules_after_pause(id: Int, rules_text: Text) {
+  restart if running for id
+
+  await sleep(typing_pause)
+  change_version(id, it => it.rules_text = rules_text)
 }
 
 // Makes `column` the one that `version` has for `question`, or leaves it with none.

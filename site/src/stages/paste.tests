@@ -1,4 +1,5 @@
-import test_tabs { BrowserTab, css, open_tab, role }
+import test_tabs { BrowserTab, css, open_tab, role, wait }
+import ../workspace { typing_pause }
 import ./helpers { farm_survey, open_with }
 
 with test_tabs
@@ -9,21 +10,27 @@ fn open_blank() -> BrowserTab {
   tab
 }
 
+fn type_rules(tab: BrowserTab, rules: Str) {
+  tab.type("Skip rules text", rules)
+  wait(typing_pause)
+}
+
 fn go_to_overview(tab: BrowserTab) { tab.click(css("nav a", showing: "Overview")) }
 
 test "two versions are pasted, combined, and still there after a reload" {
+  set_time_limit(120s)
   tab = open_blank()
   tab.type("Export text", farm_survey[0].0)
   expect tab.is_visible("5 interviews and 4 questions")
   expect tab.is_visible("With no rules, every blank in this version counts as missing.")
-  tab.type("Skip rules text", farm_survey[0].1)
+  type_rules(tab, farm_survey[0].1)
   expect tab.texts(css(".read-back p"))
     == ["Ask land only if farms is yes.", "Ask crops only if land is more than 0."]
 
   tab.click("Add a version")
   expect tab.value("Export text") == "" and tab.value("Skip rules text") == ""
   tab.type("Export text", farm_survey[1].0.replace(",", "\t"))
-  tab.type("Skip rules text", farm_survey[1].1)
+  type_rules(tab, farm_survey[1].1)
   tab.type("Name of this version", "Monsoon")
   tab.reload()
   expect tab.value("Export text") == farm_survey[0].0
@@ -37,9 +44,31 @@ test "there are no results while a version has a mistake, and the page leads to 
   expect tab.texts(css("h1")) == ["V2 needs mending"]
   tab.click("Show me the mistake")
   expect tab.texts(role(:alert)) == ["Line 2: This export has no question called “farm”."]
-  tab.type("Skip rules text", farm_survey[1].1)
+  type_rules(tab, farm_survey[1].1)
   tab.back()
   expect tab.texts(css("h1")) == ["17 blanks, each with a reason"]
+}
+
+test "rules that were just typed stay with their version, whatever is pressed next" {
+  tab = open_with(farm_survey, address: "/?stage=paste")
+  tab.type("Skip rules text", "ask crops if farms = yes")
+  tab.click("V2")
+  tab.type("Skip rules text", "half a rul")
+  tab.type("Skip rules text", farm_survey[1].1)
+  wait(typing_pause)
+  tab.reload()
+  expect tab.value("Skip rules text") == "ask crops if farms = yes"
+  tab.click("V2")
+  expect tab.value("Skip rules text") == farm_survey[1].1
+}
+
+test "rules that were just typed don't outlive clearing everything" {
+  tab = open_tab("/?stage=paste")
+  tab.type("Skip rules text", "ask crops if farms = no")
+  tab.click("Clear everything")
+  wait(typing_pause)
+  tab.reload()
+  expect tab.value("Skip rules text") == ""
 }
 
 test "an export's mistakes and short rows are pointed out" {
@@ -107,7 +136,7 @@ test "two tabs can each change a version without undoing the other" {
   first = open_with(farm_survey, address: "/?stage=paste")
   second = open_tab("/?stage=paste")
   first.type("Export text", "id,farms,land\nZ,no,")
-  second.type("Skip rules text", "ask land if farms = yes")
+  type_rules(second, "ask land if farms = yes")
   for tab in [first, second] {
     expect tab.value("Export text") == "id,farms,land\nZ,no,"
     expect tab.value("Skip rules text") == "ask land if farms = yes"
@@ -118,7 +147,7 @@ test "if the browser can't save, the page says so and goes on working" {
   tab = open_blank()
   tab.set_storage_full(true)
   tab.type("Export text", farm_survey[0].0)
-  tab.type("Skip rules text", farm_survey[0].1)
+  type_rules(tab, farm_survey[0].1)
   expect tab.has_text(role(:alert), "couldn't save")
   go_to_overview(tab)
   expect tab.texts(css("h1")) == ["7 blanks, each with a reason"]

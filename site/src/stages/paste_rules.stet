@@ -16,9 +16,9 @@ pub view RulesPanel(version: Version, reading: Reading) {
   task save {
     restart on @text
 
-    typed = copy @text
-    if typed != version.rules_text {
-      workspace.change_version(version.id, it => it.rules_text = typed)
+    // Text that's typed and then deleted again has to replace what's waiting to be saved.
+    if @text != version.rules_text or workspace.set_rules_after_pause.running_for(version.id) {
+      workspace.set_rules_after_pause(version.id, @text)
     }
   }
 
