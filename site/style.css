@@ -17,6 +17,12 @@ main > * { margin-block: 0 1.1rem; }
 
 h1 { font-size: 2rem; font-weight: 600; letter-spacing: -0.015em; }
 
+/* On a phone, the look puts the stages in a bar along the bottom. */
+@media screen and (width < 48rem) {
+  :root { --bottom-bar: 3.6rem; }
+  h1 { font-size: 1.5rem; }
+}
+
 @media print {
   body { background: none; }
   .screen-only { display: none !important; }

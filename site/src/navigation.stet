@@ -1,14 +1,14 @@
 // Which stage is showing. It's in the query string, so Back works, and any static host will do.
 import router
 
-pub table Stage   | label: Str {
-  overview        | "Overview"
-  paste           | "Paste exports"
-  match_questions | "Match questions"
-  unify_digits    | "Unify digits"
-  retrace_paths   | "Retrace paths"
-  results         | "Dataset"
-  return_visits   | "Return visits"
+pub table Stage   | label: Str        | short_label: Str {
+  overview        | "Overview"        | "Overview"
+  paste           | "Paste exports"   | "Paste"
+  match_questions | "Match questions" | "Match"
+  unify_digits    | "Unify digits"    | "Digits"
+  retrace_paths   | "Retrace paths"   | "Paths"
+  results         | "Dataset"         | "Dataset"
+  return_visits   | "Return visits"   | "Visits"
 }
 
 pub live stage = Stage.from_name(router.query("stage") else "") else :overview

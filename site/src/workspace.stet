@@ -24,6 +24,7 @@ live saved = storage.slot(
 
 pub live current = @saved.value
 pub live has_save_failed = @saved.has_failed
+pub live is_save_unreadable = @saved.is_unreadable
 
 // These are taken out first, so that a later stage's choices don't have the exports read again.
 pub live versions = @current.versions

@@ -36,6 +36,11 @@ pub view Notices() {
       "This browser couldn't save your work, so it will be gone when you leave. Download the results first."
     </p>
   }
+  if workspace.is_save_unreadable {
+    <p class="alert danger" role="alert">
+      "The work that was saved in this browser can't be read, so this is the example."
+    </p>
+  }
   if not @made_up.is_empty() {
     <div class="example">
       if @made_up.size == workspace.versions.size {

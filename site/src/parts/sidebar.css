@@ -25,6 +25,8 @@
   font-size: 0.85rem;
 }
 
+.step :global(svg) { width: 1rem; height: 1rem; }
+
 [aria-current] .step {
   border-color: var(--primary-text);
   background: var(--primary-text);

@@ -28,7 +28,8 @@ view StageLink(stage: Stage) {
       if stage == :overview { <Icon name={icons.layout_grid}/> } else { "{Int(stage)}" }
     </span>
     <span class="words">
-      <span>{stage.label}</span>
+      <span class="wide-only">{stage.label}</span>
+      <span class="narrow-only">{stage.short_label}</span>
       <small class="wide-only"><Standing stage={stage}/></small>
     </span>
   </a>

@@ -52,3 +52,9 @@
 
 .explanation h2 { font: 600 1rem / 1.5 var(--font-sans); overflow-wrap: anywhere; }
 .explanation p { display: flex; flex-wrap: wrap; gap: 0 0.6rem; }
+
+@media (width < 48rem) {
+  .legend { display: flex; overflow-x: auto; padding: 1px; }
+  .legend button { flex: none; }
+  .explanation { font-size: 0.87rem; }
+}

@@ -38,7 +38,7 @@ pub view Overview() {
       <p>
         "{combined.interviews.size.with_noun("interview", "interviews")} from "
         "{combined.forms.size.with_noun("version", "versions")} of the questionnaire, retraced "
-        "through the skip rules. Pick any mark to see why it's there."
+        "through the skip rules. Each column is one interview. Pick any mark to see why it's there."
       </p>
     </hgroup>
   </header>

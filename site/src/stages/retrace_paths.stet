@@ -17,6 +17,8 @@ pub view RetracePaths() {
 
   live listed = matching(digits.unify(@search.trim()), @only_troubled)
 
+  task reveal_open { Window.reveal_row("interviews", "{@open}") }
+
   <header>
     <hgroup>
       <h1>"Retrace each path"</h1>
@@ -35,7 +37,7 @@ pub view RetracePaths() {
       />
       <label><input type="checkbox" checked={edit @only_troubled}/>"Only those with trouble"</label>
       if @listed.is_empty() { <p class="muted">"No interview fits."</p> }
-      <ul aria-label="Interviews">
+      <ul id="interviews" aria-label="Interviews">
         for position in @listed row_height 36 {
           <li><InterviewButton position={position} is_open={position == @open}/></li>
         }

@@ -34,6 +34,7 @@
   display: grid;
   flex: var(--interviews) 0 auto;
   grid-template-columns: repeat(var(--interviews), minmax(var(--tile), 1fr));
+  min-width: max(4.5rem, var(--interviews) * var(--tile));
   max-width: calc(var(--interviews) * 1.75rem);
 }
 

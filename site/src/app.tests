@@ -1,0 +1,73 @@
+import test_tabs { css, open_blank_tab, open_tab, role }
+
+with test_tabs
+
+test "the Next buttons lead through every stage, and Back retraces them" {
+  set_time_limit(120s)
+  tab = open_tab("/?stage=nonsense")
+  var headings = tab.texts(css("h1"))
+  for stage in Stage.all[1..] {
+    tab.click("Next: {stage.label}")
+    headings += tab.texts(css("h1"))
+  }
+
+  expect headings == [
+    "236 blanks, each with a reason",
+    "Paste the exports",
+    "Match the questions",
+    "Unify the digits",
+    "Retrace each path",
+    "One dataset",
+    "Return visits",
+  ]
+  tab.back()
+  expect tab.texts(css("h1")) == ["One dataset"]
+}
+
+test "the sidebar says how each stage stands" {
+  expect open_tab("/").texts(css("nav small")) == [
+    "236 blanks",
+    "36 interviews",
+    "16 questions, 2 to check",
+    "138 entries tidied",
+    "8 with trouble",
+    "4 answers flagged",
+    "8 households",
+  ]
+}
+
+test "every stage fits a phone" {
+  set_time_limit(120s)
+  tab = open_blank_tab()
+  tab.resize(360, 740)
+  for stage in Stage.all {
+    tab.visit("/?stage={stage.name}")
+    expect not tab.overflows_horizontally(css("html"))
+  }
+}
+
+test "a stage opens at its top, with the interview that was asked for in view" {
+  set_time_limit(120s)
+  tab = open_tab("/")
+  tab.resize(1280, 800)
+  tab.click("H36, remittance_rs: Rightly skipped")
+  tab.click("Retrace this interview")
+  expect tab.bounding_box("H36, Version 3").overlaps(tab.bounding_box(css("#interviews")))
+  tab.resize(1280, 400)
+  tab.click("Next: Dataset")
+  expect tab.bounding_box(css("h1")).y > 0.0
+}
+
+test "saved work that can't be read isn't passed over in silence" {
+  tab = open_blank_tab()
+  tab.store(:local, "project", "\{\"versions\":7}")
+  tab.visit("/")
+  expect tab.has_text(role(:alert), "can't be read")
+}
+
+test "clicking and typing at random breaks nothing" {
+  set_time_limit(180s)
+  tab = open_tab("/?stage={each(Stage.all).name}")
+  tab.run_random_steps(25)
+  expect tab.count(css("h1")) == 1
+}
