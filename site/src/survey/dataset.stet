@@ -15,6 +15,15 @@ pub type Dataset {
   claim @interviews.size == @forms.sum(version => version.interviews.size)
 
 pub fn Dataset.new(take forms: List<Form>, links: [Link]) -> Dataset {
+  claim result.forms == forms
+
+  // No interview is left out. Since the sizes agree, none is there twice either.
+  claim every version in 0..forms.size {
+    every row in 0..forms[version].interviews.size {
+      result.interviews.any(it => it.version == version and it.row == row)
+    }
+  }
+
   var interviews = List<Interview>()
   for version in 0..forms.size {
     invariant interviews.size == forms[..version].sum(it => it.interviews.size)
@@ -53,6 +62,9 @@ pub fn Dataset.cells(self, question: Question) -> List<Cell> {
 pub fn Dataset.tally(self, question: Question) -> Tally {
   // The counts add up to the number of interviews in all the exports.
   claim result.total() == @forms.sum(version => version.interviews.size)
+  claim every status: Status {
+    result.count(status) == @cells(question).count(it => it.status() == status)
+  }
 
   tally_of(@cells(question))
 }

@@ -25,6 +25,8 @@ fn to_western(char: Char) -> Char {
 
 // Works a character at a time, so a phone number keeps its leading zero.
 pub fn unify(text: Str) -> Text {
+  claim result.chars.list() == text.chars.list().map(to_western)
+
   var unified = ""
   for char in text.chars { unified.push_char(to_western(char)) }
 

@@ -28,6 +28,22 @@ pub fn Form.new(
 ) -> Form {
   claim result.interviews.size == pasted.rows.size
 
+  // Whatever the rules and codes are, what was left empty in the export gets no answer.
+  claim every at, row in pasted.rows {
+    every column, written in row.entries {
+      if written.is_empty() { result.interviews[at].cells[column].answer() is none }
+    }
+  }
+
+  // Each cell has its own entry's answer, whether or not that was on the path.
+  claim every at, row in pasted.rows {
+    every column, written in row.entries {
+      result.interviews[at].entries[column].written == written
+        and result.interviews[at].cells[column].answer()
+          == result.interviews[at].entries[column].answer
+    }
+  }
+
   styles = List.filled_by(pasted.columns.size, column => {
     written = pasted.rows.map(row => row.entries[column])
     tidy.style_of(written, blank_marks, codes_in(column, book))

@@ -18,6 +18,12 @@ pub fn Rule.route(self, earlier: [Cell]) -> Route {
 // Returns the route at the column that follows `earlier`. Every rule about it has to let it be
 // asked, so a section's rule and a question's own can be written separately.
 pub fn route(rules: [Rule], earlier: [Cell]) -> Route {
+  // One rule against a question is enough to put it off the path.
+  claim (result == :around)
+    == rules.any(rule => rule.targets.has(earlier.size) and rule.route(earlier) == :around)
+  claim (result == :through)
+    == rules.all(rule => not rule.targets.has(earlier.size) or rule.route(earlier) == :through)
+
   if any_rule_goes(:around, rules, earlier) {
     :around
   } else if any_rule_goes(:unknown, rules, earlier) {

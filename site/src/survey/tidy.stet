@@ -43,6 +43,7 @@ pub fn Style.tidy(self, written: Str) -> Entry {
 
   // Tidying never fills in a blank, and never wipes out an answer.
   claim (result.answer is none) == @is_blank(written)
+  claim if written.is_empty() { result.answer is none }
 
   trimmed = unicode.trim(written)
   if trimmed.is_empty() { return Entry { written, answer: none, change: none } }
