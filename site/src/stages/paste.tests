@@ -29,7 +29,7 @@ test "two versions are pasted, combined, and still there after a reload" {
 
   tab.click("Add a version")
   expect tab.value("Export text") == "" and tab.value("Skip rules text") == ""
-  tab.type("Export text", farm_survey[1].0.replace(",", "\t"))
+  tab.paste("Export text", farm_survey[1].0.replace(",", "\t"))
   type_rules(tab, farm_survey[1].1)
   tab.type("Name of this version", "Monsoon")
   tab.reload()

@@ -49,11 +49,13 @@ pub view ExportPanel(version: Version, reading: Reading) {
         <Icon name={icons.folder_open}/>"Open a file"
       </uploads.FileButton>
     </div>
+    // A spreadsheet copies a picture of its cells too, which mustn't be taken for a dropped file.
     <CodeField
       aria-label="Export text"
       placeholder="Paste a CSV, or cells from a spreadsheet."
       marks={marks_for(@problems, version.export_text)}
       value={edit @text}
+      on.paste={event.stop_propagation()}
     />
     if @file_problem is some(message) { <p class="alert danger" role="alert">{message}</p> }
     match reading {
