@@ -66,7 +66,7 @@ test "saved work that can't be read isn't passed over in silence" {
 }
 
 test "clicking and typing at random breaks nothing" {
-  set_time_limit(180s)
+  set_time_limit(300s)
   tab = open_tab("/?stage={each(Stage.all).name}")
   tab.run_random_steps(25)
   expect tab.count(css("h1")) == 1

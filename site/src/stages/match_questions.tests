@@ -50,3 +50,10 @@ test "a question's only column can't be thrown away" {
   tab = open_with([("id,land\nA,4", "")], address: address)
   expect tab.texts(css("tbody option:not([disabled])")) == ["land"]
 }
+
+test "the table can be narrowed to the questions that some version lacks" {
+  tab = open_with([("id,farms,toilet\nA,no,no", ""), ("id,farms\nB,no", "")], address: address)
+  tab.click(css("button", showing: "Found in"))
+  tab.click(css("label", showing: "Some versions"))
+  expect questions(tab) == ["toilet"]
+}

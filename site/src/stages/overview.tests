@@ -55,4 +55,8 @@ test "a large survey is drawn a page at a time" {
   tab.click("H48, farms: Answered")
   tab.press("right")
   expect tab.count(css(".tile")) == 2 and tab.is_focused(role(:button, "H49, farms: Answered"))
+  tab.click(css("nav button", text: "1"))
+  expect tab.texts(css(".explanation h2")) == ["H1 · farms · “yes”"]
+  tab.click(css("nav button", text: "2"))
+  expect tab.texts(css(".explanation h2")) == ["H49 · farms · “yes”"]
 }

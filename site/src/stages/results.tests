@@ -29,6 +29,8 @@ test "the table shows an answer or a status in every cell" {
     "F|V2|1|yes|4|Not in version|3",
     "G|V2|Missing|no|Rightly skipped|Not in version|Missing",
   ]
+  expect tab.attribute(css("tbody .noted[data-status=unconfirmed]"), "data-tip")
+    == "May or may not apply, because land is missing."
   tab.click("G")
   expect tab.texts(css("article h2")) == ["G"]
 }
@@ -69,4 +71,10 @@ test "a household that comes twice is pointed out" {
   tab = open_with([("id,a\nK7,1\nK8,1", ""), ("id,a\nK७,2", "")], address: address)
   expect tab.has_text(css(".alert"), "There's more than one interview for K7. All are kept")
   expect table_rows(tab, 3) == ["K7|V1|1", "K8|V1|1", "K7|V2|2"]
+}
+
+test "when a whole export was pasted twice, only the first few households are named" {
+  export_text = "id,a\n" + List.filled_by(10, n => "{n},x").join("\n")
+  tab = open_with([(export_text, ""), (export_text, "")], address: address)
+  expect tab.has_text(css(".alert"), "for 0, 1, 2, 3, 4, 5, 6, 7 and 2 more.")
 }

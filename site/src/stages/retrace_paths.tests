@@ -43,3 +43,12 @@ test "a mark on the overview leads to its interview" {
   tab.click("Retrace this interview")
   expect tab.texts(css("article h2")) == ["E"]
 }
+
+test "each interview in the list is marked with its own troubles" {
+  tab = open_with(farm_survey, address: address)
+  marked = ["missing", "undecided", "off_path", "unconfirmed"].map(mark => {
+    tab.texts(css(".picker li:has([data-status={mark}]) b")).join(" ")
+  })
+
+  expect marked == ["D E G", "D", "C", "E"]
+}

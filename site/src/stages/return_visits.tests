@@ -14,6 +14,8 @@ test "households are listed by place, each with its questions" {
   expect tab.has_text(css("hgroup p"), "5 questions for 4 households.")
   expect outline(tab)
     == "ward: 2 C Recheck farms. D Ask farms. E Ask land. ward: not recorded G Ask ward. Ask goats."
+  expect ["off_path", "missing"].map(mark => tab.count(css(".visit [data-status={mark}]")))
+    == [1, 4]
   tab.type("Group by", "farms")
   expect tab.texts(css(".trip h2")) == ["farms: no", "farms: yes", "farms: not recorded"]
   tab.type("Group by", "Nothing")
@@ -57,4 +59,9 @@ test "an answer that's put into the export leaves the list, and may open the nex
   tab.type("Export text", "id,farms,land\nA,yes,")
   tab.back()
   expect outline(tab) == "All households A Ask land."
+}
+
+test "a village is one trip, however it was capitalized" {
+  tab = open_with([("id,village,size\nA,Khudi,\nB,Besi,\nC,khudi,", "")], address: address)
+  expect tab.texts(css(".trip h2")) == ["village: Besi", "village: Khudi"]
 }

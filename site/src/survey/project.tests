@@ -25,3 +25,10 @@ test "a new version never takes an old one's id or another's name" {
   _ = project.add_version()
   expect project.versions.map(it => (it.id, it.name)) == [(2, "Version 2"), (3, "Version 3")]
 }
+
+test "a version's matches go with it" {
+  links = [1, 2].map(form_id => Link { form_id, column: "a", group: "b" })
+  var project = Project { ..Project.blank(), links }
+  project.remove_version(1)
+  expect project.links == [links[1]]
+}
