@@ -22,7 +22,7 @@ live saved = storage.slot(
   on.outside_change: @generation += 1,
 )
 
-pub live current = @saved.value
+live current = @saved.value
 pub live has_save_failed = @saved.has_failed
 pub live is_save_unreadable = @saved.is_unreadable
 

@@ -6,7 +6,8 @@ import ../parts/download { download_csv }
 import ../parts/status { Mark }
 import ../survey/cell { Status }
 import ../survey/downloads
-import ../survey/visits { Need, Visit }
+import ../survey/errands { Need }
+import ../survey/visits { Visit }
 import ../workspace
 import ./return_choices { Choices }
 
