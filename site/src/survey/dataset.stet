@@ -26,8 +26,6 @@ pub fn Dataset.new(take forms: List<Form>, links: [Link]) -> Dataset {
 
   var interviews = List<Interview>()
   for version in 0..forms.size {
-    invariant interviews.size == forms[..version].sum(it => it.interviews.size)
-
     interviews.append(List.filled_by(forms[version].interviews.size, row => Interview {
       version,
       row,

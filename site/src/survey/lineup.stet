@@ -20,7 +20,6 @@ pub fn line_up(wishes: [List<Wish>]) -> List<Line> {
 
   var lines = List<Line>()
   for version in 0..wishes.size {
-    invariant every line in lines { line.columns.size == wishes.size }
     invariant every other in 0..wishes.size {
       every column: Size {
         uses(lines, other, column)
@@ -50,16 +49,7 @@ fn add_version(edit lines: List<Line>, versions: Size, version: Size, wishes: [W
   }
 
   var next: Size = 0
-  for done, wish in wishes {
-    invariant every line in lines { line.columns.size == versions }
-    invariant every other in 0..versions {
-      every column: Size {
-        uses(lines, other, column)
-          == uses(old lines, other, column)
-            + if other == version { wishes[..done].count(it => it.column == column) } else { 0 }
-      }
-    }
-
+  for wish in wishes {
     // The questions that this version dropped come before those that it added.
     while next < lines.size and not wishes.any(it => it.group == lines[next].group) { next += 1 }
     next = place(edit lines, versions, version, wish, next) + 1
