@@ -1,4 +1,5 @@
 import test_tabs { css, open_blank_tab, open_tab, role }
+import ./stages/helpers { open_with }
 
 with test_tabs
 
@@ -70,4 +71,32 @@ test "clicking and typing at random breaks nothing" {
   tab = open_tab("/?stage={each(Stage.all).name}")
   tab.run_random_steps(25)
   expect tab.count(css("h1")) == 1
+}
+
+// Of every 50 households, 24 farm and say how much, one farms and doesn't, and 25 don't farm.
+fn large_version(prefix: Str) -> (Text, Text) {
+  names =
+    List.filled_by(40, n => "Q{n + 2}. How many kilograms of crop {n} did you harvest last year?")
+  rows = List.filled_by(500, n => {
+    answers = if n % 2 == 1 {
+      "no" + ",".repeat(40)
+    } else if n % 50 == 0 {
+      "yes" + ",".repeat(40)
+    } else {
+      "yes" + ",१२".repeat(40)
+    }
+
+    "{prefix}{n},{answers}"
+  })
+
+  ("id,Q1. Farms,{names.join(",")}\n{rows.join("\n")}", "ask Q2 to Q41 if farms = yes")
+}
+
+test "a survey of 1,500 interviews is counted in full" {
+  set_time_limit(300s)
+  (a, b, c) = (large_version("A"), large_version("B"), large_version("C"))
+  tab = open_with([(a.0, a.1), (b.0, b.1), (c.0, c.1)])
+  expect tab.texts(css(".legend strong")) == ["30,300", "30,000", "0", "1,200", "0", "0", "0"]
+  tab.click(css("nav a", showing: "Return visits"))
+  expect tab.has_text(css("hgroup p"), "1,200 questions for 30 households.")
 }

@@ -1,3 +1,11 @@
+b {
+  display: block;
+  width: max-content;
+  max-width: min(18rem, 32vw);
+  overflow-wrap: anywhere;
+  white-space: normal;
+}
+
 select {
   width: 100%;
   min-width: 10rem;

@@ -49,14 +49,14 @@ test "the legend highlights one status, until it's pressed again" {
 }
 
 test "a large survey is drawn a page at a time" {
-  rows = List.filled_by(50, n => "H{n + 1},yes").join("\n")
+  rows = List.filled_by(38, n => "H{n + 1},yes").join("\n")
   tab = open_with([("id,farms\n{rows}", "")])
-  expect tab.count(css(".tile")) == 48
-  tab.click("H48, farms: Answered")
+  expect tab.count(css(".tile")) == 36
+  tab.click("H36, farms: Answered")
   tab.press("right")
-  expect tab.count(css(".tile")) == 2 and tab.is_focused(role(:button, "H49, farms: Answered"))
+  expect tab.count(css(".tile")) == 2 and tab.is_focused(role(:button, "H37, farms: Answered"))
   tab.click(css("nav button", text: "1"))
   expect tab.texts(css(".explanation h2")) == ["H1 · farms · “yes”"]
   tab.click(css("nav button", text: "2"))
-  expect tab.texts(css(".explanation h2")) == ["H49 · farms · “yes”"]
+  expect tab.texts(css(".explanation h2")) == ["H37 · farms · “yes”"]
 }

@@ -1,4 +1,11 @@
-.question { display: grid; gap: 2px; min-width: 10rem; line-height: 1.3; }
+.question {
+  display: grid;
+  gap: 2px;
+  width: min(11rem, 32vw);
+  line-height: 1.3;
+  overflow-wrap: anywhere;
+  white-space: normal;
+}
 
 .bar { display: flex; gap: 1px; height: 7px; overflow: hidden; border-radius: 4px; }
 .bar span { min-width: 2px; background: var(--status-color); }

@@ -57,6 +57,7 @@
   min-height: 0;
   padding: 0;
   border-radius: 5px;
+  scroll-margin: 0 0 9rem 15rem;
   transition: opacity 0.2s;
 }
 

@@ -4,7 +4,8 @@ import ../parts/status { Mark }
 import ../survey/cell { Status }
 import ../survey/dataset { Dataset }
 
-const interviews_per_page = 48
+// This many fit across a laptop's screen.
+const interviews_per_page = 36
 
 // Positions in a dataset's interviews and questions.
 pub data Spot { interview: Int, question: Int }
@@ -24,6 +25,14 @@ pub view Weave(combined: Dataset, chosen: Spot, highlighted: Status?, on.choose:
     Window.focus("chosen-tile")
   }
 
+  if combined.interviews.size > interviews_per_page {
+    <Pagination
+      label="Pages of interviews"
+      page={@page + 1}
+      page_count={combined.interviews.size.ceil_div(interviews_per_page)}
+      on.change={on.choose(Spot { ..chosen, interview: (value - 1) * interviews_per_page })}
+    />
+  }
   <div
     class="weave"
     role="group"
@@ -57,14 +66,6 @@ pub view Weave(combined: Dataset, chosen: Spot, highlighted: Status?, on.choose:
       </div>
     }
   </div>
-  if combined.interviews.size > interviews_per_page {
-    <Pagination
-      label="Pages of interviews"
-      page={@page + 1}
-      page_count={combined.interviews.size.ceil_div(interviews_per_page)}
-      on.change={on.choose(Spot { ..chosen, interview: (value - 1) * interviews_per_page })}
-    />
-  }
 }
 
 fn positions_on(page: Int, combined: Dataset) -> List<Int> {
