@@ -1,0 +1,41 @@
+import ./dataset { Dataset }
+import ./downloads
+import ./helpers { make_form }
+
+// Each row has an interview's entries with | between them. The households are H1, H2 and so on.
+fn survey(columns: Str, rows: [Text], rules: Str) -> Dataset {
+  var export_text = "id,{columns}"
+  for index, row in rows {
+    export_text.add("\nH{index + 1},\"{row.replace("|", `","`)}\"")
+  }
+
+  Dataset([make_form(1, export_text, rules: rules)], [])
+}
+
+// Returns each interview's answers and statuses, as the dataset's file has them.
+fn downloaded(combined: Dataset) -> List<Text> {
+  downloads.dataset_rows(combined)[1..].map(row => row[2..].join("|"))
+}
+
+test "an amount isn't taken for a list of codes" {
+  incomes: List<Text> = ["98,000", "98", "९८", "१,९८,०००", "98 thousand", "1,998"]
+  expect downloaded(survey("income", incomes, "in income: 98 means refused, 998 means unsure")) == [
+    "98,000|answered", "refused|answered", "refused|answered", "1,98,000|answered",
+    "98 thousand|answered", "1,998|answered",
+  ]
+}
+
+test "an amount that begins with a code is kept off the path, and steers on it" {
+  rules = "in income: 99 means refused\nask income if farms = yes\nask bank if income > 50000"
+  expect downloaded(survey("farms,income,bank", ["no|99,000|", "yes|99,000|", "yes|99|"], rules))
+    == [
+      "no|answered|99,000|off_path||skipped",
+      "yes|answered|99,000|answered||missing",
+      "yes|answered|refused|answered||undecided",
+    ]
+}
+
+test "छ is still six when a code for no makes up most of its column" {
+  expect downloaded(survey("goats", ["0", "0", "छ"], "in goats: 0 means छैन"))
+    == ["no|answered", "no|answered", "छ|answered"]
+}
