@@ -39,3 +39,44 @@ test "छ is still six when a code for no makes up most of its column" {
   expect downloaded(survey("goats", ["0", "0", "छ"], "in goats: 0 means छैन"))
     == ["no|answered", "no|answered", "छ|answered"]
 }
+
+// These are few, so that the numbers in an answer are often codes.
+type Small = Size where it <= 4
+type Gap = space | comma | comma_and_space | semicolon
+
+fn Gap.text(self) -> Str { [" ", ",", ", ", ";"][Int(self)] }
+
+type Other =
+  | thousands(Small, Small)
+  | lakhs(Small, Small)
+  | fraction(Small, Small)
+  | with_unit(Small, Gap)
+  | after_word(Small, Gap, Small)
+  | word(Small)
+
+fn Other.text(self) -> Text {
+  match self {
+    :thousands(high, low) => "{high},{low.zero_pad(3)}"
+    :lakhs(high, low) => "{high},{low.zero_pad(2)},500"
+    :fraction(whole, part) => "{whole},500.{part}"
+    :with_unit(amount, gap) => "{amount}{gap.text()}muri"
+    :after_word(first, gap, second) => "about {first}{gap.text()}{second}"
+    :word(which) => ["छ", "छैन", "Yes", "७", "1.5"][which]
+  }
+}
+
+test "naming codes changes no answer that isn't a code or a list, on the path or off it" (
+  others: List<(Bool, Other)>,
+  coded: List<Small>,
+  meanings: [Small; 5],
+) {
+  rows = others.map(((is_asked, other)) => "{if is_asked { "yes" } else { "no" }}|{other.text()}")
+    + coded.map(code => "yes|{code}")
+  pairs = List.filled_by(5, code => {
+    "{code} means {["yes", "no", "छैन", "refused", "not sure"][meanings[code]]}"
+  })
+
+  rule = "ask b if a = yes"
+  named = downloaded(survey("a,b", rows, "in b: {pairs.join(", ")}, 500 means other\n{rule}"))
+  expect named[..others.size] == downloaded(survey("a,b", rows, rule))[..others.size]
+}

@@ -78,12 +78,26 @@ pub fn decode(answer: Str, codes: [Code]) -> Text {
   if codes.is_empty() { return answer }
   if meaning(answer, codes) is some(whole) { return whole }
 
-  choices = answer.replace(",", " ").replace(";", " ").words().list().map(choice => Text(choice))
+  choices = parts(answer)
   if choices.all(choice => meaning(choice, codes) is none) { return answer }
 
   choices.map(choice => meaning(choice, codes) else choice).join(" ")
 }
 
+fn parts(answer: Str) -> List<Text> {
+  answer.replace(",", " ").replace(";", " ").words().list().map(part => Text(part))
+}
+
 fn meaning(choice: Str, codes: [Code]) -> Text? {
   codes.first_where(code => unicode.equals_no_case(code.written, choice))?.meaning
+}
+
+// Naming a column's codes changes only an answer that is a code, or a list of choices.
+pub proof fn keeps_other_answers(column: [Text], marks: [Text], codes: [Code], written: Str) {
+  spec answer = digits.unify(unicode.trim(written))
+  spec is_list = words.number(answer) is none
+    and parts(answer).all(part => meaning(part, codes) is not none or words.is_digits(part))
+  claim meaning(answer, codes) is not none
+    or is_list
+    or style_of(column, marks, codes).tidy(written) == style_of(column, marks, []).tidy(written)
 }

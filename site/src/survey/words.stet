@@ -51,7 +51,7 @@ pub fn number(text: Str) -> F64? {
   text.replace(",", "").to_float()
 }
 
-fn is_digits(text: Str) -> Bool {
+pub fn is_digits(text: Str) -> Bool {
   not text.is_empty() and text.bytes.all(byte => byte.is_digit())
 }
 
