@@ -18,7 +18,12 @@ pub table Change | label: Str {
 pub data Entry { written: Text, answer: Text?, change: Change? }
 
 // How the answers in one column are to be read.
-pub data Style { blank_marks: List<Text>, codes: List<Code>, is_yes_or_no: Bool }
+pub data Style {
+  blank_marks: List<Text>,
+  codes: List<Code> = [],
+  is_yes_or_no: Bool = false,
+  is_yes_or_no_decoded: Bool = false,
+}
 
 // Reads a list of marks, such as "NA, -".
 pub fn blank_marks(list: Str) -> List<Text> { list.split(',').list().map(as_mark) }
@@ -26,12 +31,22 @@ pub fn blank_marks(list: Str) -> List<Text> { list.split(',').list().map(as_mark
 fn as_mark(text: Str) -> Text { unicode.lower(digits.unify(unicode.trim(text))) }
 
 // छ is both "yes" and "six", and छैन can be a count of none. So such words are only rewritten in
-// a column where they make up most of the answers.
+// a column where they make up most of the answers. What the codes mean only counts for the coded
+// answers, so that naming codes changes no other.
 pub fn style_of(column: [Text], blank_marks: [Text], codes: [Code]) -> Style {
-  plain = Style { blank_marks, codes, is_yes_or_no: false }
+  plain = Style { blank_marks }
   answers = column.filter_map(written => plain.tidy(written).answer)
-  yes_or_no = answers.count(answer => words.yes_or_no(answer) is not none)
-  Style { ..plain, is_yes_or_no: yes_or_no * 2 > answers.size }
+  Style {
+    blank_marks,
+    codes,
+    is_yes_or_no: is_mostly_yes_or_no(answers),
+    is_yes_or_no_decoded: not codes.is_empty()
+      and is_mostly_yes_or_no(answers.map(answer => decode(answer, codes))),
+  }
+}
+
+fn is_mostly_yes_or_no(answers: [Text]) -> Bool {
+  answers.count(answer => words.yes_or_no(answer) is not none) * 2 > answers.size
 }
 
 pub fn Style.is_blank(self, written: Str) -> Bool {
@@ -51,7 +66,8 @@ pub fn Style.tidy(self, written: Str) -> Entry {
 
   western = digits.unify(trimmed)
   decoded = decode(western, @codes)
-  answer = if @is_yes_or_no { as_yes_or_no(decoded) } else { decoded }
+  is_yes_or_no = if decoded == western { @is_yes_or_no } else { @is_yes_or_no_decoded }
+  answer = if is_yes_or_no { as_yes_or_no(decoded) } else { decoded }
   change: Change? = if decoded != western {
     :code
   } else if answer != western {
@@ -78,8 +94,14 @@ pub fn decode(answer: Str, codes: [Code]) -> Text {
   if codes.is_empty() { return answer }
   if meaning(answer, codes) is some(whole) { return whole }
 
+  // "1,998" could be two choices, but it's taken for the amount.
+  if words.number(answer) is not none { return answer }
+
   choices = parts(answer)
   if choices.all(choice => meaning(choice, codes) is none) { return answer }
+  if not choices.all(choice => meaning(choice, codes) is not none or words.is_digits(choice)) {
+    return answer
+  }
 
   choices.map(choice => meaning(choice, codes) else choice).join(" ")
 }
