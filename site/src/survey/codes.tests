@@ -1,6 +1,8 @@
 import ./dataset { Dataset }
+import ./doubts
 import ./downloads
 import ./helpers { make_form }
+import ./visits
 
 // Each row has an interview's entries with | between them. The households are H1, H2 and so on.
 fn survey(columns: Str, rows: [Text], rules: Str) -> Dataset {
@@ -15,6 +17,12 @@ fn survey(columns: Str, rows: [Text], rules: Str) -> Dataset {
 // Returns each interview's answers and statuses, as the dataset's file has them.
 fn downloaded(combined: Dataset) -> List<Text> {
   downloads.dataset_rows(combined)[1..].map(row => row[2..].join("|"))
+}
+
+fn to_visit(combined: Dataset) -> List<Text> { visits.plan(combined, none).map(it => it.household) }
+
+fn warnings(combined: Dataset) -> List<Text> {
+  combined.forms[0].rules.flat_map(rule => doubts.about(rule, combined.forms[0]))
 }
 
 test "an amount isn't taken for a list of codes" {
@@ -38,6 +46,55 @@ test "an amount that begins with a code is kept off the path, and steers on it" 
 test "छ is still six when a code for no makes up most of its column" {
   expect downloaded(survey("goats", ["0", "0", "छ"], "in goats: 0 means छैन"))
     == ["no|answered", "no|answered", "छ|answered"]
+}
+
+const crops = "in crops: 1 means rice, 2 means sweet potato, 3 means rice bean, 4 means maize"
+
+test "a household that grows rice bean isn't asked about rice" {
+  rules = "{crops}\nask kg if crops has {each("1", "rice")}"
+  combined = survey("crops,kg", ["3|", "1 2|5", "2,3|7", "1,3|"], rules)
+  expect downloaded(combined) == [
+    "rice bean|answered||skipped",
+    "rice; sweet potato|answered|5|answered",
+    "sweet potato; rice bean|answered|7|off_path",
+    "rice; rice bean|answered||missing",
+  ]
+  expect to_visit(combined) == ["H3", "H4"]
+  expect warnings(survey("crops,kg", ["3|"], rules))
+    == ["No answer to crops includes “rice”. Check its spelling."]
+}
+
+test "a code counts for “has” even where it isn't replaced" {
+  rules = "in crops: 1 means rice, 4 means maize\nask kg if crops has {each("1", "rice")}"
+  expect downloaded(survey("crops,kg", ["1 4|", "4 7|", "1 other|", "rice|", "4 rice|"], rules))
+    == [
+      "rice maize|answered||missing",
+      "maize 7|answered||skipped",
+      "1 other|answered||missing",
+      "rice|answered||missing",
+      "4 rice|answered||skipped",
+    ]
+}
+
+// Returns the status of a blank that follows each answer, and is asked if the answer passes
+// `check`.
+fn statuses(answers: [Text], codes: Str, check: Str) -> List<Text> {
+  rows = answers.map(answer => "{answer}|")
+  combined = survey("crops,kg", rows, "{codes}\nask kg if crops {check}")
+  downloads.dataset_rows(combined)[1..].map(row => row[5])
+}
+
+test "any other “has” looks for its words in the answer" {
+  expect statuses(["3", "1 2", "4"], crops, "has bean") == ["missing", "skipped", "skipped"]
+  expect statuses(["4 7", "4"], crops, "has 7") == ["missing", "skipped"]
+  expect statuses(["1 2 4", "1"], crops, `has "1 2"`) == ["missing", "skipped"]
+  expect statuses(["rice bean", "1,000"], crops, "has 1") == ["missing", "skipped"]
+}
+
+test "rice and bean together aren't rice bean" {
+  codes = "{crops}, 5 means bean"
+  expect statuses(["1 5", "3"], codes, "= {each("3", "Rice bean")}") == ["skipped", "missing"]
+  expect statuses(["1 5"], codes, `= "{each("1 5", "rice; bean")}"`) == ["missing"]
 }
 
 // These are few, so that the numbers in an answer are often codes.
