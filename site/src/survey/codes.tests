@@ -137,3 +137,58 @@ test "naming codes changes no answer that isn't a code or a list, on the path or
   named = downloaded(survey("a,b", rows, "in b: {pairs.join(", ")}, 500 means other\n{rule}"))
   expect named[..others.size] == downloaded(survey("a,b", rows, rule))[..others.size]
 }
+
+// Writes the `in` line that gives each of the codes 0 to 4 its meaning.
+fn naming(meanings: [Str]) -> Text {
+  "in crops: {List.filled_by(5, code => "{code} means {meanings[code]}").join(", ")}"
+}
+
+fn blank_status(is_asked: Bool) -> Text {
+  if is_asked { "missing" } else { "skipped" }
+}
+
+type Ticked = List<Small> where 1 <= it.size <= 3
+
+const overlapping = ["rice", "bean", "rice bean", "1 2", "bean 3"]
+
+test "rules and the dataset go by the choices that were ticked, however their words overlap" (
+  drawn: [Small; 5],
+  ticked: Ticked,
+  gap: Gap,
+  sought: Small,
+) {
+  meanings = drawn.map(at => overlapping[at])
+  (codes, chosen) = (naming(meanings), ticked.map(code => Text(meanings[code])))
+  answer = ticked.map(code => "{code}").join(gap.text())
+  for value in ["{sought}", Text(meanings[sought])] {
+    is_only_choice = chosen == [meanings[sought]]
+    expect statuses([answer], codes, "has {value}") == [blank_status(chosen.has(meanings[sought]))]
+    expect statuses([answer], codes, "= {value}") == [blank_status(is_only_choice)]
+    expect statuses([answer], codes, "!= {value}") == [blank_status(not is_only_choice)]
+  }
+
+  written = downloads.dataset_rows(survey("crops", [answer], codes))[1][2]
+  separator = if meanings.any(meaning => meaning.has(' ')) { "; " } else { " " }
+  expect written.split_text(separator).list().map(it => Text(it)) == chosen
+}
+
+// Some of these look like lists or codes, but none is one of the codes 0 to 4.
+const awkward = ["rice", "rice bean", "1 2", "2 muri", "हो", "no", "50", "02"]
+
+type Awkward = Size where it < awkward.size
+
+test "a rule gives the same statuses whether it names a code or its meaning" (
+  drawn: [Awkward; 5],
+  lists: List<Ticked>,
+  others: List<Other>,
+  sought: Small,
+) {
+  meanings = drawn.map(at => awkward[at])
+  answers = lists.map(ticked => ticked.map(code => "{code}").join(" "))
+    + others.map(other => other.text())
+    + awkward.map(text => Text(text))
+  for sign in ["=", "!=", "has"] {
+    expect statuses(answers, naming(meanings), "{sign} {sought}")
+      == statuses(answers, naming(meanings), "{sign} {meanings[sought]}")
+  }
+}
