@@ -59,7 +59,7 @@ view Value(combined: Dataset, position: Int, at: Int) {
   found = combined.cell(interview, question)
 
   if found is :answered(answer) {
-    <span class="answer">{answer}</span>
+    <span class="answer">{answer.text}</span>
   } else {
     <span
       class="noted"

@@ -1,17 +1,18 @@
 // What's known about one question in one interview.
+import ./codes { Answer }
 
 // Whether an interview's path went through a question.
 pub type Route = through | around | unknown
 
 // A blank has nowhere to keep a value, so no later stage can read one as a zero or a no.
 pub type Cell =
-  | answered(Text)     // It was on the path, and has an answer.
-  | off_path(Text)     // The rules skip it, and yet it has an answer.
-  | unconfirmed(Text)  // It has an answer, but nobody can tell whether it was on the path.
-  | missing            // It was on the path, and is blank.
-  | skipped            // The rules skip it, and it's blank.
-  | undecided          // It's blank, and nobody can tell whether it was on the path.
-  | absent             // The interview's version doesn't have the question.
+  | answered(Answer)     // It was on the path, and has an answer.
+  | off_path(Answer)     // The rules skip it, and yet it has an answer.
+  | unconfirmed(Answer)  // It has an answer, but nobody can tell whether it was on the path.
+  | missing              // It was on the path, and is blank.
+  | skipped              // The rules skip it, and it's blank.
+  | undecided            // It's blank, and nobody can tell whether it was on the path.
+  | absent               // The interview's version doesn't have the question.
 
 pub table Status | label: Str        | meaning: Str {
   answered       | "Answered"        | "Asked, and answered."
@@ -41,14 +42,14 @@ pub fn Cell.answer(self) -> Text? {
   claim (result is none) == (@status() is :missing | :skipped | :undecided | :absent)
 
   match self {
-    :answered(answer) | :off_path(answer) | :unconfirmed(answer) => answer
+    :answered(answer) | :off_path(answer) | :unconfirmed(answer) => answer.text
     :missing | :skipped | :undecided | :absent => none
   }
 }
 
-pub fn classify(answer: Text?, route: Route) -> Cell {
+pub fn classify(answer: Answer?, route: Route) -> Cell {
   // No answer is dropped or changed, and none is made up.
-  claim result.answer() == answer
+  claim result.answer() == answer?.text
   claim (result.status() == :off_path) == (answer is not none and route == :around)
   claim (result.status() == :skipped) == (answer is none and route == :around)
   claim (result.status() == :missing) == (answer is none and route == :through)

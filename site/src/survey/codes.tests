@@ -1,3 +1,4 @@
+import ./changes
 import ./dataset { Dataset }
 import ./doubts
 import ./downloads
@@ -94,7 +95,16 @@ test "any other “has” looks for its words in the answer" {
 test "rice and bean together aren't rice bean" {
   codes = "{crops}, 5 means bean"
   expect statuses(["1 5", "3"], codes, "= {each("3", "Rice bean")}") == ["skipped", "missing"]
-  expect statuses(["1 5"], codes, `= "{each("1 5", "rice; bean")}"`) == ["missing"]
+  expect statuses(["1 5"], codes, each(`= "1 5"`, `= "rice; bean"`)) == ["missing"]
+}
+
+test "a change is listed once, though its codes are in another column in each version" {
+  versions = [
+    make_form(1, "id,crops\nA,1 3", rules: crops),
+    make_form(2, "id,ward,crops\nB,4,1 3\nC,4,1 other", rules: crops),
+  ]
+  expect changes.list(Dataset(versions, [])).map(it => (it.written, it.answer, it.times))
+    == [("1 3", "rice; rice bean", 2)]
 }
 
 // These are few, so that the numbers in an answer are often codes.

@@ -1,6 +1,7 @@
 // The condition of a skip rule, such as `farms = yes and land > 0`. It can be true, false, or
 // unknown for want of an answer.
 import ./cell { Cell }
+import ./codes { Answer, Code, decode, find, meaning_named }
 import ./words
 
 pub type Verdict = holds | does_not_hold | unknown
@@ -15,8 +16,26 @@ pub table Comparison | wording: Str {
   has                | "includes"
 }
 
-// Compares the answer in a column with a value.
-pub data Test { column: Size, comparison: Comparison, value: Text }
+// Compares the answer in a column with a value. `names_code` says that the value stands for one of
+// the column's codes.
+pub data Test { column: Size, comparison: Comparison, value: Text, names_code: Bool = false }
+
+// A rule may test for a code or for its meaning, and the answers will have the meaning.
+pub fn Test.with_codes(self, codes: [Code]) -> Test {
+  if @comparison is not :equal | :different | :has { return self }
+
+  match meaning_named(@value, codes) {
+    some(meaning) => Test { ..self, value: meaning, names_code: true }
+    none => Test { ..self, value: decode(@value, codes).text }
+  }
+}
+
+// It's the same test whichever is named, unless the meaning is itself one of the codes.
+pub proof fn code_or_meaning(one: Test, codes: [Code], code: Code) {
+  require one.comparison is :equal | :different | :has
+  require find(one.value, codes) == code and find(code.meaning, codes) is none
+  claim one.with_codes(codes) == Test { ..one, value: code.meaning }.with_codes(codes)
+}
 
 // It holds if all the tests of any one alternative do.
 pub data Condition { alternatives: List<List<Test>> }
@@ -60,15 +79,15 @@ pub fn Test.verdict(self, cell: Cell) -> Verdict {
 }
 
 // An answer of the wrong kind, such as "a few" where a number is needed, decides nothing.
-pub fn Test.compare(self, answer: Str) -> Verdict {
+pub fn Test.compare(self, answer: Answer) -> Verdict {
   outcome = match @comparison {
-    :equal => is_same(answer, @value)
-    :different => is_same(answer, @value).map(same => not same)
-    :more => excess(answer, @value).map(it => it > 0.0)
-    :at_least => excess(answer, @value).map(it => it >= 0.0)
-    :less => excess(answer, @value).map(it => it < 0.0)
-    :at_most => excess(answer, @value).map(it => it <= 0.0)
-    :has => some(words.has_phrase(answer, @value))
+    :equal => @is_same(answer)
+    :different => @is_same(answer).map(same => not same)
+    :more => excess(answer.text, @value).map(it => it > 0.0)
+    :at_least => excess(answer.text, @value).map(it => it >= 0.0)
+    :less => excess(answer.text, @value).map(it => it < 0.0)
+    :at_most => excess(answer.text, @value).map(it => it <= 0.0)
+    :has => some(@is_included(answer))
   }
 
   match outcome {
@@ -78,11 +97,22 @@ pub fn Test.compare(self, answer: Str) -> Verdict {
   }
 }
 
-fn is_same(answer: Str, value: Str) -> Bool? {
-  if words.yes_or_no(value) is some(wanted) { return (try words.yes_or_no(answer)) == wanted }
-  if words.number(value) is some(wanted) { return (try words.number(answer)) == wanted }
+fn Test.is_same(self, answer: Answer) -> Bool? {
+  if words.yes_or_no(@value) is some(wanted) { return (try words.yes_or_no(answer.text)) == wanted }
+  if words.number(@value) is some(wanted) { return (try words.number(answer.text)) == wanted }
 
-  words.key(answer) == words.key(value)
+  // Rice and bean together aren't rice bean.
+  if @names_code and answer.coding is :listed(_) { return false }
+
+  words.key(answer.text) == words.key(@value)
+}
+
+fn Test.is_included(self, answer: Answer) -> Bool {
+  if @names_code and answer.coding != :uncoded {
+    answer.codes().any(code => code.means(@value))
+  } else {
+    words.has_phrase(answer.text, @value)
+  }
 }
 
 fn excess(answer: Str, value: Str) -> F64? {

@@ -1,12 +1,19 @@
+import ./codes { Answer }
 import ./helpers { farm_survey, make_form, question_named }
+
+fn plain(text: Str) -> Answer { Answer { text } }
 
 test "each interview's answers land under the right question" {
   combined = farm_survey()
   expect combined.interviews.map(it => combined.label(it)) == ["A", "B", "C", "D", "E", "F", "A"]
-  expect combined.cells(question_named(combined, "land"))
-    == [:answered("2"), :skipped, :off_path("0"), :undecided, :missing, :answered("4"), :undecided]
-  expect combined.cells(question_named(combined, "crops"))
-    == [:answered("rice"), :skipped, :skipped, :undecided, :unconfirmed("maize"), :absent, :absent]
+  expect combined.cells(question_named(combined, "land")) == [
+    :answered(plain("2")), :skipped, :off_path(plain("0")), :undecided, :missing,
+    :answered(plain("4")), :undecided,
+  ]
+  expect combined.cells(question_named(combined, "crops")) == [
+    :answered(plain("rice")), :skipped, :skipped, :undecided, :unconfirmed(plain("maize")), :absent,
+    :absent,
+  ]
 }
 
 test "the whole dataset's cells are counted by status" {

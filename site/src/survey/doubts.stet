@@ -10,12 +10,12 @@ pub fn about(rule: Rule, version: Form) -> List<Text> {
 
 fn doubt(one: Test, version: Form) -> Text? {
   name = version.columns[one.column]
-  answers = version.interviews.filter_map(it => it.cells[one.column].answer())
+  answers = version.interviews.filter_map(it => it.entries[one.column].answer)
   unreadable = answers.filter(answer => one.compare(answer) == :unknown)
   if unreadable.first() is some(first) {
     kind = if words.number(one.value) is none { "a yes or a no" } else { "a number" }
     count = unreadable.size.with_noun("answer", "answers")
-    return "It can't read {count} to {name} as {kind}, such as “{first}”."
+    return "It can't read {count} to {name} as {kind}, such as “{first.text}”."
   }
 
   if answers.is_empty() or is_yes_no_or_number(one.value) { return none }

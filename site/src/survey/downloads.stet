@@ -36,7 +36,7 @@ fn answers_and_statuses(cells: [Cell]) -> List<Text> {
   // A blank is written as nothing at all, and an answer as it is, on the path or off it.
   claim every at, cell in cells {
     match cell {
-      :answered(answer) | :off_path(answer) | :unconfirmed(answer) => result[2 * at] == answer
+      :answered(answer) | :off_path(answer) | :unconfirmed(answer) => result[2 * at] == answer.text
       :skipped | :absent | :missing | :undecided => result[2 * at].is_empty()
     }
   }

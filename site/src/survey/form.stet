@@ -1,7 +1,8 @@
 // One version of the questionnaire, with its interviews read, tidied and retraced.
 import ./cell { Cell }
+import ./codes { Code }
 import ./path { Rule }
-import ./rulebook { Code, Rulebook }
+import ./rulebook { Rulebook }
 import ./sheet { Sheet }
 import ./tidy { Entry, Style }
 
@@ -40,7 +41,7 @@ pub fn Form.new(
     every column, written in row.entries {
       result.interviews[at].entries[column].written == written
         and result.interviews[at].cells[column].answer()
-          == result.interviews[at].entries[column].answer
+          == result.interviews[at].entries[column].answer?.text
     }
   }
 
@@ -58,14 +59,9 @@ fn codes_in(column: Size, book: Rulebook) -> List<Code> {
   book.codes.filter(code => code.column == column)
 }
 
-// A rule may test for a code or for its meaning, and the answers will have the meaning.
 fn decode_values(take rule: Rule, book: Rulebook) -> Rule {
   for edit tests in rule.condition.alternatives {
-    for edit one in tests {
-      if one.comparison is :equal | :different | :has {
-        one.value = tidy.decode(one.value, codes_in(one.column, book))
-      }
-    }
+    for edit one in tests { one = one.with_codes(codes_in(one.column, book)) }
   }
 
   rule
@@ -87,7 +83,11 @@ fn retrace_row(
   entries = List.filled_by(styles.size, column => styles[column].tidy(row.entries[column]))
   Retraced {
     line: row.line,
-    household: if household_column is some(column) { entries[column].answer else "" } else { "" },
+    household: if household_column is some(column) {
+      entries[column].answer?.text else ""
+    } else {
+      ""
+    },
     entries,
     cells: path.retrace(rules, entries.map(entry => entry.answer)),
   }
@@ -106,9 +106,10 @@ test "a rule sees answers after they're tidied, whether it names a code or its m
   book = rulebook.parse(rules, pasted.columns)
   form = Form(1, "A", pasted, 0, book, tidy.blank_marks("NA"))
   expect form.interviews.map(it => it.household) == ["07", "8", ""]
-  expect form.interviews.map(it => it.cells[1..].list()) == [
-    [:answered("yes"), :answered("0"), :skipped],
-    [:answered("no"), :skipped, :off_path("rice")],
-    [:answered("yes"), :answered("2"), :missing],
-  ]
+  expect form.interviews.map(it => it.cells[1..].map(found => (found.status(), found.answer())))
+    == [
+      [(:answered, "yes"), (:answered, "0"), (:skipped, none)],
+      [(:answered, "no"), (:skipped, none), (:off_path, "rice")],
+      [(:answered, "yes"), (:answered, "2"), (:missing, none)],
+    ]
 }

@@ -1,5 +1,6 @@
 // Retraces an interview, a question at a time, by its version's skip rules.
 import ./cell { Cell, Route, classify }
+import ./codes { Answer }
 import ./condition { Condition }
 
 pub type Effect = ask | skip
@@ -38,14 +39,14 @@ fn any_rule_goes(way: Route, rules: [Rule], earlier: [Cell]) -> Bool {
 }
 
 // `answers` has an interview's answer to each column, or none for a blank.
-pub fn retrace(rules: [Rule], answers: [Text?]) -> List<Cell> {
+pub fn retrace(rules: [Rule], answers: [Answer?]) -> List<Cell> {
   claim result.size == answers.size
   claim every column in 0..answers.size {
     result[column] == classify(answers[column], route(rules, result[..column]))
   }
 
   // Whatever the rules say, every answer is kept, and every blank stays blank.
-  claim every column in 0..answers.size { result[column].answer() == answers[column] }
+  claim every column in 0..answers.size { result[column].answer() == answers[column]?.text }
 
   // A blank is never excused, and an answer is never flagged, unless there's a rule about it.
   claim every column in 0..answers.size {

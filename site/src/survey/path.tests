@@ -9,8 +9,9 @@ fn rule(effect: Effect, target: Size, alternatives: List<List<Test>>) -> Rule {
 }
 
 fn statuses(rules: [Rule], row: Str) -> Text {
-  answers =
-    row.split(',').list().map(entry => if entry.is_empty() { none } else { some(Text(entry)) })
+  answers = row.split(',')
+    .list()
+    .map(entry => if entry.is_empty() { none } else { some(Answer { text: entry }) })
   retrace(rules, answers).map(it => Text(it.status().name)).join(" ")
 }
 
@@ -62,20 +63,22 @@ test "a missing answer doesn't matter where another settles the condition" {
 test "each comparison is right on both sides of its value" {
   passing = Comparison.all.map(comparison => {
     ["9", "10.0", "11"]
-      .filter(answer => when(0, comparison, "10").compare(answer) == :holds)
+      .filter(answer => when(0, comparison, "10").compare(Answer { text: answer }) == :holds)
       .map(answer => Text(answer))
       .join(" ")
   })
 
   expect passing == ["10.0", "9 11", "11", "10.0 11", "9", "9 10.0", "10.0"]
-  expect when(0, :more, "0").compare("a few") == :unknown
-  expect when(0, :equal, "Piped water").compare("piped_water") == :holds
+  expect when(0, :more, "0").compare(Answer { text: "a few" }) == :unknown
+  expect when(0, :equal, "Piped water").compare(Answer { text: "piped_water" }) == :holds
 }
 
 const width = 5
 
 type Column = Size where it < width
 type Digit = Size where it <= 2
+
+fn as_answer(digit: Digit) -> Answer { Answer { text: "{digit}" } }
 
 // Makes rules that each test only earlier columns, as those that are read from text do.
 fn make_rules(drawn: [(Effect, Column, List<List<(Column, Comparison, Digit)>>)]) -> List<Rule> {
@@ -94,7 +97,7 @@ fn questions_asked(rules: [Rule], truth: [Digit]) -> List<Bool> {
   for column in 0..width {
     is_asked = rules.filter(it => it.targets.has(column)).all(it => {
       is_met = it.condition.alternatives.any(tests => {
-        tests.all(one => asked[one.column] and one.compare("{truth[one.column]}") == :holds)
+        tests.all(one => asked[one.column] and one.compare(as_answer(truth[one.column])) == :holds)
       })
 
       is_met == (it.effect == :ask)
@@ -112,7 +115,8 @@ test "whatever the blanks would have said, no status turns out to be wrong" (
   is_written: [Bool; width],
 ) {
   rules = make_rules(drawn)
-  answers = List.filled_by(width, at => if is_written[at] { some("{truth[at]}") } else { none })
+  answers =
+    List.filled_by(width, at => if is_written[at] { some(as_answer(truth[at])) } else { none })
   asked = questions_asked(rules, truth)
   cells = retrace(rules, answers)
   for column, found in cells {

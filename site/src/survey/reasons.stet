@@ -55,9 +55,9 @@ pub fn explain_column(version: Form, cells: [Cell], column: Size) -> Text {
 // `is_unsure` says that the cell left a rule undecided.
 fn fact(name: Str, cell: Cell, is_unsure: Bool) -> Text {
   match cell {
-    :answered(answer) if is_unsure => "{name} is “{answer}”, which the rule can't read"
-    :answered(answer) => "{name} is “{answer}”"
-    :unconfirmed(answer) => "{name} is an unconfirmed “{answer}”"
+    :answered(answer) if is_unsure => "{name} is “{answer.text}”, which the rule can't read"
+    :answered(answer) => "{name} is “{answer.text}”"
+    :unconfirmed(answer) => "{name} is an unconfirmed “{answer.text}”"
     :off_path(_) => "{name} should have been skipped"
     :skipped | :absent => "{name} was skipped"
     :missing => "{name} is missing"

@@ -3,6 +3,7 @@
 //     ask land to harvest if farms = yes
 //     skip fees if children = 0 or school is public
 //     in farms, toilet: 1 means yes, 2 means no
+import ./codes { Code }
 import ./condition { Comparison, Condition, Test }
 import ./digits
 import ./header
@@ -10,9 +11,6 @@ import ./path { Effect, Rule }
 import ./sheet { Problem }
 import ./tokens { Mistake, Token, join, split_at }
 import ./words
-
-// Says that in one column, an answer such as 1 stands for another, such as yes.
-pub data Code { column: Size, written: Text, meaning: Text }
 
 pub data Rulebook { rules: List<Rule> = [], codes: List<Code> = [], problems: List<Problem> = [] }
 

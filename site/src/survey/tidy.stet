@@ -1,7 +1,7 @@
 // Puts answers into one spelling, so that they can be compared between versions.
 import unicode
+import ./codes { Answer, Code, decode, find, parts }
 import ./digits
-import ./rulebook { Code }
 import ./words
 
 // Enumerators and survey apps often write one of these where there's no answer.
@@ -15,7 +15,7 @@ pub table Change | label: Str {
 }
 
 // `answer` is none for a blank. `change` is none if it's as it was written, apart from spaces.
-pub data Entry { written: Text, answer: Text?, change: Change? }
+pub data Entry { written: Text, answer: Answer?, change: Change? }
 
 // How the answers in one column are to be read.
 pub data Style {
@@ -35,13 +35,13 @@ fn as_mark(text: Str) -> Text { unicode.lower(digits.unify(unicode.trim(text))) 
 // answers, so that naming codes changes no other.
 pub fn style_of(column: [Text], blank_marks: [Text], codes: [Code]) -> Style {
   plain = Style { blank_marks }
-  answers = column.filter_map(written => plain.tidy(written).answer)
+  answers = column.filter_map(written => plain.tidy(written).answer?.text)
   Style {
     blank_marks,
     codes,
     is_yes_or_no: is_mostly_yes_or_no(answers),
     is_yes_or_no_decoded: not codes.is_empty()
-      and is_mostly_yes_or_no(answers.map(answer => decode(answer, codes))),
+      and is_mostly_yes_or_no(answers.map(answer => decode(answer, codes).text)),
   }
 }
 
@@ -66,11 +66,11 @@ pub fn Style.tidy(self, written: Str) -> Entry {
 
   western = digits.unify(trimmed)
   decoded = decode(western, @codes)
-  is_yes_or_no = if decoded == western { @is_yes_or_no } else { @is_yes_or_no_decoded }
-  answer = if is_yes_or_no { as_yes_or_no(decoded) } else { decoded }
-  change: Change? = if decoded != western {
+  is_yes_or_no = if decoded.text == western { @is_yes_or_no } else { @is_yes_or_no_decoded }
+  text = if is_yes_or_no { as_yes_or_no(decoded.text) } else { decoded.text }
+  change: Change? = if decoded.text != western {
     :code
-  } else if answer != western {
+  } else if text != western {
     :yes_or_no
   } else if western != trimmed {
     :digits
@@ -78,7 +78,7 @@ pub fn Style.tidy(self, written: Str) -> Entry {
     none
   }
 
-  Entry { written, answer, change }
+  Entry { written, answer: Answer { ..decoded, text }, change }
 }
 
 fn as_yes_or_no(answer: Str) -> Text {
@@ -89,37 +89,14 @@ fn as_yes_or_no(answer: Str) -> Text {
   }
 }
 
-// An answer may be one code, or several choices, as "1 3" is.
-pub fn decode(answer: Str, codes: [Code]) -> Text {
-  if codes.is_empty() { return answer }
-  if meaning(answer, codes) is some(whole) { return whole }
-
-  // "1,998" could be two choices, but it's taken for the amount.
-  if words.number(answer) is not none { return answer }
-
-  choices = parts(answer)
-  if choices.all(choice => meaning(choice, codes) is none) { return answer }
-  if not choices.all(choice => meaning(choice, codes) is not none or words.is_digits(choice)) {
-    return answer
-  }
-
-  choices.map(choice => meaning(choice, codes) else choice).join(" ")
-}
-
-fn parts(answer: Str) -> List<Text> {
-  answer.replace(",", " ").replace(";", " ").words().list().map(part => Text(part))
-}
-
-fn meaning(choice: Str, codes: [Code]) -> Text? {
-  codes.first_where(code => unicode.equals_no_case(code.written, choice))?.meaning
-}
-
 // Naming a column's codes changes only an answer that is a code, or a list of choices.
 pub proof fn keeps_other_answers(column: [Text], marks: [Text], codes: [Code], written: Str) {
   spec answer = digits.unify(unicode.trim(written))
   spec is_list = words.number(answer) is none
-    and parts(answer).all(part => meaning(part, codes) is not none or words.is_digits(part))
-  claim meaning(answer, codes) is not none
+    and parts(answer).all(part => find(part, codes) is not none or words.is_digits(part))
+  spec named = style_of(column, marks, codes).tidy(written)
+  spec plain = style_of(column, marks, []).tidy(written)
+  claim find(answer, codes) is not none
     or is_list
-    or style_of(column, marks, codes).tidy(written) == style_of(column, marks, []).tidy(written)
+    or (named.answer?.text == plain.answer?.text and named.change == plain.change)
 }

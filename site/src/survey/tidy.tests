@@ -1,6 +1,6 @@
 fn tidied(column: List<Text>, codes: [Code] = []) -> List<(Text?, Change?)> {
   style = style_of(column, blank_marks(usual_blank_marks), codes)
-  column.map(written => style.tidy(written)).map(entry => (entry.answer, entry.change))
+  column.map(written => style.tidy(written)).map(entry => (entry.answer?.text, entry.change))
 }
 
 test "digits are unified, and a zero stays an answer" {
@@ -15,7 +15,7 @@ test "spaces and blank marks are blanks, but a negative number isn't" {
 
 test "a blank mark can be a number, in either script" {
   style = style_of([], blank_marks("-९९"), [])
-  expect style.tidy("-99").answer is none and style.tidy("99").answer == "99"
+  expect style.tidy("-99").answer is none and style.tidy("99").answer?.text == "99"
 }
 
 test "yes and no are only rewritten where most answers are one of them" {

@@ -1,0 +1,65 @@
+// What a column's codes make of its answers, and of the values in its rules.
+import unicode
+import ./words
+
+// Says that in one column, an answer such as 1 stands for another, such as yes.
+pub data Code { column: Size, written: Text, meaning: Text }
+
+// The codes that an answer was written with.
+pub type Coding =
+  | uncoded
+  | one(Code)
+  | listed(List<Code>)       // It's a list of choices, as "1 3" and "1 7" are.
+  | among_words(List<Code>)  // It stays as written, as "1 other" does.
+
+// `text` is what the dataset shows. Rules need the codes too, since the words alone can mislead.
+pub data Answer { text: Text, coding: Coding = :uncoded }
+
+pub fn Answer.codes(self) -> List<Code> {
+  match @coding {
+    :uncoded => []
+    :one(code) => [code]
+    :listed(found) | :among_words(found) => found
+  }
+}
+
+// Case and punctuation don't matter, except that "rice; bean" is two choices and "rice bean" one.
+pub fn Code.means(self, text: Str) -> Bool {
+  words.key(@meaning) == words.key(text) and @meaning.has(';') == text.has(';')
+}
+
+pub fn decode(text: Str, codes: [Code]) -> Answer {
+  if codes.is_empty() { return Answer { text } }
+  if find(text, codes) is some(code) { return Answer { text: code.meaning, coding: :one(code) } }
+
+  // "1,998" could be two choices, but it's taken for the amount.
+  if words.number(text) is not none { return Answer { text } }
+
+  choices = parts(text)
+  found = choices.filter_map(choice => find(choice, codes))
+  if found.is_empty() { return Answer { text } }
+  if not choices.all(choice => find(choice, codes) is not none or words.is_digits(choice)) {
+    return Answer { text, coding: :among_words(found) }
+  }
+
+  separator = if codes.any(code => unicode.words(code.meaning).size > 1) { "; " } else { " " }
+  Answer {
+    text: choices.map(choice => find(choice, codes)?.meaning else choice).join(separator),
+    coding: if choices.size == 1 { :one(found[0]) } else { :listed(found) },
+  }
+}
+
+pub fn parts(text: Str) -> List<Text> {
+  text.replace(",", " ").replace(";", " ").words().list().map(part => Text(part))
+}
+
+pub fn find(text: Str, codes: [Code]) -> Code? {
+  codes.first_where(code => unicode.equals_no_case(code.written, text))
+}
+
+// Returns the meaning that a rule's value stands for, if the value is a code or a meaning.
+pub fn meaning_named(value: Str, codes: [Code]) -> Text? {
+  if find(value, codes) is some(code) { return code.meaning }
+
+  if codes.any(code => code.means(value)) { value } else { none }
+}
