@@ -107,6 +107,48 @@ test "a change is listed once, though its codes are in another column in each ve
     == [("1 3", "rice; rice bean", 2)]
 }
 
+const schooling = "in edu: 1 means none, 2 means primary, 3 means secondary"
+
+test "a scale is compared by its codes, and shown by its meanings" {
+  rules = "{schooling}\nask job if edu >= 2"
+  combined = survey("edu,job", ["1|", "3|teacher", "2|", "1|porter"], rules)
+  expect downloaded(combined) == [
+    "none|answered||skipped",
+    "secondary|answered|teacher|answered",
+    "primary|answered||missing",
+    "none|answered|porter|off_path",
+  ]
+  expect to_visit(combined) == ["H3", "H4"]
+  expect warnings(combined).is_empty()
+}
+
+test "a number that isn't a code is compared with the meaning" {
+  rules = "in children: 98 means unsure, 97 means 0\nask school if children > 0"
+  combined = survey("children,school", ["98|", "2|", "0|", "97|"], rules)
+  expect downloaded(combined) == [
+    "unsure|answered||undecided", "2|answered||missing", "0|answered||skipped",
+    "0|answered||skipped",
+  ]
+  expect warnings(combined) == ["It can't read 1 answer to children as a number, such as “unsure”."]
+}
+
+test "a code for “don't know” is compared along with its scale, but a list isn't" {
+  codes = "in crops: 1 means few, 2 means many, 98 means don't know"
+  expect statuses(["98", "1 2", "2 or so"], codes, ">= 2") == ["missing", "undecided", "undecided"]
+}
+
+test "leading zeros don't matter, unless they make a code of their own" {
+  rules = "in farms: 1 means yes, 2 means no\nask land if farms = 1"
+  expect downloaded(survey("farms,land", ["01|", "०२|"], rules))
+    == ["yes|answered||missing", "no|answered||skipped"]
+
+  codes = "in a: 01 means rice, 1 means maize, 02 means millet, 0 means none, -9 means refused"
+  expect downloaded(survey("a", ["01", "1", "001", "2 07", "00", "-09", "10", "0.1"], codes))
+    == ["rice", "maize", "maize", "millet 07", "none", "refused", "10", "0.1"].map(
+      it => "{it}|answered"
+    )
+}
+
 // These are few, so that the numbers in an answer are often codes.
 type Small = Size where it <= 4
 type Gap = space | comma | comma_and_space | semicolon
