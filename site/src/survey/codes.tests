@@ -191,8 +191,8 @@ test "naming codes changes no answer that isn't a code or a list, on the path or
 }
 
 // Writes the `in` line that gives each of the codes 0 to 4 its meaning.
-fn naming(meanings: [Str]) -> Text {
-  "in crops: {List.filled_by(5, code => "{code} means {meanings[code]}").join(", ")}"
+fn naming(meanings: [Str], width: Size = 1) -> Text {
+  "in crops: {List.filled_by(5, code => "{code.zero_pad(width)} means {meanings[code]}").join(", ")}"
 }
 
 fn blank_status(is_asked: Bool) -> Text {
@@ -242,5 +242,27 @@ test "a rule gives the same statuses whether it names a code or its meaning" (
   for sign in ["=", "!=", "has"] {
     expect statuses(answers, naming(meanings), "{sign} {sought}")
       == statuses(answers, naming(meanings), "{sign} {meanings[sought]}")
+  }
+}
+
+test "a rule about a code's number gives the same statuses once the codes are named" (
+  drawn: [Awkward; 5],
+  numbers: List<(Awkward, Small)>,
+  others: List<Other>,
+  code_width: Small,
+  sought: Small,
+  sought_width: Small,
+) {
+  padded = numbers.map(((number, width)) => number.zero_pad(width))
+  value = sought.zero_pad(sought_width)
+  answers = padded + others.map(other => other.text())
+  scale = naming(drawn.map(at => awkward[at]), width: code_width)
+  for sign in [">", ">=", "<", "<="] {
+    expect statuses(answers, scale, "{sign} {value}") == statuses(answers, "", "{sign} {value}")
+  }
+
+  distinct = naming(overlapping, width: code_width)
+  for sign in ["=", "!="] {
+    expect statuses(padded, distinct, "{sign} {value}") == statuses(padded, "", "{sign} {value}")
   }
 }

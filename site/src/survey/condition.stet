@@ -37,6 +37,15 @@ pub proof fn code_or_meaning(one: Test, codes: [Code], code: Code) {
   claim one.with_codes(codes) == Test { ..one, value: code.meaning }.with_codes(codes)
 }
 
+// Naming a scale's codes doesn't change how any of them compares with one of their numbers.
+pub proof fn scale_keeps_its_order(one: Test, codes: [Code], text: Str, code: Code) {
+  require one.comparison is :more | :at_least | :less | :at_most
+  require codes.any(it => words.number(it.written) == words.number(one.value))
+  require find(text, codes) == code
+  claim one.with_codes(codes).compare(decode(text, codes))
+    == one.compare(Answer { text: code.written })
+}
+
 // It holds if all the tests of any one alternative do.
 pub data Condition { alternatives: List<List<Test>> }
 
