@@ -53,13 +53,34 @@ pub fn parts(text: Str) -> List<Text> {
   text.replace(",", " ").replace(";", " ").words().list().map(part => Text(part))
 }
 
+// Leading zeros don't matter: "01" is the code 1, unless 01 is a code itself.
 pub fn find(text: Str, codes: [Code]) -> Code? {
+  if find_exactly(text, codes) is some(code) { return code }
+
+  bare = without_leading_zeros(text)
+  codes
+    .filter(code => unicode.equals_no_case(without_leading_zeros(code.written), bare))
+    .min_by(code => code.written.size)
+}
+
+pub fn find_exactly(text: Str, codes: [Code]) -> Code? {
   codes.first_where(code => unicode.equals_no_case(code.written, text))
 }
 
-// Returns the meaning that a rule's value stands for, if the value is a code or a meaning.
-pub fn meaning_named(value: Str, codes: [Code]) -> Text? {
-  if find(value, codes) is some(code) { return code.meaning }
+fn without_leading_zeros(text: Str) -> Text {
+  sign = if text.starts_with("-") { "-" } else { "" }
+  var rest = text.strip_prefix(sign) else text
+  while rest.strip_prefix("0") is some(shorter) and shorter.size > 0 and shorter[0].is_digit() {
+    rest = shorter
+  }
 
-  if codes.any(code => code.means(value)) { value } else { none }
+  "{sign}{rest}"
+}
+
+// Returns the meaning that a rule's value stands for, if the value is a code or a meaning. A
+// meaning such as "02" isn't taken for the code 2.
+pub fn meaning_named(value: Str, codes: [Code]) -> Text? {
+  if find_exactly(value, codes) is some(code) { return code.meaning }
+
+  if codes.any(code => code.means(value)) { value } else { find(value, codes)?.meaning }
 }

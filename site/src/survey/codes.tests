@@ -92,6 +92,13 @@ test "any other “has” looks for its words in the answer" {
   expect statuses(["rice bean", "1,000"], crops, "has 1") == ["missing", "skipped"]
 }
 
+test "a value that's both a code and a meaning is the code, but not by its leading zeros" {
+  codes = "in crops: 1 means 2, 2 means 01, 3 means 5"
+  expect statuses(["1", "2", "3"], codes, "= 2") == ["skipped", "missing", "skipped"]
+  expect statuses(["1", "2", "3"], codes, "= 01") == ["skipped", "missing", "skipped"]
+  expect statuses(["1", "2", "3"], codes, "= 03") == ["skipped", "skipped", "missing"]
+}
+
 test "rice and bean together aren't rice bean" {
   codes = "{crops}, 5 means bean"
   expect statuses(["1 5", "3"], codes, "= {each("3", "Rice bean")}") == ["skipped", "missing"]

@@ -1,7 +1,7 @@
 // The condition of a skip rule, such as `farms = yes and land > 0`. It can be true, false, or
 // unknown for want of an answer.
 import ./cell { Cell }
-import ./codes { Answer, Code, decode, find, meaning_named }
+import ./codes { Answer, Code, decode, find, find_exactly, meaning_named }
 import ./words
 
 pub type Verdict = holds | does_not_hold | unknown
@@ -20,10 +20,13 @@ pub table Comparison | wording: Str {
 // the column's codes.
 pub data Test { column: Size, comparison: Comparison, value: Text, names_code: Bool = false }
 
-// A rule may test for a code or for its meaning, and the answers will have the meaning.
 pub fn Test.with_codes(self, codes: [Code]) -> Test {
-  if @comparison is not :equal | :different | :has { return self }
+  if @comparison is :more | :at_least | :less | :at_most {
+    number = words.number(@value)
+    return Test { ..self, names_code: codes.any(code => words.number(code.written) == number) }
+  }
 
+  // A rule may test for a code or for its meaning, and the answers will have the meaning.
   match meaning_named(@value, codes) {
     some(meaning) => Test { ..self, value: meaning, names_code: true }
     none => Test { ..self, value: decode(@value, codes).text }
@@ -33,7 +36,7 @@ pub fn Test.with_codes(self, codes: [Code]) -> Test {
 // It's the same test whichever is named, unless the meaning is itself one of the codes.
 pub proof fn code_or_meaning(one: Test, codes: [Code], code: Code) {
   require one.comparison is :equal | :different | :has
-  require find(one.value, codes) == code and find(code.meaning, codes) is none
+  require find_exactly(one.value, codes) == code and find_exactly(code.meaning, codes) is none
   claim one.with_codes(codes) == Test { ..one, value: code.meaning }.with_codes(codes)
 }
 
@@ -92,10 +95,10 @@ pub fn Test.compare(self, answer: Answer) -> Verdict {
   outcome = match @comparison {
     :equal => @is_same(answer)
     :different => @is_same(answer).map(same => not same)
-    :more => excess(answer.text, @value).map(it => it > 0.0)
-    :at_least => excess(answer.text, @value).map(it => it >= 0.0)
-    :less => excess(answer.text, @value).map(it => it < 0.0)
-    :at_most => excess(answer.text, @value).map(it => it <= 0.0)
+    :more => @excess(answer).map(it => it > 0.0)
+    :at_least => @excess(answer).map(it => it >= 0.0)
+    :less => @excess(answer).map(it => it < 0.0)
+    :at_most => @excess(answer).map(it => it <= 0.0)
     :has => some(@is_included(answer))
   }
 
@@ -124,8 +127,10 @@ fn Test.is_included(self, answer: Answer) -> Bool {
   }
 }
 
-fn excess(answer: Str, value: Str) -> F64? {
-  (try words.number(answer)) - (try words.number(value))
+// A number that's one of the codes is a place on their scale, so it's compared with the code.
+fn Test.excess(self, answer: Answer) -> F64? {
+  compared = if @names_code and answer.coding is :one(code) { code.written } else { answer.text }
+  (try words.number(compared)) - (try words.number(@value))
 }
 
 // Returns the tests that its verdict turns on, and none that made no difference.
