@@ -78,3 +78,37 @@ test "when a whole export was pasted twice, only the first few households are na
   tab = open_with([(export_text, ""), (export_text, "")], address: address)
   expect tab.has_text(css(".alert"), "for 0, 1, 2, 3, 4, 5, 6, 7 and 2 more.")
 }
+
+const coded_export = """
+  id,income,crops,kg,edu,job
+  A,"१,९८,०००",3,,1,
+  B,98,1 3,,03,teacher
+  C,98 thousand,1 other,40,2,
+  """
+
+const coded_rules = """
+  in income: 98 means refused
+  in crops: 1 means rice, 3 means rice bean
+  in edu: 1 means none, 2 means primary, 3 means secondary
+  ask kg if crops has 1
+  ask job if edu >= 2
+  """
+
+test "coded answers show as their meanings, and the reasons and visits follow them" {
+  tab = open_with([(coded_export, coded_rules)], address: address)
+  expect table_rows(tab, 7) == [
+    "A|V1|1,98,000|rice bean|Rightly skipped|none|Rightly skipped",
+    "B|V1|refused|rice; rice bean|Missing|secondary|teacher",
+    "C|V1|98 thousand|1 other|40|primary|Missing",
+  ]
+  tab.click("Other files")
+  tab.click("Reasons for blanks and flags")
+  expect downloaded(tab, "reasons.csv")[1..] == [
+    "A|V1|kg||skipped|Not asked, because crops is “rice bean”.",
+    "A|V1|job||skipped|Not asked, because edu is “none”.",
+    "B|V1|kg||missing|Should have been asked, because crops is “rice; rice bean”.",
+    "C|V1|job||missing|Should have been asked, because edu is “primary”.",
+  ]
+  tab.click(css("nav a", showing: "Return visits"))
+  expect tab.texts(css(".visit button, .visit b")) == ["B", "Ask kg.", "C", "Ask job."]
+}
