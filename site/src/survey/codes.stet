@@ -35,16 +35,16 @@ pub fn decode(text: Str, codes: [Code]) -> Answer {
   // "1,998" could be two choices, but it's taken for the amount.
   if words.number(text) is not none { return Answer { text } }
 
-  choices = parts(text)
-  found = choices.filter_map(choice => find(choice, codes))
+  choices = parts(text).map(part => (part, find(part, codes)))
+  found = choices.filter_map(((_, code)) => code)
   if found.is_empty() { return Answer { text } }
-  if not choices.all(choice => find(choice, codes) is not none or words.is_digits(choice)) {
+  if not choices.all(((part, code)) => code is not none or words.is_digits(part)) {
     return Answer { text, coding: :among_words(found) }
   }
 
-  separator = if codes.any(code => unicode.words(code.meaning).size > 1) { "; " } else { " " }
+  separator = if codes.any(code => code.meaning.trim().has(' ')) { "; " } else { " " }
   Answer {
-    text: choices.map(choice => find(choice, codes)?.meaning else choice).join(separator),
+    text: choices.map(((part, code)) => code?.meaning else part).join(separator),
     coding: if choices.size == 1 { :one(found[0]) } else { :listed(found) },
   }
 }
