@@ -50,6 +50,7 @@ pub fn Cell.answer(self) -> Text? {
 pub fn classify(answer: Answer?, route: Route) -> Cell {
   // No answer is dropped or changed, and none is made up.
   claim result.answer() == answer?.text
+  claim if result is :answered(kept) | :off_path(kept) | :unconfirmed(kept) { answer == kept }
   claim (result.status() == :off_path) == (answer is not none and route == :around)
   claim (result.status() == :skipped) == (answer is none and route == :around)
   claim (result.status() == :missing) == (answer is none and route == :through)
