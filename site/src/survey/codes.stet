@@ -5,6 +5,14 @@ import ./words
 // Says that in one column, an answer such as 1 stands for another, such as yes.
 pub data Code { column: Size, written: Text, meaning: Text }
 
+pub fn of_column(column: Size, codes: [Code]) -> List<Code> {
+  claim every code: Code {
+    result.has(code) == (codes.has(code) and code.column == column)
+  }
+
+  codes.filter(code => code.column == column)
+}
+
 // The codes that an answer was written with.
 pub type Coding =
   | uncoded

@@ -21,6 +21,9 @@ pub table Comparison | wording: Str {
 pub data Test { column: Size, comparison: Comparison, value: Text, names_code: Bool = false }
 
 pub fn Test.with_codes(self, codes: [Code]) -> Test {
+  claim result.column == @column and result.comparison == @comparison
+  claim if codes.is_empty() { result.value == @value }
+
   if @comparison is :more | :at_least | :less | :at_most {
     number = words.number(@value)
     return Test { ..self, names_code: codes.any(code => words.number(code.written) == number) }
@@ -54,8 +57,26 @@ pub data Condition { alternatives: List<List<Test>> }
 
 pub fn Condition.tests(self) -> List<Test> { @alternatives.flatten() }
 
+pub spec fn Condition.looks_before(self, column: Int) -> Bool {
+  every tests in @alternatives {
+    every one in tests { one.column < column }
+  }
+}
+
 // `earlier` has the interview's cells so far, which include every column that's tested.
 pub fn Condition.verdict(self, earlier: [Cell]) -> Verdict {
+  proved require @looks_before(earlier.size)
+
+  // `or` needs one of its sides, and `and` needs them all.
+  claim (result == :holds) == any tests in @alternatives {
+    every one in tests { one.verdict(earlier[one.column]) == :holds }
+  }
+
+  // `or` fails once all its sides have, and `and` once any has, whatever else is unknown.
+  claim (result == :does_not_hold) == every tests in @alternatives {
+    any one in tests { one.verdict(earlier[one.column]) == :does_not_hold }
+  }
+
   if @alternatives.any(tests => tests.all(it => it.verdict(earlier[it.column]) == :holds)) {
     :holds
   } else if @alternatives.all(tests => rules_out(tests, earlier)) {
@@ -79,6 +100,13 @@ pub fn Test.verdict(self, cell: Cell) -> Verdict {
   // Nothing is guessed about an answer that's missing.
   claim if cell is :missing | :undecided { result == :unknown }
 
+  // A question that wasn't to be asked leaves no doubt, and a proper answer decides for itself.
+  claim if cell is :skipped | :absent { result == :does_not_hold }
+  claim if cell is :answered(answer) { result == @compare(answer) }
+  claim if cell is :unconfirmed(answer) {
+    result == if @compare(answer) == :does_not_hold { :does_not_hold } else { :unknown }
+  }
+
   match cell {
     :answered(answer) => @compare(answer)
     :skipped | :absent | :off_path(_) => :does_not_hold
@@ -92,6 +120,24 @@ pub fn Test.verdict(self, cell: Cell) -> Verdict {
 
 // An answer of the wrong kind, such as "a few" where a number is needed, decides nothing.
 pub fn Test.compare(self, answer: Answer) -> Verdict {
+  // Codes apart, a number is compared as a number, and nothing else is taken for one.
+  claim if not @names_code and words.number(@value) is some(limit) {
+    if @comparison is :more | :at_least | :less | :at_most {
+      result == match words.number(answer.text) {
+        some(given) => if is_met(given, @comparison, limit) { :holds } else { :does_not_hold }
+        none => :unknown
+      }
+    }
+  }
+
+  // Only a yes or a no settles `= yes` or `= no`.
+  claim if @comparison == :equal and words.yes_or_no(@value) is some(wanted) {
+    result == match words.yes_or_no(answer.text) {
+      some(given) => if given == wanted { :holds } else { :does_not_hold }
+      none => :unknown
+    }
+  }
+
   outcome = match @comparison {
     :equal => @is_same(answer)
     :different => @is_same(answer).map(same => not same)
@@ -107,6 +153,24 @@ pub fn Test.compare(self, answer: Answer) -> Verdict {
     some(false) => :does_not_hold
     none => :unknown
   }
+}
+
+spec fn is_met(given: F64, comparison: Comparison, limit: F64) -> Bool {
+  match comparison {
+    :more => given > limit
+    :at_least => given >= limit
+    :less => given < limit
+    :at_most => given <= limit
+    else => false
+  }
+}
+
+// `!=` holds just where `=` fails, and an answer that one can't read, the other can't either.
+pub proof fn different_is_not_equal(one: Test, answer: Answer) {
+  spec equal = Test { ..one, comparison: :equal }.compare(answer)
+  spec different = Test { ..one, comparison: :different }.compare(answer)
+  claim (different == :holds) == (equal == :does_not_hold)
+  claim (different == :unknown) == (equal == :unknown)
 }
 
 fn Test.is_same(self, answer: Answer) -> Bool? {
@@ -135,6 +199,8 @@ fn Test.excess(self, answer: Answer) -> F64? {
 
 // Returns the tests that its verdict turns on, and none that made no difference.
 pub fn Condition.deciding_tests(self, earlier: [Cell]) -> List<Test> {
+  proved require @looks_before(earlier.size)
+
   verdict = @verdict(earlier)
   relevant = @alternatives.filter(tests => match verdict {
     :holds => tests.all(it => it.verdict(earlier[it.column]) == :holds)

@@ -1,6 +1,6 @@
 // One version of the questionnaire, with its interviews read, tidied and retraced.
 import ./cell { Cell }
-import ./codes { Code }
+import ./codes
 import ./path { Rule }
 import ./rulebook { Rulebook }
 import ./sheet { Sheet }
@@ -47,24 +47,12 @@ pub fn Form.new(
 
   styles = List.filled_by(pasted.columns.size, column => {
     written = pasted.rows.map(row => row.entries[column])
-    tidy.style_of(written, blank_marks, codes_in(column, book))
+    tidy.style_of(written, blank_marks, codes.of_column(column, book.codes))
   })
 
-  rules = book.rules.map(rule => decode_values(rule, book))
+  rules = book.rules.map(rule => rule.with_codes(book.codes))
   interviews = pasted.rows.map(row => retrace_row(row, household_column, styles, rules))
   Form { id, name, columns: pasted.columns, household_column, rules, interviews }
-}
-
-fn codes_in(column: Size, book: Rulebook) -> List<Code> {
-  book.codes.filter(code => code.column == column)
-}
-
-fn decode_values(take rule: Rule, book: Rulebook) -> Rule {
-  for edit tests in rule.condition.alternatives {
-    for edit one in tests { one = one.with_codes(codes_in(one.column, book)) }
-  }
-
-  rule
 }
 
 fn retrace_row(

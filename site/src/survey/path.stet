@@ -1,14 +1,51 @@
 // Retraces an interview, a question at a time, by its version's skip rules.
 import ./cell { Cell, Route, classify }
-import ./codes { Answer }
+import ./codes { Answer, Code, of_column }
 import ./condition { Condition }
 
 pub type Effect = ask | skip
 
 // `targets` are the columns that the rule asks or skips. They come after those that it tests.
-pub data Rule { line: Size, effect: Effect, targets: List<Size>, condition: Condition }
+pub type Rule {
+  pub readonly line: Size,
+  pub readonly effect: Effect,
+  pub readonly targets: List<Size>,
+  pub readonly condition: Condition,
+}
+  claim every target in @targets { @condition.looks_before(target) }
+
+pub fn Rule.new(line: Size, effect: Effect, targets: [Size], when: Condition) -> Rule {
+  proved require every target in targets { when.looks_before(target) }
+
+  Rule { line, effect, targets, condition: when }
+}
+
+// `codes` has the codes of all the version's columns.
+pub fn Rule.with_codes(self, codes: [Code]) -> Rule {
+  claim result.line == @line and result.effect == @effect and result.targets == @targets
+
+  // Each test is read by the codes of the column that it tests, and nothing else changes.
+  claim result.condition.alternatives.size == @condition.alternatives.size
+  claim every at, tests in @condition.alternatives {
+    result.condition.alternatives[at].size == tests.size and every index, one in tests {
+      result.condition.alternatives[at][index] == one.with_codes(of_column(one.column, codes))
+    }
+  }
+
+  alternatives = @condition.alternatives.map(
+    tests => tests.map(one => one.with_codes(of_column(one.column, codes)))
+  )
+  Rule { ..self, condition: Condition { alternatives } }
+}
 
 pub fn Rule.route(self, earlier: [Cell]) -> Route {
+  proved require @condition.looks_before(earlier.size)
+  spec verdict = @condition.verdict(earlier)
+
+  // `ask` lets a question through only when its condition holds, and `skip` only when it doesn't.
+  claim (result == :through) == (verdict == if @effect == :ask { :holds } else { :does_not_hold })
+  claim (result == :unknown) == (verdict == :unknown)
+
   match (@effect, @condition.verdict(earlier)) {
     (_, :unknown) => :unknown
     (:ask, :holds) | (:skip, :does_not_hold) => :through
@@ -41,6 +78,7 @@ fn any_rule_goes(way: Route, rules: [Rule], earlier: [Cell]) -> Bool {
 // `answers` has an interview's answer to each column, or none for a blank.
 pub fn retrace(rules: [Rule], answers: [Answer?]) -> List<Cell> {
   claim result.size == answers.size
+  claim every column in 0..answers.size { route(rules, result[..column]) returns _ }
   claim every column in 0..answers.size {
     result[column] == classify(answers[column], route(rules, result[..column]))
   }
@@ -70,4 +108,77 @@ pub fn deciding_columns(rules: [Rule], cells: [Cell], column: Size) -> List<Size
   tests =
     deciding_rules(rules, cells, column).flat_map(rule => rule.condition.deciding_tests(cells))
   Set.of(tests.map(it => it.column)).keys()
+}
+
+// The plain way to run an interview, in which the household's `truth` answers all that's asked.
+spec fn is_asked(rules: [Rule], truth: [Answer], column: Size) -> Bool {
+  decreases column
+
+  every rule in rules {
+    if rule.targets.has(column) {
+      (rule.effect == :ask) == any tests in rule.condition.alternatives {
+        every one in tests {
+          one.column < min(column, truth.size)
+            and is_asked(rules, truth, one.column)
+            and one.compare(truth[one.column]) == :holds
+        }
+      }
+    }
+  }
+}
+
+// Whatever the blanks would have said, no status turns out to be wrong.
+pub proof fn no_status_is_wrong(rules: [Rule], answers: [Answer?], truth: [Answer], column: Size) {
+  require column < answers.size and truth.size == answers.size
+  require every at, answer in answers { answer is none or answer == truth[at] }
+
+  spec status = retrace(rules, answers)[column].status()
+  claim if status is :answered | :missing { is_asked(rules, truth, column) }
+  claim if status is :skipped | :off_path { not is_asked(rules, truth, column) }
+
+  is_right_up_to(rules, answers, truth, retrace(rules, answers), column + 1)
+}
+
+spec fn is_right(rules: [Rule], truth: [Answer], column: Size, cell: Cell) -> Bool {
+  column < truth.size and match cell {
+    :answered(answer) => answer == truth[column] and is_asked(rules, truth, column)
+    :unconfirmed(answer) => answer == truth[column]
+    :missing => is_asked(rules, truth, column)
+    :skipped | :off_path(_) => not is_asked(rules, truth, column)
+    :undecided => true
+    :absent => false
+  }
+}
+
+proof fn is_right_up_to(
+  rules: [Rule],
+  answers: [Answer?],
+  truth: [Answer],
+  cells: [Cell],
+  end: Int,
+) {
+  decreases end
+  require 0 <= end <= cells.size and answers.size == cells.size and truth.size == cells.size
+  require every at, answer in answers { answer is none or answer == truth[at] }
+  require every at in 0..cells.size { route(rules, cells[..at]) returns _ }
+  require every at, cell in cells { cell == classify(answers[at], route(rules, cells[..at])) }
+  claim every at in 0..end { is_right(rules, truth, at, cells[at]) }
+
+  if end > 0 {
+    is_right_up_to(rules, answers, truth, cells, end - 1)
+    last = end - 1
+    route_is_right(rules, truth, cells[..last])
+    way = route(rules, cells[..last])
+    prove cells[last] == classify(answers[last], way)
+    prove if way == :through { is_asked(rules, truth, last) }
+    prove if way == :around { not is_asked(rules, truth, last) }
+    prove is_right(rules, truth, last, cells[last])
+  }
+}
+
+proof fn route_is_right(rules: [Rule], truth: [Answer], earlier: [Cell]) {
+  require every at, cell in earlier { is_right(rules, truth, at, cell) }
+  require earlier.size < truth.size
+  claim if route(rules, earlier) == :through { is_asked(rules, truth, earlier.size) }
+  claim if route(rules, earlier) == :around { not is_asked(rules, truth, earlier.size) }
 }

@@ -5,7 +5,7 @@ fn when(column: Size, comparison: Comparison, value: Str) -> Test {
 }
 
 fn rule(effect: Effect, target: Size, alternatives: List<List<Test>>) -> Rule {
-  Rule { line: 1, effect, targets: [target], condition: Condition { alternatives } }
+  Rule(1, effect, [target], Condition { alternatives })
 }
 
 fn statuses(rules: [Rule], row: Str) -> Text {

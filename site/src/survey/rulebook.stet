@@ -55,7 +55,7 @@ fn parse_rule(line: Size, effect: Effect, rest: [Token], columns: [Text]) -> Rul
     )
   }
 
-  Rule { line, effect, targets, condition }
+  Rule(line, effect, targets, condition)
 }
 
 // Reads a list such as `land to harvest, goats`.
