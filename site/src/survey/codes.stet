@@ -37,6 +37,32 @@ pub fn Code.means(self, text: Str) -> Bool {
 }
 
 pub fn decode(text: Str, codes: [Code]) -> Answer {
+  // A code becomes its own meaning, and a number that isn't a code is never split.
+  claim if find(text, codes) is some(code) {
+    result == Answer { text: code.meaning, coding: :one(code) }
+  } else {
+    words.number(text) is none or result == Answer { text }
+  }
+
+  // Anything else stays as written, or else has each of its parts named or kept, in order.
+  spec named = parts(text).map(part => find(part, codes)?.meaning else part)
+  claim find(text, codes) is not none or match result.coding {
+    :uncoded | :among_words(_) => result.text == text
+    :one(_) | :listed(_) => result.text == named.join(" ") or result.text == named.join("; ")
+  }
+
+  // Rules see the codes among its parts, and no others.
+  claim if find(text, codes) is none and words.number(text) is none {
+    every code: Code {
+      result.codes().has(code) == any part in parts(text) { find(part, codes) == code }
+    }
+  }
+
+  // A list isn't left unnamed.
+  claim if result.coding is :among_words(_) {
+    any part in parts(text) { find(part, codes) is none and not words.is_digits(part) }
+  }
+
   if codes.is_empty() { return Answer { text } }
   if find(text, codes) is some(code) { return Answer { text: code.meaning, coding: :one(code) } }
 
@@ -63,12 +89,22 @@ pub fn parts(text: Str) -> List<Text> {
 
 // Leading zeros don't matter: "01" is the code 1, unless 01 is a code itself.
 pub fn find(text: Str, codes: [Code]) -> Code? {
+  claim if result is some(code) { codes.has(code) and is_spelling_of(code, text) }
+  claim if result is none {
+    every code in codes { not is_spelling_of(code, text) }
+  }
+
   if find_exactly(text, codes) is some(code) { return code }
 
   bare = without_leading_zeros(text)
   codes
     .filter(code => unicode.equals_no_case(without_leading_zeros(code.written), bare))
     .min_by(code => code.written.size)
+}
+
+spec fn is_spelling_of(code: Code, text: Str) -> Bool {
+  unicode.equals_no_case(code.written, text)
+    or unicode.equals_no_case(without_leading_zeros(code.written), without_leading_zeros(text))
 }
 
 pub fn find_exactly(text: Str, codes: [Code]) -> Code? {

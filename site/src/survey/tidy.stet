@@ -34,6 +34,8 @@ fn as_mark(text: Str) -> Text { unicode.lower(digits.unify(unicode.trim(text))) 
 // a column where they make up most of the answers. What the codes mean only counts for the coded
 // answers, so that naming codes changes no other.
 pub fn style_of(column: [Text], blank_marks: [Text], codes: [Code]) -> Style {
+  claim result.blank_marks == blank_marks and result.codes == codes
+
   plain = Style { blank_marks }
   answers = column.filter_map(written => plain.tidy(written).answer?.text)
   Style {
@@ -60,6 +62,20 @@ pub fn Style.tidy(self, written: Str) -> Entry {
   claim (result.answer is none) == @is_blank(written)
   claim if written.is_empty() { result.answer is none }
 
+  // The answer still says what was written, with Western digits and its codes named.
+  spec said = decode(digits.unify(unicode.trim(written)), @codes)
+  claim if result.answer is some(answer) {
+    answer.coding == said.coding and says_the_same(answer.text, said.text)
+  }
+
+  // In a column that isn't mostly yes and no, even छ stays as it is.
+  claim if not @is_yes_or_no and not @is_yes_or_no_decoded and result.answer is some(answer) {
+    answer.text == said.text
+  }
+
+  // Nothing but spaces is changed without saying so.
+  claim if result.change is none { (result.answer?.text else "") == unicode.trim(written) }
+
   trimmed = unicode.trim(written)
   if trimmed.is_empty() { return Entry { written, answer: none, change: none } }
   if @is_blank(written) { return Entry { written, answer: none, change: :blank_mark } }
@@ -79,6 +95,13 @@ pub fn Style.tidy(self, written: Str) -> Entry {
   }
 
   Entry { written, answer: Answer { ..decoded, text }, change }
+}
+
+// A word for yes may become "yes", and a word for no may become "no". Any other text is the same.
+pub spec fn says_the_same(tidied: Str, said: Str) -> Bool {
+  tidied == said
+    or (tidied == "yes" and words.yes_or_no(said) == some(true))
+    or (tidied == "no" and words.yes_or_no(said) == some(false))
 }
 
 fn as_yes_or_no(answer: Str) -> Text {

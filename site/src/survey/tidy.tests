@@ -32,3 +32,16 @@ test "codes are replaced, alone or in a list, and an unknown one is kept" {
   expect tidied(["१", "2, 1", "1 7", "12", "1.5", ""], codes: codes).map(it => it.0)
     == ["rice", "maize rice", "rice 7", "12", "1.5", none]
 }
+
+test "each word for yes or no keeps its side, and what's near one is left alone" {
+  (yeses, noes) =
+    ("Yes Y हो छ ho Chha".words().list(), "NO n होइन हैन छैन hoina chhaina".words().list())
+  near: List<Text> = ["yes no", "no idea", "थाहा छैन", "yess", "none", "0", "1"]
+  expect tidied((yeses + noes).map(it => Text(it)) + near).map(it => Text(it.0 else ""))
+    == yeses.map(_ => Text("yes")) + noes.map(_ => Text("no")) + near
+}
+
+test "only a whole entry is taken for a blank mark" {
+  column: List<Text> = ["NA kg", "Nar", "N", "--", "..", ".5", "0", "no"]
+  expect tidied(column).map(it => Text(it.0 else "")) == column
+}
