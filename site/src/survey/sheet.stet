@@ -16,7 +16,19 @@ pub type Sheet { pub readonly columns: List<Text>, pub readonly rows: List<Row> 
 
 // Fails at the first thing that could lose an answer, or put one under the wrong question.
 pub fn parse(text: Str) -> Sheet fails Problem {
-  lines = split_into_rows(text)
+  // The first row has the names. Each later one is an interview, with its entries where they were.
+  claim if succeeds and split_into_rows(text) returns pasted {
+    has_all_of(result, pasted.filter(row => not row.entries.all(is_spaces)))
+  }
+
+  // Spreadsheets often add rows that have nothing in them.
+  all_lines = split_into_rows(text)
+  lines = all_lines.filter(row => not row.entries.all(is_empty))
+  proof filter_same(
+    all_lines,
+    row => not row.entries.all(is_empty),
+    row => not row.entries.all(is_spaces),
+  )
   header = lines.first() else fail Problem {
     line: 1,
     message: "Paste the export, with its row of question names first.",
@@ -24,24 +36,53 @@ pub fn parse(text: Str) -> Sheet fails Problem {
 
   columns = column_names(header)
 
-  var rows = List<Row>()
-  for row in lines[1..] { rows.push(fit(row, columns.size)) }
-
-  Sheet { columns, rows }
+  Sheet { columns, rows: lines[1..].map(row => fit(row, columns.size)) }
 }
 
-// Leaves out the rows that have nothing in them, which spreadsheets often add at the end.
+spec fn is_spaces(entry: Str) -> Bool { unicode.trim(entry) == "" }
+
+spec fn has_all_of(sheet: Sheet, pasted: [Row]) -> Bool {
+  sheet.rows.size == pasted.size - 1
+    and are_names_in(sheet.columns, pasted[0].entries)
+    and every at, row in sheet.rows {
+      row.line == pasted[at + 1].line and are_entries_in(row.entries, pasted[at + 1].entries)
+    }
+}
+
+spec fn are_names_in(names: [Text], written: [Text]) -> Bool {
+  names.size <= written.size and every column, name in written {
+    if column < names.size { names[column] == unicode.trim(name) } else { is_spaces(name) }
+  }
+}
+
+// Only empty entries are cut off, and only empty ones are added.
+spec fn are_entries_in(entries: [Text], written: [Text]) -> Bool {
+  (every column, entry in entries { entry == (written.get(column) else "") })
+    and every column in entries.size..written.size { is_spaces(written[column]) }
+}
+
+// This is `csv.rows`, with the line that each row is on.
 fn split_into_rows(text: Str) -> List<Row> fails Problem {
-  separator = separator_of(text)
-  repaired =
-    csv.repair(text, separator, csv.Leniency { quotes: :allow_bare, trim_around_quotes: true })
+  spec table = csv.table_of(csv.without_bom(as_strict_csv(text), true), separator_of(text))
+  claim if succeeds { csv.has_same_cells(result.map(row => row.entries), table) }
+
+  (repaired, separator) = (as_strict_csv(text), separator_of(text))
   var reader = csv.reader(repaired, separator), rows = List<Row>()
   while (reader.next() catch error { fail unreadable(error) }) {
-    if reader.row.all(is_empty) { continue }
+    invariant reader.separator_byte() == separator and not reader.is_exact()
+    invariant rows.size <= table.size
+      and table[rows.size..] == csv.table_of(reader.remaining(), separator)
+    invariant csv.has_same_cells(rows.map(row => row.entries), table[..rows.size])
+
     rows.push(Row { line: reader.line, entries: reader.row })
   }
 
   rows
+}
+
+fn as_strict_csv(text: Str) -> Text {
+  leniency = csv.Leniency { quotes: :allow_bare, trim_around_quotes: true }
+  csv.repair(text, separator_of(text), leniency)
 }
 
 // This goes by the row of names alone, since free-text answers can mislead `csv.guess_separator`.
@@ -69,6 +110,8 @@ fn unreadable(error: csv.ParseError) -> Problem {
 fn is_empty(entry: Str) -> Bool { unicode.trim(entry).is_empty() }
 
 fn column_names(header: Row) -> List<Text> fails Problem {
+  claim if succeeds { are_names_in(result, header.entries) }
+
   last = header.entries.find_last_where(name => not is_empty(name)) else 0
   var names = List<Text>(), keys = Set<Text>()
   for index, written in header.entries.first_items(last + 1) {
@@ -91,6 +134,12 @@ fn column_names(header: Row) -> List<Text> fails Problem {
 // A row that stops early is blank from there on.
 fn fit(row: Row, width: Size) -> Row fails Problem {
   claim if succeeds { result.entries.size == width }
+  claim if succeeds {
+    result.line == row.line and are_entries_in(result.entries, row.entries)
+  }
+
+  // A row is only refused if it has an answer beyond the last column.
+  claim fails == any column in width..row.entries.size { not is_spaces(row.entries[column]) }
 
   if row.entries.size > width and not row.entries[width..].all(is_empty) {
     fail Problem {
