@@ -87,16 +87,19 @@ fn as_strict_csv(text: Str) -> Text {
 
 // This goes by the row of names alone, since free-text answers can mislead `csv.guess_separator`.
 fn separator_of(text: Str) -> csv.Separator {
-  var is_quoted = false, commas = 0, semicolons = 0
-  for byte in text.bytes[text.bytes.skip(0, blank_space)..] {
+  bytes = (text.strip_prefix("\u{feff}") else text).bytes
+  var is_quoted = false, is_in_bare_name = false, commas = 0, semicolons = 0
+  for byte in bytes[bytes.skip(0, blank_space)..] {
     match byte {
-      '"' => is_quoted = not is_quoted
+      // Inside a name that didn't begin with one, a quote is just an inch mark.
+      '"' if not is_in_bare_name => is_quoted = not is_quoted
       _ if is_quoted => continue
       '\t' => return '\t'
-      ',' => commas += 1
-      ';' => semicolons += 1
+      ',' => (commas, is_in_bare_name) = (commas + 1, false)
+      ';' => (semicolons, is_in_bare_name) = (semicolons + 1, false)
       '\r' | '\n' => break
-      else => {}
+      ' ' => {}
+      else => is_in_bare_name = true
     }
   }
 

@@ -45,3 +45,37 @@ test "whatever a program exports is read back exactly" (answers: List<(Text, Tex
 
   expect entries(writer.take_text()) == written
 }
+
+test "an inch mark in a name doesn't hide the separator" {
+  separator = each(",", ";", "\t")
+  text = "pipe 2\"|id|crops\n1|A|\"a,b,c,d;e;f;g;h;i;j\"".replace("|", separator)
+  expect parse(text).columns == [`pipe 2"`, "id", "crops"]
+  expect entries(text) == [["1", "A", "a,b,c,d;e;f;g;h;i;j"]]
+}
+
+test "an empty line after a byte-order mark isn't taken for the row of names" {
+  expect parse("\u{feff}\r\nid\ta\n1\t2").columns == ["id", "a"]
+}
+
+type Piece = Size where it < 6
+
+test "quoted names and any answers are read back under any separator" (
+  cells: List<(List<Piece>, List<Piece>)>,
+) {
+  separator: csv.Separator = each(',', ';', '\t')
+  var names: List<Text> = ["id"], answers: List<Text> = ["A"]
+  for index, (name, answer) in cells {
+    names.push("n{index}x{awkward_text(name)}z")
+    answers.push(awkward_text(answer))
+  }
+
+  header = names.map(name => `"` + name.replace(`"`, `""`) + `"`).join("{Char(separator)}")
+  var writer = csv.Writer.for_programs(separator)
+  writer.write_row(answers)
+  sheet = parse("{header}\n{writer.take_text()}")
+  expect sheet.columns == names and sheet.rows.map(row => row.entries) == [answers]
+}
+
+fn awkward_text(pieces: [Piece]) -> Text {
+  pieces.map(at => Text([",", ";", "\t", `"`, "\n", " "][at])).join("")
+}
