@@ -47,6 +47,16 @@ pub fn Cell.answer(self) -> Text? {
   }
 }
 
+// The route that a cell's status stands for. A question that's absent has none.
+pub spec fn Cell.route(self) -> Route? {
+  match self {
+    :answered(_) | :missing => :through
+    :off_path(_) | :skipped => :around
+    :unconfirmed(_) | :undecided => :unknown
+    :absent => none
+  }
+}
+
 pub fn classify(answer: Answer?, route: Route) -> Cell {
   // No answer is dropped or changed, and none is made up.
   claim result.answer() == answer?.text

@@ -18,6 +18,8 @@ pub type Form {
   pub readonly interviews: List<Retraced>,
 }
   claim every interview in @interviews { interview.cells.size == @columns.size }
+  claim every interview in @interviews { interview.entries.size == @columns.size }
+  claim every interview in @interviews { path.follows(@rules, interview.cells) }
 
 pub fn Form.new(
   id: Int,
@@ -28,6 +30,38 @@ pub fn Form.new(
   blank_marks: [Text],
 ) -> Form {
   claim result.interviews.size == pasted.rows.size
+  claim result.id == id and result.name == name
+  claim result.columns == pasted.columns and result.household_column == household_column
+
+  // No rule is left out, and each is read by the version's codes.
+  claim result.rules.size == book.rules.size
+  claim every at, rule in book.rules { result.rules[at] == rule.with_codes(book.codes) }
+
+  // Each entry is read by its own column's codes, and is only a blank if it's empty or a mark.
+  claim every at, row in pasted.rows {
+    every column, written in row.entries {
+      tidy.is_reading_of(
+        written,
+        result.interviews[at].entries[column].answer,
+        blank_marks,
+        codes.of_column(column, book.codes),
+      )
+    }
+  }
+
+  // Each interview has its own line and its own household's id.
+  claim every at, row in pasted.rows {
+    result.interviews[at].line == row.line
+      and result.interviews[at].household == match household_column {
+        some(column) => result.interviews[at].entries.get(column)?.answer?.text else ""
+        none => ""
+      }
+  }
+
+  // The statuses come from these entries and these rules.
+  claim every interview in result.interviews {
+    interview.cells == path.retrace(result.rules, interview.entries.map(entry => entry.answer))
+  }
 
   // Whatever the rules and codes are, what was left empty in the export gets no answer.
   claim every at, row in pasted.rows {
@@ -81,8 +115,16 @@ fn retrace_row(
   }
 }
 
+pub fn Form.is_question(self, column: Size) -> Bool {
+  column < @columns.size and some(column) != @household_column
+}
+
 // Returns the columns that are questions, which are all but the household's id.
 pub fn Form.questions(self) -> List<Size> {
+  claim every column: Size {
+    result.count_of(column) == if @is_question(column) { 1 } else { 0 }
+  }
+
   List
     .filled_by(@columns.size, column => Size(column))
     .filter(column => some(column) != @household_column)

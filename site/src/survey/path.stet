@@ -75,6 +75,13 @@ fn any_rule_goes(way: Route, rules: [Rule], earlier: [Cell]) -> Bool {
   rules.any(rule => rule.targets.has(earlier.size) and rule.route(earlier) == way)
 }
 
+// Says that each cell's status is the one that the rules give it, after the cells before it.
+pub spec fn follows(rules: [Rule], cells: [Cell]) -> Bool {
+  every column, found in cells {
+    route(rules, cells[..column]) returns _ and found.route() == route(rules, cells[..column])
+  }
+}
+
 // `answers` has an interview's answer to each column, or none for a blank.
 pub fn retrace(rules: [Rule], answers: [Answer?]) -> List<Cell> {
   claim result.size == answers.size
@@ -82,6 +89,8 @@ pub fn retrace(rules: [Rule], answers: [Answer?]) -> List<Cell> {
   claim every column in 0..answers.size {
     result[column] == classify(answers[column], route(rules, result[..column]))
   }
+
+  claim follows(rules, result)
 
   // Whatever the rules say, every answer is kept, and every blank stays blank.
   claim every column in 0..answers.size { result[column].answer() == answers[column]?.text }

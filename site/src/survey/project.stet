@@ -63,6 +63,30 @@ pub fn Version.is_empty(self) -> Bool { @export_text.is_blank() and @rules_text.
 pub type Reading = empty | bad_export(Problem) | bad_rules(Sheet, Rulebook) | ready(Sheet, Form)
 
 pub fn Version.reading(self, blank_marks: Str) -> Reading {
+  // A version is only passed over if nothing at all was pasted for it.
+  claim (result is :empty) == (@export_text.is_blank() and @rules_text.is_blank())
+
+  // It has a form just when its export and all of its rules can be read, and that's made of them.
+  claim if result is :ready(_, _) { sheet.parse(@export_text) returns _ }
+  claim if result is not :empty and sheet.parse(@export_text) returns pasted {
+    spec book = rulebook.parse(@rules_text, pasted.columns)
+    result.form()
+      == if book.problems.is_empty() {
+        some(
+          Form(
+            @id,
+            @title(),
+            pasted,
+            @find_household_column(pasted.columns),
+            book,
+            tidy.blank_marks(blank_marks),
+          )
+        )
+      } else {
+        none
+      }
+  }
+
   if @is_empty() { return :empty }
   pasted = sheet.parse(@export_text) catch problem { return :bad_export(problem) }
   book = rulebook.parse(@rules_text, pasted.columns)
@@ -76,7 +100,12 @@ pub fn Reading.form(self) -> Form? {
   if self is :ready(_, version) { version } else { none }
 }
 
-pub fn Reading.has_mistake(self) -> Bool { self is :bad_export(_) | :bad_rules(_, _) }
+pub fn Reading.has_mistake(self) -> Bool {
+  // Whatever was pasted and has no form is a mistake, which holds back the results.
+  claim result == (self is not :empty and @form() is none)
+
+  self is :bad_export(_) | :bad_rules(_, _)
+}
 
 const usual_id_names = [
   "hh id", "hhid", "hh no", "household id", "household no", "household", "घर नं", "घरधुरी नं", "id",

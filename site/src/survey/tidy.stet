@@ -62,15 +62,12 @@ pub fn Style.tidy(self, written: Str) -> Entry {
   claim (result.answer is none) == @is_blank(written)
   claim if written.is_empty() { result.answer is none }
 
-  // The answer still says what was written, with Western digits and its codes named.
-  spec said = decode(digits.unify(unicode.trim(written)), @codes)
-  claim if result.answer is some(answer) {
-    answer.coding == said.coding and says_the_same(answer.text, said.text)
-  }
+  // The answer still says what was written.
+  claim is_reading_of(written, result.answer, @blank_marks, @codes)
 
   // In a column that isn't mostly yes and no, even छ stays as it is.
   claim if not @is_yes_or_no and not @is_yes_or_no_decoded and result.answer is some(answer) {
-    answer.text == said.text
+    answer == decode(digits.unify(unicode.trim(written)), @codes)
   }
 
   // Nothing but spaces is changed without saying so.
@@ -97,8 +94,17 @@ pub fn Style.tidy(self, written: Str) -> Entry {
   Entry { written, answer: Answer { ..decoded, text }, change }
 }
 
+// An entry is a blank if it's empty or a mark. Any other has what was written, with Western digits
+// and its codes named.
+pub spec fn is_reading_of(written: Str, answer: Answer?, marks: [Text], codes: [Code]) -> Bool {
+  is_blank = unicode.trim(written) == "" or marks.has(as_mark(written))
+  tidied = answer else return is_blank
+  said = decode(digits.unify(unicode.trim(written)), codes)
+  not is_blank and tidied.coding == said.coding and says_the_same(tidied.text, said.text)
+}
+
 // A word for yes may become "yes", and a word for no may become "no". Any other text is the same.
-pub spec fn says_the_same(tidied: Str, said: Str) -> Bool {
+spec fn says_the_same(tidied: Str, said: Str) -> Bool {
   tidied == said
     or (tidied == "yes" and words.yes_or_no(said) == some(true))
     or (tidied == "no" and words.yes_or_no(said) == some(false))
