@@ -63,6 +63,11 @@ pub spec fn Condition.looks_before(self, column: Int) -> Bool {
   }
 }
 
+// Each side of every `or` has something to test, so there's always an answer to go back to.
+pub spec fn Condition.has_tests(self) -> Bool {
+  @alternatives.size > 0 and every tests in @alternatives { tests.size > 0 }
+}
+
 // `earlier` has the interview's cells so far, which include every column that's tested.
 pub fn Condition.verdict(self, earlier: [Cell]) -> Verdict {
   proved require @looks_before(earlier.size)

@@ -14,6 +14,16 @@ pub data Link is Json { form_id: Int, column: Text, group: Text }
 pub data Question { key name: Text, group: Text, columns: List<Size?> }
 
 pub fn questions(forms: [Form], links: [Link]) -> List<Question> {
+  claim every question in result { question.columns.size == forms.size }
+
+  // Each column but the household's id is in exactly one question, whatever the links are.
+  claim every index, version in forms {
+    every column: Size {
+      result.count(it => it.columns[index] == column)
+        == if version.is_question(column) { 1 } else { 0 }
+    }
+  }
+
   lines = lineup.line_up(forms.map(version => wishes(version, links)))
   names = unique_names(lines, forms)
   List.filled_by(lines.size, at => {
@@ -22,6 +32,8 @@ pub fn questions(forms: [Form], links: [Link]) -> List<Question> {
 }
 
 fn wishes(version: Form, links: [Link]) -> List<Wish> {
+  claim result.map(wish => wish.column) == version.questions()
+
   own_links = links.filter(link => link.form_id == version.id and version.columns.has(link.column))
   topics = version.columns.map(name => header.topic(name))
   version.questions().map(column => {

@@ -16,6 +16,13 @@ pub data Rulebook { rules: List<Rule> = [], codes: List<Code> = [], problems: Li
 
 // Goes on past a line that it can't read, so that every mistake is reported at once.
 pub fn parse(text: Str, columns: [Text]) -> Rulebook {
+  claim every rule in result.rules { rule.condition.has_tests() }
+
+  // No `ask` or `skip` is passed over in silence, or taken for the other.
+  claim every index, line in text.lines() {
+    result.problems.any(it => it.line == index + 1) or is_in(result.rules, index + 1, line)
+  }
+
   var book = Rulebook {}
   for index, line in text.lines() {
     book.add_line(index + 1, line, columns) catch mistake {
@@ -26,9 +33,21 @@ pub fn parse(text: Str, columns: [Text]) -> Rulebook {
   book
 }
 
+spec fn is_in(rules: [Rule], number: Int, line: Str) -> Bool {
+  found = tokens.split(line) catch _ { return false }
+  first = found.first() else return true
+  first.is_one_of(["in"])
+    or rules.any(it => it.line == number and first.is_one_of([it.effect.name]))
+}
+
 fn mistake(message: Str) -> Mistake { Mistake { message } }
 
 fn Rulebook.add_line(edit self, number: Size, line: Str, columns: [Text]) fails Mistake {
+  claim @problems == old @problems
+  claim every rule in old @rules { @rules.has(rule) }
+  claim every rule in @rules { (old @rules).has(rule) or rule.condition.has_tests() }
+  claim if succeeds { is_in(@rules, number, line) }
+
   found = tokens.split(line)
   first = found.first() else return
   if first.is_one_of(["ask"]) {
@@ -43,6 +62,10 @@ fn Rulebook.add_line(edit self, number: Size, line: Str, columns: [Text]) fails 
 }
 
 fn parse_rule(line: Size, effect: Effect, rest: [Token], columns: [Text]) -> Rule fails Mistake {
+  claim if succeeds {
+    result.line == line and result.effect == effect and result.condition.has_tests()
+  }
+
   pivot = rest.find_where(token => token.is_one_of(["if", "when"]))
     else fail mistake("Say when, with “if”, as in: ask crops if farms = yes")
   targets_end = if pivot > 0 and rest[pivot - 1].is_one_of(["only"]) { pivot - 1 } else { pivot }
@@ -94,6 +117,16 @@ fn find_column(name: [Token], columns: [Text]) -> Size fails Mistake {
 }
 
 fn parse_condition(rest: [Token], columns: [Text]) -> Condition fails Mistake {
+  // There's a side for each `or`, with a test for each of its `and`s.
+  claim if succeeds {
+    result.alternatives.size == split_at(rest, "or").size
+      and every at, side in split_at(rest, "or") {
+        result.alternatives[at].size == split_at(side, "and").size
+      }
+  }
+
+  claim if succeeds { result.has_tests() }
+
   Condition {
     alternatives: split_at(rest, "or")
       .map(all_of => { split_at(all_of, "and").map(one => parse_test(one, columns)) }),

@@ -54,6 +54,8 @@ fn next_token(edit input: scan.Scanner, first: Char) -> Token fails Mistake {
 
 // Returns the runs of tokens between the places where `keyword` is.
 pub fn split_at(tokens: [Token], keyword: Str) -> List<[Token]> {
+  claim result.size > 0
+
   tokens.split_where(token => token.is_one_of([keyword]))
 }
 
