@@ -205,6 +205,10 @@ fn Test.excess(self, answer: Answer) -> F64? {
 // Returns the tests that its verdict turns on, and none that made no difference.
 pub fn Condition.deciding_tests(self, earlier: [Cell]) -> List<Test> {
   proved require @looks_before(earlier.size)
+  claim if @has_tests() { result.size > 0 }
+  claim every one in result {
+    one.column < earlier.size and one.verdict(earlier[one.column]) == @verdict(earlier)
+  }
 
   verdict = @verdict(earlier)
   relevant = @alternatives.filter(tests => match verdict {
@@ -213,5 +217,15 @@ pub fn Condition.deciding_tests(self, earlier: [Cell]) -> List<Test> {
     :does_not_hold => true
   })
 
-  relevant.flatten().filter(it => it.verdict(earlier[it.column]) == verdict)
+  flat = relevant.flatten()
+  prove if @has_tests() { relevant.size > 0 }
+  prove if @has_tests() {
+    any one in relevant[0] { one.verdict(earlier[one.column]) == verdict }
+  }
+
+  prove if @has_tests() {
+    every one in relevant[0] { flat.has(one) }
+  }
+
+  flat.filter(it => it.verdict(earlier[it.column]) == verdict)
 }

@@ -20,7 +20,7 @@ pub type Form {
   claim every interview in @interviews { interview.cells.size == @columns.size }
   claim every interview in @interviews { interview.entries.size == @columns.size }
   claim every interview in @interviews { path.follows(@rules, interview.cells) }
-  claim every rule in @rules { rule.condition.has_tests() }
+  claim path.have_tests(@rules)
 
 pub fn Form.new(
   id: Int,
@@ -30,7 +30,7 @@ pub fn Form.new(
   book: Rulebook,
   blank_marks: [Text],
 ) -> Form {
-  proved require every rule in book.rules { rule.condition.has_tests() }
+  proved require path.have_tests(book.rules)
   claim result.interviews.size == pasted.rows.size
   claim result.id == id and result.name == name
   claim result.columns == pasted.columns and result.household_column == household_column

@@ -106,17 +106,39 @@ pub fn retrace(rules: [Rule], answers: [Answer?]) -> List<Cell> {
   cells
 }
 
-// Returns the rules that gave `column` its route. `cells` is the whole retraced interview.
-pub fn deciding_rules(rules: [Rule], cells: [Cell], column: Size) -> List<Rule> {
-  way = route(rules, cells[..column])
-  rules.filter(rule => rule.targets.has(column) and rule.route(cells) == way)
+// Returns the rules that give their route to the column that follows `earlier`.
+fn deciding_rules(rules: [Rule], earlier: [Cell]) -> List<Rule> {
+  claim every rule in result { rules.has(rule) and rule.targets.has(earlier.size) }
+  claim if route(rules, earlier) != :through { result.size > 0 }
+
+  way = route(rules, earlier)
+  rules.filter(rule => rule.targets.has(earlier.size) and rule.route(earlier) == way)
 }
 
-// Returns the earlier columns that gave `column` its route.
+pub spec fn have_tests(rules: [Rule]) -> Bool {
+  every rule in rules { rule.condition.has_tests() }
+}
+
+// Returns the earlier columns that gave `column` its route. `cells` is the whole interview.
 pub fn deciding_columns(rules: [Rule], cells: [Cell], column: Size) -> List<Size> {
-  tests =
-    deciding_rules(rules, cells, column).flat_map(rule => rule.condition.deciding_tests(cells))
-  Set.of(tests.map(it => it.column)).keys()
+  claim every at in result { at < column }
+
+  // A question is never skipped, flagged or in doubt without an earlier one that's the cause.
+  claim if have_tests(rules) and follows(rules, cells) and column < cells.size {
+    cells[column] is :answered(_) | :missing or result.size > 0
+  }
+
+  earlier = cells[..column]
+  var found = Set<Size>()
+  deciders = deciding_rules(rules, earlier)
+  for done, rule in deciders {
+    invariant every at in found { at < column }
+    invariant done == 0 or not have_tests(rules) or found.size > 0
+
+    for one in rule.condition.deciding_tests(earlier) { found.add(one.column) }
+  }
+
+  found.keys()
 }
 
 // The plain way to run an interview, in which the household's `truth` answers all that's asked.

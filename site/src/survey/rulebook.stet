@@ -16,7 +16,7 @@ pub data Rulebook { rules: List<Rule> = [], codes: List<Code> = [], problems: Li
 
 // Goes on past a line that it can't read, so that every mistake is reported at once.
 pub fn parse(text: Str, columns: [Text]) -> Rulebook {
-  claim every rule in result.rules { rule.condition.has_tests() }
+  claim path.have_tests(result.rules)
 
   // No `ask` or `skip` is passed over in silence, or taken for the other.
   claim every index, line in text.lines() {
