@@ -41,8 +41,8 @@ pub view Choices() {
   </div>
 }
 
-fn count_by_group() -> Map<Text, Int> {
-  var counts = Map<Text, Int>()
+fn count_by_group() -> Map<Text?, Int> {
+  var counts = Map<Text?, Int>()
   for visit in workspace.possible_visits {
     for item in visit.items { counts.get_or_insert(item.group, 0) += 1 }
   }

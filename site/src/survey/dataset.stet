@@ -13,9 +13,14 @@ pub type Dataset {
   pub readonly interviews: List<Interview>,
 }
   claim @interviews.size == @forms.sum(version => version.interviews.size)
+  claim every it in @interviews {
+    it.version < @forms.size and it.row < @forms[it.version].interviews.size
+  }
+  claim every question in @questions { matching.fits(question, @forms) }
+  claim matching.has_each_column_once(@questions, @forms)
 
 pub fn Dataset.new(take forms: List<Form>, links: [Link]) -> Dataset {
-  claim result.forms == forms
+  claim result.forms == forms and result.questions == matching.questions(forms, links)
 
   // No interview is left out. Since the sizes agree, none is there twice either.
   claim every version in 0..forms.size {

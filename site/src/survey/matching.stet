@@ -14,21 +14,31 @@ pub data Link is Json { form_id: Int, column: Text, group: Text }
 pub data Question { key name: Text, group: Text, columns: List<Size?> }
 
 pub fn questions(forms: [Form], links: [Link]) -> List<Question> {
-  claim every question in result { question.columns.size == forms.size }
-
-  // Each column but the household's id is in exactly one question, whatever the links are.
-  claim every index, version in forms {
-    every column: Size {
-      result.count(it => it.columns[index] == column)
-        == if version.is_question(column) { 1 } else { 0 }
-    }
-  }
+  claim every question in result { fits(question, forms) }
+  claim has_each_column_once(result, forms)
 
   lines = lineup.line_up(forms.map(version => wishes(version, links)))
   names = unique_names(lines, forms)
   List.filled_by(lines.size, at => {
     Question { name: names[at], group: lines[at].group, columns: lines[at].columns }
   })
+}
+
+// In each version, the question has one of the columns that are questions, or none.
+pub spec fn fits(question: Question, forms: [Form]) -> Bool {
+  question.columns.size == forms.size and every index, version in forms {
+    if question.columns[index] is some(column) { version.is_question(column) }
+  }
+}
+
+// Each column but the household's id is in exactly one question, whatever the links are.
+pub spec fn has_each_column_once(found: [Question], forms: [Form]) -> Bool {
+  every index, version in forms {
+    every column: Size {
+      found.count(it => it.columns.get(index) == some(some(column)))
+        == if version.is_question(column) { 1 } else { 0 }
+    }
+  }
 }
 
 fn wishes(version: Form, links: [Link]) -> List<Wish> {

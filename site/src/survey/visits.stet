@@ -7,9 +7,11 @@ import ./matching { Question }
 import ./project { Choice }
 import ./reasons { listed }
 import ./words
+import ./path
 
 // An errand as the enumerator reads it. `question` has the name in the household's own version.
-pub data Item { key question: Text, group: Text, need: Need, note: Text }
+// `group` is none for the household's id, which is the one column that isn't a question.
+pub data Item { key question: Text, group: Text?, need: Need, note: Text }
 
 pub data Visit {
   key position: Size,
@@ -45,7 +47,7 @@ pub fn plan(combined: Dataset, place: Question?) -> List<Visit> {
 pub fn without(waived: [Text], planned: [Visit]) -> List<Visit> {
   shortened = planned.map(visit => Visit {
     ..visit,
-    items: visit.items.filter(it => not waived.has(it.group)),
+    items: visit.items.filter(it => not (it.group is some(group) and waived.has(group))),
   })
 
   shortened.filter(visit => not visit.items.is_empty())
@@ -60,18 +62,23 @@ fn place_order(place: Text?) -> (Bool, Int, Text) {
 fn items_for(combined: Dataset, interview: Interview) -> List<Item> {
   version = combined.forms[interview.version]
   cells = combined.retraced(interview).cells
-  errands.find(version.rules, cells).filter_map(errand => {
-    // The household's id is the one column that isn't a question.
-    question =
-      try combined.questions.first_where(it => it.columns[interview.version] == errand.column)
-    note = note_for(errand, version, cells)
-    Item {
-      question: version.columns[errand.column],
-      group: question.group,
-      need: errand.need,
-      note,
-    }
+  errands_for(version, cells).map(errand => Item {
+    question: version.columns[errand.column],
+    group: combined.questions.first_where(
+      it => it.columns[interview.version] == errand.column
+    )?.group,
+    need: errand.need,
+    note: note_for(errand, version, cells),
   })
+}
+
+// The household's id isn't worth a visit in itself, but it is if it decides a question.
+fn errands_for(version: Form, cells: [Cell]) -> List<Errand> {
+  proved require path.follows(version.rules, cells)
+
+  errands.find(version.rules, cells)
+    .map(it => Errand { ..it, knock_ons: it.knock_ons.filter(later => version.is_question(later)) })
+    .filter(it => it.knock_ons.size > 0 or (it.need == :ask and version.is_question(it.column)))
 }
 
 fn note_for(errand: Errand, version: Form, cells: [Cell]) -> Text {

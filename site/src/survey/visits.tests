@@ -1,4 +1,6 @@
 import ./helpers { farm_survey, make_form }
+import ./rulebook
+import ./sheet
 
 fn show(found: [Visit]) -> List<Text> {
   found.flat_map(
@@ -37,4 +39,22 @@ test "visits go in order of place, with unknown places last" {
   combined = Dataset([make_form(1, "id,Ward no,a\nA,,1\nB,१०,\nC,2,\nD,Besi,\nE,10,\n,3,1")], [])
   expect plan(combined, likely_place(combined.questions)).map(it => (it.household, it.place))
     == [("C", "2"), ("B", "10"), ("E", "10"), ("D", "Besi"), ("A", none)]
+}
+
+test "a trouble that goes back to the household's id is listed too" {
+  version = make_form(1, "id,ward,a\n,1,\nK7,1,\n5,1,3\n200,1,3", rules: "ask a if id > 100")
+  planned = plan(Dataset([version], []), none)
+  expect show(planned) == [
+    "No id (line 2) Ask id: It was left blank. The answer decides whether to ask a.",
+    "K7 Clarify id: It says “K7”, which doesn't settle whether to ask a.",
+    "5 Recheck id: It says “5”, and yet there's an answer for a.",
+  ]
+  expect without(["", "id", "ward", "a"], planned) == planned
+}
+
+test "an id in the middle of a skipped section sends nobody back" {
+  pasted = sheet.parse("farms,land,id,crops\nno,,A,\nno,,B,rice\nyes,1,,rice")
+  book = rulebook.parse("ask land to crops if farms = yes", pasted.columns)
+  expect show(plan(Dataset([Form(1, "V1", pasted, 2, book, [])], []), none))
+    == ["B Recheck farms: It says “no”, and yet there's an answer for crops."]
 }
