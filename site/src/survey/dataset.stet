@@ -44,6 +44,19 @@ pub fn Dataset.retraced(self, interview: Interview) -> read Retraced {
   @forms[interview.version].interviews[interview.row]
 }
 
+// Returns the question that a version's column belongs to, or none for the household's id.
+pub fn Dataset.question_at(self, version: Size, column: Size) -> read Question? {
+  require version < @forms.size
+  claim (result is not none) == @forms[version].is_question(column)
+  claim if result is some(question) {
+    @questions.has(question) and question.columns[version] == column
+  }
+
+  prove @questions.count(it => it.columns.get(version) == some(some(column)))
+    == if @forms[version].is_question(column) { 1 } else { 0 }
+  @questions.first_where(it => it.columns[version] == column)
+}
+
 pub fn Dataset.cell(self, interview: Interview, question: Question) -> Cell {
   // A question that a version doesn't have gets no answer there.
   claim if question.columns[interview.version] is none { result == :absent }

@@ -23,8 +23,22 @@ pub data Visit {
 
 // Lists the households to go back to, a place at a time.
 pub fn plan(combined: Dataset, place: Question?) -> List<Visit> {
+  // Each visit is to its own interview's household, and has all of its items.
+  claim every visit in result { is_visit_to(visit, combined) }
+
+  // A household is listed, once, just when one of its questions is missing, flagged or in doubt.
+  claim every position, interview in combined.interviews {
+    result.count(it => it.position == position)
+      == if has_trouble(combined, interview) { 1 } else { 0 }
+  }
+
   var found = List<Visit>()
   for position, interview in combined.interviews {
+    invariant every at, other in combined.interviews {
+      found.count(it => it.position == at)
+        == if at < position and has_trouble(combined, other) { 1 } else { 0 }
+    }
+
     items = items_for(combined, interview)
     if items.is_empty() { continue }
     found.push(Visit {
@@ -43,14 +57,43 @@ pub fn plan(combined: Dataset, place: Question?) -> List<Visit> {
   found.sorted_by(visit => place_order(visit.place))
 }
 
+spec fn is_visit_to(visit: Visit, combined: Dataset) -> Bool {
+  interview = combined.interviews.get(visit.position) else return false
+  visit.household == combined.label(interview)
+    and visit.version == combined.forms[interview.version].name
+    and visit.items == items_for(combined, interview)
+}
+
+spec fn has_trouble(combined: Dataset, interview: Interview) -> Bool {
+  version = combined.forms.get(interview.version) else return false
+  cells = version.interviews.get(interview.row)?.cells else return false
+  any column, found in cells { version.is_question(column) and found.status().is_trouble() }
+}
+
 // `waived` has the groups of the questions that the supervisor says aren't worth the trip.
 pub fn without(waived: [Text], planned: [Visit]) -> List<Visit> {
+  // Only what's waived leaves the list, and all of that does.
+  claim every visit in planned {
+    every item in visit.items {
+      is_waived(item, waived)
+        or result.any(it => it.position == visit.position and it.items.has(item))
+    }
+  }
+
+  claim every visit in result {
+    visit.items.size > 0 and every item in visit.items { not is_waived(item, waived) }
+  }
+
   shortened = planned.map(visit => Visit {
     ..visit,
     items: visit.items.filter(it => not (it.group is some(group) and waived.has(group))),
   })
 
   shortened.filter(visit => not visit.items.is_empty())
+}
+
+spec fn is_waived(item: Item, waived: [Text]) -> Bool {
+  any group in waived { item.group == group }
 }
 
 // Ward 2 comes before ward 10, and households with no place come last.
@@ -60,13 +103,26 @@ fn place_order(place: Text?) -> (Bool, Int, Text) {
 }
 
 fn items_for(combined: Dataset, interview: Interview) -> List<Item> {
+  claim (result.size > 0) == has_trouble(combined, interview)
+
+  // Each errand is an item, under the name that its question has in the household's version.
+  spec own = combined.forms[interview.version]
+  spec due = errands_for(own, combined.retraced(interview).cells)
+  claim result.size == due.size
+  claim every at, errand in due {
+    result[at].question == own.columns[errand.column] and result[at].need == errand.need
+  }
+
+  // It's waived with its own question, and with no other.
+  claim every at, errand in due {
+    result[at].group == combined.question_at(interview.version, errand.column)?.group
+  }
+
   version = combined.forms[interview.version]
   cells = combined.retraced(interview).cells
   errands_for(version, cells).map(errand => Item {
     question: version.columns[errand.column],
-    group: combined.questions.first_where(
-      it => it.columns[interview.version] == errand.column
-    )?.group,
+    group: combined.question_at(interview.version, errand.column)?.group,
     need: errand.need,
     note: note_for(errand, version, cells),
   })
@@ -75,6 +131,23 @@ fn items_for(combined: Dataset, interview: Interview) -> List<Item> {
 // The household's id isn't worth a visit in itself, but it is if it decides a question.
 fn errands_for(version: Form, cells: [Cell]) -> List<Errand> {
   proved require path.follows(version.rules, cells)
+
+  // Every question that's missing, flagged or in doubt has an errand.
+  claim every column, found in cells {
+    if version.is_question(column) {
+      (found != :missing or result.any(it => it.column == column and it.need == :ask))
+        and (not errands.is_knock_on(found) or result.any(it => it.knock_ons.has(column)))
+    }
+  }
+
+  // Each errand is for the sake of such a question.
+  claim every errand in result {
+    any column, found in cells {
+      version.is_question(column)
+        and found.status().is_trouble()
+        and (column == errand.column or errand.knock_ons.has(column))
+    }
+  }
 
   errands.find(version.rules, cells)
     .map(it => Errand { ..it, knock_ons: it.knock_ons.filter(later => version.is_question(later)) })
@@ -116,7 +189,11 @@ pub fn place_question(choice: Choice, questions: [Question]) -> Question? {
 pub data Trip { key title: Text, visits: List<Visit> }
 
 pub fn trips(planned: [Visit], place: Question?) -> List<Trip> {
-  planned.chunks_by(visit => place_order(visit.place)).map(together => {
+  claim result.flat_map(trip => trip.visits) == planned
+
+  runs = planned.chunks_by(visit => place_order(visit.place))
+  prove runs.flat_map(run => run) == planned
+  found = runs.map(together => {
     title = match place {
       some(question) => "{question.name}: {together[0].place else "not recorded"}"
       none => "All households"
@@ -124,6 +201,9 @@ pub fn trips(planned: [Visit], place: Question?) -> List<Trip> {
 
     Trip { title, visits: together }
   })
+
+  proof flat_map_same(found, trip => trip.visits, runs, run => run)
+  found
 }
 
 // Writes the list plainly, to send to the team's phones.
