@@ -1,7 +1,8 @@
 // The files that the supervisor takes away, as rows of text.
 import csv
 import ./cell { Cell, Status }
-import ./dataset { Dataset }
+import ./dataset { Dataset, Interview }
+import ./matching { Question }
 import ./reasons
 import ./visits { Visit }
 
@@ -15,8 +16,30 @@ pub fn as_csv(rows: [List<Text>]) -> Text {
 
 // Has a row for each interview, and two columns for each question: its answer and its status.
 pub fn dataset_rows(combined: Dataset) -> List<List<Text>> {
-  names = combined.questions.flat_map(question => [question.name, "{question.name}_status"])
-  var rows: List<List<Text>> = [["household", "version"] + names]
+  claim result.size == 1 + combined.interviews.size
+  claim every row in result { row.size == 2 + 2 * combined.questions.size }
+
+  // Each interview's row says whose it is.
+  claim every index, interview in combined.interviews {
+    result[1 + index][0] == combined.retraced(interview).household
+      and result[1 + index][1] == combined.forms[interview.version].name
+  }
+
+  // Under a question's name is its own answer or nothing, and under the next name is its status.
+  claim every at, question in combined.questions {
+    result[0][2 + 2 * at] == question.name
+      and result[0][3 + 2 * at].starts_with("{question.name}_status")
+  }
+
+  claim every index, interview in combined.interviews {
+    every at, question in combined.questions {
+      result[1 + index][2 + 2 * at] == (combined.cell(interview, question).answer() else "")
+        and result[1 + index][3 + 2 * at] == combined.cell(interview, question).status().name
+    }
+  }
+
+  var rows = List<List<Text>>()
+  rows.push(dataset_header(combined.questions.map(question => question.name)))
   for interview in combined.interviews {
     cells = combined.questions.map(question => combined.cell(interview, question))
     start: List<Text> = [
@@ -27,6 +50,42 @@ pub fn dataset_rows(combined: Dataset) -> List<List<Text>> {
   }
 
   rows
+}
+
+// A question keeps its name. If that's "version" or "land_status", the column that the page adds
+// gives way, so that a program which goes by name can't take one for the other.
+fn dataset_header(names: [Text]) -> List<Text> {
+  claim result.size == 2 + 2 * names.size
+  claim result[0].starts_with("household") and result[1].starts_with("version")
+  claim every at, name in names {
+    result[2 + 2 * at] == name and result[3 + 2 * at].starts_with("{name}_status")
+  }
+
+  claim if names.all_distinct(name => name) { result.all_distinct(name => name) }
+
+  var header = List<Text>()
+  header.push(unused("household", names, header))
+  header.push(unused("version", names, header))
+  for at, name in names {
+    invariant if names.all_distinct(it => it) {
+      header.all_distinct(it => it) and every later in names[at..] { not header.has(later) }
+    }
+
+    header.push(name)
+    header.push(unused("{name}_status", names, header))
+  }
+
+  header
+}
+
+fn unused(wanted: Str, names: [Text], header: [Text]) -> Text {
+  claim result.starts_with(wanted) and not names.has(result) and not header.has(result)
+  claim names.has(wanted) or header.has(wanted) or result == wanted
+
+  var name = Text(wanted)
+  while names.has(name) or header.has(name) { name.add("_") }
+
+  name
 }
 
 fn answers_and_statuses(cells: [Cell]) -> List<Text> {
@@ -52,9 +111,31 @@ fn answers_and_statuses(cells: [Cell]) -> List<Text> {
 
 // Has a row for each blank and each flagged answer.
 pub fn reason_rows(combined: Dataset) -> List<List<Text>> {
+  claim result.size
+    == 1 + combined.interviews.sum(interview => {
+      combined.questions.count(question => combined.cell(interview, question) is not :answered(_))
+    })
+
+  claim result[0] == ["household", "version", "question", "answer", "status", "reason"]
+  claim every interview in combined.interviews {
+    every question in combined.questions { has_reason(result, combined, interview, question) }
+  }
+
   var rows: List<List<Text>> = [["household", "version", "question", "answer", "status", "reason"]]
-  for interview in combined.interviews {
-    for question in combined.questions {
+  for index, interview in combined.interviews {
+    invariant every done in combined.interviews[..index] {
+      every question in combined.questions { has_reason(rows, combined, done, question) }
+    }
+
+    for at, question in combined.questions {
+      invariant every done in combined.interviews[..index] {
+        every other in combined.questions { has_reason(rows, combined, done, other) }
+      }
+
+      invariant every done in combined.questions[..at] {
+        has_reason(rows, combined, interview, done)
+      }
+
       found = combined.cell(interview, question)
       if found is :answered(_) { continue }
       rows.push([
@@ -71,7 +152,39 @@ pub fn reason_rows(combined: Dataset) -> List<List<Text>> {
   rows
 }
 
+spec fn has_reason(
+  rows: [List<Text>],
+  combined: Dataset,
+  interview: Interview,
+  question: Question,
+) -> Bool {
+  found = combined.cell(interview, question)
+  found is :answered(_) or any row in rows {
+    row.size == 6
+      and row[0] == combined.label(interview)
+      and row[1] == combined.forms[interview.version].name
+      and row[2] == question.name
+      and row[3] == (found.answer() else "")
+      and row[4] == found.status().name
+      and row[5] == reasons.explain(combined, interview, question)
+  }
+}
+
 pub fn count_rows(combined: Dataset) -> List<List<Text>> {
+  claim result.size == 1 + combined.questions.size
+  claim every row in result { row.size == Status.all.size + 2 }
+
+  // Under each status's name is the number of the question's cells that have it.
+  claim every at, status in Status.all { result[0][1 + at] == status.name }
+  claim every index, question in combined.questions {
+    result[1 + index][0] == question.name and every at, status in Status.all {
+      result[1 + index][1 + at] == "{combined.tally(question).count(status)}"
+    }
+  }
+
+  // The last column is the number of interviews, which is what those add up to.
+  claim every row in result[1..] { row.last() == "{combined.interviews.size}" }
+
   var rows: List<List<Text>> = [["question"] + Status.all.map(it => Text(it.name)) + ["interviews"]]
   for question in combined.questions {
     tally = combined.tally(question)
@@ -82,6 +195,23 @@ pub fn count_rows(combined: Dataset) -> List<List<Text>> {
 }
 
 pub fn visit_rows(planned: [Visit]) -> List<List<Text>> {
+  claim result.size == 1 + planned.sum(visit => visit.items.size)
+  claim result[0] == ["place", "household", "version", "task", "question", "note"]
+  claim every visit in planned {
+    every item in visit.items {
+      any row in result[1..] {
+        row == [
+          visit.place else "",
+          visit.household,
+          visit.version,
+          item.need.label,
+          item.question,
+          item.note,
+        ]
+      }
+    }
+  }
+
   var rows: List<List<Text>> = [["place", "household", "version", "task", "question", "note"]]
   for visit in planned {
     for item in visit.items {

@@ -47,3 +47,11 @@ test "a spreadsheet won't run an answer as a formula" {
   expect file.starts_with("\u{feff}")
   expect csv.rows(file, ',') == [["-1", "a,b", ""], ["'=1+1"]]
 }
+
+test "no two columns of the dataset have the same name" {
+  version = make_form(1, "id,land,land_status,version,household\nA,3,owned,2,Rai")
+  expect lines(dataset_rows(Dataset([version], []))) == [
+    "household_|version_|land|land_status_|land_status|land_status_status|version|version_status|household|household_status",
+    "A|V1|3|answered|owned|answered|2|answered|Rai|answered",
+  ]
+}

@@ -30,13 +30,31 @@ fn describe_condition(when: Condition, columns: [Text]) -> Text {
 }
 
 pub fn explain(combined: Dataset, interview: Interview, question: Question) -> Text {
+  claim suits(result, combined.cell(interview, question))
+
   version = combined.forms[interview.version]
   column =
     question.columns[interview.version] else return "{version.name} doesn't have this question."
   explain_column(version, combined.retraced(interview).cells, column)
 }
 
+// No blank or flagged answer is left with no reason, or given another status's.
+spec fn suits(reason: Str, found: Cell) -> Bool {
+  match found {
+    :answered(_) =>
+      reason == "Every household is asked this." or reason.starts_with("Asked, because ")
+    :missing =>
+      reason.ends_with("it was left blank.") or reason.starts_with("Should have been asked")
+    :skipped => reason.starts_with("Not asked, because ")
+    :off_path(_) => reason.starts_with("Shouldn't have been asked, because ")
+    :undecided | :unconfirmed(_) => reason.starts_with("May or may not apply, because ")
+    :absent => reason.ends_with(" doesn't have this question.")
+  }
+}
+
 pub fn explain_column(version: Form, cells: [Cell], column: Size) -> Text {
+  claim suits(result, cells[column])
+
   deciders = path.deciding_columns(version.rules, cells, column)
   is_unsure = cells[column] is :undecided | :unconfirmed(_)
   facts = listed(deciders.map(at => fact(version.columns[at], cells[at], is_unsure)))
