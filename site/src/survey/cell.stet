@@ -24,7 +24,11 @@ pub table Status | label: Str        | meaning: Str {
   unconfirmed    | "Unconfirmed"     | "Answered, but the answer that decides it is missing or unclear."
 }
 
-pub fn Status.is_trouble(self) -> Bool { self is :missing | :undecided | :off_path | :unconfirmed }
+pub fn Status.is_trouble(self) -> Bool {
+  claim result == (self is not :answered | :skipped | :absent)
+
+  self is :missing | :undecided | :off_path | :unconfirmed
+}
 
 pub fn Cell.status(self) -> Status {
   match self {

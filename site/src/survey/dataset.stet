@@ -91,6 +91,12 @@ pub fn Dataset.tally_everything(self) -> Tally {
 
 // Returns the kinds of trouble that an interview has, each once.
 pub fn Dataset.troubles(self, interview: Interview) -> List<Status> {
+  claim every status: Status {
+    result.has(status)
+      == (status.is_trouble()
+        and any question in @questions { @cell(interview, question).status() == status })
+  }
+
   found = @questions.map(question => @cell(interview, question).status())
   Status.all.filter(status => status.is_trouble() and found.has(status))
 }

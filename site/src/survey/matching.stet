@@ -16,6 +16,7 @@ pub data Question { key name: Text, group: Text, columns: List<Size?> }
 pub fn questions(forms: [Form], links: [Link]) -> List<Question> {
   claim every question in result { fits(question, forms) }
   claim has_each_column_once(result, forms)
+  claim are_distinct(result.map(question => question.name))
 
   lines = lineup.line_up(forms.map(version => wishes(version, links)))
   names = unique_names(lines, forms)
@@ -77,17 +78,32 @@ fn apart_from(group: Str, version: Form, column: Size) -> Text {
 
 pub fn Question.was_set_apart(self) -> Bool { @group.has('/') }
 
+// An empty name is left out of this, since `sheet.parse` refuses a column that has one.
+spec fn are_distinct(names: [Text]) -> Bool {
+  every at, name in names {
+    name == "" or every other in 0..at { names[other] != name }
+  }
+}
+
 // A question takes its name from the first version that has it. If two would have the same name,
 // the later version's gets that version's name too.
 fn unique_names(lines: [Line], forms: [Form]) -> List<Text> {
+  claim result.size == lines.size
+  claim are_distinct(result)
+
   var names = List.filled(lines.size, Text("")), taken = Set<Text>()
   for index, version in forms {
+    invariant are_distinct(names) and every name in names { name == "" or taken.has(name) }
+
     for at, line in lines {
+      invariant are_distinct(names) and every name in names { name == "" or taken.has(name) }
+
       column = line.columns[index] else continue
       if not names[at].is_empty() { continue }
-      names[at] = version.columns[column]
-      while taken.has(names[at]) { names[at].add(" ({version.name})") }
-      taken.add(names[at])
+      var name = copy version.columns[column]
+      while taken.has(name) { name.add(" ({version.name})") }
+      taken.add(name)
+      names[at] = name
     }
   }
 
