@@ -1,0 +1,274 @@
+// Writes generated surveys out as a supervisor would paste them, and reads back the files that
+// she'd download. What they should say comes from a plain model, which calls none of the page's
+// code.
+import csv
+import ./dataset { Dataset }
+import ./downloads
+import ./project { Version }
+import ./tidy
+import ./visits
+
+type Topic = farms | land | crops | goats | fees
+type Digit = Size where it <= 2
+type Pick = Size where it < 12
+
+type Written = western(Digit) | devanagari(Digit) | unreadable | empty | marked
+type Sign = equal | different | more | at_least | less | at_most | has
+
+// A question is given by its position, which is wrapped around to fit the version.
+data Check { earlier: Pick, sign: Sign, value: Digit, spelling: Pick }
+type AllOf = List<Check> where 1 <= it.size <= 2
+type AnyOf = List<AllOf> where 1 <= it.size <= 3
+data Line { is_ask: Bool, first: Pick, run: Digit, when: AnyOf }
+
+data Drawn {
+  order: [Pick; 5],
+  dropped: Digit,
+  id_at: Pick,
+  separator: Digit,
+  is_coded: [Bool; 5],
+  lines: List<Line>,
+  rows: List<[Written; 5]>,
+}
+
+type Versions = List<Drawn> where 1 <= it.size <= 3
+
+fn Drawn.topics(self) -> List<Topic> {
+  Topic.all.sorted_by(topic => @order[Int(topic)])[@dropped..]
+}
+
+fn Drawn.first_target(self, line: Line) -> Int { 1 + line.first % (@topics().size - 1) }
+
+fn Drawn.last_target(self, line: Line) -> Int {
+  min(@first_target(line) + line.run, @topics().size - 1)
+}
+
+fn Drawn.tested(self, line: Line, check: Check) -> Int { check.earlier % @first_target(line) }
+
+// What the supervisor pastes.
+
+fn Drawn.column_name(self, at: Int) -> Text { "Q{at + 1}. {@topics()[at].name}" }
+
+fn Drawn.export_text(self, version: Int) -> Text {
+  var rows: List<List<Text>> = [List.filled_by(@topics().size, at => @column_name(at))]
+  for row in @rows { rows.push(row[..@topics().size].map(as_entry)) }
+  for index in 0..rows.size {
+    rows[index].insert(
+      @id_at % @topics().size,
+      if index == 0 { "hh_id" } else { "H{version}-{index}" },
+    )
+  }
+
+  rows.map(row => row.join([",", ";", "\t"][@separator])).join("\n")
+}
+
+fn as_entry(written: Written) -> Text {
+  match written {
+    :western(digit) => "{digit}"
+    :devanagari(digit) => ["०", " १", "२ "][digit]
+    :unreadable => "some"
+    :empty => ""
+    :marked => "n/a"
+  }
+}
+
+table spellings(sign: Sign) -> Str {
+  :equal     => "=|==|is"
+  :different => "!=|<>|≠|is not|isn't|IS NOT"
+  :more      => ">|is more than|is over"
+  :at_least  => ">=|≥|is at least"
+  :less      => "<|is less than|is under"
+  :at_most   => "<=|≤|is at most"
+  :has       => "has|includes"
+}
+
+fn Drawn.rules_text(self) -> Text {
+  var text = ""
+  for line in @lines {
+    sides = line.when.map(checks => checks.map(check => @check_text(line, check)).join(" and "))
+    targets = "Q{@first_target(line) + 1} to {@topics()[@last_target(line)].name}"
+    text.add("{if line.is_ask { "ask" } else { "skip" }} {targets} if {sides.join(" or ")}\n")
+  }
+
+  // Each question's codes have meanings of their own, so a mix-up shows.
+  for at, topic in @topics() {
+    if not @is_coded[at] { continue }
+    pairs = List.filled_by(3, code => "{code} means {topic.name}{code}")
+    text.add("in {topic.name}: {pairs.join(", ")}\n")
+  }
+
+  text
+}
+
+fn Drawn.check_text(self, line: Line, check: Check) -> Text {
+  signs = spellings(check.sign).split('|').list()
+  "{@column_name(@tested(line, check))} {signs[check.spelling % signs.size]} {check.value}"
+}
+
+// The model, in which `and` is the least of its sides and `or` the greatest.
+
+const no = 0
+const maybe = 1
+const yes = 2
+
+fn passes(check: Check, written: Written, is_coded: Bool) -> Int {
+  outcome = match written {
+    :empty | :marked => return maybe
+    :unreadable if check.sign == :has => false
+    :unreadable if is_coded and check.sign is :equal | :different => check.sign == :different
+    :unreadable => return maybe
+    :western(digit) | :devanagari(digit) => match check.sign {
+      :equal | :has => digit == check.value
+      :different => digit != check.value
+      :more => digit > check.value
+      :at_least => digit >= check.value
+      :less => digit < check.value
+      :at_most => digit <= check.value
+    }
+  }
+
+  if outcome { yes } else { no }
+}
+
+// Returns the answer and the status that the dataset should have for each of the version's topics.
+fn Drawn.expected(self, row: [Written]) -> Map<Topic, (Text, Text)> {
+  var asked = List<Int>(), found = Map<Topic, (Text, Text)>()
+  for at, topic in @topics() {
+    var is_asked = yes
+    for line in @lines {
+      if not (@first_target(line) <= at <= @last_target(line)) { continue }
+      var any_side = no
+      for checks in line.when {
+        var side = yes
+        for check in checks {
+          tested = @tested(line, check)
+          side = min(side, min(asked[tested], passes(check, row[tested], @is_coded[tested])))
+        }
+
+        any_side = max(any_side, side)
+      }
+
+      is_asked = min(is_asked, if line.is_ask { any_side } else { yes - any_side })
+    }
+
+    answer: Text = match row[at] {
+      :western(digit) | :devanagari(digit) => "{if @is_coded[at] { topic.name } else { "" }}{digit}"
+      :unreadable => "some"
+      :empty | :marked => ""
+    }
+
+    statuses = if answer.is_empty() {
+      ["skipped", "undecided", "missing"]
+    } else {
+      ["off_path", "unconfirmed", "answered"]
+    }
+
+    asked.push(is_asked)
+    found[topic] = (answer, Text(statuses[is_asked]))
+  }
+
+  found
+}
+
+// A question in one interview, as the files give it.
+data Found { household: Text, version: Text, topic: Text, answer: Text, status: Text }
+
+fn expected_cells(versions: [Drawn]) -> List<Found> {
+  var found = List<Found>()
+  for index, version in versions {
+    for at, row in version.rows {
+      cells = version.expected(row)
+      for topic in Topic.all {
+        if not versions.any(it => it.topics().has(topic)) { continue }
+        (answer, status) = cells.get(topic) else ("", "absent")
+        found.push(Found {
+          household: "H{index}-{at + 1}",
+          version: "V{index}",
+          topic: topic.name,
+          answer,
+          status,
+        })
+      }
+    }
+  }
+
+  in_order(found)
+}
+
+fn in_order(cells: [Found]) -> List<Found> {
+  cells.sorted_by(it => (it.household[..], it.topic[..]))
+}
+
+fn pasted(versions: [Drawn]) -> Dataset {
+  forms = List.filled_by(versions.size, id => {
+    (export_text, rules_text) = (versions[id].export_text(id), versions[id].rules_text())
+    version = Version { id, name: "V{id}", export_text, rules_text }
+    version.reading(tidy.usual_blank_marks).form() else panic("{export_text}\n{rules_text}")
+  })
+
+  Dataset(forms, [])
+}
+
+fn read_back(rows: [List<Text>]) -> List<List<Text>> { csv.rows(downloads.as_csv(rows), ',') }
+
+fn topic_of(name: Str) -> Text { name.cut_text(". ").1 else name }
+
+test "the dataset's file has what was pasted, with the status that the rules give it" (
+  versions: Versions,
+) {
+  file = read_back(downloads.dataset_rows(pasted(versions)))
+  var found = List<Found>()
+  for row in file[1..] {
+    for at in 2..row.size by 2 {
+      expect file[0][at + 1] == "{file[0][at]}_status"
+      found.push(Found {
+        household: row[0],
+        version: row[1],
+        topic: topic_of(file[0][at]),
+        answer: row[at],
+        status: row[at + 1],
+      })
+    }
+  }
+
+  expect in_order(found) == expected_cells(versions)
+}
+
+test "the reasons and the counts agree with it" (versions: Versions) {
+  (combined, expected) = (pasted(versions), expected_cells(versions))
+  reasons = read_back(downloads.reason_rows(combined))[1..]
+  found = reasons.map(row => Found {
+    household: row[0],
+    version: row[1],
+    topic: topic_of(row[2]),
+    answer: row[3],
+    status: row[4],
+  })
+
+  expect in_order(found) == expected.filter(it => it.status != "answered")
+  expect reasons.all(row => not row[5].ends_with("because ."))
+
+  counts = read_back(downloads.count_rows(combined))
+  for row in counts[1..] {
+    own = expected.filter(it => it.topic == topic_of(row[0]))
+    expect row[1..8] == counts[0][1..8].map(status => "{own.count(it => it.status == status)}")
+    expect row[8] == "{versions.sum(it => it.rows.size)}"
+  }
+}
+
+test "the visits name every question that's in trouble, and no household that has none" (
+  versions: Versions,
+) {
+  troubles =
+    expected_cells(versions).filter(it => it.status is not "answered" | "skipped" | "absent")
+  listed = read_back(downloads.visit_rows(visits.plan(pasted(versions), none)))[1..]
+  expect Set.of(listed.map(row => row[1])) == Set.of(troubles.map(it => it.household))
+  for trouble in troubles {
+    own = listed.filter(row => row[1] == trouble.household)
+    if trouble.status == "missing" {
+      expect own.any(row => row[3] == "Ask" and topic_of(row[4]) == trouble.topic)
+    } else {
+      expect own.any(row => row[5].contains(". {trouble.topic}"))
+    }
+  }
+}
