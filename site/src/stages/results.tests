@@ -112,3 +112,11 @@ test "coded answers show as their meanings, and the reasons and visits follow th
   tab.click(css("nav a", showing: "Return visits"))
   expect tab.texts(css(".visit button, .visit b")) == ["B", "Ask kg.", "C", "Ask job."]
 }
+
+test "a fourth and a fifth version are in the results too" {
+  tab = open_with(
+    [("id,a\nA,1", ""), ("id,a\nB,2", ""), ("", ""), ("id,a\nD,4", ""), ("id,a\nE,", "")],
+    address: address,
+  )
+  expect table_rows(tab, 3) == ["A|V1|1", "B|V2|2", "D|V4|4", "E|V5|Missing"]
+}

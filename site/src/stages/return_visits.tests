@@ -65,3 +65,9 @@ test "a village is one trip, however it was capitalized" {
   tab = open_with([("id,village,size\nA,Khudi,\nB,Besi,\nC,khudi,", "")], address: address)
   expect tab.texts(css(".trip h2")) == ["village: Besi", "village: Khudi"]
 }
+
+test "an id that a rule turns on is asked for, and can't be unticked" {
+  tab = open_with([("id,ward,a\n,1,", "ask a if id > 100")], address: address)
+  expect outline(tab) == "ward: 1 No id (line 2) Ask id."
+  expect tab.count(css(".choices input")) == 0
+}

@@ -279,3 +279,21 @@ test "a rule about a code's number gives the same statuses once the codes are na
     expect statuses(padded, distinct, "{sign} {value}") == statuses(padded, "", "{sign} {value}")
   }
 }
+
+test "a sign, a point or a slash is never dropped to make an answer a code" {
+  answer = each("-1", "9", "0b", "1/2", "1.2.1", "1-2", "1.")
+  expect downloaded(
+    survey("a", [answer], "in a: 1 means rice, 2 means maize, -9 means refused, b means bean")
+  ) == ["{answer}|answered"]
+}
+
+test "a list that ends in a long code isn't an amount" {
+  expect downloaded(survey("a", ["1,9999"], "in a: 1 means rice, 9999 means other"))
+    == ["rice other|answered"]
+}
+
+test "a code that's named twice has its first meaning, in answers and rules alike" {
+  codes = "in crops: 1 means rice, 1 means maize"
+  expect downloaded(survey("crops,kg", ["1|"], "{codes}\nask kg if crops = 1"))
+    == ["rice|answered||missing"]
+}

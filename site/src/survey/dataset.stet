@@ -86,7 +86,23 @@ pub fn Dataset.tally(self, question: Question) -> Tally {
 }
 
 pub fn Dataset.tally_everything(self) -> Tally {
-  tally_of(@questions.flat_map(question => @cells(question)))
+  claim result.total() == @questions.size * @interviews.size
+  claim every status: Status {
+    result.count(status) == @questions.sum(question => @tally(question).count(status))
+  }
+
+  var all = List<Cell>()
+  for at, question in @questions {
+    invariant all.size == at * @interviews.size
+    invariant every status: Status {
+      all.count(it => it.status() == status)
+        == @questions[..at].sum(done => @tally(done).count(status))
+    }
+
+    all.append(@cells(question))
+  }
+
+  tally_of(all)
 }
 
 // Returns the kinds of trouble that an interview has, each once.

@@ -55,3 +55,21 @@ test "no two columns of the dataset have the same name" {
     "A|V1|3|answered|owned|answered|2|answered|Rai|answered",
   ]
 }
+
+test "any rows are read back from the file, apart from the ' before a formula" (
+  pairs: List<(Text, Text)>,
+) {
+  rows: List<List<Text>> = pairs.map(((a, b)) => [a, b])
+  expect csv.rows(as_csv(rows), ',').map(row => row.map(entry => csv.unescape_formula(entry)))
+    == rows
+}
+
+test "a large survey's files are written to their last rows" {
+  names = List.filled_by(60, n => "q{n}x").join(",")
+  rows = List.filled_by(1500, n => "H{n},{"१,".repeat(59)}")
+  combined = Dataset([make_form(1, "id,{names}\n{rows.join("\n")}")], [])
+  file = as_csv(dataset_rows(combined)).lines()
+  expect file.size == 1501 and file[1500] == "H1499,V1,{"1,answered,".repeat(59)},missing"
+  expect as_csv(reason_rows(combined)).lines().size == 1501
+  expect as_csv(visit_rows(visits.plan(combined, none))).lines().size == 1501
+}

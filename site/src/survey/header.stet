@@ -34,6 +34,7 @@ pub fn find(name: Str, columns: [Text]) -> List<Size> {
 
 expect topic("Q४. HH size") == "hh size" and topic("q12b_crops") == "crops"
 expect topic("3.1 Crops") == "crops" and topic("2082 harvest") == "2082 harvest"
+expect topic("Q101 crops") == "crops"
 expect topic("Q4") == "q4" and topic("2nd crop") == "2nd crop"
 
 test "a column is found by its whole name, its topic or its number" {

@@ -75,3 +75,8 @@ test "after any choices, the latest one shows and each column is in one question
     }
   }
 }
+
+test "a link in one version displaces no column of another" {
+  forms = [make_form(1, "id,farms"), make_form(2, "id,kheti"), make_form(3, "id,farms")]
+  expect show(forms, [Link { form_id: 2, column: "kheti", group: "farms" }]) == ["farms=1,1,1"]
+}

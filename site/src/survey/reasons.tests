@@ -44,3 +44,9 @@ test "a rule is read back in words" {
     "Skip d if a is 1 and b isn't no, or c includes x.",
   ]
 }
+
+test "a reason doesn't pass off an unconfirmed answer as a sure one" {
+  version = make_form(1, "id,a,b,c\n1,,0,", rules: "ask b if a = 1\nask c if b = 1")
+  expect explain_column(version, version.interviews[0].cells, 3)
+    == "Not asked, because b is an unconfirmed “0”."
+}

@@ -87,3 +87,14 @@ test "any jumble of words is either a mistake or a rule that only looks back" (p
     expect rule.condition.tests().all(it => rule.targets.all(target => it.column < target))
   }
 }
+
+test "only a # ends a rule early" {
+  sign = each(";", ".", "/", "-", "'", "।")
+  expect tests_of("crops = a{sign} {sign}b or land = 1 # or land = 2")
+    == [[(2, :equal, "a{sign} {sign}b")], [(1, :equal, "1")]]
+}
+
+test "codes reach every question of a long run" {
+  expect parse("in farms to fees: 1 means yes", columns).codes.map(it => it.column)
+    == [0, 1, 2, 3, 4, 5]
+}

@@ -79,3 +79,8 @@ test "quoted names and any answers are read back under any separator" (
 fn awkward_text(pieces: [Piece]) -> Text {
   pieces.map(at => Text([",", ";", "\t", `"`, "\n", " "][at])).join("")
 }
+
+test "spaces around a quoted answer don't split it, and a tie between separators goes to commas" {
+  expect entries(`id,crops,kg` + "\n" + `1, "rice, maize" ,4`) == [["1", "rice, maize", "4"]]
+  expect parse("id,rice; maize").columns == ["id", "rice; maize"]
+}

@@ -45,3 +45,9 @@ test "only a whole entry is taken for a blank mark" {
   column: List<Text> = ["NA kg", "Nar", "N", "--", "..", ".5", "0", "no"]
   expect tidied(column).map(it => Text(it.0 else "")) == column
 }
+
+test "a mark that's a number takes no other number with it" {
+  style = style_of([], blank_marks("90, NA"), [])
+  expect ["90", "९०", "0", "9", "900", "090", "-90"].filter(it => style.is_blank(it))
+    == ["90", "९०"]
+}

@@ -58,3 +58,45 @@ test "an id in the middle of a skipped section sends nobody back" {
   expect show(plan(Dataset([Form(1, "V1", pasted, 2, book, [])], []), none))
     == ["B Recheck farms: It says “no”, and yet there's an answer for crops."]
 }
+
+fn visits_for(row: Str, rules: Str) -> List<Text> {
+  show(plan(Dataset([make_form(1, "id,a,b,c,d\nH,{row}", rules: rules)], []), none))
+}
+
+test "a doubt with two causes is listed at both, and once at each" {
+  expect visits_for("some,few,,1", "ask c if a > 0 or b > 0") == [
+    "H Clarify a: It says “some”, which doesn't settle whether to ask c.",
+    "H Clarify b: It says “few”, which doesn't settle whether to ask c.",
+  ]
+  expect visits_for(",,,", "ask b, c if a > 0\nask d if b > 0 or c > 0")
+    == ["H Ask a: It was left blank. The answer decides whether to ask b, c and d."]
+}
+
+test "an unconfirmed answer is only rechecked if it rules a later answer out" {
+  rules = "ask b if a > 0\nask c if b > 0\nask d if c > 0"
+  expect visits_for(",1,1,", rules)
+    == ["H Ask a: It was left blank. The answer decides whether to ask b, c and d."]
+  expect visits_for(",0,,1", rules) == [
+    "H Ask a: It was left blank. The answer decides whether to ask b.",
+    "H Recheck b: It says “0”, and yet there's an answer for d.",
+  ]
+}
+
+test "an answer that leaves any question in doubt is to be clarified, and not just rechecked" {
+  expect visits_for("some,1,,1", "ask b if a = lots\nask c if a > 0")
+    == ["H Clarify a: It says “some”, which doesn't settle whether to ask b and c."]
+}
+
+test "the message has every place, household and question" {
+  combined = Dataset([make_form(1, "id,ward,a,b\nA,2,,\nB,1,,1\nC,2,1,\nD,1,1,1")], [])
+  ward = combined.questions[0]
+  expect as_message(trips(plan(combined, ward), ward)).lines() == [
+    "ward: 1",
+    "B – Ask a. It was left blank.",
+    "",
+    "ward: 2",
+    "A – Ask a. It was left blank.",
+    "A – Ask b. It was left blank.",
+    "C – Ask b. It was left blank.",
+  ]
+}

@@ -71,3 +71,7 @@ expect ["", "0", "1", "not sure", "थाहा छैन"].all(text => yes_or_n
 expect number("007") == some(7.0) and number("-2.5") == some(-2.5)
 expect number("1,20,000") == some(120_000.0)
 expect ["", "-", "1,3", "1e5", "inf", "3 goats", "1.2.3"].all(text => number(text) is none)
+
+// Two keyboards can write one word with different characters.
+expect key("ज\u{93c}मिन") == key("\u{95b}मिन") and key("गर्\u{200d}यो") == key("गर्यो")
+expect key("age 60+") != key("age 60") and key("irrigated %") != key("irrigated")
