@@ -6,6 +6,7 @@ import ./tidy { Change }
 // `times` counts the interviews in which this question's entry was changed in just this way.
 pub data Rewrite { question: Text, written: Text, answer: Text?, change: Change, times: Int }
 
+// Changes are counted together if they have the same question, entry, answer and kind.
 type Alike = (Text, Text, Text?, Change)
 
 pub fn list(combined: Dataset) -> List<Rewrite> {

@@ -52,8 +52,6 @@ pub fn Dataset.question_at(self, version: Size, column: Size) -> read Question? 
     @questions.has(question) and question.columns[version] == column
   }
 
-  prove @questions.count(it => it.columns.get(version) == some(some(column)))
-    == if @forms[version].is_question(column) { 1 } else { 0 }
   @questions.first_where(it => it.columns[version] == column)
 }
 

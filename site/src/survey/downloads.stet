@@ -128,10 +128,6 @@ pub fn reason_rows(combined: Dataset) -> List<List<Text>> {
     }
 
     for at, question in combined.questions {
-      invariant every done in combined.interviews[..index] {
-        every other in combined.questions { has_reason(rows, combined, done, other) }
-      }
-
       invariant every done in combined.questions[..at] {
         has_reason(rows, combined, interview, done)
       }

@@ -96,12 +96,8 @@ fn knock_ons_of(rules: [Rule], cells: [Cell]) -> List<List<Size>> {
 
     origins.push(origins_of(column, rules, cells, origins))
     if cell is :undecided | :unconfirmed(_) | :off_path(_) {
-      spec before = knock_ons
       for at, origin in origins[column] {
         invariant at == 0 or knock_ons[origins[column][0]].has(column)
-        invariant every other, later in before {
-          every one in later { knock_ons[other].has(one) }
-        }
 
         knock_ons[origin].push(column)
       }

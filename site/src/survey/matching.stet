@@ -96,8 +96,6 @@ fn unique_names(lines: [Line], forms: [Form]) -> List<Text> {
     invariant are_distinct(names) and every name in names { name == "" or taken.has(name) }
 
     for at, line in lines {
-      invariant are_distinct(names) and every name in names { name == "" or taken.has(name) }
-
       column = line.columns[index] else continue
       if not names[at].is_empty() { continue }
       var name = copy version.columns[column]

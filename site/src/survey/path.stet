@@ -170,6 +170,7 @@ pub proof fn no_status_is_wrong(rules: [Rule], answers: [Answer?], truth: [Answe
   is_right_up_to(rules, answers, truth, retrace(rules, answers), column + 1)
 }
 
+// Says that a cell agrees with the plain interview. It's proved a column at a time.
 spec fn is_right(rules: [Rule], truth: [Answer], column: Size, cell: Cell) -> Bool {
   column < truth.size and match cell {
     :answered(answer) => answer == truth[column] and is_asked(rules, truth, column)
@@ -199,11 +200,6 @@ proof fn is_right_up_to(
     is_right_up_to(rules, answers, truth, cells, end - 1)
     last = end - 1
     route_is_right(rules, truth, cells[..last])
-    way = route(rules, cells[..last])
-    prove cells[last] == classify(answers[last], way)
-    prove if way == :through { is_asked(rules, truth, last) }
-    prove if way == :around { not is_asked(rules, truth, last) }
-    prove is_right(rules, truth, last, cells[last])
   }
 }
 

@@ -69,7 +69,6 @@ fn split_into_rows(text: Str) -> List<Row> fails Problem {
   (repaired, separator) = (as_strict_csv(text), separator_of(text))
   var reader = csv.reader(repaired, separator), rows = List<Row>()
   while (reader.next() catch error { fail unreadable(error) }) {
-    invariant reader.separator_byte() == separator and not reader.is_exact()
     invariant rows.size <= table.size
       and table[rows.size..] == csv.table_of(reader.remaining(), separator)
     invariant csv.has_same_cells(rows.map(row => row.entries), table[..rows.size])

@@ -192,7 +192,6 @@ pub fn trips(planned: [Visit], place: Question?) -> List<Trip> {
   claim result.flat_map(trip => trip.visits) == planned
 
   runs = planned.chunks_by(visit => place_order(visit.place))
-  prove runs.flat_map(run => run) == planned
   found = runs.map(together => {
     title = match place {
       some(question) => "{question.name}: {together[0].place else "not recorded"}"
