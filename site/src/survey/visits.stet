@@ -140,7 +140,15 @@ fn errands_for(version: Form, cells: [Cell]) -> List<Errand> {
     }
   }
 
-  // Each errand is for the sake of such a question.
+  // Nobody walks back for any other blank, and a doubt is put to a column that comes before it.
+  claim every errand in result {
+    errand.column < cells.size
+      and (cells[errand.column] == :missing or cells[errand.column].answer() is not none)
+      and (errand.need == :ask) == (cells[errand.column] == :missing)
+      and every later in errand.knock_ons { errand.column < later }
+  }
+
+  // Each errand is for the sake of a question that's in trouble.
   claim every errand in result {
     any column, found in cells {
       version.is_question(column)
