@@ -98,3 +98,9 @@ test "codes reach every question of a long run" {
   expect parse("in farms to fees: 1 means yes", columns).codes.map(it => it.column)
     == [0, 1, 2, 3, 4, 5]
 }
+
+test "a sign that the page doesn't know is a mistake, and is never read as its opposite" {
+  condition = each("farms ~= yes", "farms ^= yes", "farms ! = yes", "!farms = yes", "farms = !yes")
+  expect parse("ask fees if {condition}", columns).rules.is_empty()
+  expect parse("ask fees if land = > 2", columns).rules.is_empty()
+}
