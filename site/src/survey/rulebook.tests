@@ -104,3 +104,31 @@ test "a sign that the page doesn't know is a mistake, and is never read as its o
   expect parse("ask fees if {condition}", columns).rules.is_empty()
   expect parse("ask fees if land = > 2", columns).rules.is_empty()
 }
+
+const marks = ["=", "!", "<", ">", "~", "^", "/", "\\", "¬", "≠", "≤", "≥", "*", "|", "&", "-"]
+
+type Mark = Size where it < marks.size
+type Marks = List<(Mark, Bool)> where it.size <= 2
+
+fn spelled(drawn: Marks) -> Text {
+  drawn.map(((at, is_spaced)) => "{marks[at]}{if is_spaced { " " } else { "" }}").join("")
+}
+
+test "a rule is only accepted if its sign is all that stands around the name and the value" (
+  before_name: Marks,
+  before_sign: Marks,
+  before_value: Marks,
+) {
+  known = ["=", "==", "!=", "<>", "≠", ">", ">=", "≥", "<", "<=", "≤"]
+  sign = each(known)
+  for (lead, middle) in [
+    (spelled(before_name), Text(sign)),
+    (Text(""), "{spelled(before_sign)}{sign}"),
+    (Text(""), "{sign}{spelled(before_value)}"),
+  ] {
+    // A minus that touches the number is part of it.
+    written = (middle.strip_suffix("-") else middle).trim()
+    is_accepted = parse("ask fees if {lead}land {middle}2", columns).problems.is_empty()
+    expect is_accepted == (lead.is_empty() and known.has(written))
+  }
+}
