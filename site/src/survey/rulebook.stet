@@ -3,6 +3,7 @@
 //     ask land to harvest if farms = yes
 //     skip fees if children = 0 or school is public
 //     in farms, toilet: 1 means yes, 2 means no
+import unicode
 import ./codes { Code }
 import ./condition { Comparison, Condition, Test }
 import ./digits
@@ -109,11 +110,27 @@ fn parse_range(part: [Token], columns: [Text]) -> (Size, Size) fails Mistake {
 fn find_column(name: [Token], columns: [Text]) -> Size fails Mistake {
   if name.is_empty() { fail mistake("A question's name is missing.") }
 
-  match header.find(join(name), columns) {
-    [column] => column
+  column = match header.find(join(name), columns) {
+    [only] => only
     [] => fail mistake("This export has no question called “{join(name)}”.")
     else => fail mistake("Several questions are called “{join(name)}”. Give the whole name.")
   }
+
+  // A sign at either end has to be part of the column's name, as in "children <5".
+  sign = tokens.leading_operator(name) else tokens.trailing_operator(name) else return column
+  if not squeezed(columns[column]).contains(squeezed(join(name))) { fail stray(sign, name) }
+
+  column
+}
+
+fn squeezed(name: Str) -> Text { unicode.lower(digits.unify(name)).replace(" ", "") }
+
+// Names and values are compared without their punctuation, so if this weren't a mistake,
+// `farms ~= no` would be read as `farms = no`.
+fn stray(sign: Char, around: [Token]) -> Mistake {
+  mistake(
+    "The “{sign}” in “{join(around)}” can't be read. Compare with =, !=, >, >=, < or <=, and put any other sign in quotes."
+  )
 }
 
 fn parse_condition(rest: [Token], columns: [Text]) -> Condition fails Mistake {
@@ -161,7 +178,12 @@ fn parse_test(one: [Token], columns: [Text]) -> Test fails Mistake {
   for start in reverse 0..one.size {
     (comparison, size) = leading_comparison(one[start..]) else continue
     column = find_column(one[..start], columns)
-    value = parse_value(one[start + size..])
+    written = one[start + size..]
+    value = parse_value(written)
+    if words.number(value) is none and tokens.leading_operator(written) is some(sign) {
+      fail stray(sign, written)
+    }
+
     if comparison is :more | :at_least | :less | :at_most and words.number(value) is none {
       fail mistake(
         "“{join(one[start..start + size])}” needs a number after it, and “{value}” isn't one."

@@ -132,3 +132,13 @@ test "a rule is only accepted if its sign is all that stands around the name and
     expect is_accepted == (lead.is_empty() and known.has(written))
   }
 }
+
+test "a sign is kept where it's part of a name or a number, or is in quotes" {
+  names: List<Text> = ["Q1. <5 children", "Q2. Wage Rs/-", "hh/farms", "fees"]
+  condition =
+    each("<5 children > -1", "wage rs/- > 0", `${hh/farms} = 'yes'`, `Q2 = "-"`, `Q1 = ">3"`)
+  expect parse("ask fees if {condition}", names).problems.is_empty()
+  expect parse("ask fees if hh/farms /= yes", names).problems.map(it => it.message) == [
+    "The “/” in “hh/farms /” can't be read. Compare with =, !=, >, >=, < or <=, and put any other sign in quotes.",
+  ]
+}

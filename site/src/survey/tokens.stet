@@ -61,6 +61,28 @@ pub fn split_at(tokens: [Token], keyword: Str) -> List<[Token]> {
 
 pub fn join(tokens: [Token]) -> Text { tokens.map(token => token.text).join(" ") }
 
+// Other programs build their comparisons from these, as in ~=, ^= and !farms.
+fn is_operator(char: Char) -> Bool {
+  is_sign(char) or char is '~' | '^' | '¬' | '/' | '\\' | '|' | '&' | '*' | '-'
+}
+
+// Returns an operator that comes before all of the words, and isn't in quotes.
+pub fn leading_operator(tokens: [Token]) -> Char? { first_operator(outside_quotes(tokens)) }
+
+pub fn trailing_operator(tokens: [Token]) -> Char? {
+  first_operator(outside_quotes(tokens).reversed())
+}
+
+// A quoted phrase counts as one letter.
+fn outside_quotes(tokens: [Token]) -> List<Char> {
+  tokens.flat_map(token => if token.is_quoted { ['a'] } else { token.text.chars.list() })
+}
+
+fn first_operator(chars: [Char]) -> Char? {
+  first = try chars.first_where(char => is_operator(char) or unicode.is_word_char(char))
+  if is_operator(first) { first } else { none }
+}
+
 test "signs need no spaces, and quotes keep a phrase whole" {
   found = split("ask “food and fuel”,b if खेत>=२ # why")
   expect found.map(it => it.text) == ["ask", "food and fuel", ",", "b", "if", "खेत", ">=", "२"]
