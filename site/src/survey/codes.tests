@@ -297,3 +297,17 @@ test "a code that's named twice has its first meaning, in answers and rules alik
   expect downloaded(survey("crops,kg", ["1|"], "{codes}\nask kg if crops = 1"))
     == ["rice|answered||missing"]
 }
+
+test "a third code beside yes and no settles a rule about one of them" {
+  codes = each("1 means yes, 2 means no, 3 means shared", "1 means हो, 2 means होइन, 3 means साझा")
+  rules = "in toilet: {codes}\nask kind if toilet = {each("1", "yes")}"
+  combined = survey("toilet,kind", ["1|", "2|", "3|"], rules)
+  expect downloads.dataset_rows(combined)[1..].map(row => row[5])
+    == ["missing", "skipped", "skipped"]
+  expect to_visit(combined) == ["H1"] and warnings(combined).is_empty()
+}
+
+test "two codes aren't one because their meanings differ only by a sign" {
+  codes = "in crops: 1 means A, 2 means A-"
+  expect statuses(["1", "2"], codes, each("= 2", "has 2", "= a-")) == ["skipped", "missing"]
+}
