@@ -280,6 +280,25 @@ test "a rule about a code's number gives the same statuses once the codes are na
   }
 }
 
+// No two of these say the same, and none is one of the codes 0 to 4.
+const unlike = ["हो", "no", "don't know", "50", "-50", "50 or more", "5.5", "5-5", "A", "A-"]
+
+type Unlike = Size where it < unlike.size
+
+test "a rule about a code is met by the codes with its meaning, and fails for the rest" (
+  drawn: [Unlike; 5],
+  given: List<Small>,
+  sought: Small,
+) {
+  (codes, answers) = (naming(drawn.map(at => unlike[at])), given.map(code => "{code}"))
+  for value in ["{sought}", Text(unlike[drawn[sought]])] {
+    for sign in ["=", "!=", "has"] {
+      expect statuses(answers, codes, "{sign} {value}")
+        == given.map(code => blank_status((drawn[code] == drawn[sought]) == (sign != "!=")))
+    }
+  }
+}
+
 test "a sign, a point or a slash is never dropped to make an answer a code" {
   answer = each("-1", "9", "0b", "1/2", "1.2.1", "1-2", "1.")
   expect downloaded(

@@ -52,6 +52,13 @@ pub proof fn scale_keeps_its_order(one: Test, codes: [Code], text: Str, code: Co
     == one.compare(Answer { text: code.written })
 }
 
+// An answer that's one code settles a rule about any code, whatever kind of thing each one means.
+pub proof fn a_code_settles_it(one: Test, codes: [Code], sought: Code, given: Code, text: Text) {
+  require one.comparison is :equal | :has and find_exactly(one.value, codes) == sought
+  claim one.with_codes(codes).compare(Answer { text, coding: :one(given) })
+    == if given.means(sought.meaning) { :holds } else { :does_not_hold }
+}
+
 // It holds if all the tests of any one alternative do.
 pub data Condition { alternatives: List<List<Test>> }
 
