@@ -31,9 +31,19 @@ pub fn Answer.codes(self) -> List<Code> {
   }
 }
 
-// Case and punctuation don't matter, except that "rice; bean" is two choices and "rice bean" one.
+// Case doesn't matter, and nor does which word for yes or no is used.
 pub fn Code.means(self, text: Str) -> Bool {
-  words.key(@meaning) == words.key(text) and @meaning.has(';') == text.has(';')
+  @meaning == text
+    or unicode.equals_no_case(@meaning, text)
+    or (words.yes_or_no(text) is some(side) and words.yes_or_no(@meaning) == side)
+}
+
+// Punctuation doesn't matter here, except that "rice; bean" is two choices and "rice bean" one, and
+// that a number is never taken for anything else.
+fn Code.resembles(self, text: Str) -> Bool {
+  words.key(@meaning) == words.key(text)
+    and @meaning.has(';') == text.has(';')
+    and words.number(text) is none
 }
 
 pub fn decode(text: Str, codes: [Code]) -> Answer {
@@ -126,5 +136,7 @@ fn without_leading_zeros(text: Str) -> Text {
 pub fn meaning_named(value: Str, codes: [Code]) -> Text? {
   if find_exactly(value, codes) is some(code) { return code.meaning }
 
-  if codes.any(code => code.means(value)) { value } else { find(value, codes)?.meaning }
+  if codes.any(code => code.means(value)) { return value }
+
+  (codes.first_where(code => code.resembles(value)) else try find(value, codes)).meaning
 }

@@ -291,7 +291,7 @@ test "a rule about a code is met by the codes with its meaning, and fails for th
   sought: Small,
 ) {
   (codes, answers) = (naming(drawn.map(at => unlike[at])), given.map(code => "{code}"))
-  for value in ["{sought}", Text(unlike[drawn[sought]])] {
+  for value in ["{sought}", "“{unlike[drawn[sought]]}”"] {
     for sign in ["=", "!=", "has"] {
       expect statuses(answers, codes, "{sign} {value}")
         == given.map(code => blank_status((drawn[code] == drawn[sought]) == (sign != "!=")))
@@ -329,4 +329,14 @@ test "a third code beside yes and no settles a rule about one of them" {
 test "two codes aren't one because their meanings differ only by a sign" {
   codes = "in crops: 1 means A, 2 means A-"
   expect statuses(["1", "2"], codes, each("= 2", "has 2", "= a-")) == ["skipped", "missing"]
+}
+
+test "a rule can spell a meaning with other punctuation, but a number is just that number" {
+  expect statuses(["2", "1"], crops, each("= Sweet_Potato", "has sweet-potato"))
+    == ["missing", "skipped"]
+  expect statuses(["97", "1"], "in crops: 97 means -1", "= 1") == ["skipped", "missing"]
+}
+
+test "a code for “refused” still decides nothing where yes and no aren't codes" {
+  expect statuses(["98", "no"], "in crops: 98 means refused", "= yes") == ["undecided", "skipped"]
 }

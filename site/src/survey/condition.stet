@@ -142,8 +142,9 @@ pub fn Test.compare(self, answer: Answer) -> Verdict {
     }
   }
 
-  // Only a yes or a no settles `= yes` or `= no`.
-  claim if @comparison == :equal and words.yes_or_no(@value) is some(wanted) {
+  // Only a yes or a no settles `= yes` or `= no`, unless one code is compared with another.
+  spec are_both_codes = @names_code and answer.coding is :one(_)
+  claim if @comparison == :equal and not are_both_codes and words.yes_or_no(@value) is some(wanted) {
     result == match words.yes_or_no(answer.text) {
       some(given) => if given == wanted { :holds } else { :does_not_hold }
       none => :unknown
@@ -186,6 +187,7 @@ pub proof fn different_is_not_equal(one: Test, answer: Answer) {
 }
 
 fn Test.is_same(self, answer: Answer) -> Bool? {
+  if @names_code and answer.coding is :one(code) { return code.means(@value) }
   if words.yes_or_no(@value) is some(wanted) { return (try words.yes_or_no(answer.text)) == wanted }
   if words.number(@value) is some(wanted) { return (try words.number(answer.text)) == wanted }
 
