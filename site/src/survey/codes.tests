@@ -340,3 +340,9 @@ test "a rule can spell a meaning with other punctuation, but a number is just th
 test "a code for “refused” still decides nothing where yes and no aren't codes" {
   expect statuses(["98", "no"], "in crops: 98 means refused", "= yes") == ["undecided", "skipped"]
 }
+
+test "a code is still a code in an export that writes 1 as 1.0" {
+  rules = "in home: 1 means own, 2 means rent, 98 means refused\nask deed if home = 1"
+  expect downloaded(survey("home,deed", ["1.0|", "2.0|", "98.00|"], rules))
+    == ["own|answered||missing", "rent|answered||skipped", "refused|answered||skipped"]
+}
