@@ -258,16 +258,21 @@ test "a rule gives the same statuses whether it names a code or its meaning" (
   }
 }
 
+fn with_zeros(number: Int, width: Size, places: Size) -> Text {
+  number.zero_pad(width) + if places == 0 { "" } else { ".{"0".repeat(places)}" }
+}
+
 test "a rule about a code's number gives the same statuses once the codes are named" (
   drawn: [Awkward; 5],
-  numbers: List<(Awkward, Small)>,
+  numbers: List<(Awkward, Small, Small)>,
   others: List<Other>,
   code_width: Small,
   sought: Small,
   sought_width: Small,
+  sought_places: Small,
 ) {
-  padded = numbers.map(((number, width)) => number.zero_pad(width))
-  value = sought.zero_pad(sought_width)
+  padded = numbers.map(((number, width, places)) => with_zeros(number, width, places))
+  value = with_zeros(sought, sought_width, sought_places)
   answers = padded + others.map(other => other.text())
   scale = naming(drawn.map(at => awkward[at]), width: code_width)
   for sign in [">", ">=", "<", "<="] {
