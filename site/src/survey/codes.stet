@@ -97,7 +97,7 @@ pub fn parts(text: Str) -> List<Text> {
   text.replace(",", " ").replace(";", " ").words().list().map(part => Text(part))
 }
 
-// Leading zeros don't matter: "01" is the code 1, unless 01 is a code itself.
+// Zeros that pad a number don't matter: "01" and "1.0" are the code 1, unless they're codes too.
 pub fn find(text: Str, codes: [Code]) -> Code? {
   claim if result is some(code) { codes.has(code) and is_spelling_of(code, text) }
   claim if result is none {
@@ -106,29 +106,31 @@ pub fn find(text: Str, codes: [Code]) -> Code? {
 
   if find_exactly(text, codes) is some(code) { return code }
 
-  bare = without_leading_zeros(text)
+  bare = without_padding(text)
   codes
-    .filter(code => unicode.equals_no_case(without_leading_zeros(code.written), bare))
+    .filter(code => unicode.equals_no_case(without_padding(code.written), bare))
     .min_by(code => code.written.size)
 }
 
 spec fn is_spelling_of(code: Code, text: Str) -> Bool {
   unicode.equals_no_case(code.written, text)
-    or unicode.equals_no_case(without_leading_zeros(code.written), without_leading_zeros(text))
+    or unicode.equals_no_case(without_padding(code.written), without_padding(text))
 }
 
 pub fn find_exactly(text: Str, codes: [Code]) -> Code? {
   codes.first_where(code => unicode.equals_no_case(code.written, text))
 }
 
-fn without_leading_zeros(text: Str) -> Text {
+fn without_padding(text: Str) -> Text {
   sign = if text.starts_with("-") { "-" } else { "" }
   var rest = text.strip_prefix(sign) else text
   while rest.strip_prefix("0") is some(shorter) and shorter.size > 0 and shorter[0].is_digit() {
     rest = shorter
   }
 
-  "{sign}{rest}"
+  (whole, fraction) = rest.cut('.')
+  is_whole = fraction is some(zeros) and words.is_digits(zeros) and zeros.bytes.all(it => it == '0')
+  "{sign}{if is_whole and words.is_digits(whole) { whole } else { rest }}"
 }
 
 // Returns the meaning that a rule's value stands for, if the value is a code or a meaning. A
