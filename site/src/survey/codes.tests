@@ -351,3 +351,9 @@ test "a code is still a code in an export that writes 1 as 1.0" {
   expect downloaded(survey("home,deed", ["1.0|", "2.0|", "98.00|"], rules))
     == ["own|answered||missing", "rent|answered||skipped", "refused|answered||skipped"]
 }
+
+test "choices that no amount is grouped like aren't taken for one" {
+  rules = "in crops: 1 means rice, 2 means maize, 998 means other\nask kg if crops has rice"
+  expect downloaded(survey("crops,kg", ["1,2,998|"], rules))
+    == ["rice maize other|answered||missing"]
+}
