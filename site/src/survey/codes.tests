@@ -357,3 +357,26 @@ test "choices that no amount is grouped like aren't taken for one" {
   expect downloaded(survey("crops,kg", ["1,2,998|"], rules))
     == ["rice maize other|answered||missing"]
 }
+
+// Groups the last three digits, and then those before them in twos for lakhs, or threes.
+fn grouped(digits: Str, step: Size, size: Size = 3) -> Text {
+  if digits.size <= size { return digits }
+
+  at = digits.size - size
+  "{grouped(digits[..at], step, size: step)},{digits[at..]}"
+}
+
+test "commas make an amount of thousands or lakhs, and a list of any other codes" (
+  amount: u32,
+  ticked: Ticked,
+  last: Small,
+) {
+  codes = "{naming(overlapping)}, 998 means other"
+  written = grouped("{Int(amount) + 1000}", each(2, 3))
+  expect downloaded(survey("crops", [written], codes)) == ["{written}|answered"]
+
+  choices = ticked + [last]
+  answer = "{choices.map(code => "{code}").join(",")},998"
+  expect downloaded(survey("crops", [answer], codes))
+    == ["{choices.map(code => Text(overlapping[code])).join("; ")}; other|answered"]
+}
