@@ -45,7 +45,7 @@ test "an amount that begins with a code is kept off the path, and steers on it" 
 }
 
 test "what only looks like a code or a list of them stays as written" {
-  answer = each("1.01", "1.10", "9,999", "1,2,998", "7, 8", "1 -5")
+  answer = each("1.01", "1.10", "9,999", "1,02,998", "7, 8", "1 -5")
   expect downloaded(survey("a", [answer], "in a: 1 means rice, 9999 means refused"))
     == ["{answer}|answered"]
 }

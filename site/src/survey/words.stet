@@ -45,8 +45,9 @@ pub fn number(text: Str) -> F64? {
   groups = whole.split(',').list()
   if not groups.all(is_digits) or not is_digits(fraction else "0") { return none }
 
-  // A list of choices such as "1,3" isn't thirteen.
+  // Lists of choices, such as "1,3" and "1,2,998", aren't grouped like that.
   if groups.size > 1 and groups[groups.size - 1].size != 3 { return none }
+  if not groups[1..].all(group => group.size is 2 | 3) { return none }
 
   text.replace(",", "").to_float()
 }
