@@ -127,3 +127,12 @@ test "whatever the blanks would have said, no status turns out to be wrong" (
     }
   }
 }
+
+test "“has” finds a yes in any of its words, and a number however it's written" {
+  expect when(0, :has, "हो").compare(Answer { text: "yes" }) == :holds
+  verdicts = ["01 03", "3, 1", "1|3", "-1", "2.1", "10"].map(text => {
+    when(0, :has, "1").compare(Answer { text })
+  })
+
+  expect verdicts == [:holds, :holds, :holds, :does_not_hold, :does_not_hold, :does_not_hold]
+}
