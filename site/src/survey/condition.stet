@@ -186,6 +186,13 @@ pub proof fn different_is_not_equal(one: Test, answer: Answer) {
   claim (different == :unknown) == (equal == :unknown)
 }
 
+// Codes apart, an answer has whatever it equals.
+pub proof fn equal_is_included(one: Test, answer: Answer) {
+  require answer.coding == :uncoded
+  claim Test { ..one, comparison: :equal }.compare(answer) != :holds
+    or Test { ..one, comparison: :has }.compare(answer) == :holds
+}
+
 fn Test.is_same(self, answer: Answer) -> Bool? {
   if @names_code and answer.coding is :one(code) { return code.means(@value) }
   if words.yes_or_no(@value) is some(wanted) { return (try words.yes_or_no(answer.text)) == wanted }

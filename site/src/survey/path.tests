@@ -136,3 +136,21 @@ test "“has” finds a yes in any of its words, and a number however it's writt
 
   expect verdicts == [:holds, :holds, :holds, :does_not_hold, :does_not_hold, :does_not_hold]
 }
+
+// A choice such as 2, 02, -2 or 2.1.
+data Choice { is_negative: Bool, whole: Digit, tenths: Digit, width: Digit }
+
+fn Choice.in_tenths(self) -> Int {
+  (@whole * 10 + @tenths) * if @is_negative { -1 } else { 1 }
+}
+
+fn Choice.text(self) -> Text {
+  fraction = if @tenths == 0 { "" } else { ".{@tenths}" }
+  "{if @is_negative { "-" } else { "" }}{@whole.zero_pad(@width)}{fraction}"
+}
+
+test "a list of numbers has just those numbers" (ticked: List<Choice>, sought: Choice) {
+  text = ticked.map(it => it.text()).join(each(" ", ",", "; "))
+  expect (when(0, :has, sought.text()).compare(Answer { text }) == :holds)
+    == ticked.any(it => it.in_tenths() == sought.in_tenths())
+}
