@@ -1,7 +1,7 @@
 // The condition of a skip rule, such as `farms = yes and land > 0`. It can be true, false, or
 // unknown for want of an answer.
 import ./cell { Cell }
-import ./codes { Answer, Code, decode, find, find_exactly, meaning_named }
+import ./codes { Answer, Code, decode, find, find_exactly, meaning_named, parts }
 import ./words
 
 pub type Verdict = holds | does_not_hold | unknown
@@ -206,10 +206,16 @@ fn Test.is_same(self, answer: Answer) -> Bool? {
 
 fn Test.is_included(self, answer: Answer) -> Bool {
   if @names_code and answer.coding != :uncoded {
-    answer.codes().any(code => code.means(@value))
-  } else {
-    words.has_phrase(answer.text, @value)
+    return answer.codes().any(code => code.means(@value))
   }
+
+  if @is_same(answer) == some(true) { return true }
+
+  wanted = words.number(@value) else return words.has_phrase(answer.text, @value)
+  parts(answer.text).any(part => match words.number(part) {
+    some(given) => given == wanted
+    none => words.has_phrase(part, @value)
+  })
 }
 
 // A number that's one of the codes is a place on their scale, so it's compared with the code.
