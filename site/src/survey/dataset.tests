@@ -1,5 +1,7 @@
 import ./codes { Answer }
 import ./helpers { farm_survey, make_form, question_named }
+import ./rulebook
+import ./sheet
 
 fn plain(text: Str) -> Answer { Answer { text } }
 
@@ -68,4 +70,11 @@ test "from pasted text to dataset, every answer is kept and no blank is filled i
     expect combined.cells(question).map(it => it.answer()) == expected
     expect Status.all.sum(status => combined.tally(question).count(status)) == expected.size
   }
+}
+
+test "a run of codes that passes over the household's id doesn't rename the household" {
+  pasted = sheet.parse("farms,id,toilet\n1,१,1\n2,2,1\n2,3,")
+  book = rulebook.parse("in farms to toilet: 1 means yes, 2 means no", pasted.columns)
+  combined = Dataset([Form(1, "V1", pasted, 1, book, [])], [])
+  expect combined.interviews.map(it => combined.label(it)) == ["1", "2", "3"]
 }
