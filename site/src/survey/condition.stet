@@ -144,7 +144,9 @@ pub fn Test.compare(self, answer: Answer) -> Verdict {
 
   // Only a yes or a no settles `= yes` or `= no`, unless one code is compared with another.
   spec are_both_codes = @names_code and answer.coding is :one(_)
-  claim if @comparison == :equal and not are_both_codes and words.yes_or_no(@value) is some(wanted) {
+  claim if @comparison == :equal
+      and not are_both_codes
+      and words.yes_or_no(@value) is some(wanted) {
     result == match words.yes_or_no(answer.text) {
       some(given) => if given == wanted { :holds } else { :does_not_hold }
       none => :unknown

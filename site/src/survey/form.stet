@@ -1,6 +1,8 @@
 // One version of the questionnaire, with its interviews read, tidied and retraced.
+import unicode
 import ./cell { Cell }
 import ./codes
+import ./digits
 import ./path { Rule }
 import ./rulebook { Rulebook }
 import ./sheet { Sheet }
@@ -51,12 +53,13 @@ pub fn Form.new(
     }
   }
 
-  // Each interview has its own line and its own household's id.
+  // Each interview has its own line, and its household's id as that was written.
   claim every at, row in pasted.rows {
     result.interviews[at].line == row.line
       and result.interviews[at].household == match household_column {
-        some(column) => result.interviews[at].entries.get(column)?.answer?.text else ""
-        none => ""
+        some(column) if result.interviews[at].entries.get(column)?.answer is not none =>
+          digits.unify(unicode.trim(row.entries[column]))
+        else => ""
       }
   }
 
