@@ -110,10 +110,11 @@ fn retrace_row(
   entries = List.filled_by(styles.size, column => styles[column].tidy(row.entries[column]))
   Retraced {
     line: row.line,
-    household: if household_column is some(column) {
-      entries[column].answer?.text else ""
-    } else {
-      ""
+    // An id is a name, even where it looks like a code or a word for yes.
+    household: match household_column {
+      some(column) if entries[column].answer is not none =>
+        digits.unify(unicode.trim(row.entries[column]))
+      else => ""
     },
     entries,
     cells: path.retrace(rules, entries.map(entry => entry.answer)),
