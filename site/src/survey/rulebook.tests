@@ -142,3 +142,10 @@ test "a sign is kept where it's part of a name or a number, or is in quotes" {
     "The “/” in “hh/farms /” can't be read. Compare with =, !=, >, >=, < or <=, and put any other sign in quotes.",
   ]
 }
+
+test "a code that's given two meanings is a mistake" {
+  expect complaint("in farms to fees: 1 means yes, 2 means no\nin crops: 1 means rice")
+    == "In “crops”, 1 already means “yes”."
+  expect complaint("in farms: 1 means yes, 1 means no") == "In “Q1. farms”, 1 already means “yes”."
+  expect complaint("in farms to fees: 1 means yes\nin crops: 1 means Yes, 01 means rice") == ""
+}
