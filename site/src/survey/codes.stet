@@ -13,6 +13,18 @@ pub fn of_column(column: Size, codes: [Code]) -> List<Code> {
   codes.filter(code => code.column == column)
 }
 
+pub fn Code.contradicts(self, earlier: Code) -> Bool {
+  @column == earlier.column
+    and unicode.equals_no_case(@written, earlier.written)
+    and not earlier.means(@meaning)
+}
+
+pub spec fn agree(codes: [Code]) -> Bool {
+  every at, code in codes {
+    every before in 0..at { not code.contradicts(codes[before]) }
+  }
+}
+
 // The codes that an answer was written with.
 pub type Coding =
   | uncoded

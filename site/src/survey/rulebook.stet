@@ -19,6 +19,9 @@ pub data Rulebook { rules: List<Rule> = [], codes: List<Code> = [], problems: Li
 pub fn parse(text: Str, columns: [Text]) -> Rulebook {
   claim path.have_tests(result.rules)
 
+  // No code has two meanings, of which an answer could only get one.
+  claim codes.agree(result.codes)
+
   // No `ask` or `skip` is passed over in silence, or taken for the other.
   claim every index, line in text.lines() {
     result.problems.any(it => it.line == index + 1) or is_in(result.rules, index + 1, line)
