@@ -316,8 +316,8 @@ test "a list that ends in a long code isn't an amount" {
     == ["rice other|answered"]
 }
 
-test "a code that's named twice has its first meaning, in answers and rules alike" {
-  codes = "in crops: 1 means rice, 1 means maize"
+test "a code that's named twice over has its first spelling, in answers and rules alike" {
+  codes = "in crops: 1 means rice, 1 means Rice"
   expect downloaded(survey("crops,kg", ["1|"], "{codes}\nask kg if crops = 1"))
     == ["rice|answered||missing"]
 }

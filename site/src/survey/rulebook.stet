@@ -51,6 +51,7 @@ fn Rulebook.add_line(edit self, number: Size, line: Str, columns: [Text]) fails 
   claim every rule in old @rules { @rules.has(rule) }
   claim every rule in @rules { (old @rules).has(rule) or rule.condition.has_tests() }
   claim if succeeds { is_in(@rules, number, line) }
+  claim if codes.agree(old @codes) { codes.agree(@codes) }
 
   found = tokens.split(line)
   first = found.first() else return
@@ -59,7 +60,15 @@ fn Rulebook.add_line(edit self, number: Size, line: Str, columns: [Text]) fails 
   } else if first.is_one_of(["skip"]) {
     @rules.push(parse_rule(number, :skip, found[1..], columns))
   } else if first.is_one_of(["in"]) {
-    @codes.append(parse_codes(found[1..], columns))
+    for code in parse_codes(found[1..], columns) {
+      if @codes.first_where(it => code.contradicts(it)) is some(earlier) {
+        fail mistake(
+          "In “{columns[code.column]}”, {code.written} already means “{earlier.meaning}”."
+        )
+      }
+
+      @codes.push(code)
+    }
   } else {
     fail mistake("Begin with “ask”, “skip” or “in”, as in: ask crops if farms = yes")
   }
