@@ -100,3 +100,10 @@ test "the message has every place, household and question" {
     "C – Ask b. It was left blank.",
   ]
 }
+
+test "an answer that can't be read is clarified on the same visit as the blank before it" {
+  expect visits_for(",some,,1", "ask b if a = yes\nask c if b > 0") == [
+    "H Ask a: It was left blank. The answer decides whether to ask b and c.",
+    "H Clarify b: It says “some”, which doesn't settle whether to ask c.",
+  ]
+}
