@@ -272,3 +272,35 @@ test "the visits name every question that's in trouble, and no household that ha
     }
   }
 }
+
+// Returns each household and question that the list of visits says to clarify.
+fn to_clarify(versions: [Drawn]) -> List<(Text, Text)> {
+  listed = downloads.visit_rows(visits.plan(pasted(versions), none))
+  listed.filter(row => row[3] == "Clarify").map(row => (row[1], row[4]))
+}
+
+test "whatever the blanks turn out to say, a second visit has nothing new to clarify" (
+  version: Drawn,
+  said: [Digit; 5],
+) {
+  // The rows have each mix of blanks and unreadable answers, since few drawn ones have enough.
+  rows = List.filled_by(32, mix => {
+    var row: [Written; 5] = [:empty; 5]
+    for at in 0..5 {
+      if (mix >> at) & 1 == 1 { row[at] = :unreadable }
+    }
+
+    row
+  })
+
+  before = Drawn { ..version, rows: version.rows + rows }
+  var after = copy before
+  for edit row in after.rows {
+    for at in 0..row.size {
+      if row[at] is :empty | :marked { row[at] = :western(said[at]) }
+    }
+  }
+
+  first_visit = to_clarify([before])
+  expect to_clarify([after]).filter(it => not first_visit.has(it)) == []
+}
