@@ -124,6 +124,7 @@ fn origins_of(column: Size, rules: [Rule], cells: [Cell], earlier: [List<Size>])
   origins = path.deciding_columns(rules, cells, column).flat_map(at => match cells[at] {
     :answered(_) | :missing => [at]
     :unconfirmed(_) if is_ruled_out => [at]
+    :unconfirmed(_) if path.is_unreadable_for(rules, cells, column, at) => earlier[at] + [at]
     else => earlier[at]
   })
 

@@ -141,6 +141,17 @@ pub fn deciding_columns(rules: [Rule], cells: [Cell], column: Size) -> List<Size
   found.keys()
 }
 
+// Whether the answer at `tested` would leave `column` in doubt even once it's known to be on the
+// path, since a rule can't read it.
+pub fn is_unreadable_for(rules: [Rule], cells: [Cell], column: Size, tested: Size) -> Bool {
+  (:answered(answer) | :unconfirmed(answer)) = cells[tested] else return false
+  earlier = cells[..column]
+  deciding_rules(rules, earlier).any(rule => {
+    rule.condition.deciding_tests(earlier)
+      .any(one => one.column == tested and one.compare(answer) == :unknown)
+  })
+}
+
 // The plain way to run an interview, in which the household's `truth` answers all that's asked.
 spec fn is_asked(rules: [Rule], truth: [Answer], column: Size) -> Bool {
   decreases column
