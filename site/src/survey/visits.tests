@@ -107,3 +107,11 @@ test "an answer that can't be read is clarified on the same visit as the blank b
     "H Clarify b: It says “some”, which doesn't settle whether to ask c.",
   ]
 }
+
+test "an id in the middle of a section that's in doubt doesn't change what the team is told" {
+  pasted = sheet.parse("farms,land,id,crops\nsome,1,A,rice")
+  rules = "ask land, crops if farms has all\nskip land to crops if farms = no"
+  version = Form(1, "V1", pasted, 2, rulebook.parse(rules, pasted.columns), [])
+  expect show(plan(Dataset([version], []), none))
+    == ["A Recheck farms: It says “some”, and yet there's an answer for land and crops."]
+}
