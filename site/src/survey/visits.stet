@@ -148,6 +148,13 @@ fn errands_for(version: Form, cells: [Cell]) -> List<Errand> {
       and every later in errand.knock_ons { errand.column < later }
   }
 
+  // An answer is to be clarified if it leaves a question in doubt, and otherwise rechecked.
+  claim every errand in result {
+    errand.need == :ask
+      or (errand.need == :clarify)
+        == errand.knock_ons.any(later => cells[later] is not :off_path(_))
+  }
+
   // Each errand is for the sake of a question that's in trouble.
   claim every errand in result {
     any column, found in cells {
