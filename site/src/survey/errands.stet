@@ -72,7 +72,17 @@ fn need_at(cell: Cell, knock_ons: [Cell]) -> Need? {
   if cell == :missing { return :ask }
   if cell.answer() is none or knock_ons.is_empty() { return none }
 
+  need_for_answer(knock_ons)
+}
+
+fn need_for_answer(knock_ons: [Cell]) -> Need {
   if knock_ons.all(it => it is :off_path(_)) { :recheck } else { :clarify }
+}
+
+// Keeps only some of its knock-ons, which may leave it nothing to clarify.
+pub fn Errand.for_the_sake_of(self, knock_ons: [Size], cells: [Cell]) -> Errand {
+  need = if @need == :ask { @need } else { need_for_answer(knock_ons.map(later => cells[later])) }
+  Errand { column: @column, need, knock_ons }
 }
 
 // For each column, returns the later ones whose trouble goes back to it.

@@ -165,7 +165,7 @@ fn errands_for(version: Form, cells: [Cell]) -> List<Errand> {
   }
 
   errands.find(version.rules, cells)
-    .map(it => Errand { ..it, knock_ons: it.knock_ons.filter(later => version.is_question(later)) })
+    .map(it => it.for_the_sake_of(it.knock_ons.filter(later => version.is_question(later)), cells))
     .filter(it => it.knock_ons.size > 0 or (it.need == :ask and version.is_question(it.column)))
 }
 
