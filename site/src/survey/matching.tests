@@ -80,3 +80,9 @@ test "a link in one version displaces no column of another" {
   forms = [make_form(1, "id,farms"), make_form(2, "id,kheti"), make_form(3, "id,farms")]
   expect show(forms, [Link { form_id: 2, column: "kheti", group: "farms" }]) == ["farms=1,1,1"]
 }
+
+test "a number that begins a question's wording isn't taken for part of its numbering" {
+  forms = [make_form(1, "id,Q7. 7 day food spend"), make_form(2, "id,Q7. 30 day food spend")]
+  expect show(forms, []) == ["Q7. 7 day food spend=1,-", "Q7. 30 day food spend=-,1"]
+  expect header.find("Q7", forms[1].columns) == [1]
+}
