@@ -86,3 +86,19 @@ test "a number that begins a question's wording isn't taken for part of its numb
   expect show(forms, []) == ["Q7. 7 day food spend=1,-", "Q7. 30 day food spend=-,1"]
   expect header.find("Q7", forms[1].columns) == [1]
 }
+
+type Few = Size where it < 4
+
+data Named { style: Few, number: Few, wording: Few }
+
+const wordings = ["day spend", "7 day spend", "३० day spend", "0-5 day spend"]
+
+fn Named.text(self) -> Text {
+  numbering = ["Q{@number}.", "{@number})", "q{@number}b", "{@number}.1"][@style]
+  "{numbering} {wordings[@wording]}"
+}
+
+test "two numbered questions match just when their wording does" (first: Named, second: Named) {
+  forms = [make_form(1, "id,{first.text()}"), make_form(2, "id,{second.text()}")]
+  expect (questions(forms, []).size == 1) == (first.wording == second.wording)
+}
