@@ -11,7 +11,11 @@ fn is_number(word: Str) -> Bool {
 // Returns the words of a name, split into the question's number and the rest.
 fn split(name: Str) -> (Text, Text) {
   found = words.of(name)
-  start = found.find_where(word => not is_number(word)) else return ("", words.key(name))
+  first_word = found.find_where(word => not is_number(word)) else return ("", words.key(name))
+
+  // The number ends at a space, so "Q7. 30 day spend" keeps its 30.
+  before_space = name.words().list().map(run => words.of(run).size).first_where(size => size > 0)
+  start = min(first_word, before_space else 0)
   (found[..start].join(" "), found[start..].join(" "))
 }
 
