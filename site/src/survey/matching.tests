@@ -102,3 +102,10 @@ test "two numbered questions match just when their wording does" (first: Named, 
   forms = [make_form(1, "id,{first.text()}"), make_form(2, "id,{second.text()}")]
   expect (questions(forms, []).size == 1) == (first.wording == second.wording)
 }
+
+test "a column matches its namesake, though only one of the versions repeats its topic" {
+  forms = [make_form(1, "id,Q1 Other,Q2 Other"), make_form(2, "id,Q2 Other")]
+  expect show(forms, []) == ["Q1 Other=1,-", "Q2 Other=2,1"]
+  expect show([make_form(1, "id,crops,Q5. Crops"), make_form(2, "id,Q5. Crops")], [])
+    == ["crops=1,-", "Q5. Crops=2,1"]
+}
