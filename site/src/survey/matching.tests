@@ -109,3 +109,36 @@ test "a column matches its namesake, though only one of the versions repeats its
   expect show([make_form(1, "id,crops,Q5. Crops"), make_form(2, "id,Q5. Crops")], [])
     == ["crops=1,-", "Q5. Crops=2,1"]
 }
+
+fn drawn_forms(versions: [List<(Few, Bool)>]) -> List<Form> {
+  List.filled_by(versions.size, id => {
+    names = versions[id].map(((number, is_crops)) => {
+      "{if number == 0 { "" } else { "Q{number} " }}{if is_crops { "crops" } else { "other" }}"
+    })
+
+    make_form(id, "id,{Set.of(names).keys().join(",")}")
+  })
+}
+
+test "until the supervisor says otherwise, no name is in two questions" (
+  versions: List<List<(Few, Bool)>>,
+) {
+  forms = drawn_forms(versions)
+  found = questions(forms, [])
+  names = found.flat_map(question => {
+    own = List.filled_by(forms.size, at => question.columns[at].map(it => forms[at].columns[it]))
+    Set.of(own.filter_map(it => it)).keys()
+  })
+
+  expect Set.of(names).size == names.size
+  expect Set.of(found.map(it => it.group)).size == found.size
+}
+
+// The supervisor's matches, and the questions that she's unticked, are saved by group.
+test "pasting another version takes no group away" (versions: List<List<(Few, Bool)>>) {
+  forms = drawn_forms(versions)
+  groups = questions(forms, []).map(it => it.group)
+  for count in 0..forms.size {
+    expect questions(forms[..count], []).all(it => groups.has(it.group))
+  }
+}
