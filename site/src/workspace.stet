@@ -80,9 +80,10 @@ pub action set_rules_after_pause(id: Int, rules_text: Text) {
 
 // Makes `column` the one that `version` has for `question`, or leaves it with none.
 pub fn choose_column(question: Question, version: Form, column: Size?) {
+  forms = copy @combined.forms
   @saved.change(it => match column {
     some(chosen) => matching.link(edit it.links, question, version, chosen)
-    none => matching.unlink(edit it.links, question, version)
+    none => matching.unlink(edit it.links, question, version, forms)
   })
 }
 

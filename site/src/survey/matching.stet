@@ -18,7 +18,15 @@ pub fn questions(forms: [Form], links: [Link]) -> List<Question> {
   claim has_each_column_once(result, forms)
   claim are_distinct(result.map(question => question.name))
 
-  lines = lineup.line_up(forms.map(version => wishes(version, links)))
+  usual = usual_groups(forms)
+  wished = forms.map(version => wishes(version, usual, links))
+  prove every index, version in forms {
+    every column: Size {
+      wished[index].count(wish => wish.column == column) == version.questions().count_of(column)
+    }
+  }
+
+  lines = lineup.line_up(wished)
   names = unique_names(lines, forms)
   List.filled_by(lines.size, at => {
     Question { name: names[at], group: lines[at].group, columns: lines[at].columns }
@@ -42,23 +50,45 @@ pub spec fn has_each_column_once(found: [Question], forms: [Form]) -> Bool {
   }
 }
 
-fn wishes(version: Form, links: [Link]) -> List<Wish> {
+fn wishes(version: Form, usual: Map<Text, Text>, links: [Link]) -> List<Wish> {
   claim result.map(wish => wish.column) == version.questions()
 
   own_links = links.filter(link => link.form_id == version.id and version.columns.has(link.column))
-  topics = version.columns.map(name => header.topic(name))
   version.questions().map(column => {
     name = version.columns[column]
     linked = own_links.first_where(link => link.column == name)?.group
-    Wish { column, group: linked else usual_group(version, column, topics, own_links) }
+    group = usual.get(name) else panic("every column's name has a group")
+    Wish { column, group: linked else first_free(group, version, column, own_links) }
   })
 }
 
-fn usual_group(version: Form, column: Size, topics: [Text], own_links: [Link]) -> Text {
-  // Where a version has two questions called "Other", only their numbers tell them apart.
-  is_repeated = topics.count(topic => topic == topics[column]) > 1
-  group = if is_repeated { words.key(version.columns[column]) } else { topics[column] }
-  first_free(group, version, column, own_links)
+// Returns the group that each column's name leads to. Where a version has two questions called
+// "Other", only their numbers tell them apart, so those go by their whole names in every version.
+fn usual_groups(forms: [Form]) -> Map<Text, Text> {
+  repeats = forms.map(names_that_repeat_a_topic)
+  var groups = Map<Text, Text>(), by_match = Map<Text, Text>(), taken = Set<Text>()
+  for index, version in forms {
+    for name in version.columns {
+      (whole, topic) = (words.key(name), header.topic(name))
+      matched_by = if repeats.any(it => it.has(whole)) { whole } else { topic }
+      if not by_match.has(matched_by) {
+        // Choices are saved by group, so its name doesn't depend on any later version.
+        var group = copy (if repeats[index].has(whole) { whole } else { topic })
+        while taken.has(group) { group.add("_") }
+        taken.add(group)
+        by_match[matched_by] = group
+      }
+
+      groups[name] = by_match.get(matched_by) else panic("it was just added")
+    }
+  }
+
+  groups
+}
+
+fn names_that_repeat_a_topic(version: Form) -> Set<Text> {
+  alike = version.columns.group_by(name => header.topic(name)).values()
+  Set.of(alike.filter(names => names.size > 1).flatten().map(name => words.key(name)))
 }
 
 // Returns `wanted`, unless another of the version's columns has been linked to that.
@@ -117,10 +147,10 @@ pub fn link(edit links: List<Link>, question: Question, version: Form, column: S
 
 // Leaves `version` with no column for `question`. The one that it had goes back to where its name
 // belongs, or else stands alone.
-pub fn unlink(edit links: List<Link>, question: Question, version: Form) {
+pub fn unlink(edit links: List<Link>, question: Question, version: Form, forms: [Form]) {
   links.retain(it => it.form_id != version.id or it.group != question.group)
-  namesake =
-    wishes(version, links).first_where(it => it.group == question.group)?.column else return
+  wished = wishes(version, usual_groups(forms), links)
+  namesake = wished.first_where(it => it.group == question.group)?.column else return
   group = first_free(apart_from(question.group, version, namesake), version, namesake, links)
   links.push(Link { form_id: version.id, column: version.columns[namesake], group })
 }

@@ -26,9 +26,9 @@ test "the supervisor can join two columns, and part them again" {
   var links = List<Link>()
   link(edit links, named("farms", forms, links), forms[1], 1)
   expect show(forms, links) == ["farms=1,1", "crops=2,2"]
-  unlink(edit links, named("farms", forms, links), forms[1])
+  unlink(edit links, named("farms", forms, links), forms[1], forms)
   expect links.is_empty()
-  unlink(edit links, named("crops", forms, links), forms[1])
+  unlink(edit links, named("crops", forms, links), forms[1], forms)
   expect show(forms, links) == ["farms=1,-", "crops=2,-", "kheti=-,1", "crops (V2)=-,2"]
 }
 
@@ -43,7 +43,7 @@ test "a displaced column doesn't slip back when its question is emptied" {
   forms = [make_form(1, "id,a,b"), make_form(2, "id,a")]
   var links = List<Link>()
   link(edit links, named("a", forms, links), forms[0], 2)
-  unlink(edit links, named("b", forms, links), forms[0])
+  unlink(edit links, named("b", forms, links), forms[0], forms)
   expect show(forms, links) == ["a=1,-", "b=2,-", "a (V2)=-,1"]
 }
 
@@ -65,7 +65,7 @@ test "after any choices, the latest one shows and each column is in one question
     if column is some(chosen) {
       link(edit links, question, forms[version], chosen)
     } else {
-      unlink(edit links, question, forms[version])
+      unlink(edit links, question, forms[version], forms)
     }
 
     after = questions(forms, links)
