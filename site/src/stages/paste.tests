@@ -152,3 +152,15 @@ test "if the browser can't save, the page says so and goes on working" {
   go_to_overview(tab)
   expect tab.texts(css("h1")) == ["7 blanks, each with a reason"]
 }
+
+test "a line that doesn't become one interview is pointed out" {
+  (export_text, warning) = each(
+    (
+      "id\tvillage\tgoats\nA\tKhudi\t1\nB\t\"\t2\nC\t\"\t3",
+      "starting with line 3. If a stray quote",
+    ),
+    ("id,goats\nA,1\nid,goats\nB,2", "starting with line 3. Delete"),
+  )
+  tab = open_with([(export_text, "")], address: "/?stage=paste")
+  expect tab.has_text(css(".drop-zone"), warning)
+}
