@@ -70,7 +70,7 @@ pub view ExportPanel(version: Version, reading: Reading) {
 
 view Findings(version: Version, found: Sheet) {
   live household_column = version.find_household_column(found.columns)
-  live short_lines = found.rows.filter(row => row.was_short).map(row => "{row.line}")
+  live warnings = found.warnings()
 
   fn choose_household_column(name: Text) {
     choice: Choice = if name.is_empty() { :nothing } else { :named(name) }
@@ -82,12 +82,7 @@ view Findings(version: Version, found: Sheet) {
   <p class="status success">
     "{found.rows.size.with_noun("interview", "interviews")} and {questions.with_noun("question", "questions")}"
   </p>
-  if @short_lines.first() is some(first) {
-    <p class="alert warning">
-      "{@short_lines.size.with_noun("row stops", "rows stop")} early, starting with line {first}. "
-      "The rest of such a row is read as blank."
-    </p>
-  }
+  for warning in @warnings { <p class="alert warning">{warning}</p> }
   <label>
     "Column that identifies the household"
     <select

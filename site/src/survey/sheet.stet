@@ -39,6 +39,21 @@ pub fn parse(text: Str) -> Sheet fails Problem {
   Sheet { columns, rows: lines[1..].map(row => fit(row, columns.size)) }
 }
 
+// Points out the rows that can be read, but perhaps not as they were meant.
+pub fn Sheet.warnings(self) -> List<Text> {
+  var found = List<Text>()
+  if count_and_start(@rows.filter(it => it.was_short), "stops early", "stop early") is some(rows) {
+    found.push("{rows}. The rest of such a row is read as blank.")
+  }
+
+  found
+}
+
+fn count_and_start(rows: [Row], one_does: Str, several_do: Str) -> Text? {
+  count = rows.size.with_noun("row {one_does}", "rows {several_do}")
+  "{count}, starting with line {(try rows.first()).line}"
+}
+
 spec fn is_spaces(entry: Str) -> Bool { unicode.trim(entry) == "" }
 
 spec fn has_all_of(sheet: Sheet, pasted: [Row]) -> Bool {

@@ -84,3 +84,33 @@ test "spaces around a quoted answer don't split it, and a tie between separators
   expect entries(`id,crops,kg` + "\n" + `1, "rice, maize" ,4`) == [["1", "rice, maize", "4"]]
   expect parse("id,rice; maize").columns == ["id", "rice; maize"]
 }
+
+type Typed = names_again | household(Piece, Piece)
+
+test "an export is accepted with no warning only if it has just the households that were typed" (
+  typed: List<Typed>,
+) {
+  (separator, answers) = (each(",", "\t"), ["", "1", `"rice"`, `"`, `5"`, `"big`])
+  var lines: List<Text> = ["id|a|b"], households = List<Text>()
+  for index, line in typed {
+    match line {
+      :names_again => lines.push("\u{feff}id| A|b")
+      :household(a, b) => {
+        lines.push("H{index}|{answers[a]}|{answers[b]}")
+        households.push("H{index}")
+      }
+    }
+  }
+
+  is_plain = typed.all(it => it is :household(0..=2, 0..=2))
+  sheet = parse(lines.join("\n").replace("|", separator)) catch _ {
+    expect not is_plain
+    return
+  }
+
+  if sheet.warnings().is_empty() {
+    expect sheet.rows.map(row => row.entries[0]) == households
+  } else {
+    expect not is_plain
+  }
+}
