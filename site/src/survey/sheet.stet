@@ -46,6 +46,25 @@ pub fn Sheet.warnings(self) -> List<Text> {
     found.push("{rows}. The rest of such a row is read as blank.")
   }
 
+  broken = @rows.filter(row => row.entries.any(entry => entry.has('\n') or entry.has('\r')))
+  if count_and_start(broken, "runs over several lines", "run over several lines") is some(rows) {
+    found.push(
+      "{rows}. If a stray quote or a ditto mark did that, remove it, since it hides the interviews on those lines."
+    )
+  }
+
+  names = Set.of(@columns.map(name => words.key(name)))
+  repeats = @rows.filter(row => {
+    words.key(row.entries[0]) == words.key(@columns[0])
+      and row.entries.count(entry => names.has(words.key(entry))) * 2 > names.size
+  })
+
+  if count_and_start(repeats, "repeats the names", "repeat the names") is some(rows) {
+    found.push(
+      "{rows}. Delete it, or it's counted as an interview. If it begins another version's export, give that a version of its own."
+    )
+  }
+
   found
 }
 
