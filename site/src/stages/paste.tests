@@ -126,6 +126,20 @@ test "pasted work is only erased after a yes" {
   expect tab.texts(role(:tab)) == ["Version 1"] and tab.value("Export text") == ""
 }
 
+test "a file only replaces a pasted export after a yes" {
+  tab = open_with(farm_survey, address: "/?stage=paste")
+  tab.add_file("ward.csv", "text/csv", "id,farms,land,crops\nZ,no,,".bytes)
+  tab.drop_files(css(".drop-zone"), ["ward.csv"])
+  expect tab.value("Export text") == farm_survey[0].0
+  tab.click("Cancel")
+  tab.reload()
+  expect tab.value("Export text") == farm_survey[0].0
+  tab.drop_files(css(".drop-zone"), ["ward.csv"])
+  tab.click("Replace")
+  tab.reload()
+  expect tab.value("Export text") == "id,farms,land,crops\nZ,no,,"
+}
+
 test "made-up interviews aren't left among real ones unnoticed" {
   tab = open_tab("/?stage=paste")
   tab.type("Export text", "id,farms\nA,yes")
