@@ -2,7 +2,9 @@
 import icons { Icon }
 import uploads
 import extra/code_view { CodeField }
+import widgets/dialog
 import ../parts/problems { Problems, marks_for }
+import ../sample/sample
 import ../survey/project { Choice, Reading, Version }
 import ../survey/sheet { Problem, Sheet }
 import ../workspace
@@ -31,9 +33,18 @@ pub view ExportPanel(version: Version, reading: Reading) {
       return
     }
 
-    match await Files.read_text(file) {
-      some(contents) => (@text, @file_problem) = (contents, none)
-      none => @file_problem = "{Files.name(file)} isn't UTF-8 text. Save it as “CSV UTF-8”, or copy its cells and paste them."
+    contents = await Files.read_text(file) else {
+      @file_problem = "{Files.name(file)} isn't UTF-8 text. Save it as “CSV UTF-8”, or copy its cells and paste them."
+      return
+    }
+
+    @file_problem = none
+    is_disposable = @text.is_blank() or @text == contents or sample.is_made_up(version)
+    question = "Replace the export of {version.title()} with {Files.name(file)}?"
+    detail = "What's there now will be erased, with any answers that you've typed into it."
+    if is_disposable
+        or await dialog.confirm(question, detail: detail, accept: "Replace", is_destructive: true) {
+      @text = contents
     }
   }
 
