@@ -53,6 +53,13 @@ pub fn Form.new(
     }
   }
 
+  // An entry that isn't marked as changed is as it was written, apart from spaces.
+  claim every interview in result.interviews {
+    every entry in interview.entries {
+      entry.change is not none or (entry.answer?.text else "") == unicode.trim(entry.written)
+    }
+  }
+
   // Each interview has its own line, and its household's id as that was written.
   claim every at, row in pasted.rows {
     result.interviews[at].line == row.line

@@ -26,6 +26,14 @@ pub fn plan(combined: Dataset, place: Question?) -> List<Visit> {
   // Each visit is to its own interview's household, and has all of its items.
   claim every visit in result { is_visit_to(visit, combined) }
 
+  // It's listed under that household's own place.
+  claim every visit in result {
+    visit.place == match place {
+      some(question) => combined.cell(combined.interviews[visit.position], question).answer()
+      none => none
+    }
+  }
+
   // A household is listed, once, just when one of its questions is missing, flagged or in doubt.
   claim every position, interview in combined.interviews {
     result.count(it => it.position == position)
