@@ -1,4 +1,5 @@
-import test_tabs { css }
+import test_tabs { css, wait }
+import ../workspace { typing_pause }
 import ./helpers { open_with }
 
 with test_tabs
@@ -26,4 +27,13 @@ test "the supervisor decides which marks are blanks" {
   tab.type(css(".marks input"), "-99")
   tab.click(css("nav a", showing: "Overview"))
   expect tab.is_visible("A, size: Missing") and tab.is_visible("B, size: Answered")
+}
+
+test "marks that were typed are kept, though she goes Back without leaving the field" {
+  tab = open_with([("id,size\nA,-99\nB,4", "")])
+  tab.click(css("nav a", showing: "Unify digits"))
+  tab.type(css(".marks input"), "-99")
+  tab.back()
+  wait(typing_pause)
+  expect tab.is_visible("A, size: Missing")
 }
