@@ -52,6 +52,7 @@ pub live has_results = @unmended is none and @totals.total() > 0
 
 pub fn replace_project(next: Project) {
   set_rules_after_pause.stop()
+  set_blank_marks_after_pause.stop()
   @saved.set(next)
   @generation += 1
 }
@@ -109,6 +110,14 @@ pub action reset_matches() {
 }
 
 pub fn set_blank_marks(marks: Text) { @saved.change(it => it.blank_marks = marks) }
+
+// A field that's removed while it has the focus, as by Back, never says that it has changed.
+pub action set_blank_marks_after_pause(marks: Text) {
+  restart if running
+
+  await sleep(typing_pause)
+  set_blank_marks(marks)
+}
 
 pub fn set_place(choice: Choice) { @saved.change(it => it.place = choice) }
 

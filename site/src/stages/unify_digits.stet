@@ -47,7 +47,7 @@ pub view UnifyDigits() {
       </div>
     }
   </dl>
-  <BlankMarks/>
+  <BlankMarks key={workspace.generation}/>
   <div class="card">
     <DataTable
       table={@table}
@@ -67,9 +67,15 @@ pub view UnifyDigits() {
 }
 
 view BlankMarks() {
+  var marks = workspace.blank_marks
+
   <label class="marks">
     "Marks that mean a blank"
-    <input value={workspace.blank_marks} on.change={workspace.set_blank_marks(value)}/>
+    <input
+      value={edit @marks}
+      on.input={workspace.set_blank_marks_after_pause(value)}
+      on.change={workspace.set_blank_marks(value)}
+    />
     <small>"Separate them with commas. A zero is an answer, unless you list it here."</small>
   </label>
 }

@@ -37,3 +37,15 @@ test "marks that were typed are kept, though she goes Back without leaving the f
   wait(typing_pause)
   expect tab.is_visible("A, size: Missing")
 }
+
+test "marks that are being typed stay in their field through the pause" {
+  tab = open_with([("id,size\nA,-99\nB,4", "")], address: address)
+  for typed in ["-9", "-99, "] {
+    tab.type(css(".marks input"), typed)
+    expect tab.value(css(".marks input")) == typed
+    wait(typing_pause)
+    expect tab.value(css(".marks input")) == typed
+  }
+
+  expect tab.texts(css(".stats dd")) == ["0", "0", "0", "1"]
+}
