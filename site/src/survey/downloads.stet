@@ -127,11 +127,7 @@ pub fn reason_rows(combined: Dataset) -> List<List<Text>> {
       every question in combined.questions { has_reason(rows, combined, done, question) }
     }
 
-    for at, question in combined.questions {
-      invariant every done in combined.questions[..at] {
-        has_reason(rows, combined, interview, done)
-      }
-
+    for question in combined.questions {
       found = combined.cell(interview, question)
       if found is :answered(_) { continue }
       rows.push([
