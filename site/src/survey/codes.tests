@@ -5,11 +5,11 @@ import ./downloads
 import ./helpers { make_form }
 import ./visits
 
-// Each row has an interview's entries with | between them. The households are H1, H2 and so on.
-fn survey(columns: Str, rows: [Text], rules: Str) -> Dataset {
+// Each row has an interview's entries with `gap` between them. The households are H1, H2 and so on.
+fn survey(columns: Str, rows: [Text], rules: Str, gap: Str = "|") -> Dataset {
   var export_text = "id,{columns}"
   for index, row in rows {
-    export_text.add("\nH{index + 1},\"{row.replace("|", `","`)}\"")
+    export_text.add("\nH{index + 1},\"{row.replace(gap, `","`)}\"")
   }
 
   Dataset([make_form(1, export_text, rules: rules)], [])
@@ -86,8 +86,8 @@ test "a code counts for “has” even where it isn't replaced" {
 // Returns the status of a blank that follows each answer, and is asked if the answer passes
 // `check`.
 fn statuses(answers: [Text], codes: Str, check: Str) -> List<Text> {
-  rows = answers.map(answer => "{answer}|")
-  combined = survey("crops,kg", rows, "{codes}\nask kg if crops {check}")
+  rows = answers.map(answer => "{answer}\t")
+  combined = survey("crops,kg", rows, "{codes}\nask kg if crops {check}", gap: "\t")
   downloads.dataset_rows(combined)[1..].map(row => row[5])
 }
 
@@ -379,4 +379,27 @@ test "commas make an amount of thousands or lakhs, and a list of any other codes
   answer = "{choices.map(code => "{code}").join(",")},998"
   expect downloaded(survey("crops", [answer], codes))
     == ["{choices.map(code => Text(overlapping[code])).join("; ")}; other|answered"]
+}
+
+test "a list of long codes has its choices, though it reads as an amount" {
+  codes = "in crops: 101 means rice, 102 means maize, 103 means millet"
+  rules = "{codes}\nask kg if crops has {each("101", "rice")}"
+  combined = survey("crops,kg", ["101,102|", "102,101|40", "102,103|", "101 102|"], rules)
+  expect downloaded(combined) == [
+    "101,102|answered||missing",
+    "102,101|answered|40|answered",
+    "102,103|answered||skipped",
+    "rice maize|answered||missing",
+  ]
+  expect to_visit(combined) == ["H1", "H4"]
+}
+
+test "an answer that stays as written has a choice by its code or by its meaning" {
+  codes = "in crops: 1 means rice, 3 means rice bean, 4 means maize, 998 means other"
+  with_rice: List<Text> = ["1|3", "1/3", "1,998", "4 rice"]
+  without: List<Text> = ["3|4", "11|3", "-1", "1.5"]
+  rows = (with_rice + without + ["3", "3 4"]).map(answer => "{answer}\t")
+  expect downloaded(survey("crops,kg", rows, "{codes}\nask kg if crops has rice", gap: "\t"))
+    == with_rice.map(it => "{it}|answered||missing")
+      + (without + ["rice bean", "rice bean; maize"]).map(it => "{it}|answered||skipped")
 }
