@@ -403,3 +403,45 @@ test "an answer that stays as written has a choice by its code or by its meaning
     == with_rice.map(it => "{it}|answered||missing")
       + (without + ["rice bean", "rice bean; maize"]).map(it => "{it}|answered||skipped")
 }
+
+const pieces = ["1", "2", "01", "101", "102", "7", "-1", "1.5", "rice", "bean"]
+const gaps = [" ", ",", "; ", "|", "/", " and "]
+
+type Piece = Size where it < pieces.size
+type AnyGap = Size where it < gaps.size
+type Pieces = List<Piece> where 1 <= it.size <= 3
+
+const long_and_short = "in crops: 1 means rice, 2 means rice bean, 101 means Rice, 102 means maize"
+
+// Returns those of the drawn answers that `long_and_short` leaves as they were written.
+fn unreplaced(drawn: [(Pieces, AnyGap)]) -> List<Text> {
+  drawn
+    .map(((parts, gap)) => parts.map(at => Text(pieces[at])).join(gaps[gap]))
+    .filter(it => downloaded(survey("crops", [it], long_and_short, gap: "\t")) == ["{it}|answered"])
+}
+
+test "an answer whose codes aren't replaced has a choice just if it would with no codes" (
+  drawn: List<(Pieces, AnyGap)>,
+) {
+  answers = unreplaced(drawn)
+  for names in ["1|101|rice", "2|rice bean", "102|maize"] {
+    values = names.split('|').list()
+    expected = statuses(answers, "", values.map(value => "has {value}").join(" or crops "))
+    for value in values {
+      expect statuses(answers, long_and_short, "has {value}") == expected
+    }
+  }
+}
+
+test "naming codes takes no “has” from such an answer, however the rule spells its value" (
+  drawn: List<(Pieces, AnyGap)>,
+) {
+  answers = unreplaced(drawn)
+  for value in pieces[..] + ["1 2", "1 7", "rice-bean"] {
+    check = "has “{value}”"
+    named = statuses(answers, long_and_short, check)
+    for at, status in statuses(answers, "", check) {
+      expect status == "skipped" or named[at] == "missing"
+    }
+  }
+}

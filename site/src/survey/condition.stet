@@ -59,6 +59,16 @@ pub proof fn a_code_settles_it(one: Test, codes: [Code], sought: Code, given: Co
     == if given.means(sought.meaning) { :holds } else { :does_not_hold }
 }
 
+// An answer that keeps its text has a code if, with no codes, it would have that or its meaning.
+pub proof fn no_choice_is_hidden(one: Test, codes: [Code], sought: Code, answer: Answer) {
+  require one.comparison == :has and find_exactly(one.value, codes) == sought
+  require answer.coding is :uncoded | :among_words(_)
+  claim every value in [sought.written, sought.meaning] {
+    Test { column: one.column, comparison: :has, value }.compare(Answer { text: answer.text }) != :holds
+      or one.with_codes(codes).compare(answer) == :holds
+  }
+}
+
 // It holds if all the tests of any one alternative do.
 pub data Condition { alternatives: List<List<Test>> }
 
