@@ -79,7 +79,7 @@ test "a code counts for “has” even where it isn't replaced" {
       "maize 7|answered||skipped",
       "1 other|answered||missing",
       "rice|answered||missing",
-      "4 rice|answered||skipped",
+      "4 rice|answered||missing",
     ]
 }
 
@@ -95,7 +95,8 @@ test "any other “has” looks for its words in the answer" {
   expect statuses(["3", "1 2", "4"], crops, "has bean") == ["missing", "skipped", "skipped"]
   expect statuses(["4 7", "4"], crops, "has 7") == ["missing", "skipped"]
   expect statuses(["1 2 4", "1"], crops, `has "1 2"`) == ["missing", "skipped"]
-  expect statuses(["rice bean", "1,000"], crops, "has 1") == ["missing", "skipped"]
+  expect statuses(["rice bean", "1,000", "1000"], crops, "has 1")
+    == ["missing", "missing", "skipped"]
 }
 
 test "a value that's both a code and a meaning is the code, but not by its leading zeros" {
@@ -444,4 +445,9 @@ test "naming codes takes no “has” from such an answer, however the rule spel
       expect status == "skipped" or named[at] == "missing"
     }
   }
+}
+
+test "an amount has the codes between its commas" {
+  expect statuses(["98,000", "9,800"], "in crops: 98 means refused", "has refused")
+    == ["missing", "skipped"]
 }

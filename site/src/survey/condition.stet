@@ -17,8 +17,14 @@ pub table Comparison | wording: Str {
 }
 
 // Compares the answer in a column with a value. `names_code` says that the value stands for one of
-// the column's codes.
-pub data Test { column: Size, comparison: Comparison, value: Text, names_code: Bool = false }
+// the column's codes. `spellings` are what else it may be in an answer whose codes aren't replaced.
+pub data Test {
+  column: Size,
+  comparison: Comparison,
+  value: Text,
+  names_code: Bool = false,
+  spellings: List<Text> = [],
+}
 
 pub fn Test.with_codes(self, codes: [Code]) -> Test {
   claim result.column == @column and result.comparison == @comparison
@@ -30,10 +36,14 @@ pub fn Test.with_codes(self, codes: [Code]) -> Test {
   }
 
   // A rule may test for a code or for its meaning, and the answers will have the meaning.
-  match meaning_named(@value, codes) {
-    some(meaning) => Test { ..self, value: meaning, names_code: true }
-    none => Test { ..self, value: decode(@value, codes).text }
-  }
+  meaning = meaning_named(@value, codes)
+  value = meaning else decode(@value, codes).text
+  var spellings = codes.filter(it => it.means(value)).flat_map(it => [it.written, it.meaning])
+
+  // The rule may have a spelling of its own, such as "01" or "1 2".
+  if value != @value and find_exactly(@value, codes) is none { spellings.push(@value) }
+
+  Test { ..self, value, names_code: meaning is not none, spellings }
 }
 
 // It's the same test whichever is named, unless the meaning is itself one of the codes.
@@ -64,7 +74,8 @@ pub proof fn no_choice_is_hidden(one: Test, codes: [Code], sought: Code, answer:
   require one.comparison == :has and find_exactly(one.value, codes) == sought
   require answer.coding is :uncoded | :among_words(_)
   claim every value in [sought.written, sought.meaning] {
-    Test { column: one.column, comparison: :has, value }.compare(Answer { text: answer.text }) != :holds
+    Test { column: one.column, comparison: :has, value }.compare(Answer { text: answer.text })
+        != :holds
       or one.with_codes(codes).compare(answer) == :holds
   }
 }
@@ -217,14 +228,21 @@ fn Test.is_same(self, answer: Answer) -> Bool? {
 }
 
 fn Test.is_included(self, answer: Answer) -> Bool {
-  if @names_code and answer.coding != :uncoded {
-    return answer.codes().any(code => code.means(@value))
-  }
+  if @names_code and answer.codes().any(code => code.means(@value)) { return true }
 
-  if @is_same(answer) == some(true) { return true }
+  // The words of a code's meaning can mislead, since rice bean isn't rice.
+  if answer.coding is :one(_) | :listed(_) { return not @names_code and @is_in(answer.text) }
 
-  wanted = words.number(@value) else return words.has_phrase(answer.text, @value)
-  parts(answer.text).any(part => match words.number(part) {
+  @is_in(answer.text)
+    or @spellings.any(value => Test { column: @column, comparison: :has, value }.is_in(answer.text))
+}
+
+// This is `has` as it is in a column with no codes.
+fn Test.is_in(self, text: Str) -> Bool {
+  if @is_same(Answer { text }) == some(true) { return true }
+
+  wanted = words.number(@value) else return words.has_phrase(text, @value)
+  parts(text).any(part => match words.number(part) {
     some(given) => given == wanted
     none => words.has_phrase(part, @value)
   })
