@@ -57,3 +57,19 @@ test "the table can be narrowed to the questions that some version lacks" {
   tab.click(css("label", showing: "Some versions"))
   expect questions(tab) == ["toilet"]
 }
+
+test "names that differ in a number are two questions, until she says that they're one" {
+  (first, second) = each(
+    ("7 day spend", "30 day spend"),
+    ("Q7_7_day_spend", "Q7_30_day_spend"),
+    ("१२ महिनाको आम्दानी", "६ महिनाको आम्दानी"),
+    ("8_roof", "9_roof"),
+  )
+  tab = open_with([("id,{first}\nA,500", ""), ("id,{second}\nB,2000", "")])
+  expect tab.is_visible("A, {second}: Not in version")
+    and tab.is_visible("B, {first}: Not in version")
+  tab.visit(address)
+  expect questions(tab) == [first, second] and tab.texts(css(".pair b")) == [first, second]
+  tab.click("Join {first} and {second}")
+  expect questions(tab) == [first] and tab.value("{first} in V2") == second
+}

@@ -87,6 +87,17 @@ test "a number that begins a question's wording isn't taken for part of its numb
   expect header.find("Q7", forms[1].columns) == [1]
 }
 
+test "only a number that's marked as numbering is left out of a name" {
+  first = "id,Q4. Farms,3.1 Crops,q5_goats,6. Land,7) toilet,8_roof\nA,1,1,1,1,1,1"
+  second = "id,Q5. Farms,4.2 Crops,q6_goats,7. Land,8) toilet,9_roof\nB,1,1,1,1,1,1"
+  forms = [make_form(1, first, rules: "ask roof if goats > 0"), make_form(2, second)]
+  expect show(forms, []) == [
+    "Q4. Farms=1,1", "3.1 Crops=2,2", "q5_goats=3,3", "6. Land=4,4", "7) toilet=5,5", "8_roof=6,-",
+    "9_roof=-,6",
+  ]
+  expect forms[0].rules[0].targets == [6]
+}
+
 type Few = Size where it < 4
 
 data Named { style: Few, number: Few, wording: Few }
