@@ -100,18 +100,59 @@ test "only a number that's marked as numbering is left out of a name" {
 
 type Few = Size where it < 4
 
-data Named { style: Few, number: Few, wording: Few }
+// N is the question's number.
+const numberings = ["QN. ", "N) ", "qNb ", "N.1 ", "", "QN_", "N. ", "[N]", "QN.2.N_"]
 
-const wordings = ["day spend", "7 day spend", "३० day spend", "0-5 day spend"]
+const wordings = [
+  "day spend", "1 day spend", "३० day spend", "0-5 day spend", "2_day_spend", "1b day spend",
+  "½ day spend",
+]
+
+type Numbering = Size where it < numberings.size
+type Wording = Size where it < wordings.size
+
+data Named { style: Numbering, number: Few, wording: Wording }
 
 fn Named.text(self) -> Text {
-  numbering = ["Q{@number}.", "{@number})", "q{@number}b", "{@number}.1"][@style]
-  "{numbering} {wordings[@wording]}"
+  numberings[@style].replace("N", "{@number}") + wordings[@wording]
 }
 
-test "two numbered questions match just when their wording does" (first: Named, second: Named) {
-  forms = [make_form(1, "id,{first.text()}"), make_form(2, "id,{second.text()}")]
-  expect (questions(forms, []).size == 1) == (first.wording == second.wording)
+// Punctuation never tells two names apart, so "1. day spend" is "1 day spend".
+fn Named.is_like(self, other: Named) -> Bool {
+  @wording == other.wording
+    or (words.key(@text()) == words.key(other.text())
+      and @text().contains("½") == other.text().contains("½"))
+}
+
+test "two questions match just when their wording does" (first: Named, second: Named) {
+  for other in [second, Named { ..second, wording: first.wording }] {
+    forms = [make_form(1, "id,{first.text()}"), make_form(2, "id,{other.text()}")]
+    expect (questions(forms, []).size == 1) == first.is_like(other)
+  }
+}
+
+test "whatever other columns there are, no question has two wordings" (drawn: List<List<Named>>) {
+  // An export can't have two names that differ only in punctuation.
+  versions = drawn.map(names => Map.of(names, it => (words.key(it.text()), it)).values())
+  forms = List.filled_by(versions.size, id => {
+    make_form(id, "id,{versions[id].map(it => it.text()).join(",")}")
+  })
+
+  for question in questions(forms, []) {
+    own = List.filled_by(forms.size, at => question.columns[at].map(it => versions[at][it - 1]))
+    joined = own.filter_map(it => it)
+    expect joined.all(one => joined.all(other => one.is_like(other)))
+  }
+}
+
+test "a number in one name's wording isn't taken for another's numbering" {
+  forms = [make_form(1, "id,7. day spend,8. day spend"), make_form(2, "id,Q3. 7 day spend")]
+  expect questions(forms, []).size == 3
+}
+
+test "a name joins its namesake in other punctuation, but doesn't lead that to another number" {
+  forms = [make_form(1, "id,8. Roof"), make_form(2, "id,8_roof"), make_form(3, "id,9. Roof")]
+  expect show(forms, []) == ["8. Roof=1,1,-", "9. Roof=-,-,1"]
 }
 
 test "a column matches its namesake, though only one of the versions repeats its topic" {
