@@ -27,7 +27,7 @@ pub view MatchQuestions() {
     <hgroup>
       <h1>"Match the questions"</h1>
       <p>
-        "Columns with the same name are matched, whatever their number or case. "
+        "Columns with the same name are matched, whatever their numbering or case. "
         "If one is wrong, choose another in its place."
       </p>
     </hgroup>

@@ -1,14 +1,16 @@
 // The names at the top of an export's columns, such as "farms" or "Q4. Farms".
+import unicode
+import ./digits
 import ./words
 
 // Whether a word is a question's number, as 4, q4 and q4b are. A year isn't.
 fn is_number(word: Str) -> Bool {
   rest = word.strip_prefix("q") else word
-  digits = rest.bytes.count(byte => byte.is_digit())
-  1 <= digits <= 3 and rest[0].is_digit() and rest.size <= digits + 1
+  count = rest.bytes.count(byte => byte.is_digit())
+  1 <= count <= 3 and rest[0].is_digit() and rest.size <= count + 1
 }
 
-// Returns the words of a name, split into the question's number and the rest.
+// Returns the words of a name, split into what may be the question's number and the rest.
 fn split(name: Str) -> (Text, Text) {
   found = words.of(name)
   first_word = found.find_where(word => not is_number(word)) else return ("", words.key(name))
@@ -19,8 +21,50 @@ fn split(name: Str) -> (Text, Text) {
   (found[..start].join(" "), found[start..].join(" "))
 }
 
-// Questions are often renumbered between versions, so a name's topic leaves its number out.
+// A topic leaves out whatever may be numbering, so it's only good for suggesting a match.
 pub fn topic(name: Str) -> Text { split(name).1 }
+
+// A name as it's matched. Questions are often renumbered between versions, so the two are apart.
+pub data Name { numbering: Text = "", wording: Text }
+
+pub fn Name.whole(self) -> Text {
+  if @numbering.is_empty() { @wording } else { "{@numbering} {@wording}" }
+}
+
+pub fn read(name: Str) -> Name {
+  (numbering, rest) = cut_numbering(name) else ("", Text(name))
+
+  // A key leaves out numbers such as ½ and ².
+  others = name.chars.list().filter(char => unicode.category(char) == :other_number)
+  Name { numbering, wording: words.key(rest) + others.map(char => " {char}").join("") }
+}
+
+// The first number, with its dotted parts, is numbering if a Q, a dot or a bracket marks it so.
+fn cut_numbering(name: Str) -> (Text, Text)? {
+  if split(name).0.is_empty() { return none }
+
+  visible = name.chars.list().filter(char => not unicode.is_default_ignorable(char))
+  written = digits.unify(visible.map(char => "{char}").join("")).lower_ascii()
+  text = unicode.split_prefix_where(written, char => not unicode.is_word_char(char)).1
+  var rest = try after_number(text.strip_prefix("q") else text)
+  next = try rest.chars.list().first()
+  if not (text.starts_with("q") or next == '.' or unicode.category(next) == :close_punctuation) {
+    return none
+  }
+
+  while rest.strip_prefix(".") is some(part) and after_number(part) is some(after) { rest = after }
+
+  (words.key(text[..text.size - rest.size]), rest)
+}
+
+// Returns what follows a number such as 4 or 4b, if `text` begins with one.
+fn after_number(text: Str) -> Str? {
+  (number, rest) = unicode.split_prefix_where(text, char => char.is_digit())
+  word = unicode.split_prefix_where(text, unicode.is_word_char).0
+  if number.is_empty() or not is_number(word) { return none }
+
+  unicode.split_prefix_where(rest, unicode.is_letter).1
+}
 
 // Returns the columns that a rule could mean by `name`: a whole name, a topic or a number.
 pub fn find(name: Str, columns: [Text]) -> List<Size> {
@@ -40,6 +84,25 @@ expect topic("Q४. HH size") == "hh size" and topic("q12b_crops") == "crops"
 expect topic("3.1 Crops") == "crops" and topic("2082 harvest") == "2082 harvest"
 expect topic("Q101 crops") == "crops"
 expect topic("Q4") == "q4" and topic("2nd crop") == "2nd crop"
+
+test "numbering is one number that's marked as such, with its dotted parts" {
+  (name, numbering, wording) = each(
+    ("Q४. HH size", "q4", "hh size"),
+    ("(12b) crops", "12b", "crops"),
+    ("\u{feff}3\u{200d}.1.2 Crops", "3 1 2", "crops"),
+    ("Q7_30_day", "q7", "30 day"),
+    ("Q7.30day", "q7", "30day"),
+    ("Q4b5 crops", "q4b", "5 crops"),
+    ("1)2) crops", "1", "2 crops"),
+    ("1.5 litre jars", "1 5", "litre jars"),
+    ("1,5 litre jars", "", "1 5 litre jars"),
+    ("7 . day", "", "7 day"),
+    ("2082. harvest", "", "2082 harvest"),
+    ("Q5", "", "q5"),
+    ("Q5_1", "", "q5 1"),
+  )
+  expect read(name) == Name { numbering, wording }
+}
 
 test "a column is found by its whole name, its topic or its number" {
   columns: List<Text> = ["Q1. Farms", "Q2. Other", "Q3. Other", "crops", "Q5. Crops"]

@@ -2,9 +2,8 @@
 // the supervisor has said otherwise.
 import json { Json }
 import ./form { Form }
-import ./header
+import ./header { Name }
 import ./lineup { Line, Wish }
-import ./words
 
 // The supervisor's choice of a group for one column. It names the column, and so still applies
 // after a newer export is pasted.
@@ -65,30 +64,35 @@ fn wishes(version: Form, usual: Map<Text, Text>, links: [Link]) -> List<Wish> {
 // Returns the group that each column's name leads to. Where a version has two questions called
 // "Other", only their numbers tell them apart, so those go by their whole names in every version.
 fn usual_groups(forms: [Form]) -> Map<Text, Text> {
-  repeats = forms.map(names_that_repeat_a_topic)
-  var groups = Map<Text, Text>(), by_match = Map<Text, Text>(), taken = Set<Text>()
+  names = forms.map(version => version.columns.map(header.read))
+  repeats = names.map(own => sharing(own, name => name.wording))
+
+  // So do "8. Roof" and "8_roof", which are one name, though only the first is like "9. Roof".
+  read_two_ways = sharing(Set.of(names.flatten()).keys(), name => name.whole())
+  var groups = Map<Text, Text>(), by_match = Map<(Bool, Text), Text>(), taken = Set<Text>()
   for index, version in forms {
-    for name in version.columns {
-      (whole, topic) = (words.key(name), header.topic(name))
-      matched_by = if repeats.any(it => it.has(whole)) { whole } else { topic }
+    for column, name in names[index] {
+      is_by_whole = read_two_ways.has(name)
+        or (not name.numbering.is_empty() and repeats.any(it => it.has(name)))
+      matched_by = (is_by_whole, if is_by_whole { name.whole() } else { name.wording })
       if not by_match.has(matched_by) {
         // Choices are saved by group, so its name doesn't depend on any later version.
-        var group = copy (if repeats[index].has(whole) { whole } else { topic })
+        var group = if repeats[index].has(name) { name.whole() } else { name.wording }
         while taken.has(group) { group.add("_") }
         taken.add(group)
         by_match[matched_by] = group
       }
 
-      groups[name] = by_match.get(matched_by) else panic("it was just added")
+      groups[version.columns[column]] = by_match.get(matched_by) else panic("it was just added")
     }
   }
 
   groups
 }
 
-fn names_that_repeat_a_topic(version: Form) -> Set<Text> {
-  alike = version.columns.group_by(name => header.topic(name)).values()
-  Set.of(alike.filter(names => names.size > 1).flatten().map(name => words.key(name)))
+// Returns the names that have `part` in common with another.
+fn sharing(names: [Name], part: fn(Name) -> Text) -> Set<Name> {
+  Set.of(names.group_by(name => part(name)).values().filter(alike => alike.size > 1).flatten())
 }
 
 // Returns `wanted`, unless another of the version's columns has been linked to that.

@@ -1,4 +1,5 @@
 import ./helpers { make_form }
+import ./words
 
 // Writes each question as its name and then its columns, such as "farms=1,-".
 fn show(forms: [Form], links: [Link]) -> List<Text> {
