@@ -18,6 +18,7 @@ pub var generation = 0
 live saved = storage.slot(
   "project",
   sample.example(),
+  from_text: project.from_saved,
   shows_notice: false,
   on.outside_change: @generation += 1,
 )

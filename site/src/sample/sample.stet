@@ -18,6 +18,7 @@ pub fn example() -> Project {
     ],
     next_id: 4,
     links: [Link { form_id: 2, column: "गाउँ", group: "village" }],
+    has_groups_by_wording: true,
   }
 }
 
@@ -29,3 +30,5 @@ test "the example has no mistakes" {
   sizes = example().versions.map(it => it.reading(example().blank_marks).form()?.interviews.size)
   expect sizes == [11, 13, 12]
 }
+
+expect example().has_groups_by_wording

@@ -17,7 +17,7 @@ pub fn questions(forms: [Form], links: [Link]) -> List<Question> {
   claim has_each_column_once(result, forms)
   claim are_distinct(result.map(question => question.name))
 
-  usual = usual_groups(forms)
+  usual = usual_groups(forms.map(it => it.columns))
   wished = forms.map(version => wishes(version, usual, links))
   prove every index, version in forms {
     every column: Size {
@@ -63,15 +63,15 @@ fn wishes(version: Form, usual: Map<Text, Text>, links: [Link]) -> List<Wish> {
 
 // Returns the group that each column's name leads to. Where a version has two questions called
 // "Other", only their numbers tell them apart, so those go by their whole names in every version.
-fn usual_groups(forms: [Form]) -> Map<Text, Text> {
-  names = forms.map(version => version.columns.map(header.read))
+pub fn usual_groups(exports: [List<Text>]) -> Map<Text, Text> {
+  names = exports.map(columns => columns.map(header.read))
   repeats = names.map(own => sharing(own, name => name.wording))
 
   // So do "8. Roof" and "8_roof", which are one name, though only the first is like "9. Roof".
   read_two_ways = sharing(Set.of(names.flatten()).keys(), name => name.whole())
   var groups = Map<Text, Text>(), by_match = Map<(Bool, Text), Text>(), taken = Set<Text>()
-  for index, version in forms {
-    for column, name in names[index] {
+  for index, columns in exports {
+    for at, name in names[index] {
       is_by_whole = read_two_ways.has(name)
         or (not name.numbering.is_empty() and repeats.any(it => it.has(name)))
       matched_by = (is_by_whole, if is_by_whole { name.whole() } else { name.wording })
@@ -83,7 +83,7 @@ fn usual_groups(forms: [Form]) -> Map<Text, Text> {
         by_match[matched_by] = group
       }
 
-      groups[version.columns[column]] = by_match.get(matched_by) else panic("it was just added")
+      groups[columns[at]] = by_match.get(matched_by) else panic("it was just added")
     }
   }
 
@@ -153,7 +153,7 @@ pub fn link(edit links: List<Link>, question: Question, version: Form, column: S
 // belongs, or else stands alone.
 pub fn unlink(edit links: List<Link>, question: Question, version: Form, forms: [Form]) {
   links.retain(it => it.form_id != version.id or it.group != question.group)
-  wished = wishes(version, usual_groups(forms), links)
+  wished = wishes(version, usual_groups(forms.map(it => it.columns)), links)
   namesake = wished.first_where(it => it.group == question.group)?.column else return
   group = first_free(apart_from(question.group, version, namesake), version, namesake, links)
   links.push(Link { form_id: version.id, column: version.columns[namesake], group })

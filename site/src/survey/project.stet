@@ -3,6 +3,7 @@
 import json { Json }
 import unicode
 import ./form { Form }
+import ./header
 import ./matching { Link }
 import ./rulebook { Rulebook }
 import ./sheet { Problem, Sheet }
@@ -28,10 +29,48 @@ pub data Project is Json {
   kept_apart: List<(Text, Text)> = [],  // Pairs of groups that were suggested as a match in vain.
   place: Choice = :guess,               // The group of the question that says where a household is.
   waived: List<Text> = [],              // The groups of the questions that aren't worth a visit.
+  has_groups_by_wording: Bool = false,  // It's only false in an older project.
 }
 
+// Reads what the page saved. An older project has its choices about "8_roof" under "roof".
+pub fn from_saved(text: Str) -> Project? {
+  saved = try json.try_decode<Project>(text)
+  if saved.has_groups_by_wording { return saved }
+
+  renamed = renamed_groups(saved.versions)
+  Project {
+    ..saved,
+    links: saved.links.map(link => Link { ..link, group: now(link.group, renamed) }),
+    kept_apart: saved.kept_apart.map(((a, b)) => (now(a, renamed), now(b, renamed))),
+    place: if saved.place is :named(group) { :named(now(group, renamed)) } else { saved.place },
+    waived: saved.waived.map(group => now(group, renamed)),
+    has_groups_by_wording: true,
+  }
+}
+
+// A group that was named by its topic goes with its first column, whose name the page showed.
+fn renamed_groups(versions: [Version]) -> Map<Text, Text> {
+  exports = versions.map(it => sheet.parse(it.export_text).columns catch _ { [] })
+  groups = matching.usual_groups(exports)
+  var renamed = Map<Text, Text>(), seen = Set<Text>()
+  for columns in exports {
+    topics = columns.map(header.topic)
+    for at, name in columns {
+      whole = words.key(name)
+      if seen.has(whole) { continue }
+      seen.add(whole)
+      group = if topics.count(it => it == topics[at]) > 1 { whole } else { topics[at] }
+      if not renamed.has(group) and groups.get(name) is some(found) { renamed[group] = found }
+    }
+  }
+
+  renamed
+}
+
+fn now(group: Str, renamed: Map<Text, Text>) -> Text { renamed.get(group) else group }
+
 pub fn Project.blank() -> Project {
-  var project = Project {}
+  var project = Project { has_groups_by_wording: true }
   _ = project.add_version()
   project
 }

@@ -1,3 +1,5 @@
+import json
+
 fn version_with(export_text: Str, rules_text: Str = "") -> Version {
   Version { id: 1, name: "A", export_text, rules_text }
 }
@@ -31,4 +33,30 @@ test "a version's matches go with it" {
   var project = Project { ..Project.blank(), links }
   project.remove_version(1)
   expect project.links == [links[1]]
+}
+
+test "an older project's choices follow their columns, once" {
+  saved = """
+    \{"versions":[
+      \{"id":1,"name":"A","export_text":"id,2_tole,7 day spend,Q5_1_kg,Q6_2_kg,Q7 other,Q8 other"},
+      \{"id":2,"name":"B","export_text":"id,30 day spend,weekly,Q8 other,9_roof"},
+      \{"id":3,"name":"C","export_text":"id,,unreadable"}],
+    "next_id":4,"blank_marks":"-99",
+    "links":[\{"form_id":2,"column":"weekly","group":"day spend"}],
+    "kept_apart":[["q5 1 kg","roof"]],"place":PLACE,"waived":["q6 2 kg","q8 other","other","gone"]}
+    """
+  project = from_saved(saved.replace("PLACE", json.encode(Choice.named("tole"))))
+    else panic("it can't be read")
+  expect project.versions.size == 3 and project.next_id == 4 and project.blank_marks == "-99"
+  expect project.links == [Link { form_id: 2, column: "weekly", group: "7 day spend" }]
+  expect project.kept_apart == [("1 kg", "9 roof")] and project.place == :named("2 tole")
+  expect project.waived == ["2 kg", "q8 other", "other", "gone"]
+
+  newer = Project {
+    ..each(project, Project.blank()),
+    versions: project.versions,
+    waived: ["day spend"],
+  }
+
+  expect from_saved(json.encode(newer)) == newer
 }
