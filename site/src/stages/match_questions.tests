@@ -83,3 +83,28 @@ test "a match that was saved when “8_roof” went by “roof” still holds" {
   tab.visit(address)
   expect questions(tab) == ["8_roof"] and tab.value("8_roof in V2") == "छाना"
 }
+
+fn open_names(versions: [Str]) -> BrowserTab {
+  exports = versions.map(names => "id,{names}\nA{",1".repeat(names.split(',').list().size)}")
+  open_with(exports.map(it => (it[..], "")), address: address)
+}
+
+fn warnings(tab: BrowserTab) -> List<Text> { tab.texts(css(".alert.warning")) }
+
+const advice = "If the questionnaire was renumbered, choose the right columns below."
+
+test "one warning lists the questions that were joined by number alone" {
+  tab = open_names(["Q1,Q2", "Q1,Q2,Q3"])
+  expect questions(tab) == ["Q1", "Q2", "Q3"]
+  expect warnings(tab) == ["Q1 and Q2 were joined by number alone. {advice}"]
+}
+
+test "a name that its wording tells apart isn't in that warning" {
+  tab = open_names(["Q1 crop,Q2 other,Q3 fuel,Q4 other", "Q3 crop,Q4 other,Q5 fuel,Q6 other"])
+  expect warnings(tab) == ["Q4 other was joined by number alone. {advice}"]
+}
+
+test "versions with the same names in the same order get no such warning" {
+  tab = open_names(["Q1,Q2", "Q1,Q2"])
+  expect questions(tab) == ["Q1", "Q2"] and warnings(tab).is_empty()
+}
