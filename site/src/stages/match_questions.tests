@@ -108,3 +108,19 @@ test "versions with the same names in the same order get no such warning" {
   tab = open_names(["Q1,Q2", "Q1,Q2"])
   expect questions(tab) == ["Q1", "Q2"] and warnings(tab).is_empty()
 }
+
+test "dropping a question and renumbering the rest never joins the wrong ones in silence" {
+  set_time_limit(120s)
+  style = each("QN", "Q.N", "QN other", "N_other", "other N", "प्रश्न N", "QN TOPIC", "N_TOPIC")
+  (topics, dropped) = (["land", "fuel", "roof"], each(0..2))
+  kept = topics.filter(topic => topic != topics[dropped])
+  [first, second] = [topics[..], kept[..]].map(own => {
+    List.filled_by(own.size, at => style.replace("N", "{at + 1}").replace("TOPIC", own[at]))
+  }) else panic("there are two")
+
+  tab = open_names([first.join(","), second.join(",")])
+  for at, name in first {
+    joined = second.find(tab.value("{name} in V2")) else continue
+    expect kept[joined] == topics[at] or warnings(tab).any(it => it.contains(name))
+  }
+}
