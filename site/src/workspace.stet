@@ -41,6 +41,7 @@ pub live totals = @combined.tally_everything()
 pub live rewrites = changes.list(@combined)
 pub live troubles = @combined.interviews.map(interview => @combined.troubles(interview))
 pub live suggested = suggestions.find(@combined, @kept_apart)
+pub live joined_by_number = matching.joined_by_number(@combined.questions, @combined.forms, @links)
 pub live has_own_matches = not (@links.is_empty() and @kept_apart.is_empty())
 
 pub live place = visits.place_question(@place_choice, @combined.questions)

@@ -3,6 +3,7 @@ import fields
 import extra/data_table
 import ../survey/form { Form }
 import ../survey/matching { Question }
+import ../survey/reasons { listed }
 import ../workspace
 import ./match_suggestions { Suggestions }
 
@@ -39,6 +40,7 @@ pub view MatchQuestions() {
       "Match by name only"
     </button>
   </header>
+  <JoinedByNumber/>
   <Suggestions/>
   <div class="card stack">
     <div class="row">
@@ -66,6 +68,17 @@ pub view MatchQuestions() {
     </data_table.Table>
     <data_table.Footer table={@table}/>
   </div>
+}
+
+view JoinedByNumber() {
+  names = workspace.joined_by_number.map(question => question.name)
+
+  if names.is_empty() { return }
+
+  <p class="alert warning">
+    "{listed(names)} {if names.size == 1 { "was" } else { "were" }} joined by number alone. "
+    "If the questionnaire was renumbered, choose the right columns below."
+  </p>
 }
 
 view ColumnChoice(question: Question, version: Form, column: Size?) {

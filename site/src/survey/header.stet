@@ -31,6 +31,17 @@ pub fn Name.whole(self) -> Text {
   if @numbering.is_empty() { @wording } else { "{@numbering} {@wording}" }
 }
 
+// Returns what's left once the number that could be the question's is gone. That's the numbering,
+// or else any of them, as in "2_other" and "प्रश्न 2".
+pub fn Name.without_number(self) -> Text {
+  if not @numbering.is_empty() { return @wording }
+
+  found = words.of(@wording).filter(word => not is_number(word))
+  letters =
+    found.flat_map(word => unicode.split_where(word, char => char.is_digit()).map(it => Text(it)))
+  letters.filter(it => it is not "" | "q").join(" ")
+}
+
 pub fn read(name: Str) -> Name {
   (numbering, rest) = cut_numbering(name) else ("", Text(name))
 

@@ -95,6 +95,33 @@ fn sharing(names: [Name], part: fn(Name) -> Text) -> Set<Name> {
   Set.of(names.group_by(name => part(name)).values().filter(alike => alike.size > 1).flatten())
 }
 
+// Returns the questions that would have the wrong columns if a version had been renumbered. A
+// column that the supervisor chose isn't counted, and nor are two versions with the same names.
+pub fn joined_by_number(found: [Question], forms: [Form], links: [Link]) -> List<Question> {
+  names = forms.map(version => version.columns.map(header.read))
+  wholes = names.map(own => own.map(name => name.whole()))
+  unsure = Set.of(names.flat_map(told_by_number).map(name => name.whole()))
+  found.filter(question => {
+    var first_with = Map<Text, Size>()
+    for index, version in forms {
+      column = question.columns[index] else continue
+      whole = wholes[index][column]
+      is_chosen = links.any(it => it.form_id == version.id and it.column == version.columns[column])
+      if is_chosen or not unsure.has(whole) { continue }
+      if wholes[first_with.get_or_insert(whole, index)] != wholes[index] { return true }
+    }
+
+    false
+  })
+}
+
+// Returns those of a version's names that only a number tells apart.
+fn told_by_number(names: [Name]) -> List<Name> {
+  names.filter(name => name.without_number().is_empty())
+    + sharing(names, name => name.without_number()).keys()
+    + sharing(names, name => name.wording).keys()
+}
+
 // Returns `wanted`, unless another of the version's columns has been linked to that.
 fn first_free(wanted: Str, version: Form, column: Size, links: [Link]) -> Text {
   var group = Text(wanted)

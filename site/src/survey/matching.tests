@@ -195,3 +195,27 @@ test "pasting another version takes no group away" (versions: List<List<(Few, Bo
     expect questions(forms[..count], []).all(it => groups.has(it.group))
   }
 }
+
+fn by_number(versions: [Str], links: [Link] = []) -> Text {
+  forms = List.filled_by(versions.size, at => make_form(at + 1, "id,{versions[at]}"))
+  joined_by_number(questions(forms, links), forms, links).map(it => it.name).join(",")
+}
+
+test "a join by number is in doubt if the two versions' names differ, or their order does" {
+  expect by_number(["Q1,Q2,farms", "Q1,Q2,goats"]) == "Q1,Q2"
+  expect by_number(["Q1,Q2", "Q2,Q1"]) == "Q1,Q2"
+  expect by_number(["Q1,Q2", "q१.,q2"]) == ""
+  expect by_number(["Q1,Q2", "Q1,Q2", "farms"]) == ""
+  expect by_number(["Q1,Q2", "Q1,Q2", "Q2,Q3"]) == "Q2"
+  expect by_number(["Q2 other", "Q1 other,Q2 other"]) == "Q2 other"
+}
+
+test "a name with a wording of its own isn't joined by number, and nor is a chosen column" {
+  expect by_number(["Q1 farms,7 day spend", "Q1 farms,7 day spend,goats"]) == ""
+  expect by_number(["Q1. 7 day,Q2. 30 day", "Q1. 7 day,Q2. 30 day,goats"]) == ""
+  chosen = [
+    Link { form_id: 2, column: "Q1", group: "q1" },
+    Link { form_id: 2, column: "Q4", group: "q3" },
+  ]
+  expect by_number(["Q1,Q2,Q3", "Q1,Q2,Q4"], links: chosen) == "Q2"
+}
