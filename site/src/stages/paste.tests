@@ -87,6 +87,26 @@ test "a rule that doesn't fit the answers gets a warning" {
   expect tab.texts(css(".read-back small")) == ["No answer to farms is “yse”. Check its spelling."]
 }
 
+test "a skip rule that a skipped question doesn't meet gets a warning, and the results still come" {
+  export_text = "id,farms,irrigated,source\nA,no,,\nB,yes,no,\nC,yes,yes,"
+  second_rule = "skip source if irrigated = no"
+  tab = open_with([(export_text, "skip irrigated if farms = no\n{second_rule}")])
+  expect tab.is_visible("A, source: Missing") and tab.is_visible("C, source: Missing")
+  expect tab.is_visible("B, source: Rightly skipped")
+  tab.visit("/?stage=results")
+  expect not tab.is_disabled("Download the dataset")
+  tab.visit("/?stage=paste")
+  expect tab.count(css(".read-back small")) == 1
+  expect tab.texts(css(".read-back li:last-child small")) == [
+    "In 1 interview, source is missing and irrigated was skipped. A skipped question meets no condition, so the earlier rule may need to cover both.",
+  ]
+
+  type_rules(tab, "skip irrigated to source if farms = no\n{second_rule}")
+  expect tab.count(css(".read-back small")) == 0
+  go_to_overview(tab)
+  expect tab.is_visible("A, source: Rightly skipped")
+}
+
 test "with nothing to combine, the page says what to do" {
   tab = open_with([(each("", "id,farms", "id\nA"), "")])
   expect tab.texts(css("h1")) == ["No answers yet"]
