@@ -3,6 +3,7 @@
 // code.
 import csv
 import ./dataset { Dataset }
+import ./doubts
 import ./downloads
 import ./project { Version }
 import ./tidy
@@ -303,4 +304,38 @@ test "whatever the blanks turn out to say, a second visit has nothing new to cla
 
   first_visit = to_clarify([before])
   expect to_clarify([after]).filter(it => not first_visit.has(it)) == []
+}
+
+test "a skip rule has a warning just when it leaves a question missing after a skipped one" (
+  drawn: Drawn,
+) {
+  // Few drawn rules skip a question that another tests, so the first of these often does.
+  opening = Check { earlier: 0, sign: :equal, value: 0, spelling: 0 }
+  version = Drawn {
+    ..drawn,
+    lines: [Line { is_ask: false, first: 0, run: 0, when: [[opening]] }] + drawn.lines,
+    rows: drawn.rows + [[:western(0), :empty, :empty, :empty, :empty]],
+  }
+
+  (form, topics) = (pasted([version]).forms[0], version.topics())
+  for index, line in version.lines {
+    covered = topics[version.first_target(line)..version.last_target(line) + 1]
+    tested = line.when.flatten().map(check => topics[version.tested(line, check)])
+    var count = 0, named = Set<Topic>()
+    for row in version.rows {
+      cells = version.expected(row)
+      missing = covered.filter(topic => cells.get(topic)?.1 == "missing")
+      skipped = tested.filter(topic => cells.get(topic)?.1 == "skipped")
+      if line.is_ask or missing.is_empty() or skipped.is_empty() { continue }
+      count += 1
+      for topic in missing + skipped { named.add(topic) }
+    }
+
+    found = doubts.about(form.rules[index], form).filter(it => it.contains("earlier rule"))
+    expect found.size == min(count, 1)
+    for warning in found {
+      expect warning.starts_with("In {count} interview")
+      expect Topic.all.all(topic => warning.contains(topic.name) == named.has(topic))
+    }
+  }
 }
