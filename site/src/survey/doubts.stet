@@ -5,7 +5,33 @@ import ./path { Rule }
 import ./words
 
 pub fn about(rule: Rule, version: Form) -> List<Text> {
-  Set.of(rule.condition.tests().filter_map(one => doubt(one, version))).keys()
+  var found = Set.of(rule.condition.tests().filter_map(one => doubt(one, version))).keys()
+  if missing_after_skipped(rule, version) is some(warning) { found.push(warning) }
+
+  found
+}
+
+// `skip b if a = no` doesn't skip b where a was itself skipped, which may not be what was meant.
+fn missing_after_skipped(rule: Rule, version: Form) -> Text? {
+  if rule.effect != :skip { return none }
+
+  covered = rule.targets.filter(column => version.is_question(column))
+  tested = Set.of(rule.condition.tests().map(one => one.column)).keys()
+  affected = version.interviews.filter(it => {
+    covered.any(at => it.cells[at] == :missing) and tested.any(at => it.cells[at] == :skipped)
+  })
+
+  if affected.is_empty() { return none }
+
+  count = affected.size.with_noun("interview", "interviews")
+  missing = covered.filter(at => affected.any(it => it.cells[at] == :missing))
+  skipped = tested.filter(at => affected.any(it => it.cells[at] == :skipped))
+  "In {count}, {one_of(missing, version)} is missing and {one_of(skipped, version)} was skipped. "
+    + "A skipped question meets no condition, so the earlier rule may need to cover both."
+}
+
+fn one_of(columns: [Size], version: Form) -> Text {
+  columns.map(column => version.columns[column]).join(" or ")
 }
 
 fn doubt(one: Test, version: Form) -> Text? {
