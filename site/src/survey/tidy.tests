@@ -1,3 +1,8 @@
+import ./dataset { Dataset }
+import ./downloads
+import ./helpers { make_form }
+import ./visits
+
 fn tidied(column: List<Text>, codes: [Code] = []) -> List<(Text?, Change?)> {
   style = style_of(column, blank_marks(usual_blank_marks), codes)
   column.map(written => style.tidy(written)).map(entry => (entry.answer?.text, entry.change))
@@ -50,4 +55,16 @@ test "a mark that's a number takes no other number with it" {
   style = style_of([], blank_marks("90, NA"), [])
   expect ["90", "९०", "0", "9", "900", "090", "-90"].filter(it => style.is_blank(it))
     == ["90", "९०"]
+}
+
+test "an entry of invisible characters is a blank, and an answer keeps its own" {
+  export_text = "id,farms,land\nA,yes,\u{200b}\nB,no,\u{200d}\nC,\u{200c},\nD,yes,गर्\u{200d}यो"
+  combined = Dataset([make_form(1, export_text, rules: "ask land if farms = yes")], [])
+  expect downloads.dataset_rows(combined)[1..].map(row => row[2..].join("|")) == [
+    "yes|answered||missing",
+    "no|answered||skipped",
+    "|missing||undecided",
+    "yes|answered|गर्\u{200d}यो|answered",
+  ]
+  expect visits.plan(combined, none).map(it => it.household) == ["A", "C"]
 }
