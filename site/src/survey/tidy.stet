@@ -62,6 +62,10 @@ pub fn Style.tidy(self, written: Str) -> Entry {
   claim (result.answer is none) == @is_blank(written)
   claim if written.is_empty() { result.answer is none }
 
+  // No answer looks empty.
+  claim result.answer is none
+    or written.chars.list().any(char => not char.is_space() and not unicode.is_default_ignorable(char))
+
   // The answer still says what was written.
   claim is_reading_of(written, result.answer, @blank_marks, @codes)
 

@@ -339,3 +339,32 @@ test "a skip rule has a warning just when it leaves a question missing after a s
     }
   }
 }
+
+const unseen = [
+  "\u{200b}",
+  "\u{200c}",
+  "\u{200d}",
+  "\u{2060}",
+  "\u{feff}",
+  "\u{ad}",
+  "\u{200e}",
+  "\u{fe0f}",
+  "\u{7f}",
+  "\u{a0}",
+  "\u{3000}",
+  " ",
+]
+
+test "invisible characters make no answer, interview or column where there'd be none" (
+  drawn: Drawn,
+  picks: List<Pick>,
+) {
+  (blank, separator) =
+    (picks.map(at => Text(unseen[at])).join(""), [",", ";", "\t"][drawn.separator])
+  lines = drawn.export_text(0).replace("n/a", blank).lines().map(line => Text(line))
+  rows = lines[1..].map(line => "{line}{separator}{blank}\n{blank}{separator}{blank}\n")
+  export_text = "{blank}\n{lines[0]}\n{rows.join("")}"
+  version = Version { id: 0, name: "V0", export_text, rules_text: drawn.rules_text() }
+  form = version.reading("").form() else panic("{export_text}")
+  expect downloads.dataset_rows(Dataset([form], [])) == downloads.dataset_rows(pasted([drawn]))
+}
