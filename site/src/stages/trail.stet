@@ -3,6 +3,7 @@ import ../parts/status { Mark }
 import ../survey/dataset { Dataset, Interview }
 import ../survey/form { Form, Retraced }
 import ../survey/reasons { listed }
+import ../survey/words
 
 pub view Trail(combined: Dataset, interview: Interview) {
   version = combined.forms[interview.version]
@@ -40,7 +41,10 @@ view Stop(version: Form, retraced: Retraced, column: Size) {
     <span class="question">{version.columns[column]}</span>
     <span class="answer">
       if found.answer() is some(answer) { <b>{answer}</b> }
-      if entry.change is not none { <small class="muted">" written {entry.written}"</small> }
+      if entry.change is not none {
+        written = if words.looks_empty(entry.written) { "in invisible characters" } else { entry.written }
+        <small class="muted">" written {written}"</small>
+      }
     </span>
     <span class="reason">
       if found is not :answered(_) { <strong>"{found.status().label}. "</strong> }

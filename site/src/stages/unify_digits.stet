@@ -3,6 +3,7 @@ import fields
 import extra/data_table { DataTable }
 import ../survey/changes
 import ../survey/tidy { Change }
+import ../survey/words
 import ../workspace
 
 data Row { question: Text, written: Text, answer: Text?, change: Text, times: Int }
@@ -56,6 +57,7 @@ pub view UnifyDigits() {
     >
       view cell(row, field) {
         match field {
+          "written" if words.looks_empty(row.written) => <i class="muted">"invisible characters"</i>
           "written" => <span class="written" lang="ne">{row.written}</span>
           "answer" if row.answer is some(answer) => <b>{answer}</b>
           "answer" => <i class="muted">"a blank"</i>

@@ -49,3 +49,11 @@ test "marks that are being typed stay in their field through the pause" {
 
   expect tab.texts(css(".stats dd")) == ["0", "0", "0", "1"]
 }
+
+test "an entry that can't be seen is listed in words" {
+  tab = open_with([("id,size\nA,\u{200d}\nB,4", "")], address: address)
+  expect tab.texts(css("tbody td")).join("|")
+    == "size|invisible characters|a blank|Marks for a blank|1"
+  tab.click(css("nav a", showing: "Retrace paths"))
+  expect tab.texts(css(".answer small")) == ["written in invisible characters"]
+}

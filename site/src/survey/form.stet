@@ -41,7 +41,8 @@ pub fn Form.new(
   claim result.rules.size == book.rules.size
   claim every at, rule in book.rules { result.rules[at] == rule.with_codes(book.codes) }
 
-  // Each entry is read by its own column's codes, and is only a blank if it's empty or a mark.
+  // Each entry is read by its own column's codes, and is only a blank if it looks empty or is a
+  // mark.
   claim every at, row in pasted.rows {
     every column, written in row.entries {
       tidy.is_reading_of(

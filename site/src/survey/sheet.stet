@@ -3,8 +3,6 @@ import csv
 import unicode
 import ./words
 
-const blank_space = ascii_set(" \r\n")
-
 // A mistake in pasted text, and the line that it's on.
 pub data Problem { line: Size, message: Text }
 
@@ -18,7 +16,7 @@ pub type Sheet { pub readonly columns: List<Text>, pub readonly rows: List<Row> 
 pub fn parse(text: Str) -> Sheet fails Problem {
   // The first row has the names. Each later one is an interview, with its entries where they were.
   claim if succeeds and split_into_rows(text) returns pasted {
-    has_all_of(result, pasted.filter(row => not row.entries.all(is_spaces)))
+    has_all_of(result, pasted.filter(row => not row.entries.all(is_nothing)))
   }
 
   // Spreadsheets often add rows that have nothing in them.
@@ -27,7 +25,7 @@ pub fn parse(text: Str) -> Sheet fails Problem {
   proof filter_same(
     all_lines,
     row => not row.entries.all(is_empty),
-    row => not row.entries.all(is_spaces),
+    row => not row.entries.all(is_nothing),
   )
   header = lines.first() else fail Problem {
     line: 1,
@@ -73,7 +71,9 @@ fn count_and_start(rows: [Row], one_does: Str, several_do: Str) -> Text? {
   "{count}, starting with line {(try rows.first()).line}"
 }
 
-spec fn is_spaces(entry: Str) -> Bool { unicode.trim(entry) == "" }
+spec fn is_nothing(entry: Str) -> Bool {
+  every char in entry.chars.list() { words.is_unseen(char) }
+}
 
 spec fn has_all_of(sheet: Sheet, pasted: [Row]) -> Bool {
   sheet.rows.size == pasted.size - 1
@@ -85,14 +85,14 @@ spec fn has_all_of(sheet: Sheet, pasted: [Row]) -> Bool {
 
 spec fn are_names_in(names: [Text], written: [Text]) -> Bool {
   names.size <= written.size and every column, name in written {
-    if column < names.size { names[column] == unicode.trim(name) } else { is_spaces(name) }
+    if column < names.size { names[column] == unicode.trim(name) } else { is_nothing(name) }
   }
 }
 
 // Only empty entries are cut off, and only empty ones are added.
 spec fn are_entries_in(entries: [Text], written: [Text]) -> Bool {
   (every column, entry in entries { entry == (written.get(column) else "") })
-    and every column in entries.size..written.size { is_spaces(written[column]) }
+    and every column in entries.size..written.size { is_nothing(written[column]) }
 }
 
 // This is `csv.rows`, with the line that each row is on.
@@ -120,9 +120,9 @@ fn as_strict_csv(text: Str) -> Text {
 
 // This goes by the row of names alone, since free-text answers can mislead `csv.guess_separator`.
 fn separator_of(text: Str) -> csv.Separator {
-  bytes = (text.strip_prefix("\u{feff}") else text).bytes
+  (_, from_names) = unicode.split_prefix_where(text, char => char != '\t' and words.is_unseen(char))
   var is_quoted = false, is_in_bare_name = false, commas = 0, semicolons = 0
-  for byte in bytes[bytes.skip(0, blank_space)..] {
+  for byte in from_names.bytes {
     match byte {
       // Inside a name that didn't begin with one, a quote is just an inch mark.
       '"' if not is_in_bare_name => is_quoted = not is_quoted
@@ -143,7 +143,7 @@ fn unreadable(error: csv.ParseError) -> Problem {
   Problem { line: error.line, message: "This row can't be read: {error.kind.message()}." }
 }
 
-fn is_empty(entry: Str) -> Bool { unicode.trim(entry).is_empty() }
+fn is_empty(entry: Str) -> Bool { words.looks_empty(entry) }
 
 fn column_names(header: Row) -> List<Text> fails Problem {
   claim if succeeds { are_names_in(result, header.entries) }
@@ -175,7 +175,7 @@ fn fit(row: Row, width: Size) -> Row fails Problem {
   }
 
   // A row is only refused if it has an answer beyond the last column.
-  claim fails == any column in width..row.entries.size { not is_spaces(row.entries[column]) }
+  claim fails == any column in width..row.entries.size { not is_nothing(row.entries[column]) }
 
   if row.entries.size > width and not row.entries[width..].all(is_empty) {
     fail Problem {

@@ -52,7 +52,9 @@ fn is_mostly_yes_or_no(answers: [Text]) -> Bool {
 }
 
 pub fn Style.is_blank(self, written: Str) -> Bool {
-  unicode.trim(written).is_empty() or @blank_marks.has(as_mark(written))
+  unicode.trim(written).is_empty()
+    or words.looks_empty(written)
+    or @blank_marks.has(as_mark(written))
 }
 
 pub fn Style.tidy(self, written: Str) -> Entry {
@@ -64,7 +66,8 @@ pub fn Style.tidy(self, written: Str) -> Entry {
 
   // No answer looks empty.
   claim result.answer is none
-    or written.chars.list().any(char => not char.is_space() and not unicode.is_default_ignorable(char))
+    or written.chars.list()
+      .any(char => not char.is_space() and not unicode.is_default_ignorable(char))
 
   // The answer still says what was written.
   claim is_reading_of(written, result.answer, @blank_marks, @codes)
@@ -98,10 +101,11 @@ pub fn Style.tidy(self, written: Str) -> Entry {
   Entry { written, answer: Answer { ..decoded, text }, change }
 }
 
-// An entry is a blank if it's empty or a mark. Any other has what was written, with Western digits
-// and its codes named.
+// An entry is a blank if it looks empty or is a mark. Any other has what was written, with Western
+// digits and its codes named.
 pub spec fn is_reading_of(written: Str, answer: Answer?, marks: [Text], codes: [Code]) -> Bool {
-  is_blank = unicode.trim(written) == "" or marks.has(as_mark(written))
+  is_blank =
+    unicode.trim(written) == "" or words.looks_empty(written) or marks.has(as_mark(written))
   tidied = answer else return is_blank
   said = decode(digits.unify(unicode.trim(written)), codes)
   not is_blank and tidied.coding == said.coding and says_the_same(tidied.text, said.text)

@@ -29,6 +29,13 @@ pub fn key(text: Str) -> Text {
   if found.is_empty() { unicode.trim(text) } else { found.join(" ") }
 }
 
+pub fn is_unseen(char: Char) -> Bool {
+  char.is_space() or unicode.is_default_ignorable(char) or unicode.category(char) == :control
+}
+
+// A Nepali keyboard can leave a zero-width joiner behind in a field that was cleared.
+pub fn looks_empty(text: Str) -> Bool { text.chars.all(is_unseen) }
+
 pub fn has_phrase(text: Str, phrase: Str) -> Bool { " {key(text)} ".contains(" {key(phrase)} ") }
 
 pub fn yes_or_no(text: Str) -> Bool? {
