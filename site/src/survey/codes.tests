@@ -451,3 +451,12 @@ test "an amount has the codes between its commas" {
   expect statuses(["98,000", "9,800"], "in crops: 98 means refused", "has refused")
     == ["missing", "skipped"]
 }
+
+test "words for yes and no among codes for them are rewritten and listed, apart from छ" {
+  answers: List<Text> = ["1", "2", "1", "2", "1", "हो", "Yes", "छैन", "छ"]
+  combined = survey("farms", answers, "in farms: 1 means yes, 2 means no")
+  expect downloaded(combined)
+    == ["yes", "no", "yes", "no", "yes", "yes", "yes", "no", "छ"].map(it => "{it}|answered")
+  expect changes.list(combined).map(it => "{it.written} {it.change.name}")
+    == ["हो yes_or_no", "Yes yes_or_no", "छैन yes_or_no", "1 code", "2 code"]
+}
