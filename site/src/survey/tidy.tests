@@ -68,3 +68,40 @@ test "an entry of invisible characters is a blank, and an answer keeps its own" 
   ]
   expect visits.plan(combined, none).map(it => it.household) == ["A", "C"]
 }
+
+// Each has what it says, and what it becomes in a column of yes and no. The first two are codes.
+const spellings = [
+  ("1", "yes", "yes"), ("२", "no", "no"), ("हो", "yes", "yes"), ("Yes", "yes", "yes"),
+  ("y", "yes", "yes"), ("छैन", "no", "no"), ("Chhaina", "no", "no"), ("छ।", "yes", "छ।"),
+  ("Chha", "yes", "Chha"), ("4", "", "4"), ("थाहा छैन", "", "थाहा छैन"), ("yes no", "", "yes no"),
+]
+
+type Spelling = Size where it < spellings.size
+
+test "a column that's mostly yes and no has one spelling of each, but for words that can be six" (
+  drawn: List<Spelling>,
+  coded: List<Bool>,
+) {
+  picks = drawn + coded.map(is_yes => if is_yes { Spelling(0) } else { Spelling(1) })
+  codes = [
+    Code { column: 0, written: "1", meaning: "yes" },
+    Code { column: 0, written: "2", meaning: "no" },
+  ]
+  is_mostly = picks.count(at => spellings[at].1 != "") * 2 > picks.size
+  is_mostly_words = picks.count(at => at > 1 and spellings[at].1 != "") * 2 > picks.size
+  expected = picks.map(at => {
+    (written, said, usual) = spellings[at]
+    text = if at <= 1 or (is_mostly_words and said != "") {
+      said
+    } else if is_mostly {
+      usual
+    } else {
+      written
+    }
+
+    change: Change? = if at <= 1 { :code } else if text != written { :yes_or_no } else { none }
+    (some(Text(text)), change)
+  })
+
+  expect tidied(picks.map(at => Text(spellings[at].0)), codes: codes) == expected
+}
