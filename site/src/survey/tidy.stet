@@ -31,8 +31,8 @@ pub fn blank_marks(list: Str) -> List<Text> { list.split(',').list().map(as_mark
 fn as_mark(text: Str) -> Text { unicode.lower(digits.unify(unicode.trim(text))) }
 
 // छ is both "yes" and "six", and छैन can be a count of none. So such words are only rewritten in
-// a column where they make up most of the answers. What the codes mean only counts for the coded
-// answers, so that naming codes changes no other.
+// a column where they make up most of the answers. What the codes mean counts towards that, except
+// for a छ that was written out.
 pub fn style_of(column: [Text], blank_marks: [Text], codes: [Code]) -> Style {
   claim result.blank_marks == blank_marks and result.codes == codes
 
@@ -86,7 +86,12 @@ pub fn Style.tidy(self, written: Str) -> Entry {
 
   western = digits.unify(trimmed)
   decoded = decode(western, @codes)
-  is_yes_or_no = if decoded.text == western { @is_yes_or_no } else { @is_yes_or_no_decoded }
+  is_yes_or_no = if decoded.text == western {
+    @is_yes_or_no or (@is_yes_or_no_decoded and not words.can_be_six(western))
+  } else {
+    @is_yes_or_no_decoded
+  }
+
   text = if is_yes_or_no { as_yes_or_no(decoded.text) } else { decoded.text }
   change: Change? = if decoded.text != western {
     :code
@@ -126,14 +131,23 @@ fn as_yes_or_no(answer: Str) -> Text {
   }
 }
 
-// Naming a column's codes changes only an answer that is a code, or a list of choices.
+// Naming a column's codes changes only an answer that is a code, or a list of choices, or else a
+// word for yes or no, which can't be six, in a column that the codes make mostly yes and no.
 pub proof fn keeps_other_answers(column: [Text], marks: [Text], codes: [Code], written: Str) {
   spec answer = digits.unify(unicode.trim(written))
   spec is_list = words.number(answer) is none
     and parts(answer).all(part => find(part, codes) is not none or words.is_digits(part))
   spec named = style_of(column, marks, codes).tidy(written)
   spec plain = style_of(column, marks, []).tidy(written)
+  spec is_respelled = style_of(column, marks, codes).is_yes_or_no_decoded
+    and words.yes_or_no(answer) is not none
+    and not words.can_be_six(answer)
+    and plain.answer is not none
   claim find(answer, codes) is not none
     or is_list
-    or (named.answer?.text == plain.answer?.text and named.change == plain.change)
+    or if is_respelled {
+      named.answer?.text == if words.yes_or_no(answer) == some(true) { "yes" } else { "no" }
+    } else {
+      named.answer?.text == plain.answer?.text and named.change == plain.change
+    }
 }

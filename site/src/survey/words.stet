@@ -46,6 +46,8 @@ pub fn yes_or_no(text: Str) -> Bool? {
   }
 }
 
+pub fn can_be_six(text: Str) -> Bool { key(text) is "छ" | "chha" }
+
 // Commas may group the digits in thousands or in lakhs, as in 120,000 and 1,20,000.
 pub fn number(text: Str) -> F64? {
   (whole, fraction) = (text.strip_prefix("-") else text).cut('.')
