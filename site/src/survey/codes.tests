@@ -151,6 +151,12 @@ test "a code for “don't know” is compared along with its scale, but a list i
   expect statuses(["98", "1 2", "2 or so"], codes, ">= 2") == ["missing", "undecided", "undecided"]
 }
 
+test "a rule can leave “don't know” out of its scale" {
+  codes = "in crops: 1 means few, 2 means many, 98 means don't know"
+  expect statuses(["98", "2", "1"], codes, ">= 2 and crops != 98")
+    == ["skipped", "missing", "skipped"]
+}
+
 test "leading zeros don't matter, unless they make a code of their own" {
   rules = "in farms: 1 means yes, 2 means no\nask land if farms = 1"
   expect downloaded(survey("farms,land", ["01|", "०२|"], rules))
