@@ -42,7 +42,11 @@ view Stop(version: Form, retraced: Retraced, column: Size) {
     <span class="answer">
       if found.answer() is some(answer) { <b>{answer}</b> }
       if entry.change is not none {
-        written = if words.looks_empty(entry.written) { "in invisible characters" } else { entry.written }
+        written = if words.looks_empty(entry.written) {
+          "in invisible characters"
+        } else {
+          entry.written
+        }
         <small class="muted">" written {written}"</small>
       }
     </span>
