@@ -32,6 +32,7 @@ h1 { font-size: 2rem; font-weight: 600; letter-spacing: -0.015em; }
 [data-status="skipped"] { --status-color: light-dark(#8c96a3, #78828f); }
 [data-status="absent"] { --status-color: light-dark(#c2b8a5, #5f584c); }
 [data-status="missing"] { --status-color: light-dark(#d01f3c, #ff6b7f); }
+[data-status="declined"] { --status-color: light-dark(#2f6fb5, #7db4f0); }
 [data-status="undecided"] { --status-color: light-dark(#cf7c00, #f2ad3d); }
 [data-status="off_path"] { --status-color: light-dark(#6d35c9, #b794ff); }
 [data-status="unconfirmed"] { --status-color: light-dark(#e8a317, #d9992b); }

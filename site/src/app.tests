@@ -96,7 +96,7 @@ test "a survey of 1,500 interviews is counted in full" {
   set_time_limit(300s)
   (a, b, c) = (large_version("A"), large_version("B"), large_version("C"))
   tab = open_with([(a.0, a.1), (b.0, b.1), (c.0, c.1)])
-  expect tab.texts(css(".legend strong")) == ["30,300", "30,000", "0", "1,200", "0", "0", "0"]
+  expect tab.texts(css(".legend strong")) == ["30,300", "30,000", "0", "1,200", "0", "0", "0", "0"]
   tab.click(css("nav a", showing: "Return visits"))
   expect tab.has_text(css("hgroup p"), "1,200 questions for 30 households.")
 }

@@ -32,6 +32,12 @@
   background: none;
 }
 
+.mark[data-status="declined"] {
+  border: 2px solid var(--status-color);
+  border-radius: 50%;
+  background: linear-gradient(135deg, transparent 42%, var(--status-color) 42% 58%, transparent 58%);
+}
+
 .mark[data-status="undecided"] {
   border: 2.5px dotted var(--status-color);
   border-radius: 50%;

@@ -21,7 +21,7 @@ test "a suggestion changes nothing until it's accepted, and isn't asked again on
 
   // All 36 interviews had one of the two questions marked as not in their version.
   tab.visit("/")
-  expect tab.texts(css(".legend strong")) == ["336", "95", "94", "5", "6", "3", "1"]
+  expect tab.texts(css(".legend strong")) == ["336", "95", "94", "5", "0", "6", "3", "1"]
 }
 
 test "renumbered questions are matched by hand, and the column that's displaced is kept" {

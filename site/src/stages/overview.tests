@@ -6,7 +6,7 @@ with test_tabs
 test "the example's figures are those that were counted from its files" {
   tab = open_tab("/")
   expect tab.texts(css("h1")) == ["236 blanks, each with a reason"]
-  expect tab.texts(css(".legend strong")) == ["336", "95", "130", "5", "6", "3", "1"]
+  expect tab.texts(css(".legend strong")) == ["336", "95", "130", "5", "0", "6", "3", "1"]
 }
 
 test "each mark shows its own interview and question" {

@@ -35,7 +35,7 @@ test "two versions are pasted, combined, and still there after a reload" {
   tab.reload()
   expect tab.value("Export text") == farm_survey[0].0
   go_to_overview(tab)
-  expect tab.texts(css(".legend strong")) == ["16", "4", "7", "4", "2", "1", "1"]
+  expect tab.texts(css(".legend strong")) == ["16", "4", "7", "4", "0", "2", "1", "1"]
   expect tab.texts(css(".band .band-title")) == ["Version 1", "Monsoon"]
 }
 

@@ -38,13 +38,13 @@ test "the table shows an answer or a status in every cell" {
 test "each question's counts add up to the seven interviews" {
   tab = open_with(farm_survey, address: address)
   tab.click("Counts by question")
-  expect tab.texts(css("thead th"))[1..8] == Status.all.map(it => Text(it.label))
-  expect table_rows(tab, 9) == [
-    "ward|6|0|0|1|0|0|0|7",
-    "farms|6|0|0|1|0|0|0|7",
-    "land|2|2|0|1|1|1|0|7",
-    "crops|1|2|2|0|1|0|1|7",
-    "goats|1|0|5|1|0|0|0|7",
+  expect tab.texts(css("thead th"))[1..9] == Status.all.map(it => Text(it.label))
+  expect table_rows(tab, 10) == [
+    "ward|6|0|0|1|0|0|0|0|7",
+    "farms|6|0|0|1|0|0|0|0|7",
+    "land|2|2|0|1|0|1|1|0|7",
+    "crops|1|2|2|0|0|1|0|1|7",
+    "goats|1|0|5|1|0|0|0|0|7",
   ]
   expect tab.attribute(css("tbody tr:last-child .bar [data-status=absent]"), "style")
     == "flex-grow: 5;"
@@ -64,7 +64,7 @@ test "the downloads have every interview, whatever the table is narrowed to" {
   expect downloaded(tab, "dataset.csv")[3]
     == "C|V1|2|answered|no|answered|0|off_path||skipped||absent"
   expect downloaded(tab, "reasons.csv").has("G|V2|land||skipped|Not asked, because farms is “no”.")
-  expect downloaded(tab, "counts.csv")[3] == "land|2|2|0|1|1|1|0|7"
+  expect downloaded(tab, "counts.csv")[3] == "land|2|2|0|1|0|1|1|0|7"
 }
 
 test "a household that comes twice is pointed out" {

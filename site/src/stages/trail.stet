@@ -52,7 +52,9 @@ view Stop(version: Form, retraced: Retraced, column: Size) {
     </span>
     <span class="reason">
       if found is not :answered(_) { <strong>"{found.status().label}. "</strong> }
-      if has_rule or found == :missing { {reasons.explain_column(version, retraced.cells, column)} }
+      if has_rule or found is :missing | :declined {
+        {reasons.explain_column(version, retraced.cells, column)}
+      }
     </span>
   </li>
 }

@@ -131,7 +131,7 @@ pub fn Test.verdict(self, cell: Cell) -> Verdict {
   claim if cell is :off_path(_) { result == :does_not_hold }
 
   // Nothing is guessed about an answer that's missing.
-  claim if cell is :missing | :undecided { result == :unknown }
+  claim if cell is :missing | :declined | :undecided { result == :unknown }
 
   // A question that wasn't to be asked leaves no doubt, and a proper answer decides for itself.
   claim if cell is :skipped | :absent { result == :does_not_hold }
@@ -143,7 +143,7 @@ pub fn Test.verdict(self, cell: Cell) -> Verdict {
   match cell {
     :answered(answer) => @compare(answer)
     :skipped | :absent | :off_path(_) => :does_not_hold
-    :missing | :undecided => :unknown
+    :missing | :declined | :undecided => :unknown
 
     // A test that this answer fails would also fail if the question had been skipped.
     :unconfirmed(answer) if @compare(answer) == :does_not_hold => :does_not_hold

@@ -135,6 +135,7 @@ pub data Tally {
   skipped: Int,
   absent: Int,
   missing: Int,
+  declined: Int,
   undecided: Int,
   off_path: Int,
   unconfirmed: Int,
@@ -148,6 +149,7 @@ pub fn Tally.count(self, status: Status) -> Int {
     :skipped => @skipped
     :absent => @absent
     :missing => @missing
+    :declined => @declined
     :undecided => @undecided
     :off_path => @off_path
     :unconfirmed => @unconfirmed
@@ -156,7 +158,7 @@ pub fn Tally.count(self, status: Status) -> Int {
 
 pub fn Tally.total(self) -> Int { @answered + @blanks() + @flagged() }
 
-pub fn Tally.blanks(self) -> Int { @skipped + @absent + @missing + @undecided }
+pub fn Tally.blanks(self) -> Int { @skipped + @absent + @missing + @declined + @undecided }
 
 pub fn Tally.flagged(self) -> Int { @off_path + @unconfirmed }
 
@@ -171,6 +173,7 @@ pub fn tally_of(cells: [Cell]) -> Tally {
     skipped: cells.count(it => it.status() == :skipped),
     absent: cells.count(it => it.status() == :absent),
     missing: cells.count(it => it.status() == :missing),
+    declined: cells.count(it => it.status() == :declined),
     undecided: cells.count(it => it.status() == :undecided),
     off_path: cells.count(it => it.status() == :off_path),
     unconfirmed: cells.count(it => it.status() == :unconfirmed),

@@ -24,6 +24,7 @@ test "the whole dataset's cells are counted by status" {
     skipped: 3,
     absent: 7,
     missing: 4,
+    declined: 0,
     undecided: 3,
     off_path: 1,
     unconfirmed: 1,

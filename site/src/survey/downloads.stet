@@ -96,7 +96,7 @@ fn answers_and_statuses(cells: [Cell]) -> List<Text> {
   claim every at, cell in cells {
     match cell {
       :answered(answer) | :off_path(answer) | :unconfirmed(answer) => result[2 * at] == answer.text
-      :skipped | :absent | :missing | :undecided => result[2 * at].is_empty()
+      :skipped | :absent | :missing | :declined | :undecided => result[2 * at].is_empty()
     }
   }
 

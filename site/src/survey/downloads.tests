@@ -27,12 +27,12 @@ test "there's a reason for each of the 17 blanks and the 2 flagged answers" {
 
 test "the counts have a column for each status" {
   expect lines(count_rows(farm_survey())) == [
-    "question|answered|skipped|absent|missing|undecided|off_path|unconfirmed|interviews",
-    "goats|1|0|5|1|0|0|0|7",
-    "ward|6|0|0|1|0|0|0|7",
-    "farms|6|0|0|1|0|0|0|7",
-    "land|2|1|0|1|2|1|0|7",
-    "crops|1|2|2|0|1|0|1|7",
+    "question|answered|skipped|absent|missing|declined|undecided|off_path|unconfirmed|interviews",
+    "goats|1|0|5|1|0|0|0|0|7",
+    "ward|6|0|0|1|0|0|0|0|7",
+    "farms|6|0|0|1|0|0|0|0|7",
+    "land|2|1|0|1|0|2|1|0|7",
+    "crops|1|2|2|0|0|1|0|1|7",
   ]
 }
 

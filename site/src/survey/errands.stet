@@ -61,10 +61,11 @@ spec fn are_knock_ons(columns: [Size], origin: Int, cells: [Cell]) -> Bool {
   every later in columns { origin < later < cells.size and is_knock_on(cells[later]) }
 }
 
-// Only a question that's missing or has an answer is worth putting to the household again.
+// A trouble begins at a question that has an answer, or should have had one.
 spec fn are_origins(columns: [Size], later: Int, cells: [Cell]) -> Bool {
   every at in columns {
-    at < min(later, cells.size) and cells[at] is :answered(_) | :missing | :unconfirmed(_)
+    at < min(later, cells.size)
+      and cells[at] is :answered(_) | :missing | :declined | :unconfirmed(_)
   }
 }
 
@@ -93,7 +94,7 @@ fn knock_ons_of(rules: [Rule], cells: [Cell]) -> List<List<Size>> {
   claim every column, cell in cells {
     if is_knock_on(cell) {
       any origin, later in result {
-        later.has(column) and cells[origin] is :answered(_) | :missing | :unconfirmed(_)
+        later.has(column) and cells[origin] is :answered(_) | :missing | :declined | :unconfirmed(_)
       }
     }
   }
@@ -122,17 +123,18 @@ fn origins_of(column: Size, rules: [Rule], cells: [Cell], earlier: [List<Size>])
   proved require path.have_tests(rules) and path.follows(rules, cells)
   proved require earlier.size == column and column < cells.size
   proved require every at, origins in earlier {
-    are_origins(origins, at, cells) and (cells[at] is :answered(_) | :missing or origins.size > 0)
+    are_origins(origins, at, cells)
+      and (cells[at] is :answered(_) | :missing | :declined or origins.size > 0)
   }
 
   claim are_origins(result, column, cells)
-  claim cells[column] is :answered(_) | :missing or result.size > 0
+  claim cells[column] is :answered(_) | :missing | :declined or result.size > 0
 
-  if cells[column] is :answered(_) | :missing { return [] }
+  if cells[column] is :answered(_) | :missing | :declined { return [] }
 
   is_ruled_out = cells[column] is :skipped | :off_path(_)
   origins = path.deciding_columns(rules, cells, column).flat_map(at => match cells[at] {
-    :answered(_) | :missing => [at]
+    :answered(_) | :missing | :declined => [at]
     :unconfirmed(_) if is_ruled_out => [at]
     :unconfirmed(_) if path.is_unreadable_for(rules, cells, column, at) => earlier[at] + [at]
     else => earlier[at]

@@ -82,12 +82,14 @@ pub spec fn follows(rules: [Rule], cells: [Cell]) -> Bool {
   }
 }
 
-// `answers` has an interview's answer to each column, or none for a blank.
-pub fn retrace(rules: [Rule], answers: [Answer?]) -> List<Cell> {
+// `answers` has an interview's answer to each column, or none for a blank. `declined` has the
+// columns where a return visit found nothing new.
+pub fn retrace(rules: [Rule], answers: [Answer?], declined: [Size] = []) -> List<Cell> {
   claim result.size == answers.size
   claim every column in 0..answers.size { route(rules, result[..column]) returns _ }
   claim every column in 0..answers.size {
-    result[column] == classify(answers[column], route(rules, result[..column]))
+    result[column]
+      == classify(answers[column], route(rules, result[..column]), declined.has(column))
   }
 
   claim follows(rules, result)
@@ -97,11 +99,14 @@ pub fn retrace(rules: [Rule], answers: [Answer?]) -> List<Cell> {
 
   // A blank is never excused, and an answer is never flagged, unless there's a rule about it.
   claim every column in 0..answers.size {
-    result[column].status() is :answered | :missing or rules.any(rule => rule.targets.has(column))
+    result[column].status() is :answered | :missing | :declined
+      or rules.any(rule => rule.targets.has(column))
   }
 
   var cells = List<Cell>()
-  for answer in answers { cells.push(classify(answer, route(rules, cells))) }
+  for column, answer in answers {
+    cells.push(classify(answer, route(rules, cells), declined.has(column)))
+  }
 
   cells
 }
@@ -125,7 +130,7 @@ pub fn deciding_columns(rules: [Rule], cells: [Cell], column: Size) -> List<Size
 
   // A question is never skipped, flagged or in doubt without an earlier one that's the cause.
   claim if have_tests(rules) and follows(rules, cells) and column < cells.size {
-    cells[column] is :answered(_) | :missing or result.size > 0
+    cells[column] is :answered(_) | :missing | :declined or result.size > 0
   }
 
   earlier = cells[..column]
@@ -170,15 +175,28 @@ spec fn is_asked(rules: [Rule], truth: [Answer], column: Size) -> Bool {
 }
 
 // Whatever the blanks would have said, no status turns out to be wrong.
-pub proof fn no_status_is_wrong(rules: [Rule], answers: [Answer?], truth: [Answer], column: Size) {
+pub proof fn no_status_is_wrong(
+  rules: [Rule],
+  answers: [Answer?],
+  declined: [Size],
+  truth: [Answer],
+  column: Size,
+) {
   require column < answers.size and truth.size == answers.size
   require every at, answer in answers { answer is none or answer == truth[at] }
 
-  spec status = retrace(rules, answers)[column].status()
-  claim if status is :answered | :missing { is_asked(rules, truth, column) }
+  spec status = retrace(rules, answers, declined: declined)[column].status()
+  claim if status is :answered | :missing | :declined { is_asked(rules, truth, column) }
   claim if status is :skipped | :off_path { not is_asked(rules, truth, column) }
 
-  is_right_up_to(rules, answers, truth, retrace(rules, answers), column + 1)
+  is_right_up_to(
+    rules,
+    answers,
+    declined,
+    truth,
+    retrace(rules, answers, declined: declined),
+    column + 1,
+  )
 }
 
 // Says that a cell agrees with the plain interview. It's proved a column at a time.
@@ -186,7 +204,7 @@ spec fn is_right(rules: [Rule], truth: [Answer], column: Size, cell: Cell) -> Bo
   column < truth.size and match cell {
     :answered(answer) => answer == truth[column] and is_asked(rules, truth, column)
     :unconfirmed(answer) => answer == truth[column]
-    :missing => is_asked(rules, truth, column)
+    :missing | :declined => is_asked(rules, truth, column)
     :skipped | :off_path(_) => not is_asked(rules, truth, column)
     :undecided => true
     :absent => false
@@ -196,6 +214,7 @@ spec fn is_right(rules: [Rule], truth: [Answer], column: Size, cell: Cell) -> Bo
 proof fn is_right_up_to(
   rules: [Rule],
   answers: [Answer?],
+  declined: [Size],
   truth: [Answer],
   cells: [Cell],
   end: Int,
@@ -204,11 +223,14 @@ proof fn is_right_up_to(
   require 0 <= end <= cells.size and answers.size == cells.size and truth.size == cells.size
   require every at, answer in answers { answer is none or answer == truth[at] }
   require every at in 0..cells.size { route(rules, cells[..at]) returns _ }
-  require every at, cell in cells { cell == classify(answers[at], route(rules, cells[..at])) }
+  require every at, cell in cells {
+    cell == classify(answers[at], route(rules, cells[..at]), declined.has(at))
+  }
+
   claim every at in 0..end { is_right(rules, truth, at, cells[at]) }
 
   if end > 0 {
-    is_right_up_to(rules, answers, truth, cells, end - 1)
+    is_right_up_to(rules, answers, declined, truth, cells, end - 1)
     last = end - 1
     route_is_right(rules, truth, cells[..last])
   }

@@ -8,11 +8,11 @@ fn rule(effect: Effect, target: Size, alternatives: List<List<Test>>) -> Rule {
   Rule(1, effect, [target], Condition { alternatives })
 }
 
-fn statuses(rules: [Rule], row: Str) -> Text {
+fn statuses(rules: [Rule], row: Str, declined: [Size] = []) -> Text {
   answers = row.split(',')
     .list()
     .map(entry => if entry.is_empty() { none } else { some(Answer { text: entry }) })
-  retrace(rules, answers).map(it => Text(it.status().name)).join(" ")
+  retrace(rules, answers, declined: declined).map(it => Text(it.status().name)).join(" ")
 }
 
 // The columns are farms, irrigates and why_not.
@@ -26,6 +26,14 @@ test "a blank is skipped, missing or undecided, as the earlier answers say" {
   expect statuses(farming, "yes,no,") == "answered answered missing"
   expect statuses(farming, "yes,,") == "answered missing undecided"
   expect statuses(farming, ",,") == "missing undecided undecided"
+}
+
+test "nothing new makes a missing answer declined, and leaves every other status" {
+  expect statuses(farming, ",,", declined: [0, 1, 2]) == "declined undecided undecided"
+  expect statuses(farming, "yes,,", declined: [1]) == "answered declined undecided"
+  expect statuses(farming, "yes,,", declined: [0, 2]) == "answered missing undecided"
+  expect statuses(farming, "no,no,", declined: [0, 1, 2]) == "answered off_path skipped"
+  expect statuses(farming, ",yes,", declined: [0, 1]) == "declined unconfirmed skipped"
 }
 
 test "an answer off the path is flagged, and doesn't open the questions after it" {
@@ -46,6 +54,11 @@ test "an answer that's neither yes nor no isn't taken for a no" {
 test "a skipped number isn't a zero" (comparison: Comparison) {
   rules = [farming[0], rule(:ask, 2, [[when(1, comparison, "0")]])]
   expect statuses(rules, "no,,") == "answered skipped skipped"
+}
+
+test "a declined answer is neither a zero nor a no" (comparison: Comparison) {
+  rules = [rule(each(Effect.all), 1, [[when(0, comparison, each("0", "no"))]])]
+  expect statuses(rules, ",", declined: [0]) == "declined undecided"
 }
 
 test "a missing answer doesn't matter where another settles the condition" {

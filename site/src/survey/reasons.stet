@@ -45,6 +45,7 @@ spec fn suits(reason: Str, found: Cell) -> Bool {
       reason == "Every household is asked this." or reason.starts_with("Asked, because ")
     :missing =>
       reason.ends_with("it was left blank.") or reason.starts_with("Should have been asked")
+    :declined => reason.ends_with(" return visit got no answer.")
     :skipped => reason.starts_with("Not asked, because ")
     :off_path(_) => reason.starts_with("Shouldn't have been asked, because ")
     :undecided | :unconfirmed(_) => reason.starts_with("May or may not apply, because ")
@@ -63,6 +64,9 @@ pub fn explain_column(version: Form, cells: [Cell], column: Size) -> Text {
     :answered(_) => "Asked, because {facts}."
     :missing if facts.is_empty() => "Every household is asked this, but it was left blank."
     :missing => "Should have been asked, because {facts}."
+    :declined if facts.is_empty() =>
+      "Every household is asked this, but a return visit got no answer."
+    :declined => "To be asked, because {facts}, but a return visit got no answer."
     :skipped => "Not asked, because {facts}."
     :off_path(_) => "Shouldn't have been asked, because {facts}."
     :undecided | :unconfirmed(_) => "May or may not apply, because {facts}."
@@ -79,6 +83,7 @@ fn fact(name: Str, cell: Cell, is_unsure: Bool) -> Text {
     :off_path(_) => "{name} should have been skipped"
     :skipped | :absent => "{name} was skipped"
     :missing => "{name} is missing"
+    :declined => "{name} was declined"
     :undecided => "{name} is blank"
   }
 }

@@ -252,8 +252,8 @@ test "the reasons and the counts agree with it" (versions: Versions) {
   counts = read_back(downloads.count_rows(combined))
   for row in counts[1..] {
     own = expected.filter(it => it.topic == topic_of(row[0]))
-    expect row[1..8] == counts[0][1..8].map(status => "{own.count(it => it.status == status)}")
-    expect row[8] == "{versions.sum(it => it.rows.size)}"
+    expect row[1..9] == counts[0][1..9].map(status => "{own.count(it => it.status == status)}")
+    expect row[9] == "{versions.sum(it => it.rows.size)}"
   }
 }
 
