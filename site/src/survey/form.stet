@@ -3,13 +3,27 @@ import unicode
 import ./cell { Cell }
 import ./codes
 import ./digits
+import ./finding { Finding }
 import ./path { Rule }
 import ./rulebook { Rulebook }
 import ./sheet { Sheet }
+import ./standing { Place }
 import ./tidy { Entry, Style }
 
-// `entries` and `cells` have an item for each of the version's columns.
-pub data Retraced { line: Size, household: Text, entries: List<Entry>, cells: List<Cell> }
+// `entries` and `cells` have an item for each of the version's columns. `findings` has those
+// that are in use, by their columns.
+pub data Retraced {
+  line: Size,
+  household: Text,
+  entries: List<Entry>,
+  cells: List<Cell>,
+  findings: Map<Size, Finding> = Map(),
+}
+
+// Returns the export's entry as it was written, even if a finding has taken its place.
+pub fn Retraced.exported(self, column: Size) -> Text {
+  @findings.get(column)?.was else @entries[column].written
+}
 
 pub type Form {
   pub readonly id: Int,
@@ -18,7 +32,10 @@ pub type Form {
   pub readonly household_column: Size?,
   pub readonly rules: List<Rule>,
   pub readonly interviews: List<Retraced>,
+  pub readonly styles: List<Style>,
+  rows_by_id: Map<Text, List<Size>>,
 }
+  claim @styles.size == @columns.size
   claim every interview in @interviews { interview.cells.size == @columns.size }
   claim every interview in @interviews { interview.entries.size == @columns.size }
   claim every interview in @interviews { path.follows(@rules, interview.cells) }
@@ -99,7 +116,36 @@ pub fn Form.new(
 
   rules = book.rules.map(rule => rule.with_codes(book.codes))
   interviews = pasted.rows.map(row => retrace_row(row, household_column, styles, rules))
-  Form { id, name, columns: pasted.columns, household_column, rules, interviews }
+  rows = List.filled_by(interviews.size, row => Size(row))
+  rows_by_id = rows.group_by(row => interviews[row].household)
+  Form { id, name, columns: pasted.columns, household_column, rules, interviews, styles, rows_by_id }
+}
+
+pub fn Form.rows_with_id(self, household: Str) -> List<Size> { @rows_by_id.get(household) else [] }
+
+// Retraces each interview that has a finding in use. Any others are passed over.
+pub fn Form.with_findings(self, findings: [Finding]) -> Form {
+  var used = List.filled(@interviews.size, Map<Size, Finding>())
+  for one in findings {
+    if standing.of(one, self) is :used(place) { used[place.row][place.column] = one }
+  }
+
+  interviews = List.filled_by(@interviews.size, row => @revisit(@interviews[row], used[row]))
+  Form { ..self, interviews }
+}
+
+// The styles come from the export alone, so a finding can't change how other interviews are read.
+fn Form.revisit(self, interview: Retraced, findings: Map<Size, Finding>) -> Retraced {
+  if findings.is_empty() { return interview }
+
+  entries = List.filled_by(@columns.size, column => match findings.get(column)?.outcome {
+    some(:answer(typed)) => @styles[column].tidy(typed)
+    else => interview.entries[column]
+  })
+
+  declined = findings.filter((_, one) => one.outcome == :nothing_new).keys()
+  cells = path.retrace(@rules, entries.map(entry => entry.answer), declined: declined)
+  Retraced { ..interview, entries, cells, findings }
 }
 
 fn retrace_row(

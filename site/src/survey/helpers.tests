@@ -1,8 +1,10 @@
 import ./dataset { Dataset }
+import ./finding { Finding, Outcome, Subject }
 import ./matching { Question }
 import ./form { Form }
 import ./rulebook
 import ./sheet
+import ./standing
 import ./tidy
 
 // Makes the version "V1", "V2" or so on, whose first column is the household's id.
@@ -32,4 +34,25 @@ pub fn farm_survey() -> Dataset {
 
 pub fn question_named(combined: Dataset, name: Str) -> Question {
   combined.questions.first_where(it => it.name == name) else panic("no question is called {name}")
+}
+
+// A has to be asked about farms, B rechecked on it, and C's land clarified.
+pub const visited_export = "id,farms,land,crops\nA,,,\nB,no,3,\nC,yes,some,\nD,yes,2,rice"
+pub const visited_rules = "ask land if farms = yes\nask crops if land > 0"
+
+pub fn visited_form(export_text: Str = visited_export) -> Form {
+  make_form(1, export_text, rules: visited_rules)
+}
+
+pub fn finding_in(version: Form, household: Str, column: Str, outcome: Outcome) -> Finding {
+  about = Subject { version_id: version.id, id_column: version.columns[0], household, column }
+  standing.new_finding(about, outcome, version) catch obstacle { panic("{obstacle.reason}") }
+}
+
+// Gives each interview as its id, and then each question's answer and status.
+pub fn cells_of(version: Form) -> List<Text> {
+  version.interviews.map(it => {
+    cells = it.cells[1..].map(found => "{found.answer() else ""}:{found.status().name}")
+    "{it.household} {cells.join(" ")}"
+  })
 }

@@ -1,0 +1,100 @@
+// Whether a finding can be recorded, and whether one that was is in use or set aside.
+import ./finding { Finding, Outcome, Subject }
+import ./form { Form }
+
+// Why a finding can't be recorded, or is set aside.
+pub table Obstacle | reason: Str {
+  unread_version   | "Its version has no export, or needs mending."
+  other_ids        | "The ids no longer come from the same column."
+  no_ids           | "This version has no column of ids."
+  blank_id         | "This interview has no id."
+  unknown_id       | "No interview in this version has this id."
+  repeated_id      | "More than one interview in this version has this id."
+  unknown_question | "This version doesn't have this question."
+  is_id            | "This is the household's id."
+  blank_answer     | "A blank or a blank mark isn't an answer."
+  changed_entry    | "The export's entry has changed."
+}
+
+// Positions in a version's interviews and columns.
+pub data Place { row: Size, column: Size }
+
+pub type Standing = used(Place) | set_aside(Obstacle)
+
+// Names a question in an interview as a finding would, if it takes one.
+pub fn subject_at(place: Place, version: Form) -> Subject fails Obstacle {
+  claim if succeeds { locate(result, version) returns place }
+
+  id_column = version.household_column else fail Obstacle.no_ids
+  about = Subject {
+    version_id: version.id,
+    id_column: version.columns[id_column],
+    household: version.interviews[place.row].household,
+    column: version.columns[place.column],
+  }
+
+  _ = locate(about, version)
+  about
+}
+
+pub fn locate(about: Subject, version: Form) -> Place fails Obstacle {
+  claim if succeeds { is_place_of(about, result, version) }
+
+  if about.version_id != version.id { fail Obstacle.unread_version }
+  id_column = version.household_column else fail Obstacle.other_ids
+  if version.columns[id_column] != about.id_column { fail Obstacle.other_ids }
+
+  column = version.columns.find(about.column) else fail Obstacle.unknown_question
+  if not version.is_question(column) { fail Obstacle.is_id }
+  if about.household.is_empty() { fail Obstacle.blank_id }
+  match version.rows_with_id(about.household) {
+    [] => fail Obstacle.unknown_id
+    [row] => Place { row, column }
+    else => fail Obstacle.repeated_id
+  }
+}
+
+// It's that version's question of that name, in the only interview with that id.
+pub spec fn is_place_of(about: Subject, place: Place, version: Form) -> Bool {
+  about.version_id == version.id
+    and version.household_column is some(id_column)
+    and version.columns.get(id_column) == about.id_column
+    and version.is_question(place.column)
+    and version.columns[place.column] == about.column
+    and about.household != ""
+    and place.row < version.interviews.size
+    and every row, interview in version.interviews {
+      (interview.household == about.household) == (row == place.row)
+    }
+}
+
+// Makes a finding that remembers what the export has now.
+pub fn new_finding(about: Subject, outcome: Outcome, version: Form) -> Finding fails Obstacle {
+  claim if succeeds { result.about == about and result.outcome == outcome }
+  claim if succeeds { of(result, version) is :used(_) }
+
+  place = locate(about, version)
+  if is_blank(outcome, place, version) { fail Obstacle.blank_answer }
+
+  Finding { about, was: version.interviews[place.row].exported(place.column), outcome }
+}
+
+fn is_blank(outcome: Outcome, place: Place, version: Form) -> Bool {
+  outcome is :answer(typed) and version.styles[place.column].is_blank(typed)
+}
+
+pub fn of(one: Finding, version: Form) -> Standing {
+  // A finding is only used where it was recorded, while that entry is as it was.
+  claim if result is :used(place) {
+    is_place_of(one.about, place, version)
+      and version.interviews[place.row].exported(place.column) == one.was
+      and if one.outcome is :answer(typed) { not version.styles[place.column].is_blank(typed) }
+  }
+
+  place = locate(one.about, version) catch obstacle { return :set_aside(obstacle) }
+  if version.interviews[place.row].exported(place.column) != one.was {
+    return :set_aside(:changed_entry)
+  }
+
+  if is_blank(one.outcome, place, version) { :set_aside(:blank_answer) } else { :used(place) }
+}
