@@ -12,7 +12,8 @@ pub table Need | label: Str {
 // the path, because of this one.
 pub data Errand { column: Size, need: Need, knock_ons: List<Size> }
 
-// A doubt is listed once, at the question where it began, which keeps the list short.
+// A doubt is listed once, at the question where it began, which keeps the list short. That
+// may be one which a visit has settled, so the caller has to leave those out.
 pub fn find(rules: [Rule], cells: [Cell]) -> List<Errand> {
   proved require path.have_tests(rules) and path.follows(rules, cells)
 
@@ -21,10 +22,11 @@ pub fn find(rules: [Rule], cells: [Cell]) -> List<Errand> {
     if cells[column] == :missing { result.any(it => it.column == column and it.need == :ask) }
   }
 
-  // No other blank is, so nobody walks back for a question that was rightly skipped.
+  // No blank off the path is, so nobody walks back for a question that was rightly skipped.
   claim every errand in result {
     errand.column < cells.size
-      and (cells[errand.column] == :missing or cells[errand.column].answer() is not none)
+      and (cells[errand.column] is :missing | :declined
+        or cells[errand.column].answer() is not none)
   }
 
   // Each answer that's off the path, and each doubt, leads to an errand at an earlier question.
@@ -34,7 +36,7 @@ pub fn find(rules: [Rule], cells: [Cell]) -> List<Errand> {
 
   // There's no errand but for a missing answer, or for those.
   claim every errand in result {
-    (errand.need == :ask) == (cells[errand.column] == :missing)
+    (errand.need == :ask) == (cells[errand.column] is :missing | :declined)
       and (errand.need == :ask or errand.knock_ons.size > 0)
       and are_knock_ons(errand.knock_ons, errand.column, cells)
   }
@@ -43,7 +45,8 @@ pub fn find(rules: [Rule], cells: [Cell]) -> List<Errand> {
   var found = List<Errand>()
   for column in 0..cells.size {
     invariant every done in 0..column {
-      if knock_ons[done].size > 0 and cells[done] is :answered(_) | :missing | :unconfirmed(_) {
+      if knock_ons[done].size > 0
+          and cells[done] is :answered(_) | :missing | :declined | :unconfirmed(_) {
         found.any(it => it.knock_ons == knock_ons[done])
       }
     }
@@ -70,7 +73,7 @@ spec fn are_origins(columns: [Size], later: Int, cells: [Cell]) -> Bool {
 }
 
 fn need_at(cell: Cell, knock_ons: [Cell]) -> Need? {
-  if cell == :missing { return :ask }
+  if cell is :missing | :declined { return :ask }
   if cell.answer() is none or knock_ons.is_empty() { return none }
 
   need_for_answer(knock_ons)

@@ -41,6 +41,15 @@ pub type Form {
   claim every interview in @interviews { path.follows(@rules, interview.cells) }
   claim path.have_tests(@rules)
 
+  // A question with a finding in use is never missing, and no other is declined.
+  claim every interview in @interviews { are_settled(interview.cells, interview.findings) }
+
+spec fn are_settled(cells: [Cell], findings: Map<Size, Finding>) -> Bool {
+  every column, found in cells {
+    if findings.has(column) { found != :missing } else { found != :declined }
+  }
+}
+
 pub fn Form.new(
   id: Int,
   name: Str,

@@ -2,16 +2,20 @@
 import ./cell { Cell }
 import ./dataset { Dataset, Interview }
 import ./errands { Errand, Need }
+import ./finding { Subject }
 import ./form { Form }
 import ./matching { Question }
 import ./project { Choice }
 import ./reasons { listed }
+import ./standing { Obstacle, Place }
 import ./words
 import ./path
 
 // An errand as the enumerator reads it. `question` has the name in the household's own version.
 // `group` is none for the household's id, which is the one column that isn't a question.
-pub data Item { key question: Text, group: Text?, need: Need, note: Text }
+pub data Item { key question: Text, group: Text?, need: Need, note: Text, takes: Takes }
+
+pub type Takes = finding(Subject) | no_finding(Obstacle)
 
 pub data Visit {
   key position: Size,
@@ -34,17 +38,17 @@ pub fn plan(combined: Dataset, place: Question?) -> List<Visit> {
     }
   }
 
-  // A household is listed, once, just when one of its questions is missing, flagged or in doubt.
+  // A household is listed, once, just when one of its questions is missing, flagged or in doubt,
+  // and that goes back to a question with no finding in use.
   claim every position, interview in combined.interviews {
-    result.count(it => it.position == position)
-      == if has_trouble(combined, interview) { 1 } else { 0 }
+    result.count(it => it.position == position) == if is_due(combined, interview) { 1 } else { 0 }
   }
 
   var found = List<Visit>()
   for position, interview in combined.interviews {
     invariant every at, other in combined.interviews {
       found.count(it => it.position == at)
-        == if at < position and has_trouble(combined, other) { 1 } else { 0 }
+        == if at < position and is_due(combined, other) { 1 } else { 0 }
     }
 
     items = items_for(combined, interview)
@@ -70,6 +74,14 @@ spec fn is_visit_to(visit: Visit, combined: Dataset) -> Bool {
   visit.household == combined.label(interview)
     and visit.version == combined.forms[interview.version].name
     and visit.items == items_for(combined, interview)
+}
+
+spec fn is_due(combined: Dataset, interview: Interview) -> Bool {
+  version = combined.forms.get(interview.version) else return false
+  found = version.interviews.get(interview.row) else return false
+  has_trouble(combined, interview)
+    and (found.findings.is_empty()
+      or errands_for(version, found.cells).any(it => not found.findings.has(it.column)))
 }
 
 spec fn has_trouble(combined: Dataset, interview: Interview) -> Bool {
@@ -111,11 +123,13 @@ fn place_order(place: Text?) -> (Bool, Int, Text) {
 }
 
 fn items_for(combined: Dataset, interview: Interview) -> List<Item> {
-  claim (result.size > 0) == has_trouble(combined, interview)
+  claim (result.size > 0) == is_due(combined, interview)
 
-  // Each errand is an item, under the name that its question has in the household's version.
+  // Each errand is an item, under the name that its question has in the household's version,
+  // unless that has a finding in use.
   spec own = combined.forms[interview.version]
-  spec due = errands_for(own, combined.retraced(interview).cells)
+  spec found = combined.retraced(interview)
+  spec due = errands_for(own, found.cells).filter(it => not found.findings.has(it.column))
   claim result.size == due.size
   claim every at, errand in due {
     result[at].question == own.columns[errand.column] and result[at].need == errand.need
@@ -126,14 +140,37 @@ fn items_for(combined: Dataset, interview: Interview) -> List<Item> {
     result[at].group == combined.question_at(interview.version, errand.column)?.group
   }
 
+  // Whatever else was found, a missing answer is asked for, and no other kind of blank is.
+  claim every column, cell in found.cells {
+    if own.is_question(column) and cell == :missing { due.any(it => it.column == column) }
+  }
+
+  claim every errand in due {
+    (errand.need == :ask) == (found.cells[errand.column] == :missing)
+      and (errand.need == :ask or found.cells[errand.column].answer() is not none)
+  }
+
+  // What's recorded for an item goes to its own interview and question.
+  claim every at, errand in due {
+    if result[at].takes is :finding(about) {
+      standing.is_place_of(about, Place { row: interview.row, column: errand.column }, own)
+    }
+  }
+
   version = combined.forms[interview.version]
-  cells = combined.retraced(interview).cells
-  errands_for(version, cells).map(errand => Item {
+  retraced = combined.retraced(interview)
+  open = errands_for(version, retraced.cells).filter(it => not retraced.findings.has(it.column))
+  open.map(errand => Item {
     question: version.columns[errand.column],
     group: combined.question_at(interview.version, errand.column)?.group,
     need: errand.need,
-    note: note_for(errand, version, cells),
+    note: note_for(errand, version, retraced.cells),
+    takes: takes_at(Place { row: interview.row, column: errand.column }, version),
   })
+}
+
+fn takes_at(place: Place, version: Form) -> Takes {
+  :finding(standing.subject_at(place, version) catch obstacle { return :no_finding(obstacle) })
 }
 
 // The household's id isn't worth a visit in itself, but it is if it decides a question.
@@ -148,11 +185,12 @@ fn errands_for(version: Form, cells: [Cell]) -> List<Errand> {
     }
   }
 
-  // Nobody walks back for any other blank, and a doubt is put to a column that comes before it.
+  // No blank off the path has one, and a doubt is put to a column that comes before it.
   claim every errand in result {
     errand.column < cells.size
-      and (cells[errand.column] == :missing or cells[errand.column].answer() is not none)
-      and (errand.need == :ask) == (cells[errand.column] == :missing)
+      and (cells[errand.column] is :missing | :declined
+        or cells[errand.column].answer() is not none)
+      and (errand.need == :ask) == (cells[errand.column] is :missing | :declined)
       and every later in errand.knock_ons { errand.column < later }
   }
 
@@ -174,7 +212,10 @@ fn errands_for(version: Form, cells: [Cell]) -> List<Errand> {
 
   errands.find(version.rules, cells)
     .map(it => it.for_the_sake_of(it.knock_ons.filter(later => version.is_question(later)), cells))
-    .filter(it => it.knock_ons.size > 0 or (it.need == :ask and version.is_question(it.column)))
+    .filter(
+      it => it.knock_ons.size > 0
+        or (cells[it.column] == :missing and version.is_question(it.column))
+    )
 }
 
 fn note_for(errand: Errand, version: Form, cells: [Cell]) -> Text {

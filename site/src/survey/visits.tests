@@ -1,4 +1,5 @@
-import ./helpers { farm_survey, make_form }
+import ./finding { Outcome }
+import ./helpers { farm_survey, finding_in, make_form, visited_form }
 import ./rulebook
 import ./sheet
 
@@ -114,4 +115,43 @@ test "an id in the middle of a section that's in doubt doesn't change what the t
   version = Form(1, "V1", pasted, 2, rulebook.parse(rules, pasted.columns), [])
   expect show(plan(Dataset([version], []), none))
     == ["A Recheck farms: It says “some”, and yet there's an answer for land and crops."]
+}
+
+fn tasks_after(version: Form, found: [(Str, Str, Outcome)]) -> List<Text> {
+  findings = found.map(it => finding_in(version, it.0, it.1, it.2))
+  show(plan(Dataset([version.with_findings(findings)], []), none)).map(it => Text(it.cut(':').0))
+}
+
+test "items come and go as answers are found" {
+  (version, others) = (visited_form(), ["B Recheck farms", "C Clarify land"].map(it => Text(it)))
+  farms: (Str, Str, Outcome) = ("A", "farms", :answer("हो"))
+  expect tasks_after(version, []) == ["A Ask farms"] + others
+  expect tasks_after(version, [farms]) == ["A Ask land"] + others
+  expect tasks_after(version, [farms, ("A", "land", :answer("२"))]) == ["A Ask crops"] + others
+}
+
+test "a question with a finding isn't listed again, even if that settled nothing" {
+  found: [(Str, Str, Outcome)] = [
+    ("A", "farms", each(Outcome.nothing_new, Outcome.answer("maybe"))),
+    ("B", "farms", each(Outcome.nothing_new, Outcome.answer("no"))),
+    ("C", "land", each(Outcome.nothing_new, Outcome.answer("4 ropani"))),
+  ]
+  expect tasks_after(visited_form(), found) == []
+}
+
+test "a doubt with two causes is still listed at the one that has no finding" {
+  version = make_form(1, "id,a,b,c\nH,,few,", rules: "ask c if a > 0 or b > 0")
+  expect tasks_after(version, [("H", "a", :nothing_new)]) == ["H Clarify b"]
+  expect tasks_after(version, [("H", "b", :nothing_new)]) == ["H Ask a"]
+}
+
+test "an item that takes no finding says why" {
+  version = make_form(1, "id,a,b\n,,1\n200,,1\n200,,1\nK7,,1\n300,,1", rules: "ask a if id > 100")
+  expect plan(Dataset([version], []), none).flat_map(visit => visit.items.map(it => it.takes)) == [
+    :no_finding(:is_id),
+    :no_finding(:repeated_id),
+    :no_finding(:repeated_id),
+    :no_finding(:is_id),
+    :finding(Subject { version_id: 1, id_column: "id", household: "300", column: "a" }),
+  ]
 }
