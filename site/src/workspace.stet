@@ -4,9 +4,11 @@ import widgets/dialog
 import ./sample/sample
 import ./survey/changes
 import ./survey/dataset { Dataset }
+import ./survey/finding { Finding, Outcome, Subject }
 import ./survey/form { Form }
 import ./survey/matching { Question }
 import ./survey/project { Choice, Project, Version }
+import ./survey/standing { Obstacle }
 import ./survey/suggestions { Suggestion }
 import ./survey/visits
 
@@ -34,9 +36,11 @@ live links = @current.links
 live kept_apart = @current.kept_apart
 live place_choice = @current.place
 pub live waived = @current.waived
+pub live findings = @current.findings
 
 pub live readings = @versions.map(version => version.reading(@blank_marks))
-pub live combined = Dataset(@readings.filter_map(reading => reading.form()), @links)
+live exported = @readings.filter_map(reading => reading.form())
+pub live combined = Dataset(@exported.map(version => version.with_findings(@findings)), @links)
 pub live totals = @combined.tally_everything()
 pub live rewrites = changes.list(@combined)
 pub live troubles = @combined.interviews.map(interview => @combined.troubles(interview))
@@ -128,4 +132,13 @@ pub fn set_waived(group: Text, is_waived: Bool) {
     it.waived.retain(other => other != group)
     if is_waived { it.waived.push(group) }
   })
+}
+
+pub fn record(about: Subject, outcome: Outcome) fails Obstacle {
+  version = @exported.first_where(it => it.id == about.version_id) else fail Obstacle.unread_version
+  record_all([standing.new_finding(about, outcome, version)])
+}
+
+pub fn record_all(newer: [Finding]) {
+  @saved.change(it => it.findings = finding.recorded(it.findings, newer))
 }

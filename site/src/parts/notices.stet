@@ -13,8 +13,8 @@ pub action start_over(next: Project) {
 
   is_disposable =
     workspace.versions == sample.example().versions or workspace.versions.all(it => it.is_empty())
-  if not is_disposable {
-    detail = "The exports, rules and choices that are here now will be erased from this browser."
+  if not is_disposable or not workspace.findings.is_empty() {
+    detail = "The exports, rules, choices and findings that are here now will be erased from this browser."
     is_sure = await dialog.confirm(
       "Erase your work?",
       detail: detail,

@@ -1,5 +1,7 @@
+import csv
 import json
-import test_tabs { BrowserTab, open_blank_tab }
+import test_tabs { BrowserTab, css, open_blank_tab }
+import ../survey/helpers { visited_export, visited_rules }
 import ../survey/project { Project, Version }
 
 // Opens the page on a saved project, whose versions each have an export and its rules.
@@ -24,3 +26,37 @@ pub const farm_survey: [(Str, Str)] = [
   ),
   ("id,ward,farms,land,goats\nF,१,हो,४,३\nG,,no,,NA", "skip land if farms = no"),
 ]
+
+pub fn open_visits() -> BrowserTab {
+  open_with([(visited_export, visited_rules)], address: "/?stage=return_visits")
+}
+
+pub fn go_to(tab: BrowserTab, stage: Str) { tab.click(css("nav a", showing: stage)) }
+
+// Returns each listed household, and then its tasks.
+pub fn tasks(tab: BrowserTab) -> Text { tab.texts(css(".visit h3 button, .visit b")).join(" ") }
+
+// `item` is such as "farms for A".
+pub fn record_answer(tab: BrowserTab, item: Str, typed: Str) {
+  tab.click("Record {item}, V1")
+  tab.type("Answer", typed)
+  tab.click("Save the answer")
+}
+
+pub fn record_nothing_new(tab: BrowserTab, item: Str) {
+  tab.click("Record {item}, V1")
+  tab.click("Nothing new")
+}
+
+pub fn last_download(tab: BrowserTab) -> List<Text> {
+  file = tab.downloads().last()?.text() else panic("nothing was downloaded")
+  csv.rows(file, ',').map(row => row.join("|"))
+}
+
+// Returns the rows of the dataset's file, and comes back to the visits.
+pub fn dataset(tab: BrowserTab) -> List<Text> {
+  go_to(tab, "Dataset")
+  tab.click("Download the dataset")
+  go_to(tab, "Return visits")
+  last_download(tab)[1..]
+}

@@ -60,8 +60,14 @@ view Editor(version: Version, reading: Reading) {
     skip if running
 
     id = version.id
-    question = "Remove {version.title()}, with its export and rules?"
-    if version.is_empty()
+    count = workspace.findings.count(it => it.about.version_id == id)
+    question = if count == 0 {
+      "Remove {version.title()}, with its export and rules?"
+    } else {
+      "Remove {version.title()}, with its export, rules and {count.with_noun("finding", "findings")}?"
+    }
+
+    if (version.is_empty() and count == 0)
         or await dialog.confirm(question, accept: "Remove", is_destructive: true) {
       workspace.remove_version(id)
     }

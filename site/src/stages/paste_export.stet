@@ -74,12 +74,12 @@ pub view ExportPanel(version: Version, reading: Reading) {
         "The first row names the questions, in the order that they're asked. Each later row is an interview."
       </p>
       :bad_export(_) => <Problems problems={@problems}/>
-      :bad_rules(found, _) | :ready(found, _) => <Findings version={version} found={found}/>
+      :bad_rules(found, _) | :ready(found, _) => <Contents version={version} found={found}/>
     }
   </uploads.DropZone>
 }
 
-view Findings(version: Version, found: Sheet) {
+view Contents(version: Version, found: Sheet) {
   live household_column = version.find_household_column(found.columns)
   live warnings = found.warnings()
 

@@ -110,7 +110,7 @@ test "coded answers show as their meanings, and the reasons and visits follow th
     "C|V1|job||missing|Should have been asked, because edu is “primary”.",
   ]
   tab.click(css("nav a", showing: "Return visits"))
-  expect tab.texts(css(".visit button, .visit b")) == ["B", "Ask kg.", "C", "Ask job."]
+  expect tab.texts(css(".visit h3 button, .visit b")) == ["B", "Ask kg.", "C", "Ask job."]
 }
 
 test "a fourth and a fifth version are in the results too" {

@@ -20,10 +20,11 @@ h3 button { font: inherit; }
 h3 small { font-weight: 400; }
 
 ul { margin: 0; padding: 0; list-style: none; }
-li { display: grid; grid-template-columns: auto 1fr; gap: 0.55rem; margin: 0.35rem 0 0; }
+li { display: grid; grid-template-columns: auto 1fr auto; gap: 0.55rem; margin: 0.35rem 0 0; }
 li > :global(.mark) { margin-top: 0.3em; }
 li p { margin: 0; }
-li b { display: block; }
+li :is(b, small) { display: block; }
+li button { align-self: start; }
 
 /* On paper, each question has a line for its answer. */
 @media print {

@@ -9,6 +9,7 @@ import ../survey/downloads
 import ../survey/errands { Need }
 import ../survey/visits { Visit }
 import ../workspace
+import ./finding_dialog { Draft, FindingDialog }
 import ./return_choices { Choices }
 
 table cause_of(need: Need) -> Status {
@@ -18,6 +19,8 @@ table cause_of(need: Need) -> Status {
 }
 
 pub view ReturnVisits() {
+  var draft: Draft? = none
+
   live trips = visits.trips(workspace.planned, workspace.place)
   live questions = workspace.planned.sum(visit => visit.items.size)
 
@@ -37,7 +40,9 @@ pub view ReturnVisits() {
       <p>
         "{@questions.with_noun("question", "questions")} for "
         "{workspace.planned.size.with_noun("household", "households")}. "
-        "Put the answers into the export, and they'll drop off this list."
+        <span class="screen-only">
+          "Record what the team finds, and they'll drop off this list."
+        </span>
       </p>
     </hgroup>
     if not @trips.is_empty() {
@@ -62,13 +67,14 @@ pub view ReturnVisits() {
     for index, trip in @trips key index {
       <div class="card trip">
         <h2><Icon name={icons.map_pin}/>{trip.title}</h2>
-        for visit in trip.visits { <Household visit={visit}/> }
+        for visit in trip.visits { <Household visit={visit} on.record={@draft = value}/> }
       </div>
     }
   </div>
+  if @draft is some(draft) { <FindingDialog draft={draft} on.close={@draft = none}/> }
 }
 
-view Household(visit: Visit) {
+view Household(visit: Visit, on.record: Draft) {
   <div class="visit">
     <h3>
       <button class="link" on.click={navigation.show_interview(visit.position)}>
@@ -80,7 +86,24 @@ view Household(visit: Visit) {
       for item in visit.items {
         <li>
           <Mark status={cause_of(item.need)}/>
-          <p><b>"{item.need.label} {item.question}. "</b><span class="muted">{item.note}</span></p>
+          <p>
+            <b>"{item.need.label} {item.question}. "</b>
+            <span class="muted">{item.note}</span>
+            if item.takes is :no_finding(obstacle) {
+              <small class="warning screen-only">
+                " {obstacle.reason} So it takes no finding."
+              </small>
+            }
+          </p>
+          if item.takes is :finding(about) {
+            <button
+              class="small screen-only"
+              aria-label="Record {item.question} for {visit.household}, {visit.version}"
+              on.click={on.record(Draft { about, version: visit.version, note: item.note })}
+            >
+              "Record"
+            </button>
+          }
         </li>
       }
     </ul>

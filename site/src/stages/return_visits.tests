@@ -6,7 +6,7 @@ with test_tabs
 const address = "/?stage=return_visits"
 
 fn outline(tab: BrowserTab) -> Text {
-  tab.texts(css(".trip h2, .visit button, .visit b")).join(" ")
+  tab.texts(css(".trip h2, .visit h3 button, .visit b")).join(" ")
 }
 
 test "households are listed by place, each with its questions" {

@@ -2,6 +2,7 @@
 // worked out from it.
 import json { Json }
 import unicode
+import ./finding { Finding }
 import ./form { Form }
 import ./header
 import ./matching { Link }
@@ -30,6 +31,7 @@ pub data Project is Json {
   place: Choice = :guess,               // The group of the question that says where a household is.
   waived: List<Text> = [],              // The groups of the questions that aren't worth a visit.
   has_groups_by_wording: Bool = false,  // It's only false in an older project.
+  findings: List<Finding> = [],
 }
 
 // Reads what the page saved. An older project has its choices about "8_roof" under "roof".
@@ -86,6 +88,10 @@ pub fn Project.add_version(edit self) -> Int {
 }
 
 pub fn Project.remove_version(edit self, id: Int) {
+  // Its findings go with it, and no others do.
+  claim @findings == (old @findings).filter(it => it.about.version_id != id)
+
+  @findings.retain(it => it.about.version_id != id)
   @versions.retain(version => version.id != id)
   @links.retain(link => link.form_id != id)
   if @versions.is_empty() { _ = @add_version() }

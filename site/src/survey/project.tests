@@ -60,3 +60,17 @@ test "an older project's choices follow their columns, once" {
 
   expect from_saved(json.encode(newer)) == newer
 }
+
+test "a version's findings go with it, and an older project has none" {
+  findings = [1, 2].map(version_id => Finding {
+    about: finding.Subject { version_id, id_column: "id", household: "A", column: "a" },
+    was: "",
+    outcome: if version_id == 1 { :nothing_new } else { :answer(" २") },
+  })
+
+  var project = Project { ..Project.blank(), findings }
+  expect from_saved(json.encode(project)) == project
+  project.remove_version(1)
+  expect project.findings == [findings[1]]
+  expect from_saved("\{\"versions\":[]}")?.findings == some([])
+}

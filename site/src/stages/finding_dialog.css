@@ -1,0 +1,2 @@
+hgroup { overflow-wrap: anywhere; }
+footer { flex-wrap: wrap; }
