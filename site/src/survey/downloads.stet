@@ -2,6 +2,7 @@
 import csv
 import ./cell { Cell, Status }
 import ./dataset { Dataset, Interview }
+import ./ledger { Line }
 import ./matching { Question }
 import ./reasons
 import ./visits { Visit }
@@ -219,4 +220,43 @@ pub fn visit_rows(planned: [Visit]) -> List<List<Text>> {
   }
 
   rows
+}
+
+pub fn finding_rows(lines: [Line]) -> List<List<Text>> {
+  claim result.size == 1 + lines.size
+  claim result[0] == ["household", "version", "question", "was", "answer", "nothing_new", "state"]
+  claim every at, line in lines { is_row_for(result[1 + at], line) }
+
+  var rows: List<List<Text>> = [
+    ["household", "version", "question", "was", "answer", "nothing_new", "state"],
+  ]
+  for line in lines {
+    rows.push([
+      line.finding.about.household,
+      line.version,
+      line.finding.about.column,
+      line.finding.was,
+      line.finding.outcome.typed() else "",
+      if line.finding.outcome == :nothing_new { "x" } else { "" },
+      if line.standing is :used(_) { "used" } else { "set_aside" },
+    ])
+  }
+
+  rows
+}
+
+spec fn is_row_for(row: [Text], line: Line) -> Bool {
+  row.size == 7
+    and row[0] == line.finding.about.household
+    and row[1] == line.version
+    and row[2] == line.finding.about.column
+    and row[3] == line.finding.was
+    and match line.finding.outcome {
+      :answer(typed) => row[4] == typed and row[5] == ""
+      :nothing_new => row[4] == "" and row[5] == "x"
+    }
+    and match line.standing {
+      :used(_) => row[6] == "used"
+      :set_aside(_) => row[6] == "set_aside"
+    }
 }

@@ -1,4 +1,5 @@
-import ./helpers { farm_survey, make_form }
+import ./helpers { farm_survey, finding_in, make_form, visited_form }
+import ./project { Version }
 
 fn lines(rows: [List<Text>]) -> List<Text> { rows.map(row => row.join("|")) }
 
@@ -40,6 +41,19 @@ test "the visits have a row for each question" {
   combined = Dataset([make_form(1, "id,ward,a\nA,4,")], [])
   expect lines(visit_rows(visits.plan(combined, combined.questions[0])))
     == ["place|household|version|task|question|note", "4|A|V1|Ask|a|It was left blank."]
+}
+
+test "the findings have a row each, with the answer as it was typed" {
+  found = [
+    finding_in(visited_form(), "B", "farms", :answer("हो")),
+    finding_in(visited_form(), "A", "farms", :nothing_new),
+  ]
+  fresh = make_form(1, "id,farms\nA,yes\nB,no")
+  expect lines(finding_rows(ledger.lines(found, [Version { id: 1, name: "V1" }], [fresh]))) == [
+    "household|version|question|was|answer|nothing_new|state",
+    "B|V1|farms|no|हो||used",
+    "A|V1|farms|||x|set_aside",
+  ]
 }
 
 test "a spreadsheet won't run an answer as a formula" {
