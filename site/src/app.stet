@@ -13,6 +13,7 @@ import ./stages/match_questions { MatchQuestions }
 import ./stages/unify_digits { UnifyDigits }
 import ./stages/retrace_paths { RetracePaths }
 import ./stages/results { Results }
+import ./stages/return_findings { FindingsTable, SetAsideWarning }
 import ./stages/return_visits { ReturnVisits }
 import ./workspace
 
@@ -27,6 +28,13 @@ view Page() {
       <Notices/>
       match navigation.stage {
         :paste => <Paste/>
+        :return_visits if not workspace.has_results => {
+          <NoResults/>
+          if not workspace.findings.is_empty() {
+            <SetAsideWarning/>
+            <FindingsTable/>
+          }
+        }
         _ if not workspace.has_results => <NoResults/>
         :overview => <Overview/>
         :match_questions => <MatchQuestions/>

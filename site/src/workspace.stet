@@ -6,10 +6,12 @@ import ./survey/changes
 import ./survey/dataset { Dataset }
 import ./survey/finding { Finding, Outcome, Subject }
 import ./survey/form { Form }
+import ./survey/ledger
 import ./survey/matching { Question }
 import ./survey/project { Choice, Project, Version }
 import ./survey/standing { Obstacle }
 import ./survey/suggestions { Suggestion }
+import ./survey/tidy
 import ./survey/visits
 
 pub const typing_pause = 300ms
@@ -41,6 +43,7 @@ pub live findings = @current.findings
 pub live readings = @versions.map(version => version.reading(@blank_marks))
 live exported = @readings.filter_map(reading => reading.form())
 pub live combined = Dataset(@exported.map(version => version.with_findings(@findings)), @links)
+pub live record = ledger.lines(@findings, @versions, @exported)
 pub live totals = @combined.tally_everything()
 pub live rewrites = changes.list(@combined)
 pub live troubles = @combined.interviews.map(interview => @combined.troubles(interview))
@@ -134,11 +137,14 @@ pub fn set_waived(group: Text, is_waived: Bool) {
   })
 }
 
-pub fn record(about: Subject, outcome: Outcome) fails Obstacle {
-  version = @exported.first_where(it => it.id == about.version_id) else fail Obstacle.unread_version
-  record_all([standing.new_finding(about, outcome, version)])
+pub fn record_one(about: Subject, outcome: Outcome) fails Obstacle {
+  record_all([ledger.revised(about, outcome, @findings, @exported, tidy.blank_marks(@blank_marks))])
 }
 
 pub fn record_all(newer: [Finding]) {
   @saved.change(it => it.findings = finding.recorded(it.findings, newer))
+}
+
+pub fn remove_finding(about: Subject) {
+  @saved.change(it => it.findings = finding.without(about, it.findings))
 }

@@ -13,12 +13,20 @@ pub view FindingDialog(draft: Draft, on.close) {
   var refusal: Obstacle? = none
 
   fn save(outcome: Outcome) {
-    workspace.record(draft.about, outcome) catch obstacle {
+    workspace.record_one(draft.about, outcome) catch obstacle {
       @refusal = obstacle
       return
     }
 
-    toasts.show("Recorded {draft.about.column} for {draft.about.household}.", kind: :success)
+    done = "Recorded {draft.about.column} for {draft.about.household}"
+    match workspace.record.first_where(it => it.finding.about == draft.about) {
+      some(line) if line.is_unreadable =>
+        toasts.show("{done}, but a rule can't read it.", kind: :warning)
+      some(line) if line.standing is :set_aside(_) =>
+        toasts.show("{done}, but it's still set aside.", kind: :warning)
+      else => toasts.show("{done}.", kind: :success)
+    }
+
     on.close()
   }
 

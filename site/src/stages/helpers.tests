@@ -60,3 +60,13 @@ pub fn dataset(tab: BrowserTab) -> List<Text> {
   go_to(tab, "Return visits")
   last_download(tab)[1..]
 }
+
+pub fn open_findings(tab: BrowserTab) { tab.click(css("[role=tab]:last-of-type")) }
+
+// Returns the rows of findings.csv.
+pub fn findings_file(tab: BrowserTab) -> List<Text> {
+  open_findings(tab)
+  tab.click("Download the findings")
+  tab.click("To visit")
+  last_download(tab)[1..]
+}

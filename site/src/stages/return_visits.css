@@ -26,9 +26,13 @@ li p { margin: 0; }
 li :is(b, small) { display: block; }
 li button { align-self: start; }
 
+@media screen {
+  .print-only { display: none; }
+}
+
 /* On paper, each question has a line for its answer. */
 @media print {
-  .trips { display: block; }
+  .stack, .trips { display: block; }
   .trip { margin-bottom: 1.5rem; padding: 0; border: 0; }
   .trip h2 { break-after: avoid; }
   li { grid-template-columns: auto 1fr 35%; }

@@ -1,5 +1,6 @@
 // The last stage, which lists the households to go back to, and what to ask each one.
 import icons { Icon }
+import widgets/tabs
 import widgets/toasts
 import ../navigation
 import ../parts/download { download_csv }
@@ -11,6 +12,7 @@ import ../survey/visits { Visit }
 import ../workspace
 import ./finding_dialog { Draft, FindingDialog }
 import ./return_choices { Choices }
+import ./return_findings { FindingsTable, SetAsideWarning }
 
 table cause_of(need: Need) -> Status {
   :ask     => :missing
@@ -18,7 +20,10 @@ table cause_of(need: Need) -> Status {
   :recheck => :off_path
 }
 
+type Part = to_visit | findings
+
 pub view ReturnVisits() {
+  var part = Part.to_visit
   var draft: Draft? = none
 
   live trips = visits.trips(workspace.planned, workspace.place)
@@ -59,18 +64,40 @@ pub view ReturnVisits() {
       </div>
     }
   </header>
-  <Choices/>
-  if @trips.is_empty() {
-    <div class="empty"><Icon name={icons.house}/><h2>"Nobody needs a return visit"</h2></div>
-  }
-  <div class="trips">
-    for index, trip in @trips key index {
-      <div class="card trip">
-        <h2><Icon name={icons.map_pin}/>{trip.title}</h2>
-        for visit in trip.visits { <Household visit={visit} on.record={@draft = value}/> }
-      </div>
+  <SetAsideWarning/>
+  <tabs.Tabs
+    id="visits"
+    class="screen-only"
+    aria-label="Lists"
+    items={Part.all}
+    selected={@part}
+    on.select={@part = value}
+  >
+    view label(each_part) {
+      match each_part {
+        :to_visit => "To visit"
+        :findings => "Findings ({workspace.record.size.with_commas()})"
+      }
     }
-  </div>
+  </tabs.Tabs>
+  <tabs.Panel id="visits">
+    if @part == :findings { <FindingsTable/> }
+    // It's the list that's printed, whichever is open.
+    <div class="stack" class.print-only={@part != :to_visit}>
+      <Choices/>
+      if @trips.is_empty() {
+        <div class="empty"><Icon name={icons.house}/><h2>"Nobody needs a return visit"</h2></div>
+      }
+      <div class="trips">
+        for index, trip in @trips key index {
+          <div class="card trip">
+            <h2><Icon name={icons.map_pin}/>{trip.title}</h2>
+            for visit in trip.visits { <Household visit={visit} on.record={@draft = value}/> }
+          </div>
+        }
+      </div>
+    </div>
+  </tabs.Panel>
   if @draft is some(draft) { <FindingDialog draft={draft} on.close={@draft = none}/> }
 }
 
