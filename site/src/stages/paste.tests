@@ -1,6 +1,6 @@
 import test_tabs { BrowserTab, css, open_tab, role, wait }
 import ../workspace { typing_pause }
-import ./helpers { farm_survey, open_with }
+import ./helpers { farm_survey, go_to, open_with, record_answer, record_nothing_new }
 
 with test_tabs
 
@@ -105,6 +105,20 @@ test "a skip rule that a skipped question doesn't meet gets a warning, and the r
   expect tab.count(css(".read-back small")) == 0
   go_to_overview(tab)
   expect tab.is_visible("A, source: Rightly skipped")
+}
+
+test "the warnings under a rule go by the findings too" {
+  set_time_limit(120s)
+  rules = "skip irrigated if farms = no\nskip source if irrigated = no"
+  tab = open_with([("id,farms,irrigated,source\nA,maybe,,", rules)], address: "/?stage=paste")
+  expect tab.texts(css(".read-back small"))
+    == ["It can't read 1 answer to farms as a yes or a no, such as “maybe”."]
+  go_to(tab, "Return visits")
+  record_answer(tab, "farms for A", "no")
+  record_nothing_new(tab, "source for A")
+  go_to(tab, "Paste exports")
+  expect tab.count(css(".read-back small")) == 1
+  expect tab.has_text(css(".read-back"), "source is missing or declined and irrigated was skipped.")
 }
 
 test "with nothing to combine, the page says what to do" {

@@ -31,7 +31,10 @@ pub view RulesPanel(version: Version, reading: Reading) {
       value={edit @text}
     />
     <Problems problems={@problems}/>
-    if reading is :ready(_, understood) { <ReadBack version={understood}/> }
+    // The warnings are about the results, so this is the version with its findings.
+    if workspace.combined.forms.first_where(it => it.id == version.id) is some(understood) {
+      <ReadBack version={understood}/>
+    }
     <Help is_open={version.is_empty()}/>
   </div>
 }

@@ -1,5 +1,5 @@
 import test_tabs { BrowserTab, css, open_tab }
-import ./helpers { farm_survey, open_with }
+import ./helpers { farm_survey, go_to, open_visits, open_with, record_answer, record_nothing_new }
 
 with test_tabs
 
@@ -51,4 +51,24 @@ test "each interview in the list is marked with its own troubles" {
   })
 
   expect marked == ["D E G", "D", "C", "E"]
+}
+
+test "a finding in use is marked, beside what the export has" {
+  set_time_limit(120s)
+  tab = open_visits()
+  record_answer(tab, "farms for B", "हो")
+  record_nothing_new(tab, "crops for B")
+  go_to(tab, "Retrace paths")
+  tab.click("B, V1")
+  expect tab.texts(css(".trail .answer")) == [
+    "yes written हो From a visit The export has “no”.",
+    "3",
+    "Visit: nothing new The export has a blank.",
+  ]
+  expect tab.texts(css("[data-status=declined] .reason"))
+    == ["Declined. To be asked, because land is “3”, but a return visit got no answer."]
+  go_to(tab, "Paste exports")
+  tab.type("Export text", "id,farms,land,crops\nB,yes,3,rice")
+  go_to(tab, "Retrace paths")
+  expect tab.texts(css(".trail .answer")) == ["yes", "3", "rice"]
 }

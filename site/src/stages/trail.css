@@ -72,8 +72,12 @@ li.beside:not(:has(+ .beside))::after {
 
 li[data-status="skipped"] .question { color: var(--muted-foreground); }
 
+.finding { display: block; color: var(--muted-foreground); }
+
 .reason { color: var(--muted-foreground); font-size: 0.87rem; line-height: 1.3; }
-.trouble .reason { color: var(--foreground); }
+.trouble .finding { display: block; color: var(--muted-foreground); }
+
+.reason { color: var(--foreground); }
 
 .absent { display: flex; align-items: baseline; gap: 0.6rem; padding-left: 0.5rem; font-size: 0.87rem; }
 

@@ -1,5 +1,6 @@
 // One interview, drawn as a trail with a stop for each question.
 import ../parts/status { Mark }
+import ../parts/written { as_written }
 import ../survey/dataset { Dataset, Interview }
 import ../survey/form { Form, Retraced }
 import ../survey/reasons { listed }
@@ -48,6 +49,15 @@ view Stop(version: Form, retraced: Retraced, column: Size) {
           entry.written
         }
         <small class="muted">" written {written}"</small>
+      }
+      if retraced.findings.get(column) is some(used) {
+        <small class="finding">
+          " "
+          <span class="badge">
+            if used.outcome == :nothing_new { "Visit: nothing new" } else { "From a visit" }
+          </span>
+          " The export has {as_written(used.was)}."
+        </small>
       }
     </span>
     <span class="reason">

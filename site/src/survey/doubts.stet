@@ -18,15 +18,18 @@ fn missing_after_skipped(rule: Rule, version: Form) -> Text? {
   covered = rule.targets.filter(column => version.is_question(column))
   tested = Set.of(rule.condition.tests().map(one => one.column)).keys()
   affected = version.interviews.filter(it => {
-    covered.any(at => it.cells[at] == :missing) and tested.any(at => it.cells[at] == :skipped)
+    covered.any(at => it.cells[at] is :missing | :declined)
+      and tested.any(at => it.cells[at] == :skipped)
   })
 
   if affected.is_empty() { return none }
 
   count = affected.size.with_noun("interview", "interviews")
-  missing = covered.filter(at => affected.any(it => it.cells[at] == :missing))
+  missing = covered.filter(at => affected.any(it => it.cells[at] is :missing | :declined))
   skipped = tested.filter(at => affected.any(it => it.cells[at] == :skipped))
-  "In {count}, {one_of(missing, version)} is missing and {one_of(skipped, version)} was skipped. "
+  is_declined = affected.any(it => covered.any(at => it.cells[at] == :declined))
+  blank = if is_declined { "missing or declined" } else { "missing" }
+  "In {count}, {one_of(missing, version)} is {blank} and {one_of(skipped, version)} was skipped. "
     + "A skipped question meets no condition, so the earlier rule may need to cover both."
 }
 
