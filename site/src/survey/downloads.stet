@@ -187,9 +187,11 @@ pub fn count_rows(combined: Dataset) -> List<List<Text>> {
   rows
 }
 
+// The last two columns are for the team to fill in.
 pub fn visit_rows(planned: [Visit]) -> List<List<Text>> {
   claim result.size == 1 + planned.sum(visit => visit.items.size)
-  claim result[0] == ["place", "household", "version", "task", "question", "note"]
+  claim result[0]
+    == ["place", "household", "version", "task", "question", "note", "answer", "nothing_new"]
   claim every visit in planned {
     every item in visit.items {
       any row in result[1..] {
@@ -200,12 +202,16 @@ pub fn visit_rows(planned: [Visit]) -> List<List<Text>> {
           item.need.label,
           item.question,
           item.note,
+          "",
+          "",
         ]
       }
     }
   }
 
-  var rows: List<List<Text>> = [["place", "household", "version", "task", "question", "note"]]
+  var rows: List<List<Text>> = [
+    ["place", "household", "version", "task", "question", "note", "answer", "nothing_new"],
+  ]
   for visit in planned {
     for item in visit.items {
       rows.push([
@@ -215,6 +221,8 @@ pub fn visit_rows(planned: [Visit]) -> List<List<Text>> {
         item.need.label,
         item.question,
         item.note,
+        "",
+        "",
       ])
     }
   }

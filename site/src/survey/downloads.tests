@@ -39,8 +39,10 @@ test "the counts have a column for each status" {
 
 test "the visits have a row for each question" {
   combined = Dataset([make_form(1, "id,ward,a\nA,4,")], [])
-  expect lines(visit_rows(visits.plan(combined, combined.questions[0])))
-    == ["place|household|version|task|question|note", "4|A|V1|Ask|a|It was left blank."]
+  expect lines(visit_rows(visits.plan(combined, combined.questions[0]))) == [
+    "place|household|version|task|question|note|answer|nothing_new",
+    "4|A|V1|Ask|a|It was left blank.||",
+  ]
 }
 
 test "the findings have a row each, with the answer as it was typed" {

@@ -44,8 +44,7 @@ pub fn Sheet.warnings(self) -> List<Text> {
     found.push("{rows}. The rest of such a row is read as blank.")
   }
 
-  broken = @rows.filter(row => row.entries.any(entry => entry.has('\n') or entry.has('\r')))
-  if count_and_start(broken, "runs over several lines", "run over several lines") is some(rows) {
+  if broken_rows(@rows) is some(rows) {
     found.push(
       "{rows}. If a stray quote or a ditto mark did that, remove it, since it hides the interviews on those lines."
     )
@@ -64,6 +63,12 @@ pub fn Sheet.warnings(self) -> List<Text> {
   }
 
   found
+}
+
+// Says how many rows run over several lines, if any do.
+pub fn broken_rows(rows: [Row]) -> Text? {
+  broken = rows.filter(row => row.entries.any(entry => entry.has('\n') or entry.has('\r')))
+  count_and_start(broken, "runs over several lines", "run over several lines")
 }
 
 fn count_and_start(rows: [Row], one_does: Str, several_do: Str) -> Text? {
@@ -96,7 +101,7 @@ spec fn are_entries_in(entries: [Text], written: [Text]) -> Bool {
 }
 
 // This is `csv.rows`, with the line that each row is on.
-fn split_into_rows(text: Str) -> List<Row> fails Problem {
+pub fn split_into_rows(text: Str) -> List<Row> fails Problem {
   spec table = csv.table_of(csv.without_bom(as_strict_csv(text), true), separator_of(text))
   claim if succeeds { csv.has_same_cells(result.map(row => row.entries), table) }
 
