@@ -41,7 +41,7 @@ pub live waived = @current.waived
 pub live findings = @current.findings
 
 pub live readings = @versions.map(version => version.reading(@blank_marks))
-live exported = @readings.filter_map(reading => reading.form())
+pub live exported = @readings.filter_map(reading => reading.form())
 pub live combined = Dataset(@exported.map(version => version.with_findings(@findings)), @links)
 pub live record = ledger.lines(@findings, @versions, @exported)
 pub live totals = @combined.tally_everything()

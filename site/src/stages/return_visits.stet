@@ -13,6 +13,7 @@ import ../workspace
 import ./finding_dialog { Draft, FindingDialog }
 import ./return_choices { Choices }
 import ./return_findings { FindingsTable, SetAsideWarning }
+import ./sheet_dialog { SheetDialog }
 
 table cause_of(need: Need) -> Status {
   :ask     => :missing
@@ -25,6 +26,7 @@ type Part = to_visit | findings
 pub view ReturnVisits() {
   var part = Part.to_visit
   var draft: Draft? = none
+  var is_pasting = false
 
   live trips = visits.trips(workspace.planned, workspace.place)
   live questions = workspace.planned.sum(visit => visit.items.size)
@@ -50,8 +52,11 @@ pub view ReturnVisits() {
         </span>
       </p>
     </hgroup>
-    if not @trips.is_empty() {
-      <div class="row screen-only">
+    <div class="row screen-only">
+      <button on.click={@is_pasting = true}>
+        <Icon name={icons.clipboard_paste}/>"Paste a filled sheet"
+      </button>
+      if not @trips.is_empty() {
         <button on.click={copy_list()}><Icon name={icons.clipboard_copy}/>"Copy"</button>
         <button
           on.click={download_csv("return-visits.csv", downloads.visit_rows(workspace.planned))}
@@ -61,8 +66,8 @@ pub view ReturnVisits() {
         <button class="primary" on.click={Window.print()}>
           <Icon name={icons.printer}/>"Print"
         </button>
-      </div>
-    }
+      }
+    </div>
   </header>
   <SetAsideWarning/>
   <tabs.Tabs
@@ -98,6 +103,7 @@ pub view ReturnVisits() {
       </div>
     </div>
   </tabs.Panel>
+  if @is_pasting { <SheetDialog on.close={@is_pasting = false}/> }
   if @draft is some(draft) { <FindingDialog draft={draft} on.close={@draft = none}/> }
 }
 
