@@ -13,7 +13,7 @@
 
 body { background: var(--paper); }
 
-main > * { margin-block: 0 1.1rem; }
+main > :where(:not(dialog)) { margin-block: 0 1.1rem; }
 
 h1 { font-size: 2rem; font-weight: 600; letter-spacing: -0.015em; }
 

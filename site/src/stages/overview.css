@@ -6,9 +6,9 @@
 
 .legend button {
   display: grid;
-  justify-content: start;
+  place-content: start;
   gap: 0;
-  padding: 0.45rem 0.75rem;
+  padding: 0.45rem 0.55rem;
   border: 1px solid var(--border);
   border-radius: var(--radius);
   background: var(--card);

@@ -120,3 +120,13 @@ test "a fourth and a fifth version are in the results too" {
   )
   expect table_rows(tab, 3) == ["A|V1|1", "B|V2|2", "D|V4|4", "E|V5|Missing"]
 }
+
+test "the counts' total is in view on a laptop" {
+  set_time_limit(120s)
+  tab = open_with(farm_survey, address: address)
+  tab.resize(1280, 800)
+  tab.click("Counts by question")
+  total = tab.bounding_box(css("thead th:last-child"))
+  card = tab.bounding_box(css("main > .card"))
+  expect total.x + total.width <= card.x + card.width
+}

@@ -1,7 +1,7 @@
 .question {
   display: grid;
   gap: 2px;
-  width: min(11rem, 32vw);
+  width: min(10rem, 32vw);
   line-height: 1.3;
   overflow-wrap: anywhere;
   white-space: normal;
@@ -16,6 +16,7 @@
 .counts :global(th:not(:first-child)),
 .counts :global(th:not(:first-child) *) { white-space: normal; text-align: end; }
 
+.counts :global(:is(th, td):not(:first-child)) { padding-inline-start: 0; }
 .counts :global(th button) { height: auto; }
 
 .muted { opacity: 0.6; }

@@ -24,9 +24,13 @@ li { display: grid; grid-template-columns: auto 1fr auto; gap: 0.55rem; margin: 
 li > :global(.mark) { margin-top: 0.3em; }
 li p { margin: 0; }
 li :is(b, small) { display: block; }
-li button { align-self: start; }
 
+/* The button shares the task's line, which leaves the note its full width. */
 @media screen {
+  li { row-gap: 0; }
+  li p { display: contents; }
+  li p > :not(b) { grid-column: 2 / -1; }
+  li button { grid-area: 1 / 3; align-self: start; }
   .print-only { display: none; }
 }
 

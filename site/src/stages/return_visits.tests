@@ -1,5 +1,5 @@
 import test_tabs { BrowserTab, css, open_tab }
-import ./helpers { farm_survey, open_with }
+import ./helpers { farm_survey, open_findings, open_visits, open_with, record_answer }
 
 with test_tabs
 
@@ -70,4 +70,32 @@ test "an id that a rule turns on is asked for, and can't be unticked" {
   tab = open_with([("id,ward,a\n,1,", "ask a if id > 100")], address: address)
   expect outline(tab) == "ward: 1 No id (line 2) Ask id."
   expect tab.count(css(".choices input")) == 0
+}
+
+test "on paper the list has room to write and no controls, even with the findings open" {
+  set_time_limit(120s)
+  tab = open_visits()
+  record_answer(tab, "farms for A", "yes")
+  if each(false, true) { open_findings(tab) }
+  controls = css("main :is(button, input, select):not(h3 button)")
+  expect tab.is_visible(controls)
+  tab.set_printing(true)
+  expect outline(tab) == "All households A Ask land. B Recheck farms. C Clarify land."
+  expect not tab.is_visible(controls)
+  widest = tab.bounding_boxes(css(".visit li p")).map(box => box.x + box.width).max() else 0.0
+  whole = tab.bounding_box(css(".trip"))
+  expect widest < whole.x + whole.width * 0.7
+}
+
+test "the findings and the dialogs fit a phone" {
+  set_time_limit(120s)
+  question = "how_many_kilograms_of_rice_did_you_harvest_last_year"
+  tab = open_with([("id,{question}\nA,", "")], address: address)
+  tab.resize(360, 740)
+  expect not tab.overflows_horizontally(css("html"))
+  record_answer(tab, "{question} for A", "9".repeat(60))
+  open_findings(tab)
+  expect not tab.overflows_horizontally(css("html"))
+  tab.click(each("Change {question} for A, V1", "Paste a filled sheet"))
+  expect not tab.overflows_horizontally(css("dialog"))
 }
