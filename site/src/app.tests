@@ -1,5 +1,5 @@
 import test_tabs { css, open_blank_tab, open_tab, role }
-import ./stages/helpers { open_with }
+import ./stages/helpers { findings_file, open_with }
 
 with test_tabs
 
@@ -99,4 +99,27 @@ test "a survey of 1,500 interviews is counted in full" {
   expect tab.texts(css(".legend strong")) == ["30,300", "30,000", "0", "1,200", "0", "0", "0", "0"]
   tab.click(css("nav a", showing: "Return visits"))
   expect tab.has_text(css("hgroup p"), "1,200 questions for 30 households.")
+}
+
+test "2,000 findings about 1,500 interviews are recorded, counted and downloaded in full" {
+  set_time_limit(300s)
+  (a, b, c) = (large_version("A"), large_version("B"), large_version("C"))
+  tab = open_with([(a.0, a.1), (b.0, b.1), (c.0, c.1)], address: "/?stage=return_visits")
+  names = a.0.lines()[0].split(',').list()
+
+  // Each of the first version's farmers is asked about eight crops. Ten of them had left those
+  // blank.
+  rows = List.filled_by(2000, n => {
+    "A{n / 8 * 2},V1,{names[2 + n % 8]},{if n % 2 == 0 { "५," } else { ",x" }}"
+  })
+
+  tab.click("Paste a filled sheet")
+  tab.paste("Sheet text", "household,version,question,answer,nothing_new\n{rows.join("\n")}")
+  tab.click("Record the findings")
+  expect tab.is_visible("2,000 findings were recorded.")
+  tab.reload()
+  expect tab.has_text(css("hgroup p"), "1,120 questions for 30 households.")
+  expect findings_file(tab).count(row => row.ends_with("|used")) == 2000
+  tab.visit("/")
+  expect tab.texts(css(".legend strong")) == ["30,340", "30,000", "0", "1,120", "40", "0", "0", "0"]
 }

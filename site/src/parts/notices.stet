@@ -14,7 +14,8 @@ pub action start_over(next: Project) {
   is_disposable =
     workspace.versions == sample.example().versions or workspace.versions.all(it => it.is_empty())
   if not is_disposable or not workspace.findings.is_empty() {
-    detail = "The exports, rules, choices and findings that are here now will be erased from this browser."
+    detail =
+      "The exports, rules, choices and findings that are here now will be erased from this browser."
     is_sure = await dialog.confirm(
       "Erase your work?",
       detail: detail,

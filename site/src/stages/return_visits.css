@@ -34,6 +34,11 @@ li :is(b, small) { display: block; }
   .print-only { display: none; }
 }
 
+/* With thousands of items, laying out those that are out of view would slow every finding. */
+@media screen {
+  .visit { content-visibility: auto; contain-intrinsic-block-size: auto 8rem; overflow-clip-margin: 0.5rem; }
+}
+
 /* On paper, each question has a line for its answer. */
 @media print {
   .stack, .trips { display: block; }

@@ -127,7 +127,16 @@ pub fn Form.new(
   interviews = pasted.rows.map(row => retrace_row(row, household_column, styles, rules))
   rows = List.filled_by(interviews.size, row => Size(row))
   rows_by_id = rows.group_by(row => interviews[row].household)
-  Form { id, name, columns: pasted.columns, household_column, rules, interviews, styles, rows_by_id }
+  Form {
+    id,
+    name,
+    columns: pasted.columns,
+    household_column,
+    rules,
+    interviews,
+    styles,
+    rows_by_id,
+  }
 }
 
 pub fn Form.rows_with_id(self, household: Str) -> List<Size> { @rows_by_id.get(household) else [] }

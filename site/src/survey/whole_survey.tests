@@ -5,6 +5,9 @@ import csv
 import ./dataset { Dataset }
 import ./doubts
 import ./downloads
+import ./filled_sheet
+import ./finding { Finding }
+import ./ledger
 import ./project { Version }
 import ./tidy
 import ./visits
@@ -214,10 +217,8 @@ fn read_back(rows: [List<Text>]) -> List<List<Text>> { csv.rows(downloads.as_csv
 
 fn topic_of(name: Str) -> Text { name.cut_text(". ").1 else name }
 
-test "the dataset's file has what was pasted, with the status that the rules give it" (
-  versions: Versions,
-) {
-  file = read_back(downloads.dataset_rows(pasted(versions)))
+fn cells_in_file(combined: Dataset) -> List<Found> {
+  file = read_back(downloads.dataset_rows(combined))
   var found = List<Found>()
   for row in file[1..] {
     for at in 2..row.size by 2 {
@@ -232,7 +233,13 @@ test "the dataset's file has what was pasted, with the status that the rules giv
     }
   }
 
-  expect in_order(found) == expected_cells(versions)
+  in_order(found)
+}
+
+test "the dataset's file has what was pasted, with the status that the rules give it" (
+  versions: Versions,
+) {
+  expect cells_in_file(pasted(versions)) == expected_cells(versions)
 }
 
 test "the reasons and the counts agree with it" (versions: Versions) {
@@ -367,4 +374,123 @@ test "invisible characters make no answer, interview or column where there'd be 
   version = Version { id: 0, name: "V0", export_text, rules_text: drawn.rules_text() }
   form = version.reading("").form() else panic("{export_text}")
   expect downloads.dataset_rows(Dataset([form], [])) == downloads.dataset_rows(pasted([drawn]))
+}
+
+// Return visits. In the model, an answer is typed into the export, and nothing new renames a
+// status.
+
+// A version, an interview and a question, by their positions.
+type Spot = (Int, Int, Int)
+
+// A blank of either kind stands for nothing new.
+data Said { version: Digit, row: Pick, question: Pick, written: Written }
+
+fn by_spot(said: [Said], versions: [Drawn]) -> Map<Spot, Written> {
+  var found = Map<Spot, Written>()
+  for one in said {
+    at = one.version % versions.size
+    if versions[at].rows.is_empty() { continue }
+    row = one.row % versions[at].rows.size
+    found[(at, row, one.question % versions[at].topics().size)] = one.written
+  }
+
+  found
+}
+
+fn household_at(spot: Spot) -> Text { "H{spot.0}-{spot.1 + 1}" }
+
+fn from_sheet(said: Map<Spot, Written>, versions: [Drawn]) -> List<Finding> {
+  var text = "household,version,question,answer,nothing_new"
+  for spot, written in said {
+    filled = if written is :empty | :marked { ",x" } else { "{as_entry(written)}," }
+    text.add("\n{household_at(spot)},V{spot.0},{versions[spot.0].column_name(spot.2)},{filled}")
+  }
+
+  filled_sheet.read(text, pasted(versions).forms) catch _ { panic("{text}") }
+}
+
+fn revisited(versions: [Drawn], findings: [Finding]) -> Dataset {
+  Dataset(pasted(versions).forms.map(it => it.with_findings(findings)), [])
+}
+
+fn expected_after(said: Map<Spot, Written>, versions: [Drawn]) -> List<Found> {
+  var edited: List<Drawn> = versions, declined = Set<(Text, Text)>()
+  for spot, written in said {
+    if written is :empty | :marked {
+      declined.add((household_at(spot), versions[spot.0].topics()[spot.2].name))
+    } else {
+      edited[spot.0].rows[spot.1][spot.2] = written
+    }
+  }
+
+  expected_cells(edited).map(it => {
+    is_declined = it.status == "missing" and declined.has((it.household, it.topic))
+    if is_declined { Found { ..it, status: "declined" } } else { it }
+  })
+}
+
+test "findings give the dataset, counts and visits that the model does" (
+  versions: Versions,
+  drawn: List<Said>,
+) {
+  said = by_spot(drawn, versions)
+  combined = revisited(versions, from_sheet(said, versions))
+  expected = expected_after(said, versions)
+  expect cells_in_file(combined) == expected
+  expect downloads.reason_rows(combined).size == 1 + expected.count(it => it.status != "answered")
+
+  counts = downloads.count_rows(combined)
+  for row in counts[1..] {
+    own = expected.filter(it => it.topic == topic_of(row[0]))
+    expect row[1..9] == counts[0][1..9].map(status => "{own.count(it => it.status == status)}")
+  }
+
+  listed = downloads.visit_rows(visits.plan(combined, none))[1..]
+  expect Set.of(listed.filter(row => row[3] == "Ask").map(row => (row[1], topic_of(row[4]))))
+    == Set.of(expected.filter(it => it.status == "missing").map(it => (it.household, it.topic)))
+  for spot, _ in said {
+    name = versions[spot.0].column_name(spot.2)
+    expect not listed.any(row => row[1] == household_at(spot) and row[4] == name)
+  }
+}
+
+test "after a fresh export, just the findings whose entries are the same have any effect" (
+  versions: Versions,
+  drawn: List<Said>,
+  corrections: List<Said>,
+) {
+  said = by_spot(drawn, versions)
+  findings = from_sheet(said, versions)
+  var fresh: List<Drawn> = versions
+  for spot, written in by_spot(corrections, versions) {
+    fresh[spot.0].rows[spot.1][spot.2] = written
+  }
+
+  kept = said.filter((at, _) => fresh[at.0].rows[at.1][at.2] == versions[at.0].rows[at.1][at.2])
+  expect cells_in_file(revisited(fresh, findings)) == expected_after(kept, fresh)
+  expect downloads.finding_rows(ledger.lines(findings, [], pasted(fresh).forms))[1..]
+      .map(it => it[6])
+    == said.keys().map(spot => Text(if kept.has(spot) { "used" } else { "set_aside" }))
+}
+
+test "findings that are replaced and removed leave just the results of the rest" (
+  versions: Versions,
+  steps: List<(Said, Bool)>,
+) {
+  var findings = List<Finding>(), said = Map<Spot, Written>()
+  for (one, is_removed) in steps {
+    for spot, written in by_spot([one], versions) {
+      newer = from_sheet(by_spot([one], versions), versions)
+      if is_removed {
+        findings = finding.without(newer[0].about, findings)
+        _ = said.swap_remove(spot)
+      } else {
+        findings = finding.recorded(findings, newer)
+        said[spot] = written
+      }
+    }
+  }
+
+  expect findings.size == said.size
+  expect cells_in_file(revisited(versions, findings)) == expected_after(said, versions)
 }
