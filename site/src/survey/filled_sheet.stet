@@ -32,13 +32,16 @@ pub fn read(text: Str, forms: [Form]) -> List<Finding> fails Mistakes {
   claim if succeeds and filled_rows(text) returns rows { result.size == rows.size }
   claim if succeeds { finding.are_apart(result) }
   claim if succeeds {
-    every one in result { forms.any(version => standing.of(one, version) is :used(_)) }
+    every one in result { is_used(one, forms) }
   }
 
   rows = filled_rows(text) catch problem { fail Mistakes { problems: [problem] } }
   names = forms.map(version => version.columns.map(loosely))
   var found = List<Finding>(), problems = List<Problem>(), first_lines = Map<Subject, Size>()
-  for row in rows {
+  for at, row in rows {
+    invariant found.size + problems.size == at and finding.are_apart(found)
+    invariant every done in found { first_lines.has(done.about) and is_used(done, forms) }
+
     one = finding_in(row, forms, names, edit first_lines) catch slip {
       problems.push(Problem { line: row.line, message: slip.message })
       continue
@@ -50,6 +53,10 @@ pub fn read(text: Str, forms: [Form]) -> List<Finding> fails Mistakes {
   if not problems.is_empty() { fail Mistakes { problems } }
 
   found
+}
+
+spec fn is_used(one: Finding, forms: [Form]) -> Bool {
+  any version in forms { standing.of(one, version) is :used(_) }
 }
 
 // Quotes that run two rows together could give one row the other's answer.
@@ -107,6 +114,13 @@ fn finding_in(
   names: [List<Text>],
   edit first_lines: Map<Subject, Size>,
 ) -> Finding fails Slip {
+  claim every about, _ in old first_lines { first_lines.has(about) }
+  claim if succeeds {
+    first_lines.has(result.about) and not (old first_lines).has(result.about)
+  }
+
+  claim if succeeds { is_used(result, forms) }
+
   (at, interview) = interview_for(row, forms)
   version = forms[at]
   column = version.columns.find(row.question)

@@ -35,8 +35,32 @@ pub fn recorded(earlier: [Finding], newer: [Finding]) -> List<Finding> {
   }
 
   var by_subject = Map<Subject, Finding>()
-  for one in earlier { by_subject[one.about] = one }
-  for one in newer { by_subject[one.about] = one }
+  for at, one in earlier {
+    invariant every about, kept in by_subject { kept.about == about and earlier.has(kept) }
+    invariant if are_apart(earlier) {
+      every done in earlier[..at] { by_subject.get(done.about) == done }
+    }
+
+    by_subject[one.about] = one
+  }
+
+  for at, one in newer {
+    invariant every about, kept in by_subject {
+      kept.about == about and (earlier.has(kept) or newer.has(kept))
+    }
+
+    invariant if are_apart(newer) {
+      every done in newer[..at] { by_subject.get(done.about) == done }
+    }
+
+    invariant if are_apart(earlier) {
+      every older in earlier {
+        by_subject.get(older.about) == older or newer.any(it => it.about == older.about)
+      }
+    }
+
+    by_subject[one.about] = one
+  }
 
   by_subject.values()
 }

@@ -35,11 +35,12 @@ pub type Form {
   pub readonly styles: List<Style>,
   rows_by_id: Map<Text, List<Size>>,
 }
-  claim @styles.size == @columns.size
+  claim @styles.size == @columns.size and @columns.all_distinct(name => name)
   claim every interview in @interviews { interview.cells.size == @columns.size }
   claim every interview in @interviews { interview.entries.size == @columns.size }
   claim every interview in @interviews { path.follows(@rules, interview.cells) }
   claim path.have_tests(@rules)
+  claim is_index_of(@rows_by_id, @interviews)
 
   // A question with a finding in use is never missing, and no other is declined.
   claim every interview in @interviews { are_settled(interview.cells, interview.findings) }
@@ -62,6 +63,12 @@ pub fn Form.new(
   claim result.interviews.size == pasted.rows.size
   claim result.id == id and result.name == name
   claim result.columns == pasted.columns and result.household_column == household_column
+
+  // It has no findings yet, and would read one by its column's codes.
+  claim every interview in result.interviews { interview.findings.is_empty() }
+  claim every column, style in result.styles {
+    style.blank_marks == blank_marks and style.codes == codes.of_column(column, book.codes)
+  }
 
   // No rule is left out, and each is read by the version's codes.
   claim result.rules.size == book.rules.size
@@ -125,8 +132,7 @@ pub fn Form.new(
 
   rules = book.rules.map(rule => rule.with_codes(book.codes))
   interviews = pasted.rows.map(row => retrace_row(row, household_column, styles, rules))
-  rows = List.filled_by(interviews.size, row => Size(row))
-  rows_by_id = rows.group_by(row => interviews[row].household)
+  rows_by_id = index_by_id(interviews)
   Form {
     id,
     name,
@@ -139,12 +145,69 @@ pub fn Form.new(
   }
 }
 
-pub fn Form.rows_with_id(self, household: Str) -> List<Size> { @rows_by_id.get(household) else [] }
+// An id leads to just the interviews that have it, each once.
+spec fn is_index_of(index: Map<Text, List<Size>>, interviews: [Retraced]) -> Bool {
+  (every id, rows in index {
+    rows.all_distinct(row => row) and every row in rows { interviews.get(row)?.household == id }
+  })
+    and every row, interview in interviews {
+      index.get(interview.household) is some(rows) and rows.has(row)
+    }
+}
+
+fn index_by_id(interviews: [Retraced]) -> Map<Text, List<Size>> {
+  claim is_index_of(result, interviews)
+
+  var index = Map<Text, List<Size>>()
+  for row, interview in interviews {
+    invariant is_index_of(index, interviews[..row])
+
+    index.get_or_insert(interview.household, []).push(row)
+  }
+
+  index
+}
+
+pub fn Form.rows_with_id(self, household: Str) -> List<Size> {
+  claim result.all_distinct(row => row)
+  claim every row in result { @interviews.get(row)?.household == household }
+  claim every row, interview in @interviews { interview.household != household or result.has(row) }
+
+  @rows_by_id.get(household) else []
+}
 
 // Retraces each interview that has a finding in use. Any others are passed over.
 pub fn Form.with_findings(self, findings: [Finding]) -> Form {
+  claim result.id == @id and result.name == @name and result.columns == @columns
+  claim result.household_column == @household_column and result.rules == @rules
+  claim result.interviews.size == @interviews.size
+
+  // An interview that no finding is used in stays just as it is.
+  claim every row, interview in @interviews {
+    identical(result.interviews[row], interview)
+      or (is_revisit(result.interviews[row], interview, self)
+        and not result.interviews[row].findings.is_empty()
+        and are_used_in(result.interviews[row].findings, row, findings, self))
+  }
+
+  // Every finding that isn't set aside is used, or else a later one for the same question is.
+  claim every one in findings {
+    if standing.of(one, self) returns :used(place) {
+      is_revisit(result.interviews[place.row], @interviews[place.row], self)
+        and result.interviews[place.row].findings.get(place.column)?.about == one.about
+    }
+  }
+
   var used = List.filled(@interviews.size, Map<Size, Finding>())
-  for one in findings {
+  for at, one in findings {
+    invariant used.size == @interviews.size
+    invariant every row, own in used { are_used_in(own, row, findings, self) }
+    invariant every done in findings[..at] {
+      if standing.of(done, self) returns :used(place) {
+        used[place.row].get(place.column)?.about == done.about
+      }
+    }
+
     if standing.of(one, self) is :used(place) { used[place.row][place.column] = one }
   }
 
@@ -152,8 +215,57 @@ pub fn Form.with_findings(self, findings: [Finding]) -> Form {
   Form { ..self, interviews }
 }
 
+spec fn are_used_in(
+  own: Map<Size, Finding>,
+  row: Size,
+  findings: [Finding],
+  version: Form,
+) -> Bool {
+  every column, one in own {
+    findings.has(one) and standing.of(one, version) == :used(Place { row, column })
+  }
+}
+
+// Each entry is its finding's answer, tidied, or else as it was, and the statuses follow from
+// those.
+spec fn is_revisit(after: Retraced, before: Retraced, version: Form) -> Bool {
+  after.line == before.line
+    and after.household == before.household
+    and after.cells == path.retrace(
+      version.rules,
+      after.entries.map(entry => entry.answer),
+      declined: with_nothing_new(after.findings),
+    )
+    and every column, style in version.styles {
+      after.entries[column] == match after.findings.get(column)?.outcome {
+        some(:answer(typed)) => style.tidy(typed)
+        else => before.entries[column]
+      }
+    }
+}
+
+fn with_nothing_new(findings: Map<Size, Finding>) -> List<Size> {
+  claim every column: Size {
+    result.has(column) == (findings.get(column)?.outcome == some(:nothing_new))
+  }
+
+  findings.filter((_, one) => one.outcome == :nothing_new).keys()
+}
+
 // The styles come from the export alone, so a finding can't change how other interviews are read.
 fn Form.revisit(self, interview: Retraced, findings: Map<Size, Finding>) -> Retraced {
+  proved require every column, one in findings {
+    column < @columns.size
+      and if one.outcome is :answer(typed) { not @styles[column].is_blank(typed) }
+  }
+
+  claim findings.is_empty() or are_settled(result.cells, findings)
+  claim if findings.is_empty() {
+    identical(result, interview)
+  } else {
+    identical(result.findings, findings) and is_revisit(result, interview, self)
+  }
+
   if findings.is_empty() { return interview }
 
   entries = List.filled_by(@columns.size, column => match findings.get(column)?.outcome {
@@ -161,7 +273,7 @@ fn Form.revisit(self, interview: Retraced, findings: Map<Size, Finding>) -> Retr
     else => interview.entries[column]
   })
 
-  declined = findings.filter((_, one) => one.outcome == :nothing_new).keys()
+  declined = with_nothing_new(findings)
   cells = path.retrace(@rules, entries.map(entry => entry.answer), declined: declined)
   Retraced { ..interview, entries, cells, findings }
 }

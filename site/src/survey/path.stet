@@ -111,6 +111,83 @@ pub fn retrace(rules: [Rule], answers: [Answer?], declined: [Size] = []) -> List
   cells
 }
 
+// Rules treat a declined question as missing, so nothing new changes no other cell.
+pub proof fn declining_changes_nothing_else(rules: [Rule], answers: [Answer?], declined: [Size]) {
+  spec plain = retrace(rules, answers)
+  claim every column, found in retrace(rules, answers, declined: declined) {
+    found
+      == if plain[column] == :missing and declined.has(column) { :declined } else { plain[column] }
+  }
+
+  are_alike_up_to(
+    rules,
+    answers,
+    declined,
+    plain,
+    retrace(rules, answers, declined: declined),
+    answers.size,
+  )
+}
+
+spec fn is_alike(plain: Cell, found: Cell) -> Bool {
+  found == plain or (plain == :missing and found == :declined)
+}
+
+proof fn are_alike_up_to(
+  rules: [Rule],
+  answers: [Answer?],
+  declined: [Size],
+  plain: [Cell],
+  cells: [Cell],
+  end: Int,
+) {
+  decreases end
+  require 0 <= end <= answers.size and plain.size == answers.size and cells.size == answers.size
+  require every at in 0..plain.size { route(rules, plain[..at]) returns _ }
+  require every at in 0..cells.size { route(rules, cells[..at]) returns _ }
+  require every at, cell in plain {
+    cell == classify(answers[at], route(rules, plain[..at]), false)
+  }
+
+  require every at, cell in cells {
+    cell == classify(answers[at], route(rules, cells[..at]), declined.has(at))
+  }
+
+  claim every at in 0..end {
+    is_alike(plain[at], cells[at]) and route(rules, plain[..at]) == route(rules, cells[..at])
+  }
+
+  if end > 0 {
+    are_alike_up_to(rules, answers, declined, plain, cells, end - 1)
+    routes_are_alike(rules, plain[..end - 1], cells[..end - 1])
+  }
+}
+
+proof fn routes_are_alike(rules: [Rule], plain: [Cell], cells: [Cell]) {
+  require plain.size == cells.size and every at, found in cells { is_alike(plain[at], found) }
+  claim route(rules, plain) == route(rules, cells)
+
+  prove every rule in rules {
+    if rule.targets.has(plain.size) {
+      rule.condition.verdict(plain) == rule.condition.verdict(cells)
+    }
+  } by {
+    if rule.targets.has(plain.size) { verdicts_are_alike(rule.condition, plain, cells) }
+  }
+}
+
+proof fn verdicts_are_alike(when: Condition, plain: [Cell], cells: [Cell]) {
+  require plain.size == cells.size and every at, found in cells { is_alike(plain[at], found) }
+  require when.looks_before(plain.size)
+  claim when.verdict(plain) == when.verdict(cells)
+
+  prove every tests in when.alternatives {
+    every one in tests {
+      one.verdict(plain[one.column]) == one.verdict(cells[one.column])
+    }
+  }
+}
+
 // Returns the rules that give their route to the column that follows `earlier`.
 fn deciding_rules(rules: [Rule], earlier: [Cell]) -> List<Rule> {
   claim every rule in result { rules.has(rule) and rule.targets.has(earlier.size) }

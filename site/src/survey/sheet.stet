@@ -11,6 +11,7 @@ pub data Row { line: Size, entries: List<Text>, was_short: Bool = false }
 
 pub type Sheet { pub readonly columns: List<Text>, pub readonly rows: List<Row> }
   claim every row in @rows { row.entries.size == @columns.size }
+  claim @columns.all_distinct(name => name)
 
 // Fails at the first thing that could lose an answer, or put one under the wrong question.
 pub fn parse(text: Str) -> Sheet fails Problem {
@@ -152,10 +153,13 @@ fn is_empty(entry: Str) -> Bool { words.looks_empty(entry) }
 
 fn column_names(header: Row) -> List<Text> fails Problem {
   claim if succeeds { are_names_in(result, header.entries) }
+  claim if succeeds { result.all_distinct(name => name) }
 
   last = header.entries.find_last_where(name => not is_empty(name)) else 0
   var names = List<Text>(), keys = Set<Text>()
   for index, written in header.entries.first_items(last + 1) {
+    invariant names.all_distinct(it => it) and every done in names { keys.has(words.key(done)) }
+
     name = unicode.trim(written)
     if name.is_empty() {
       fail Problem { line: header.line, message: "Column {index + 1} has no name." }

@@ -40,18 +40,45 @@ pub fn subject_at(place: Place, version: Form) -> Subject fails Obstacle {
 pub fn locate(about: Subject, version: Form) -> Place fails Obstacle {
   claim if succeeds { is_place_of(about, result, version) }
 
+  // It's only refused if there's no such place.
+  claim if fails {
+    every place: Place { not is_place_of(about, place, version) }
+  }
+
   if about.version_id != version.id { fail Obstacle.unread_version }
   id_column = version.household_column else fail Obstacle.other_ids
   if version.columns[id_column] != about.id_column { fail Obstacle.other_ids }
 
   column = version.columns.find(about.column) else fail Obstacle.unknown_question
+  prove every other, name in version.columns { name != about.column or other == column }
+
   if not version.is_question(column) { fail Obstacle.is_id }
   if about.household.is_empty() { fail Obstacle.blank_id }
-  match version.rows_with_id(about.household) {
+
+  Place { row: only_row(about.household, version), column }
+}
+
+fn only_row(household: Str, version: Form) -> Size fails Obstacle {
+  claim if succeeds { is_only_row(result, household, version) }
+  claim if fails {
+    every row: Size { not is_only_row(row, household, version) }
+  }
+
+  rows = version.rows_with_id(household)
+  prove if rows.size > 1 { rows[0] != rows[1] }
+
+  match rows {
     [] => fail Obstacle.unknown_id
-    [row] => Place { row, column }
+    [row] => row
     else => fail Obstacle.repeated_id
   }
+}
+
+spec fn is_only_row(row: Size, household: Str, version: Form) -> Bool {
+  version.interviews.get(row)?.household == household
+    and every other, interview in version.interviews {
+      interview.household != household or other == row
+    }
 }
 
 // It's that version's question of that name, in the only interview with that id.
@@ -62,10 +89,7 @@ pub spec fn is_place_of(about: Subject, place: Place, version: Form) -> Bool {
     and version.is_question(place.column)
     and version.columns[place.column] == about.column
     and about.household != ""
-    and place.row < version.interviews.size
-    and every row, interview in version.interviews {
-      (interview.household == about.household) == (row == place.row)
-    }
+    and is_only_row(place.row, about.household, version)
 }
 
 // Makes a finding that remembers what the export has now.
@@ -89,6 +113,15 @@ pub fn of(one: Finding, version: Form) -> Standing {
     is_place_of(one.about, place, version)
       and version.interviews[place.row].exported(place.column) == one.was
       and if one.outcome is :answer(typed) { not version.styles[place.column].is_blank(typed) }
+  }
+
+  // It's in use whenever all that holds, whatever happened in between.
+  claim every place: Place {
+    if is_place_of(one.about, place, version)
+        and version.interviews[place.row].exported(place.column) == one.was
+        and not is_blank(one.outcome, place, version) {
+      result == :used(place)
+    }
   }
 
   place = locate(one.about, version) catch obstacle { return :set_aside(obstacle) }
