@@ -36,7 +36,6 @@ pub fn recorded(earlier: [Finding], newer: [Finding]) -> List<Finding> {
 
   var by_subject = Map<Subject, Finding>()
   for at, one in earlier {
-    invariant every about, kept in by_subject { kept.about == about and earlier.has(kept) }
     invariant if are_apart(earlier) {
       every done in earlier[..at] { by_subject.get(done.about) == done }
     }

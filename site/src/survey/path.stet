@@ -180,12 +180,6 @@ proof fn verdicts_are_alike(when: Condition, plain: [Cell], cells: [Cell]) {
   require plain.size == cells.size and every at, found in cells { is_alike(plain[at], found) }
   require when.looks_before(plain.size)
   claim when.verdict(plain) == when.verdict(cells)
-
-  prove every tests in when.alternatives {
-    every one in tests {
-      one.verdict(plain[one.column]) == one.verdict(cells[one.column])
-    }
-  }
 }
 
 // Returns the rules that give their route to the column that follows `earlier`.

@@ -50,8 +50,6 @@ pub fn locate(about: Subject, version: Form) -> Place fails Obstacle {
   if version.columns[id_column] != about.id_column { fail Obstacle.other_ids }
 
   column = version.columns.find(about.column) else fail Obstacle.unknown_question
-  prove every other, name in version.columns { name != about.column or other == column }
-
   if not version.is_question(column) { fail Obstacle.is_id }
   if about.household.is_empty() { fail Obstacle.blank_id }
 
@@ -64,10 +62,7 @@ fn only_row(household: Str, version: Form) -> Size fails Obstacle {
     every row: Size { not is_only_row(row, household, version) }
   }
 
-  rows = version.rows_with_id(household)
-  prove if rows.size > 1 { rows[0] != rows[1] }
-
-  match rows {
+  match version.rows_with_id(household) {
     [] => fail Obstacle.unknown_id
     [row] => row
     else => fail Obstacle.repeated_id
