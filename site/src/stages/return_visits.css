@@ -15,6 +15,9 @@
   break-inside: avoid;
 }
 
+/* These only take the focus when a finding removes the button that had it. */
+.trip, .visit { outline: none; }
+
 h3 { margin: 0; }
 h3 button { font: inherit; }
 h3 small { font-weight: 400; }

@@ -95,7 +95,7 @@ pub view ReturnVisits() {
       }
       <div class="trips">
         for index, trip in @trips key index {
-          <div class="card trip">
+          <div class="card trip" tabindex="-1">
             <h2><Icon name={icons.map_pin}/>{trip.title}</h2>
             for visit in trip.visits { <Household visit={visit} on.record={@draft = value}/> }
           </div>
@@ -108,7 +108,7 @@ pub view ReturnVisits() {
 }
 
 view Household(visit: Visit, on.record: Draft) {
-  <div class="visit">
+  <div class="visit" tabindex="-1">
     <h3>
       <button class="link" on.click={navigation.show_interview(visit.position)}>
         {visit.household}

@@ -99,3 +99,14 @@ test "the findings and the dialogs fit a phone" {
   tab.click(each("Change {question} for A, V1", "Paste a filled sheet"))
   expect not tab.overflows_horizontally(css("dialog"))
 }
+
+test "after a finding, the keyboard goes on from the same household" {
+  set_time_limit(120s)
+  tab = open_visits()
+  record_answer(tab, "farms for B", "yes")
+  for _ in 0..2 {
+    if not tab.is_focused("Record crops for B, V1") { tab.press("tab") }
+  }
+
+  expect tab.is_focused("Record crops for B, V1")
+}
