@@ -1,0 +1,56 @@
+import ./helpers { farm_survey, finding_in, make_form, question_named }
+
+// Gives a mark for each interview, with a dot for a blank.
+fn marks(combined: Dataset, name: Str, choice: Str) -> Text {
+  found = ticks(combined, question_named(combined, name), choice)
+  found.map(tick => Text(tick.map(it => if it { "1" } else { "0" }) else ".")).join("")
+}
+
+test "choices are trimmed and get Western digits, and empty or repeated ones are passed over" {
+  expect read(" १,, 3 , 1") == ["1", "3"]
+  expect read("rice, RICE") == ["rice"]
+  expect read("Épi,\u{a0}rice bean\u{3000}, éPI, \u{200d}, धान") == ["Épi", "rice bean", "धान"]
+  expect read("") == [] and read(" , ") == []
+}
+
+test "a list that's shown for changing reads back as it was" (parts: List<Text>) {
+  found = read(parts.join(","))
+  expect read(found.join(", ")) == found
+}
+
+test "a choice is a whole word, in any case" {
+  combined = Dataset([make_form(1, "id,crops\nA,rice maize\nB,millet\nC,Rice\nD,ricebean")], [])
+  expect ["rice", "maize", "barley"].map(it => marks(combined, "crops", it))
+    == ["1010", "1000", "0000"]
+  expect count_ticked(combined, combined.questions[0], "rice") == 2
+}
+
+test "a choice is read by the codes of each household's own version" {
+  worded = make_form(1, "id,crops\nA,rice maize")
+  coded = make_form(
+    2,
+    "id,Q4_crops\nB,१ ३\nC,3\nD,2 other",
+    rules: "in Q4: 1 means rice, 2 means maize, 3 means rice bean",
+  )
+  recoded = make_form(3, "crops_id,goats,crops\nE,1,1\nF,2,2", rules: "in crops: 2 means rice")
+  combined = Dataset([worded, coded, recoded], [])
+  expect ["rice", "maize", "rice bean", "1"].map(it => marks(combined, "crops", it))
+    == ["110001", "100100", "011000", "010010"]
+}
+
+test "with no codes, a number is a whole choice, however it's padded" {
+  combined = Dataset([make_form(1, "id,crops\nA,1 3\nB,13\nC,०१")], [])
+  expect ["1", "3"].map(it => marks(combined, "crops", it)) == ["101", "100"]
+}
+
+test "no kind of blank is ticked or unticked, and a flagged answer is" {
+  // Crops is answered, skipped twice, undecided, unconfirmed and absent twice.
+  expect marks(farm_survey(), "crops", "maize") == "0...1.."
+
+  // C's land is off the path, and E's is missing.
+  expect marks(farm_survey(), "land", "0") == "0.1..0."
+
+  version = make_form(1, "id,crops\nA,\nB,NA")
+  declined = version.with_findings([finding_in(version, "A", "crops", :nothing_new)])
+  expect marks(Dataset([declined], []), "crops", "NA") == ".."
+}
