@@ -1,3 +1,4 @@
+import ./choice_lists { ChoiceList }
 import ./dataset { Dataset }
 import ./finding { Finding, Outcome, Subject }
 import ./matching { Question }
@@ -34,6 +35,10 @@ pub fn farm_survey() -> Dataset {
 
 pub fn question_named(combined: Dataset, name: Str) -> Question {
   combined.questions.first_where(it => it.name == name) else panic("no question is called {name}")
+}
+
+pub fn list_for(combined: Dataset, name: Str, typed: Str) -> ChoiceList {
+  ChoiceList(typed, question_named(combined, name), combined)
 }
 
 // A has to be asked about farms, B rechecked on it, and C's land clarified.

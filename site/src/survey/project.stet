@@ -2,6 +2,7 @@
 // worked out from it.
 import json { Json }
 import unicode
+import ./choice_lists { ChoiceList }
 import ./finding { Finding }
 import ./form { Form }
 import ./header
@@ -32,6 +33,7 @@ pub data Project is Json {
   waived: List<Text> = [],              // The groups of the questions that aren't worth a visit.
   has_groups_by_wording: Bool = false,  // It's only false in an older project.
   findings: List<Finding> = [],
+  choice_lists: List<ChoiceList> = [],
 }
 
 // Reads what the page saved. An older project has its choices about "8_roof" under "roof".

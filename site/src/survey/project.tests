@@ -74,3 +74,13 @@ test "a version's findings go with it, and an older project has none" {
   expect project.findings == [findings[1]]
   expect from_saved("\{\"versions\":[]}")?.findings == some([])
 }
+
+test "lists of choices are saved and outlast a version, and an older project has none" {
+  origins = [choice_lists.Origin { version_id: 1, column: "Q4_crops" }]
+  lists = [ChoiceList { group: "crops", origins, typed: "rice, धान" }]
+  var project = Project { ..Project.blank(), choice_lists: lists }
+  expect from_saved(json.encode(project)) == project
+  project.remove_version(1)
+  expect project.choice_lists == lists
+  expect from_saved("\{\"versions\":[]}")?.choice_lists == some([])
+}
