@@ -1,6 +1,8 @@
 // The files that the supervisor takes away, as rows of text.
 import csv
 import ./cell { Cell, Status }
+import ./choice_lists { ChoiceList }
+import ./choices
 import ./dataset { Dataset, Interview }
 import ./ledger { Line }
 import ./matching { Question }
@@ -15,8 +17,58 @@ pub fn as_csv(rows: [List<Text>]) -> Text {
   "\u{feff}{writer.take_text()}"
 }
 
+// The dataset's file, in which a question's status is followed by a column for each listed choice.
+pub fn dataset_rows(combined: Dataset, lists: [ChoiceList] = []) -> List<List<Text>> {
+  usual = answer_rows(combined)
+  listed = choice_lists.by_question(lists, combined)
+  ticks = List.filled_by(listed.size, at => {
+    listed[at].map(choice => choices.ticks(combined, combined.questions[at], choice))
+  })
+
+  var rows = List<List<Text>>()
+  rows.push(header_with_choices(usual[0], listed))
+  for index in 0..combined.interviews.size {
+    added = ticks.map(own => own.map(column => as_digit(column[index])))
+    rows.push(row_with_choices(usual[1 + index], added))
+  }
+
+  rows
+}
+
+fn as_digit(tick: Bool?) -> Text {
+  match tick {
+    some(true) => "1"
+    some(false) => "0"
+    none => ""
+  }
+}
+
+// The usual names are settled first, so that a choice such as "rice_status" can't take one.
+fn header_with_choices(usual: [Text], listed: [List<Text>]) -> List<Text> {
+  var header: List<Text> = [usual[0], usual[1]]
+  for at, own in listed {
+    name = usual[2 + 2 * at]
+    header.push(name)
+    header.push(usual[3 + 2 * at])
+    for choice in own { header.push(unused("{name}/{choice}", usual, header)) }
+  }
+
+  header
+}
+
+fn row_with_choices(usual: [Text], added: [List<Text>]) -> List<Text> {
+  var row: List<Text> = [usual[0], usual[1]]
+  for at, own in added {
+    row.push(usual[2 + 2 * at])
+    row.push(usual[3 + 2 * at])
+    row.extend(own)
+  }
+
+  row
+}
+
 // Has a row for each interview, and two columns for each question: its answer and its status.
-pub fn dataset_rows(combined: Dataset) -> List<List<Text>> {
+fn answer_rows(combined: Dataset) -> List<List<Text>> {
   claim result.size == 1 + combined.interviews.size
   claim every row in result { row.size == 2 + 2 * combined.questions.size }
 

@@ -1,4 +1,4 @@
-import ./helpers { farm_survey, finding_in, make_form, visited_form }
+import ./helpers { farm_survey, finding_in, list_for, make_form, visited_form }
 import ./project { Version }
 
 fn lines(rows: [List<Text>]) -> List<Text> { rows.map(row => row.join("|")) }
@@ -70,6 +70,67 @@ test "no two columns of the dataset have the same name" {
     "household_|version_|land|land_status_|land_status|land_status_status|version|version_status|household|household_status",
     "A|V1|3|answered|owned|answered|2|answered|Rai|answered",
   ]
+}
+
+fn with_choices(combined: Dataset, typed: [(Str, Str)]) -> List<Text> {
+  lines(dataset_rows(combined, lists: typed.map(((name, list)) => list_for(combined, name, list))))
+}
+
+test "each choice has a column of 1s and 0s, in the order typed" {
+  worded = make_form(1, "id,crops\nA,rice maize")
+  coded = make_form(
+    2,
+    "id,Q4_crops\nB,१ ३\nC,3\nD,2 other",
+    rules: "in Q4: 1 means rice, 2 means maize, 3 means rice bean",
+  )
+  expect with_choices(Dataset([worded, coded], []), [("crops", "rice, maize, rice bean")]) == [
+    "household|version|crops|crops_status|crops/rice|crops/maize|crops/rice bean",
+    "A|V1|rice maize|answered|1|1|0",
+    "B|V2|rice; rice bean|answered|1|0|1",
+    "C|V2|rice bean|answered|0|0|1",
+    "D|V2|2 other|answered|0|1|0",
+  ]
+}
+
+test "a choice's column is named as the choice was read" {
+  numbered = Dataset([make_form(1, "id,crops\nA,1 3\nB,13\nC,०१")], [])
+  expect with_choices(numbered, [("crops", " १,, 3 , 1")]) == [
+    "household|version|crops|crops_status|crops/1|crops/3",
+    "A|V1|1 3|answered|1|1",
+    "B|V1|13|answered|0|0",
+    "C|V1|01|answered|1|0",
+  ]
+  worded = Dataset([make_form(1, "id,crops\nA,rice maize\nB,millet\nC,Rice\nD,ricebean")], [])
+  expect with_choices(worded, [("crops", "rice, RICE")])[0]
+    == "household|version|crops|crops_status|crops/rice"
+}
+
+test "a blank is empty under each choice, and a flagged answer has its 1s and 0s" {
+  found = with_choices(farm_survey(), [("land", "0"), ("crops", "rice, maize")])
+  expect found.map(line => line.split('|').list()[8..].join("|")) == [
+    "land|land_status|land/0|crops|crops_status|crops/rice|crops/maize",
+    "2|answered|0|rice|answered|1|0",
+    "|skipped|||skipped||",
+    "0|off_path|1||skipped||",
+    "|undecided|||undecided||",
+    "|missing||maize|unconfirmed|0|1",
+    "4|answered|0||absent||",
+    "|undecided|||absent||",
+  ]
+}
+
+test "a choice's column gives way to a question" {
+  combined = Dataset([make_form(1, "id,crops,crops/rice,fuel\nA,rice,1,wood gas")], [])
+  expect with_choices(combined, [("fuel", "gas, dung"), ("crops", "rice")]) == [
+    "household|version|crops|crops_status|crops/rice_|crops/rice|crops/rice_status|fuel|fuel_status|fuel/gas|fuel/dung",
+    "A|V1|rice|answered|1|1|answered|wood gas|answered|1|0",
+  ]
+}
+
+test "a choice's column gives way to a later status, and to an earlier choice" {
+  combined = Dataset([make_form(1, "id,a,a/b")], [])
+  expect with_choices(combined, [("a", "b_status, b, b_, b/c"), ("a/b", "c")])
+    == ["household|version|a|a_status|a/b_status_|a/b_|a/b__|a/b/c|a/b|a/b_status|a/b/c_"]
 }
 
 test "any rows are read back from the file, apart from the ' before a formula" (
