@@ -3,6 +3,7 @@ import storage
 import widgets/dialog
 import ./sample/sample
 import ./survey/changes
+import ./survey/choice_lists { ChoiceList }
 import ./survey/dataset { Dataset }
 import ./survey/finding { Finding, Outcome, Subject }
 import ./survey/form { Form }
@@ -39,6 +40,7 @@ live kept_apart = @current.kept_apart
 live place_choice = @current.place
 pub live waived = @current.waived
 pub live findings = @current.findings
+pub live lists = @current.choice_lists
 
 pub live readings = @versions.map(version => version.reading(@blank_marks))
 pub live exported = @readings.filter_map(reading => reading.form())
@@ -147,4 +149,10 @@ pub fn record_all(newer: [Finding]) {
 
 pub fn remove_finding(about: Subject) {
   @saved.change(it => it.findings = finding.without(about, it.findings))
+}
+
+// A list with no choices clears the one that's there.
+pub fn set_list(newer: ChoiceList) {
+  survey = copy @combined
+  @saved.change(it => it.choice_lists = choice_lists.with_list(newer, it.choice_lists, survey))
 }

@@ -70,3 +70,10 @@ pub fn findings_file(tab: BrowserTab) -> List<Text> {
   tab.click("To visit")
   last_download(tab)[1..]
 }
+
+pub fn list_choices(tab: BrowserTab, question: Str, typed: Str) {
+  tab.click("List choices")
+  tab.type(css("dialog select"), question)
+  tab.type("Choices", typed)
+  tab.click("Save the choices")
+}

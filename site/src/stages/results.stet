@@ -6,6 +6,7 @@ import ../parts/download { download_csv }
 import ../survey/downloads
 import ../survey/reasons { listed }
 import ../workspace
+import ./results_choices { ChoiceColumns }
 import ./results_counts { CountsTable }
 import ./results_interviews { InterviewsTable }
 
@@ -39,12 +40,16 @@ pub view Results() {
     </menus.Menu>
     <button
       class="primary"
-      on.click={download_csv("dataset.csv", downloads.dataset_rows(workspace.combined))}
+      on.click={download_csv(
+        "dataset.csv",
+        downloads.dataset_rows(workspace.combined, lists: workspace.lists),
+      )}
     >
       <Icon name={icons.download}/>"Download the dataset"
     </button>
   </header>
   <RepeatedHouseholds/>
+  <ChoiceColumns combined={workspace.combined}/>
   <div class="card stack">
     <tabs.Tabs
       id="results"
