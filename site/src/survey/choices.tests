@@ -54,3 +54,27 @@ test "no kind of blank is ticked or unticked, and a flagged answer is" {
   declined = version.with_findings([finding_in(version, "A", "crops", :nothing_new)])
   expect marks(Dataset([declined], []), "crops", "NA") == ".."
 }
+
+type Pick = Size where it < 12
+
+const spelled = [
+  "1", "०१", "2", "3", "7", "1,998", "rice", "Rice Bean", "ricebean", "maize", "हो", "yes",
+]
+
+test "a choice is ticked just where a rule that it has would ask the next question" (
+  answers: List<List<Pick>>,
+  sought: Pick,
+  is_coded: Bool,
+) {
+  rows = answers.map(picks => "A\t{picks.map(at => Text(spelled[at])).join(" ")}\t")
+  codes = if is_coded { "in crops: 1 means rice, 2 means maize, 3 means rice bean" } else { "" }
+  rules = "{codes}\nask kg if crops has \"{spelled[sought]}\""
+  version = make_form(1, "id\tcrops\tkg\n{rows.join("\n")}", rules: rules)
+  asked = version.interviews.map(it => match it.cells[2] {
+    :missing => "1"
+    :skipped => "0"
+    else => "."
+  })
+
+  expect marks(Dataset([version], []), "crops", digits.unify(spelled[sought])) == asked.join("")
+}

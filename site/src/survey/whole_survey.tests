@@ -2,6 +2,8 @@
 // she'd download. What they should say comes from a plain model, which calls none of the page's
 // code.
 import csv
+import ./choice_lists { ChoiceList }
+import ./choices
 import ./dataset { Dataset }
 import ./doubts
 import ./downloads
@@ -493,4 +495,62 @@ test "findings that are replaced and removed leave just the results of the rest"
 
   expect findings.size == said.size
   expect cells_in_file(revisited(versions, findings)) == expected_after(said, versions)
+}
+
+// A column for each choice. In the model, an answer has the choice that it's spelled as, and a
+// coded one has its code too.
+
+// The choice is a digit, in either script, or else what that digit means in a coded column.
+data Wanted { topic: Topic, digit: Digit, spelling: Digit }
+
+fn Wanted.choice(self) -> Text {
+  if @spelling == 2 { "{@topic.name}{@digit}" } else { "{@digit}" }
+}
+
+fn Wanted.typed(self) -> Text {
+  if @spelling == 1 { as_entry(:devanagari(@digit)) } else { @choice() }
+}
+
+fn expected_tick(found: Found, choice: Str) -> Text {
+  if found.answer.is_empty() { return "" }
+
+  if found.answer == choice or found.answer == "{found.topic}{choice}" { "1" } else { "0" }
+}
+
+test "listed choices add the columns that the model does, and change no others" (
+  versions: Versions,
+  drawn: List<Said>,
+  wanted: List<Wanted>,
+) {
+  said = by_spot(drawn, versions)
+  combined = revisited(versions, from_sheet(said, versions))
+  expected = Map.of(expected_after(said, versions), it => ((it.household, it.topic), it))
+
+  // She adds one choice at a time, so most lists are replaced.
+  var lists = List<ChoiceList>()
+  for at, one in wanted {
+    question =
+      combined.questions.first_where(it => topic_of(it.name) == one.topic.name) else continue
+    typed = wanted[..at + 1].filter(it => it.topic == one.topic).map(it => it.typed()).join(",")
+    lists = choice_lists.with_list(ChoiceList(typed, question, combined), lists, combined)
+  }
+
+  var file = read_back(downloads.dataset_rows(combined))
+  for question in combined.questions {
+    topic = topic_of(question.name)
+    own = Set.of(wanted.filter(it => it.topic.name == topic).map(it => it.choice())).keys()
+    status_at = file[0].find("{question.name}_status") else panic("it has no status")
+    for offset, choice in own {
+      at = status_at + 1 + offset
+      file[0].insert(at, "{question.name}/{choice}")
+      for index in 1..file.size {
+        found = expected.get((file[index][0], topic)) else panic("the model has no such cell")
+        file[index].insert(at, expected_tick(found, choice))
+      }
+
+      expect choices.count_ticked(combined, question, choice) == file.count(row => row[at] == "1")
+    }
+  }
+
+  expect read_back(downloads.dataset_rows(combined, lists: lists)) == file
 }
