@@ -35,6 +35,11 @@ pub fn ChoiceList.home(self, combined: Dataset) -> Size? {
 // Returns the choices of each of the dataset's questions. One that was joined from two has both
 // their lists.
 pub fn by_question(lists: [ChoiceList], combined: Dataset) -> List<List<Text>> {
+  claim result.size == combined.questions.size
+
+  // A question with no list of its own gets no choices from another's, or from one that's waiting.
+  claim every at, own in result { own.is_empty() or lists.any(it => it.home(combined) == at) }
+
   homes = lists.map(list => (list.home(combined), list.typed))
   List.filled_by(combined.questions.size, at => {
     choices.read(homes.filter(it => it.0 == at).map(it => it.1).join(","))
@@ -43,6 +48,16 @@ pub fn by_question(lists: [ChoiceList], combined: Dataset) -> List<List<Text>> {
 
 // Takes the place of whatever its question had. One with no choices just clears that.
 pub fn with_list(newer: ChoiceList, lists: [ChoiceList], combined: Dataset) -> List<ChoiceList> {
+  claim every list in result { list == newer or lists.has(list) }
+  claim choices.read(newer.typed).is_empty() or result.has(newer)
+
+  // Changing or clearing a question's list loses no other.
+  claim if newer.home(combined) is not none {
+    every list in lists {
+      list.home(combined) == newer.home(combined) or result.has(list)
+    }
+  }
+
   home = newer.home(combined)
   var kept =
     lists.filter(it => it.home(combined) != home or (home is none and it.group != newer.group))

@@ -19,6 +19,39 @@ pub fn as_csv(rows: [List<Text>]) -> Text {
 
 // The dataset's file, in which a question's status is followed by a column for each listed choice.
 pub fn dataset_rows(combined: Dataset, lists: [ChoiceList] = []) -> List<List<Text>> {
+  spec before = answer_rows(combined)
+  spec chosen = choice_lists.by_question(lists, combined)
+  claim result.size == 1 + combined.interviews.size
+  claim every row in result { row.size == start(chosen, chosen.size) }
+
+  // Listing choices changes no other column, nor its name.
+  claim every index, row in result { keeps(row, before[index], chosen) }
+
+  // No two columns share a name.
+  claim if combined.questions.all_distinct(it => it.name) { result[0].all_distinct(name => name) }
+
+  // Under a choice's name is a 1 where the answer has it, and a 0 where it hasn't.
+  claim every at, question in combined.questions {
+    every offset, choice in chosen[at] {
+      result[0][start(chosen, at) + 2 + offset].starts_with("{question.name}/{choice}")
+    }
+  }
+
+  claim every index, interview in combined.interviews {
+    has_ticks(result[1 + index], combined, interview, chosen)
+  }
+
+  // A question that was skipped, absent or otherwise blank never becomes a zero. Nor is an answer
+  // passed over.
+  claim every index, interview in combined.interviews {
+    every at, question in combined.questions {
+      every offset in 0..chosen[at].size {
+        result[1 + index][start(chosen, at) + 2 + offset].is_empty()
+          == (combined.cell(interview, question).answer() is none)
+      }
+    }
+  }
+
   usual = answer_rows(combined)
   listed = choice_lists.by_question(lists, combined)
   ticks = List.filled_by(listed.size, at => {
@@ -28,11 +61,59 @@ pub fn dataset_rows(combined: Dataset, lists: [ChoiceList] = []) -> List<List<Te
   var rows = List<List<Text>>()
   rows.push(header_with_choices(usual[0], listed))
   for index in 0..combined.interviews.size {
+    invariant rows.size == 1 + index
+    invariant every done, written in rows {
+      written.size == start(listed, listed.size) and keeps(written, usual[done], listed)
+    }
+
+    invariant every done in 0..index {
+      has_ticks(rows[1 + done], combined, combined.interviews[done], listed)
+    }
+
     added = ticks.map(own => own.map(column => as_digit(column[index])))
-    rows.push(row_with_choices(usual[1 + index], added))
+    prove added.map(own => own.size) == listed.map(own => own.size)
+    prove every at in 0..=listed.size { start(added, at) == start(listed, at) }
+    prove every at, own in listed {
+      every offset, choice in own {
+        added[at][offset] == as_digit(
+          choices.tick(combined, combined.interviews[index], combined.questions[at], choice)
+        )
+      }
+    }
+
+    row = row_with_choices(usual[1 + index], added)
+    prove has_ticks(row, combined, combined.interviews[index], listed)
+    rows.push(row)
   }
 
   rows
+}
+
+// Where a question's columns begin, after the household, the version and the earlier questions'.
+spec fn start(added: [List<Text>], at: Int) -> Int { 2 + 2 * at + added[..at].sum(own => own.size) }
+
+spec fn keeps(row: [Text], usual: [Text], added: [List<Text>]) -> Bool {
+  row[0] == usual[0] and row[1] == usual[1] and every at in 0..added.size {
+    row[start(added, at)] == usual[2 + 2 * at] and row[start(added, at) + 1] == usual[3 + 2 * at]
+  }
+}
+
+spec fn has_ticks(
+  row: [Text],
+  combined: Dataset,
+  interview: Interview,
+  chosen: [List<Text>],
+) -> Bool {
+  every at, question in combined.questions {
+    every offset, choice in chosen[at] {
+      row[start(chosen, at) + 2 + offset]
+        == match choices.tick(combined, interview, question, choice) {
+          some(true) => "1"
+          some(false) => "0"
+          none => ""
+        }
+    }
+  }
 }
 
 fn as_digit(tick: Bool?) -> Text {
@@ -45,18 +126,46 @@ fn as_digit(tick: Bool?) -> Text {
 
 // The usual names are settled first, so that a choice such as "rice_status" can't take one.
 fn header_with_choices(usual: [Text], listed: [List<Text>]) -> List<Text> {
+  proved require usual.size == 2 + 2 * listed.size
+  claim result.size == start(listed, listed.size) and keeps(result, usual, listed)
+  claim every at, own in listed {
+    every offset, choice in own {
+      result[start(listed, at) + 2 + offset].starts_with("{usual[2 + 2 * at]}/{choice}")
+    }
+  }
+
+  claim if usual.all_distinct(name => name) { result.all_distinct(name => name) }
+
   var header: List<Text> = [usual[0], usual[1]]
   for at, own in listed {
+    invariant header.size == start(listed, at)
+    invariant if usual.all_distinct(it => it) {
+      header.all_distinct(it => it) and every later in usual[2 + 2 * at..] { not header.has(later) }
+    }
+
     name = usual[2 + 2 * at]
     header.push(name)
     header.push(usual[3 + 2 * at])
-    for choice in own { header.push(unused("{name}/{choice}", usual, header)) }
+    for choice in own {
+      invariant if usual.all_distinct(it => it) {
+        header.all_distinct(it => it)
+          and every later in usual[4 + 2 * at..] { not header.has(later) }
+      }
+
+      header.push(unused("{name}/{choice}", usual, header))
+    }
   }
 
   header
 }
 
 fn row_with_choices(usual: [Text], added: [List<Text>]) -> List<Text> {
+  proved require usual.size == 2 + 2 * added.size
+  claim result.size == start(added, added.size) and keeps(result, usual, added)
+  claim every at, own in added {
+    every offset, digit in own { result[start(added, at) + 2 + offset] == digit }
+  }
+
   var row: List<Text> = [usual[0], usual[1]]
   for at, own in added {
     row.push(usual[2 + 2 * at])
@@ -71,6 +180,8 @@ fn row_with_choices(usual: [Text], added: [List<Text>]) -> List<Text> {
 fn answer_rows(combined: Dataset) -> List<List<Text>> {
   claim result.size == 1 + combined.interviews.size
   claim every row in result { row.size == 2 + 2 * combined.questions.size }
+
+  claim if combined.questions.all_distinct(it => it.name) { result[0].all_distinct(name => name) }
 
   // Each interview's row says whose it is.
   claim every index, interview in combined.interviews {

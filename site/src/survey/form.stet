@@ -180,7 +180,7 @@ pub fn Form.rows_with_id(self, household: Str) -> List<Size> {
 pub fn Form.with_findings(self, findings: [Finding]) -> Form {
   claim result.id == @id and result.name == @name and result.columns == @columns
   claim result.household_column == @household_column and result.rules == @rules
-  claim result.interviews.size == @interviews.size
+  claim result.interviews.size == @interviews.size and result.styles == @styles
 
   // An interview that no finding is used in stays just as it is.
   claim every row, interview in @interviews {
