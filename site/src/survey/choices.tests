@@ -78,3 +78,8 @@ test "a choice is ticked just where a rule that it has would ask the next questi
 
   expect marks(Dataset([version], []), "crops", digits.unify(spelled[sought])) == asked.join("")
 }
+
+test "a meaning with a comma is listed by its code, or without the comma" {
+  version = make_form(1, "id,crops\nA,1\nB,2", rules: `in crops: 1 means "rice, red", 2 means rice`)
+  expect marks(Dataset([version], []), "crops", each("1", "rice red")) == "10"
+}

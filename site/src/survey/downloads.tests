@@ -150,3 +150,14 @@ test "a large survey's files are written to their last rows" {
   expect as_csv(reason_rows(combined)).lines().size == 1501
   expect as_csv(visit_rows(visits.plan(combined, none))).lines().size == 1501
 }
+
+test "a large survey's choices are written to its last row" {
+  set_time_limit(120s)
+  rows = List.filled_by(1500, n => "H{n},{n % 12} 11,")
+  combined = Dataset([make_form(1, "id,crops,fuel\n{rows.join("\n")}")], [])
+  typed = List.filled_by(12, n => "{n}").join(",")
+  file = with_choices(combined, [("crops", typed), ("fuel", "gas")])
+  expect file.size == 1501
+  expect file[1499] == "H1498|V1|10 11|answered|{"0|".repeat(10)}1|1||missing|"
+  expect file[1500] == "H1499|V1|11 11|answered|{"0|".repeat(11)}1||missing|"
+}
