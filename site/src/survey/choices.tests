@@ -83,3 +83,19 @@ test "a meaning with a comma is listed by its code, or without the comma" {
   version = make_form(1, "id,crops\nA,1\nB,2", rules: `in crops: 1 means "rice, red", 2 means rice`)
   expect marks(Dataset([version], []), "crops", each("1", "rice red")) == "10"
 }
+
+test "rice bean isn't counted as rice, or asked about as rice" {
+  export_text =
+    "id,crops,kg\nA,rice_bean sweet_potato,\nB,rice maize,\nC,rice_bean rice,\nD,rice bean,"
+  version = make_form(1, export_text, rules: "ask kg if crops has rice")
+  combined = Dataset([version], [])
+  expect ["rice", "potato", "rice_bean", "sweet potato"].map(it => marks(combined, "crops", it))
+    == ["0111", "0000", "1011", "1000"]
+  expect version.interviews.map(it => it.cells[2]) == [:skipped, :missing, :missing, :missing]
+}
+
+test "a code isn't found inside a choice that's written with underscores" {
+  rules = "in crops: 1 means rice\nask kg if crops has 1"
+  version = make_form(1, "id,crops,kg\nA,1|3,\nB,option_1,\nC,rice_bean,", rules: rules)
+  expect version.interviews.map(it => it.cells[2]) == [:missing, :skipped, :skipped]
+}
