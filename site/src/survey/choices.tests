@@ -99,3 +99,50 @@ test "a code isn't found inside a choice that's written with underscores" {
   version = make_form(1, "id,crops,kg\nA,1|3,\nB,option_1,\nC,rice_bean,", rules: rules)
   expect version.interviews.map(it => it.cells[2]) == [:missing, :skipped, :skipped]
 }
+
+const choice_words = ["rice", "bean", "धान", "1", "2", "option"]
+const list_gaps = [" ", ", ", ";", "|", "/", "_ "]
+const joints = ["_", "__", "_-_", "_\u{200d}"]
+
+type Word = Size where it < choice_words.size
+type Named = List<Word> where 1 <= it.size <= 3
+type Ticked = List<Named> where it.size <= 3
+type ListGap = Size where it < list_gaps.size
+type Joint = Size where it < joints.size
+
+fn spell(choice: [Word], joint: Str) -> Text {
+  choice.map(at => Text(choice_words[at])).join(joint)
+}
+
+test "among choices that are written with underscores, just the ticked ones are found" (
+  ticked: Ticked,
+  gap: ListGap,
+  joint: Joint,
+  is_coded: Bool,
+) {
+  // The last is there so that every answer has a choice with parts. No run of words spans a "then".
+  all = ticked + [[0, 1, 3]]
+  answer = all.map(it => spell(it, joints[joint])).join("{list_gaps[gap]}then{list_gaps[gap]}")
+  rules = if is_coded { "in crops: 7 means bean_rice_7" } else { "" }
+  combined = Dataset([make_form(1, "id\tcrops\nA\t{answer}", rules: rules)], [])
+  for choice in all {
+    for from in 0..choice.size {
+      for to in from + 1..=choice.size {
+        part = choice[from..to]
+        for sought in [spell(part, "_"), spell(part, " ")] {
+          expect marks(combined, "crops", sought)
+            == if all.any(it => it == part) { "1" } else { "0" }
+        }
+      }
+    }
+  }
+}
+
+test "giving a choice a meaning with spaces doesn't let its parts be found" (choice: Named) {
+  whole = [Word(5)] + choice
+  written = spell(whole, "_")
+  rules = "in crops: {written} means {spell(whole, " ")}, 7 means maize"
+  combined = Dataset([make_form(1, "id,crops\nA,{written}\nB,7 {written}", rules: rules)], [])
+  expect marks(combined, "crops", written) == "11" and marks(combined, "crops", "maize") == "01"
+  for at in whole { expect marks(combined, "crops", choice_words[at]) == "00" }
+}
