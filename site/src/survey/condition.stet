@@ -231,20 +231,35 @@ fn Test.is_included(self, answer: Answer) -> Bool {
   if @names_code and answer.codes().any(code => code.means(@value)) { return true }
 
   // The words of a code's meaning can mislead, since rice bean isn't rice.
-  if answer.coding is :one(_) | :listed(_) { return not @names_code and @is_in(answer.text) }
+  if answer.coding is :one(_) | :listed(_) {
+    return not @names_code and @is_in(@without_wider_choices(answer))
+  }
 
   @is_in(answer.text)
     or @spellings.any(value => Test { column: @column, comparison: :has, value }.is_in(answer.text))
+}
+
+// An answer that was written as "rice_bean" hasn't rice, though its meaning is "rice bean".
+fn Test.without_wider_choices(self, answer: Answer) -> Text {
+  var text = copy answer.text
+  for code in answer.codes() {
+    if code.written.has('_') and words.has_phrase(code.written, @value)
+        and not words.has_choice(code.written, @value) {
+      text = text.replace(code.meaning, code.written)
+    }
+  }
+
+  text
 }
 
 // This is `has` as it is in a column with no codes.
 fn Test.is_in(self, text: Str) -> Bool {
   if @is_same(Answer { text }) == some(true) { return true }
 
-  wanted = words.number(@value) else return words.has_phrase(text, @value)
+  wanted = words.number(@value) else return words.has_choice(text, @value)
   parts(text).any(part => match words.number(part) {
     some(given) => given == wanted
-    none => words.has_phrase(part, @value)
+    none => words.has_choice(part, @value)
   })
 }
 

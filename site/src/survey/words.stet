@@ -38,6 +38,43 @@ pub fn looks_empty(text: Str) -> Bool { text.chars.all(is_unseen) }
 
 pub fn has_phrase(text: Str, phrase: Str) -> Bool { " {key(text)} ".contains(" {key(phrase)} ") }
 
+// Kobo writes one choice as "rice_bean", so words that are joined like that are only found whole.
+pub fn has_choice(answer: Str, choice: Str) -> Bool {
+  if not answer.has('_') { return has_phrase(answer, choice) }
+
+  (found, wanted) = (joined_words(answer), key(choice))
+  for start in 0..found.size {
+    var run = copy found[start]
+    for next in found[start + 1..] {
+      if run.size >= wanted.size { break }
+      run.add(" {next}")
+    }
+
+    if run == wanted { return true }
+  }
+
+  false
+}
+
+// Returns the words, with any that underscores join as one item, such as "rice bean".
+fn joined_words(text: Str) -> List<Text> {
+  var found = List<Text>()
+  for run in unicode.split_where(text, char => char.is_space() or char is ',' | ';' | '|' | '/') {
+    before = found.size
+    for piece in run.split('_') {
+      for at, word in of(piece) {
+        if at == 0 and found.size > before {
+          found[found.size - 1].add(" {word}")
+        } else {
+          found.push(word)
+        }
+      }
+    }
+  }
+
+  found
+}
+
 pub fn yes_or_no(text: Str) -> Bool? {
   match key(text) {
     "yes" | "y" | "हो" | "छ" | "ho" | "chha" => true
@@ -73,6 +110,9 @@ expect key("#") == "#"
 expect has_phrase("Maize, RICE", "rice")
 expect has_phrase("maize sweet_potato", "sweet potato")
 expect not has_phrase("ricebean", "rice")
+
+expect has_choice("maize sweet_potato", "Maize, sweet potato")
+expect has_choice("rice_bean+maize", "maize") and not has_choice("rice_(local)", "rice")
 
 expect yes_or_no("Yes") == some(true) and yes_or_no("छ") == some(true)
 expect yes_or_no("होइन") == some(false) and yes_or_no("छैन।") == some(false)
