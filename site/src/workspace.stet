@@ -72,13 +72,8 @@ pub fn add_version() -> Int { @saved.change(it => it.add_version()) }
 
 pub fn remove_version(id: Int) { @saved.change(it => it.remove_version(id)) }
 
-// Does nothing if another tab has removed the version.
 pub fn change_version(id: Int, change: pure fn(edit Version)) {
-  @saved.change(it => {
-    if edit it.versions.first_where(version => version.id == id) is some(found) {
-      change(edit found)
-    }
-  })
+  @saved.change(it => it.change_version(id, change))
 }
 
 // The pause keeps a half-typed rule from being called a mistake, and a large survey from being
@@ -90,18 +85,14 @@ pub action set_rules_after_pause(id: Int, rules_text: Text) {
   change_version(id, it => it.rules_text = rules_text)
 }
 
-// Makes `column` the one that `version` has for `question`, or leaves it with none.
 pub fn choose_column(question: Question, version: Form, column: Size?) {
   forms = copy @combined.forms
-  @saved.change(it => match column {
-    some(chosen) => matching.link(edit it.links, question, version, chosen)
-    none => matching.unlink(edit it.links, question, version, forms)
-  })
+  @saved.change(it => it.choose_column(question, version, column, forms))
 }
 
 pub fn join(suggestion: Suggestion) {
   forms = copy @combined.forms
-  @saved.change(it => matching.join(edit it.links, suggestion.earlier, suggestion.later, forms))
+  @saved.change(it => it.join(suggestion.earlier, suggestion.later, forms))
 }
 
 pub fn keep_apart(suggestion: Suggestion) {
@@ -113,10 +104,7 @@ pub action reset_matches() {
 
   question = "Forget the matches that you've chosen?"
   if await dialog.confirm(question, accept: "Forget them", is_destructive: true) {
-    @saved.change(it => {
-      it.links.clear()
-      it.kept_apart.clear()
-    })
+    @saved.change(it => it.reset_matches())
   }
 }
 
@@ -130,13 +118,10 @@ pub action set_blank_marks_after_pause(marks: Text) {
   set_blank_marks(marks)
 }
 
-pub fn set_place(choice: Choice) { @saved.change(it => it.place = choice) }
+pub fn set_place(choice: Choice) { @saved.change(it => it.set_place(choice)) }
 
 pub fn set_waived(group: Text, is_waived: Bool) {
-  @saved.change(it => {
-    it.waived.retain(other => other != group)
-    if is_waived { it.waived.push(group) }
-  })
+  @saved.change(it => it.set_waived(group, is_waived))
 }
 
 pub fn record_one(about: Subject, outcome: Outcome) fails Obstacle {
@@ -151,8 +136,7 @@ pub fn remove_finding(about: Subject) {
   @saved.change(it => it.findings = finding.without(about, it.findings))
 }
 
-// A list with no choices clears the one that's there.
 pub fn set_list(newer: ChoiceList) {
   survey = copy @combined
-  @saved.change(it => it.choice_lists = choice_lists.with_list(newer, it.choice_lists, survey))
+  @saved.change(it => it.set_list(newer, survey))
 }

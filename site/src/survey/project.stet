@@ -3,10 +3,11 @@
 import json { Json }
 import unicode
 import ./choice_lists { ChoiceList }
+import ./dataset { Dataset }
 import ./finding { Finding }
 import ./form { Form }
 import ./header
-import ./matching { Link }
+import ./matching { Link, Question }
 import ./rulebook { Rulebook }
 import ./sheet { Problem, Sheet }
 import ./tidy
@@ -97,6 +98,46 @@ pub fn Project.remove_version(edit self, id: Int) {
   @versions.retain(version => version.id != id)
   @links.retain(link => link.form_id != id)
   if @versions.is_empty() { _ = @add_version() }
+}
+
+// Does nothing if another tab has removed the version.
+pub fn Project.change_version(edit self, id: Int, change: fn(edit Version)) {
+  if edit @versions.first_where(version => version.id == id) is some(found) { change(edit found) }
+}
+
+// Makes `column` the one that `version` has for `question`, or leaves it with none.
+pub fn Project.choose_column(
+  edit self,
+  question: Question,
+  version: Form,
+  column: Size?,
+  forms: [Form],
+) {
+  match column {
+    some(chosen) => matching.link(edit @links, question, version, chosen)
+    none => matching.unlink(edit @links, question, version, forms)
+  }
+}
+
+pub fn Project.join(edit self, earlier: Question, later: Question, forms: [Form]) {
+  matching.join(edit @links, earlier, later, forms)
+}
+
+pub fn Project.reset_matches(edit self) {
+  @links.clear()
+  @kept_apart.clear()
+}
+
+pub fn Project.set_place(edit self, choice: Choice) { @place = choice }
+
+pub fn Project.set_waived(edit self, group: Str, is_waived: Bool) {
+  @waived.retain(other => other != group)
+  if is_waived { @waived.push(group) }
+}
+
+// A list with no choices clears the one that's there.
+pub fn Project.set_list(edit self, newer: ChoiceList, combined: Dataset) {
+  @choice_lists = choice_lists.with_list(newer, @choice_lists, combined)
 }
 
 pub fn Version.title(self) -> Text {
