@@ -38,7 +38,7 @@ pub live blank_marks = @current.blank_marks
 live links = @current.links
 live kept_apart = @current.kept_apart
 live place_choice = @current.place
-pub live waived = @current.waived
+pub live waived = @current.unticked.map(it => it.group)
 pub live findings = @current.findings
 pub live lists = @current.choice_lists
 

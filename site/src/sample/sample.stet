@@ -10,7 +10,7 @@ const third_export: Str = embed "version-3.csv"
 const third_rules: Str = embed "version-3.rules"
 
 pub fn example() -> Project {
-  Project {
+  var project = Project {
     versions: [
       Version { id: 1, name: "Version 1", export_text: first_export, rules_text: first_rules },
       Version { id: 2, name: "Version 2", export_text: second_export, rules_text: second_rules },
@@ -20,6 +20,9 @@ pub fn example() -> Project {
     links: [Link { form_id: 2, column: "गाउँ", group: "village" }],
     has_groups_by_wording: true,
   }
+
+  project.add_anchors()
+  project
 }
 
 pub fn is_made_up(version: Version) -> Bool {

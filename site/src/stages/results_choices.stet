@@ -35,7 +35,7 @@ pub view ChoiceColumns(combined: Dataset) {
           on.revise={@editing = question.name}
         />
       }
-      for list in @waiting key list.group { <Waiting list={list}/> }
+      for at, list in @waiting key at { <Waiting list={list}/> }
     </div>
   </section>
   if @editing is some(name) {
@@ -56,10 +56,7 @@ view Listed(combined: Dataset, question: Question, own: [Text], on.revise) {
       >
         "Change"
       </button>
-      <Clear
-        name={question.name}
-        on.clear={workspace.set_list(ChoiceList("", question, combined))}
-      />
+      <Clear name={question.name} on.clear={workspace.set_list(ChoiceList("", question))}/>
     </span>
     <ul class="row">
       for (choice, count) in @counts key choice {
@@ -110,7 +107,7 @@ view ChoicesDialog(combined: Dataset, listed: [List<Text>], first: Str, on.close
 
   fn save() {
     found = @question else return
-    workspace.set_list(ChoiceList(@typed, found, combined))
+    workspace.set_list(ChoiceList(@typed, found))
     on.close()
   }
 

@@ -112,7 +112,7 @@ fn chosen(saved: Project) -> List<List<Column>> {
   combined = combine(saved)
   listed = saved.choice_lists[0].home(combined).map(at => combined.questions[at].group)
   place = if saved.place is :named(group) { group } else { panic("the place was forgotten") }
-  [listed else "", saved.waived[0], place].map(group => columns_of(group, combined))
+  [listed else "", saved.unticked[0].group, place].map(group => columns_of(group, combined))
 }
 
 test "a list, an untick and the place stay with a column that keeps its name" (
@@ -126,7 +126,7 @@ test "a list, an untick and the place stay with a column that keeps its name" (
 
   first = combine(saved)
   question = first.questions.get(pick % max(1, first.questions.size)) else return
-  saved.set_list(ChoiceList("yam", question, first), first)
+  saved.set_list(ChoiceList("yam", question), first)
   saved.set_waived(question.group, true)
   saved.set_place(:named(question.group))
   expect chosen(saved).all(it => it == columns_of(question.group, first))

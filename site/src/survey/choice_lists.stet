@@ -1,35 +1,20 @@
 // The lists of choices that the supervisor has typed, and which question each belongs to.
 import json { Json }
+import ./anchors { Origin }
 import ./choices
 import ./dataset { Dataset }
 import ./matching { Question }
 
-// One of a question's columns, by names that a fresh export will have too.
-pub data Origin is Json { version_id: Int, column: Text }
-
-// `group` and `origins` are the question's, as they were when the list was typed.
+// `group` and `origins` are its anchor, which the project keeps up to date.
 pub data ChoiceList is Json { group: Text, origins: List<Origin>, typed: Text }
 
-pub fn ChoiceList.new(typed: Str, question: Question, combined: Dataset) -> ChoiceList {
-  ChoiceList { group: question.group, origins: origins(question, combined), typed }
+pub fn ChoiceList.new(typed: Str, question: Question) -> ChoiceList {
+  ChoiceList { group: question.group, origins: [], typed }
 }
 
-fn origins(question: Question, combined: Dataset) -> List<Origin> {
-  var found = List<Origin>()
-  for at, version in combined.forms {
-    column = question.columns[at] else continue
-    found.push(Origin { version_id: version.id, column: version.columns[column] })
-  }
-
-  found
-}
-
-// Returns the position of its question, if the dataset has that. The group outlasts a renumbering.
-// The columns outlast the group, which a match can end, as can a second column called "other".
+// Returns the position of its question, if the dataset has that.
 pub fn ChoiceList.home(self, combined: Dataset) -> Size? {
-  if combined.questions.find_where(it => it.group == @group) is some(at) { return at }
-
-  combined.questions.find_where(question => origins(question, combined).any(it => @origins.has(it)))
+  combined.questions.find_where(it => it.group == @group)
 }
 
 // Returns the choices of each of the dataset's questions. One that was joined from two has both
@@ -59,8 +44,10 @@ pub fn with_list(newer: ChoiceList, lists: [ChoiceList], combined: Dataset) -> L
   }
 
   home = newer.home(combined)
-  var kept =
-    lists.filter(it => it.home(combined) != home or (home is none and it.group != newer.group))
+  var kept = lists.filter(it => {
+    it.group != newer.group or (home is none and it.origins != newer.origins)
+  })
+
   if not choices.read(newer.typed).is_empty() { kept.push(newer) }
 
   kept

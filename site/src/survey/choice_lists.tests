@@ -1,8 +1,7 @@
 import ./helpers { list_for, make_form }
-import ./matching { Link }
 
-fn survey(headers: [Str], links: [Link] = []) -> Dataset {
-  Dataset(List.filled_by(headers.size, at => make_form(at + 1, headers[at])), links)
+fn survey(headers: [Str]) -> Dataset {
+  Dataset(List.filled_by(headers.size, at => make_form(at + 1, headers[at])), [])
 }
 
 // Gives each question that has choices, with them.
@@ -38,26 +37,4 @@ test "a list follows its question through a fresh export, and waits while that's
   expect shown(lists, survey(["id,fuel", "id,crops"])) == ["crops=rice"]
   expect shown(lists, survey(["id,Q4_fuel"])) == []
   expect shown(lists, survey([])) == []
-}
-
-test "a list stays with its column when another gets the same wording" {
-  lists = [list_for(survey(["id,Q4 other"]), "Q4 other", "yam")]
-  expect shown(lists, survey(["id,Q2 other,Q4 other"])) == ["Q4 other=yam"]
-}
-
-test "a list doesn't pass to a namesake that was set apart" {
-  links = [Link { form_id: 2, column: "crops", group: "crops/2/crops" }]
-  lists = [list_for(survey(["id,crops", "id,crops"], links: links), "crops", "rice")]
-  expect shown(lists, survey(["id,fuel", "id,crops"], links: links)) == []
-}
-
-test "two questions that are joined have both lists, which are changed as one" {
-  apart = survey(["id,crops", "id,bali"])
-  joined =
-    survey(["id,crops", "id,bali"], links: [Link { form_id: 2, column: "bali", group: "crops" }])
-  lists = [list_for(apart, "crops", "rice, maize"), list_for(apart, "bali", "millet, Rice")]
-  expect shown(lists[1..], joined) == ["crops=millet+Rice"]
-  expect shown(lists, joined) == ["crops=rice+maize+millet"]
-  expect shown(with_list(list_for(joined, "crops", "yam"), lists, joined), joined) == ["crops=yam"]
-  expect with_list(list_for(joined, "crops", ""), lists, joined) == []
 }

@@ -38,7 +38,7 @@ pub fn question_named(combined: Dataset, name: Str) -> Question {
 }
 
 pub fn list_for(combined: Dataset, name: Str, typed: Str) -> ChoiceList {
-  ChoiceList(typed, question_named(combined, name), combined)
+  ChoiceList(typed, question_named(combined, name))
 }
 
 // A has to be asked about farms, B rechecked on it, and C's land clarified.

@@ -1,13 +1,16 @@
 // Decides which columns of different versions are the same question. They match by name, unless
 // the supervisor has said otherwise.
 import json { Json }
+import ./anchors { Origin }
 import ./form { Form }
 import ./header { Name }
 import ./lineup { Line, Wish }
 
 // The supervisor's choice of a group for one column. It names the column, and so still applies
-// after a newer export is pasted.
-pub data Link is Json { form_id: Int, column: Text, group: Text }
+// after a newer export is pasted. `origins` are the columns whose names lead to that group.
+pub data Link is Json { form_id: Int, column: Text, group: Text, origins: List<Origin> = [] }
+
+pub fn Link.origin(self) -> Origin { Origin { version_id: @form_id, column: @column } }
 
 // `columns` has the question's column in each version, or none where that version lacks it.
 pub data Question { key name: Text, group: Text, columns: List<Size?> }
@@ -17,7 +20,11 @@ pub fn questions(forms: [Form], links: [Link]) -> List<Question> {
   claim has_each_column_once(result, forms)
   claim are_distinct(result.map(question => question.name))
 
-  usual = usual_groups(forms.map(it => it.columns))
+  questions_in(usual_groups(forms.map(it => it.columns)), forms, links)
+}
+
+// `usual` has the group that each column's name leads to.
+pub fn questions_in(usual: Map<Text, Text>, forms: [Form], links: [Link]) -> List<Question> {
   wished = forms.map(version => wishes(version, usual, links))
   prove every index, version in forms {
     every column: Size {
@@ -76,7 +83,7 @@ pub fn usual_groups(exports: [List<Text>]) -> Map<Text, Text> {
         or (not name.numbering.is_empty() and repeats.any(it => it.has(name)))
       matched_by = (is_by_whole, if is_by_whole { name.whole() } else { name.wording })
       if not by_match.has(matched_by) {
-        // Choices are saved by group, so its name doesn't depend on any later version.
+        // A choice follows a renumbering by its group, so that doesn't depend on any later version.
         var group = if repeats[index].has(name) { name.whole() } else { name.wording }
         while taken.has(group) { group.add("_") }
         taken.add(group)
@@ -126,18 +133,18 @@ fn told_by_number(names: [Name]) -> List<Name> {
 fn first_free(wanted: Str, version: Form, column: Size, links: [Link]) -> Text {
   var group = Text(wanted)
   while links.any(link => link.form_id == version.id and link.group == group) {
-    group = apart_from(group, version, column)
+    group = apart_from(group, version.id, version.columns[column])
   }
 
   group
 }
 
 // Returns a group that no name leads to, since a name's key has no punctuation.
-fn apart_from(group: Str, version: Form, column: Size) -> Text {
-  "{group}/{version.id}/{version.columns[column]}"
+pub fn apart_from(group: Str, version_id: Int, column: Str) -> Text {
+  "{group}/{version_id}/{column}"
 }
 
-pub fn Question.was_set_apart(self) -> Bool { @group.has('/') }
+pub fn is_apart(group: Str) -> Bool { group.has('/') }
 
 // An empty name is left out of this, since `sheet.parse` refuses a column that has one.
 spec fn are_distinct(names: [Text]) -> Bool {
@@ -182,8 +189,9 @@ pub fn unlink(edit links: List<Link>, question: Question, version: Form, forms: 
   links.retain(it => it.form_id != version.id or it.group != question.group)
   wished = wishes(version, usual_groups(forms.map(it => it.columns)), links)
   namesake = wished.first_where(it => it.group == question.group)?.column else return
-  group = first_free(apart_from(question.group, version, namesake), version, namesake, links)
-  links.push(Link { form_id: version.id, column: version.columns[namesake], group })
+  name = version.columns[namesake]
+  group = first_free(apart_from(question.group, version.id, name), version, namesake, links)
+  links.push(Link { form_id: version.id, column: name, group })
 }
 
 // Moves all of `later`'s columns to `earlier`.

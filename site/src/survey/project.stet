@@ -2,6 +2,7 @@
 // worked out from it.
 import json { Json }
 import unicode
+import ./anchors { Anchor, Layout, Origin, Shift, Sighting }
 import ./choice_lists { ChoiceList }
 import ./dataset { Dataset }
 import ./finding { Finding }
@@ -11,6 +12,7 @@ import ./matching { Link, Question }
 import ./rulebook { Rulebook }
 import ./sheet { Problem, Sheet }
 import ./tidy
+import ./visits
 import ./words
 
 // A choice of a column or a question, which the page guesses at until the supervisor makes it.
@@ -31,17 +33,27 @@ pub data Project is Json {
   links: List<Link> = [],
   kept_apart: List<(Text, Text)> = [],  // Pairs of groups that were suggested as a match in vain.
   place: Choice = :guess,               // The group of the question that says where a household is.
-  waived: List<Text> = [],              // The groups of the questions that aren't worth a visit.
+  waived: List<Text> = [],              // An older project has this in place of `unticked`.
   has_groups_by_wording: Bool = false,  // It's only false in an older project.
   findings: List<Finding> = [],
   choice_lists: List<ChoiceList> = [],
+  unticked: List<Anchor> = [],       // The questions that aren't worth a visit.
+  place_origins: List<Origin> = [],  // The place's columns, even if it's a guess.
+  sightings: List<Sighting> = [],    // The columns that there were at the last change.
+  has_anchors: Bool = false,         // It's only false in an older project.
 }
 
-// Reads what the page saved. An older project has its choices about "8_roof" under "roof".
+// Reads what the page saved, now or in the past.
 pub fn from_saved(text: Str) -> Project? {
-  saved = try json.try_decode<Project>(text)
-  if saved.has_groups_by_wording { return saved }
+  var saved = try json.try_decode<Project>(text)
+  if not saved.has_groups_by_wording { saved = with_groups_by_wording(saved) }
+  if not saved.has_anchors { saved.add_anchors() }
 
+  saved
+}
+
+// An older project has its choices about "8_roof" under "roof".
+fn with_groups_by_wording(take saved: Project) -> Project {
   renamed = renamed_groups(saved.versions)
   Project {
     ..saved,
@@ -74,8 +86,82 @@ fn renamed_groups(versions: [Version]) -> Map<Text, Text> {
 
 fn now(group: Str, renamed: Map<Text, Text>) -> Text { renamed.get(group) else group }
 
+// An older project has its choices by group alone, except that a list has the columns that it was
+// typed for. Those only count if the group has since passed to another question.
+pub fn Project.add_anchors(edit self) {
+  @sightings = @shift().sightings()
+  layout = Layout(@shift(), @links)
+  for edit list in @choice_lists {
+    own = layout.columns(list.group)
+    has_passed =
+      not list.origins.any(it => own.has(it)) and list.origins.any(it => layout.is_by_name(it))
+    if not own.is_empty() and not has_passed { list.origins.clear() }
+  }
+
+  @unticked = @waived.map(group => Anchor { group })
+  @waived.clear()
+  @has_anchors = true
+  @follow_questions()
+}
+
+// Reads the exports' names, even where a version's rows or rules have a mistake.
+fn Project.shift(self) -> Shift {
+  var forms = List<Form>(), unfinished = @versions.map(it => it.id)
+  for version in @versions {
+    (names, has_rows) = sheet.outline(version.export_text) else continue
+    household_column = version.find_household_column(names.columns)
+    forms.push(Form(version.id, version.title(), names, household_column, Rulebook {}, []))
+    if has_rows { unfinished.retain(id => id != version.id) }
+  }
+
+  in_use = @links.map(it => it.group)
+    + @choice_lists.map(it => it.group)
+    + @unticked.map(it => it.group)
+    + if @place is :named(group) { [group] } else { [] }
+  Shift(forms, unfinished, @sightings, in_use)
+}
+
+// Gives each choice the group and the columns that its question has today. This has to come after
+// every change to an export, the matches or the choices.
+fn Project.follow_questions(edit self) {
+  claim @findings == old @findings
+
+  shift = @shift()
+  links = shift.redirect(@links)
+  @sightings = shift.sightings()
+
+  layout = Layout(shift, links)
+  @links = layout.anchored(links)
+  @unticked = @unticked.map(it => layout.follow(it))
+  for edit list in @choice_lists {
+    Anchor { group, origins } = layout.follow(Anchor { group: list.group, origins: list.origins })
+    list.group = group
+    list.origins = origins
+  }
+
+  if @place == :guess { @follow_guess(layout) }
+  if @place is :named(chosen) {
+    Anchor { group, origins } = layout.follow(Anchor { group: chosen, origins: @place_origins })
+    @place = :named(group)
+    @place_origins = origins
+  }
+}
+
+// She can't pick the place that's already showing, so a guess stays with its question as a choice
+// would, unless a likelier name has turned up.
+fn Project.follow_guess(edit self, layout: Layout) {
+  guess = visits.likely_place(layout.questions)
+  names = @place_origins.map(it => it.column)
+  is_likelier = guess is some(it) and names.all(name => visits.is_likelier_place(it.name, name))
+  if layout.home(@place_origins) is some(group) and guess?.group != group and not is_likelier {
+    @place = :named(group)
+  } else if guess is some(question) {
+    @place_origins = layout.origins(question.group, @place_origins)
+  }
+}
+
 pub fn Project.blank() -> Project {
-  var project = Project { has_groups_by_wording: true }
+  var project = Project { has_groups_by_wording: true, has_anchors: true }
   _ = project.add_version()
   project
 }
@@ -98,11 +184,15 @@ pub fn Project.remove_version(edit self, id: Int) {
   @versions.retain(version => version.id != id)
   @links.retain(link => link.form_id != id)
   if @versions.is_empty() { _ = @add_version() }
+  @follow_questions()
 }
 
 // Does nothing if another tab has removed the version.
 pub fn Project.change_version(edit self, id: Int, change: fn(edit Version)) {
-  if edit @versions.first_where(version => version.id == id) is some(found) { change(edit found) }
+  at = @versions.find_where(version => version.id == id) else return
+  before = (copy @versions[at].export_text, copy @versions[at].household_column)
+  change(edit @versions[at])
+  if (@versions[at].export_text, @versions[at].household_column) != before { @follow_questions() }
 }
 
 // Makes `column` the one that `version` has for `question`, or leaves it with none.
@@ -117,27 +207,37 @@ pub fn Project.choose_column(
     some(chosen) => matching.link(edit @links, question, version, chosen)
     none => matching.unlink(edit @links, question, version, forms)
   }
+
+  @follow_questions()
 }
 
 pub fn Project.join(edit self, earlier: Question, later: Question, forms: [Form]) {
   matching.join(edit @links, earlier, later, forms)
+  @follow_questions()
 }
 
 pub fn Project.reset_matches(edit self) {
   @links.clear()
   @kept_apart.clear()
+  @follow_questions()
 }
 
-pub fn Project.set_place(edit self, choice: Choice) { @place = choice }
+pub fn Project.set_place(edit self, choice: Choice) {
+  @place = choice
+  @place_origins.clear()
+  @follow_questions()
+}
 
 pub fn Project.set_waived(edit self, group: Str, is_waived: Bool) {
-  @waived.retain(other => other != group)
-  if is_waived { @waived.push(group) }
+  @unticked.retain(it => it.group != group)
+  if is_waived { @unticked.push(Anchor { group }) }
+  @follow_questions()
 }
 
 // A list with no choices clears the one that's there.
 pub fn Project.set_list(edit self, newer: ChoiceList, combined: Dataset) {
   @choice_lists = choice_lists.with_list(newer, @choice_lists, combined)
+  @follow_questions()
 }
 
 pub fn Version.title(self) -> Text {

@@ -48,14 +48,15 @@ test "an older project's choices follow their columns, once" {
   project = from_saved(saved.replace("PLACE", json.encode(Choice.named("tole"))))
     else panic("it can't be read")
   expect project.versions.size == 3 and project.next_id == 4 and project.blank_marks == "-99"
-  expect project.links == [Link { form_id: 2, column: "weekly", group: "7 day spend" }]
+  expect project.links.map(it => (it.form_id, it.column, it.group))
+    == [(2, "weekly", "7 day spend")]
   expect project.kept_apart == [("1 kg", "9 roof")] and project.place == :named("2 tole")
-  expect project.waived == ["2 kg", "q8 other", "other", "gone"]
+  expect project.unticked.map(it => it.group) == ["2 kg", "q8 other", "other", "gone"]
 
   newer = Project {
     ..each(project, Project.blank()),
     versions: project.versions,
-    waived: ["day spend"],
+    unticked: [Anchor { group: "day spend" }],
   }
 
   expect from_saved(json.encode(newer)) == newer
@@ -76,7 +77,7 @@ test "a version's findings go with it, and an older project has none" {
 }
 
 test "lists of choices are saved and outlast a version, and an older project has none" {
-  origins = [choice_lists.Origin { version_id: 1, column: "Q4_crops" }]
+  origins = [Origin { version_id: 1, column: "Q4_crops" }]
   lists = [ChoiceList { group: "crops", origins, typed: "rice, धान" }]
   var project = Project { ..Project.blank(), choice_lists: lists }
   expect from_saved(json.encode(project)) == project

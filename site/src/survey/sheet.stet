@@ -38,6 +38,18 @@ pub fn parse(text: Str) -> Sheet fails Problem {
   Sheet { columns, rows: lines[1..].map(row => fit(row, columns.size)) }
 }
 
+// Reads just the names, which is quick however many interviews follow, and says whether any does.
+pub fn outline(text: Str) -> (Sheet, Bool)? {
+  repaired = as_strict_csv(text)
+  var reader = csv.reader(repaired, separator_of(text)), rows = List<Row>()
+  while rows.size < 2 and (reader.next() catch _ { false }) {
+    if not reader.row.all(is_empty) { rows.push(Row { line: reader.line, entries: reader.row }) }
+  }
+
+  columns = column_names(try rows.first()) catch _ { return none }
+  (Sheet { columns, rows: [] }, rows.size > 1)
+}
+
 // Points out the rows that can be read, but perhaps not as they were meant.
 pub fn Sheet.warnings(self) -> List<Text> {
   var found = List<Text>()

@@ -232,12 +232,17 @@ fn note_for(errand: Errand, version: Form, cells: [Cell]) -> Text {
 const place_words = ["village", "गाउँ", "tole", "टोल", "ward", "वडा"]
 
 // Guesses which question says where a household is.
-fn likely_place(questions: [Question]) -> Question? {
+pub fn likely_place(questions: [Question]) -> Question? {
   for word in place_words {
     if questions.first_where(it => words.has_phrase(it.name, word)) is some(found) { return found }
   }
 
   none
+}
+
+pub fn is_likelier_place(name: Str, other: Str) -> Bool {
+  first = place_words.first_where(word => words.has_phrase(name, word) or words.has_phrase(other, word))
+  first is some(word) and not words.has_phrase(other, word)
 }
 
 pub fn place_question(choice: Choice, questions: [Question]) -> Question? {

@@ -532,7 +532,7 @@ test "listed choices add the columns that the model does, and change no others" 
     question =
       combined.questions.first_where(it => topic_of(it.name) == one.topic.name) else continue
     typed = wanted[..at + 1].filter(it => it.topic == one.topic).map(it => it.typed()).join(",")
-    lists = choice_lists.with_list(ChoiceList(typed, question, combined), lists, combined)
+    lists = choice_lists.with_list(ChoiceList(typed, question), lists, combined)
   }
 
   var file = read_back(downloads.dataset_rows(combined))

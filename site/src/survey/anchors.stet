@@ -1,0 +1,184 @@
+// Keeps what the supervisor has chosen with its question. A group alone can't, since which question
+// is in the group "other" depends on what other columns there are.
+import json { Json }
+import ./form { Form }
+import ./header
+import ./matching { Link, Question }
+
+// One of a question's columns, by names that a fresh export will have too.
+pub data Origin is Json { version_id: Int, column: Text }
+
+// The question that a choice is about. `group` is its group today, or one that no question has if
+// it's waiting. If the columns in `origins` are parted, the choice goes with the first.
+pub data Anchor is Json { group: Text, origins: List<Origin> = [] }
+
+// A column, and the group that its name led to.
+pub data Sighting is Json { origin: Origin, group: Text }
+
+// Today's columns and those that were last seen, each with the group that its name leads to.
+pub type Shift {
+  forms: List<Form>,
+  usual: Map<Text, Text>,
+  today: Map<Origin, Text>,
+  before: Map<Origin, Text>,
+  unfinished: List<Int>,
+  in_use: List<Text>,
+}
+
+// `unfinished` has the versions with no interviews. Such an export has been emptied, or its names
+// are still being typed, so what it had before is remembered. `in_use` has the choices' groups.
+pub fn Shift.new(forms: [Form], unfinished: [Int], seen: [Sighting], in_use: [Text]) -> Shift {
+  usual = matching.usual_groups(forms.map(it => it.columns))
+  var today = Map<Origin, Text>()
+  for version in forms {
+    for column in version.questions() {
+      name = version.columns[column]
+      today[Origin { version_id: version.id, column: name }] =
+        usual.get(name) else panic("every column's name has a group")
+    }
+  }
+
+  Shift {
+    forms,
+    usual,
+    today,
+    before: Map.of(seen, it => (it.origin, it.group)),
+    unfinished,
+    in_use,
+  }
+}
+
+pub fn Shift.sightings(self) -> List<Sighting> {
+  kept = @before.filter((origin, _) => @unfinished.has(origin.version_id))
+  added = @today.filter((origin, _) => not @unfinished.has(origin.version_id))
+  kept.map((origin, group) => Sighting { origin, group: @today.get(origin) else group })
+    + added.map((origin, group) => Sighting { origin, group })
+}
+
+// Returns the first of these that still has its name, and the group that this leads to. If none
+// does, a new column with the same name will do, as when an export is moved to another version.
+fn Shift.kept(self, origins: [Origin]) -> (Origin, Text)? {
+  for origin in origins {
+    if @today.get(origin) is some(group) { return (origin, group) }
+  }
+
+  for origin in origins {
+    name = header.read(origin.column)
+    for other, group in @today {
+      if not @before.has(other) and header.read(other.column) == name { return (other, group) }
+    }
+  }
+
+  none
+}
+
+// A choice that has lost its columns keeps its group, which outlasts a renumbering. But if that has
+// passed to a question that was there before, the choice waits under a group of its own.
+fn Shift.without_columns(self, group: Str) -> Text {
+  earlier = @today.filter((_, usual) => usual == group).map((origin, _) => @before.get(origin))
+  if earlier.has(none) or earlier.all(it => it == group) { return group }
+
+  var own = "{group}~"
+  while @in_use.has(own) { own.add("~") }
+
+  own
+}
+
+// Points each link at the group that its question's names lead to today.
+pub fn Shift.redirect(self, links: [Link]) -> List<Link> {
+  var found = List<Link>()
+  for link in links {
+    var group = @kept(link.origins)?.1 else @without_columns(link.group)
+
+    // Two questions that become one have room for only one of this version's columns.
+    if @today.has(link.origin()) {
+      rivals = found.filter(it => it.form_id == link.form_id and @today.has(it.origin()))
+      while rivals.any(it => it.group == group) {
+        group = matching.apart_from(group, link.form_id, link.column)
+      }
+    }
+
+    found.push(Link { ..link, group })
+  }
+
+  found
+}
+
+// Today's questions, once the links have been redirected.
+pub type Layout { pub readonly questions: List<Question>, shift: Shift, groups: Map<Origin, Text> }
+
+pub fn Layout.new(take shift: Shift, links: [Link]) -> Layout {
+  questions = matching.questions_in(shift.usual, shift.forms, links)
+  var groups = Map<Origin, Text>()
+  for at, version in shift.forms {
+    for question in questions {
+      column = question.columns[at] else continue
+      groups[Origin { version_id: version.id, column: version.columns[column] }] = question.group
+    }
+  }
+
+  Layout { questions, shift, groups }
+}
+
+pub fn Layout.columns(self, group: Str) -> List<Origin> {
+  @groups.filter((_, own) => own == group).keys()
+}
+
+// Whether the column is in the group that its name leads to.
+pub fn Layout.is_by_name(self, origin: Origin) -> Bool {
+  @groups.has(origin) and @groups.get(origin) == @shift.today.get(origin)
+}
+
+// Returns the group of the question that these columns belonged to, if one still has its name.
+pub fn Layout.home(self, origins: [Origin]) -> Text? {
+  (first, usual) = try @shift.kept(origins)
+
+  // A column that she takes out of a question doesn't take its choices along, unless it's the last.
+  is_left_behind = origins.any(it => @shift.before.has(it) and @groups.get(it) == usual)
+  if is_left_behind { usual } else { try @groups.get(first) }
+}
+
+pub fn Layout.follow(self, anchor: Anchor) -> Anchor {
+  group = @home(anchor.origins) else @shift.without_columns(anchor.group)
+  Anchor { group, origins: @origins(group, anchor.origins) }
+}
+
+// Returns what to remember of a question, given what was remembered until now.
+pub fn Layout.origins(self, group: Str, earlier: [Origin]) -> List<Origin> {
+  @renewed(earlier, @columns(group).sorted_by(it => not @is_by_name(it)))
+}
+
+// The oldest come first, so that a choice goes back to its own question if a join is undone. Last
+// are those that a fresh export has dropped, which the next may bring back.
+fn Layout.renewed(self, earlier: [Origin], own: [Origin]) -> List<Origin> {
+  paused = earlier.filter(it => @shift.unfinished.has(it.version_id))
+  kept = earlier.filter(it => own.has(it) or (paused.has(it) and @shift.before.has(it)))
+  held = kept + own.filter(it => not shares_version(it, paused))
+  dropped = earlier.filter(it => not @groups.has(it) and not shares_version(it, held))
+  Set.of(held + dropped).keys()
+}
+
+fn shares_version(origin: Origin, others: [Origin]) -> Bool {
+  others.any(it => it.version_id == origin.version_id)
+}
+
+// A link remembers the columns whose names lead to its group, and shares them with the group's
+// other links. A group that was set apart has none, so each of its columns gets a link instead.
+pub fn Layout.anchored(self, links: [Link]) -> List<Link> {
+  linked = Set.of(links.map(it => it.origin()))
+  var found = links.map(link => {
+    if matching.is_apart(link.group) { return link }
+
+    earlier = link.origins + links.filter(it => it.group == link.group).flat_map(it => it.origins)
+    own = @columns(link.group).filter(it => @is_by_name(it)).sorted_by(it => linked.has(it))
+    Link { ..link, origins: @renewed(earlier, own) }
+  })
+
+  for origin, group in @groups {
+    if matching.is_apart(group) and not linked.has(origin) and links.any(it => it.group == group) {
+      found.push(Link { form_id: origin.version_id, column: origin.column, group })
+    }
+  }
+
+  found
+}
