@@ -1,5 +1,5 @@
 import test_tabs { css, open_blank_tab, open_tab, role }
-import ./stages/helpers { findings_file, open_with }
+import ./stages/helpers { findings_file, go_to, open_with }
 
 with test_tabs
 
@@ -122,4 +122,43 @@ test "2,000 findings about 1,500 interviews are recorded, counted and downloaded
   expect findings_file(tab).count(row => row.ends_with("|used")) == 2000
   tab.visit("/")
   expect tab.texts(css(".legend strong")) == ["30,340", "30,000", "0", "1,120", "40", "0", "0", "0"]
+}
+
+// Every answer is 1, and each third question decides the next two.
+fn coded_version(name: Str, questions: Size, interviews: Size) -> (Text, Text) {
+  names = List.filled_by(questions, n => name.replace("N", "{n + 1}"))
+  rows = List.filled_by(interviews, n => "H{n}{",1".repeat(questions)}")
+  rules = List.filled_by(50, n => {
+    first = 3 * n + 1
+    "in Q{first}: 1 means yes, 2 means no\nask Q{first + 1} to Q{first + 2} if Q{first} = yes"
+  })
+
+  ("id,{names.join(",")}\n{rows.join("\n")}", rules.join("\n"))
+}
+
+const full_wording = "QN. तपाईंको परिवारले गएको वर्षमा कति जग्गामा खेती गर्नुभयो N?"
+
+// The time limits are what these check. They take under a fifth of that.
+test "Paste keeps up with typing when the names are the questions' full wording" {
+  set_time_limit(60s)
+  (export_text, rules) = coded_version(full_wording, 150, 10)
+  tab = open_with(List.filled(3, (export_text[..], rules[..])), address: "/?stage=paste")
+  tab.focus("Export text")
+  tab.press("ctrl+end")
+  for _ in 0..30 { tab.press("1") }
+
+  expect tab.value("Export text").size == export_text.size + 30
+  expect tab.count(css(".read-back li")) == 50
+}
+
+test "a version's name keeps up with typing in a large survey, and is in the file at once" {
+  set_time_limit(60s)
+  (export_text, rules) = coded_version("QN_itemN", 250, 500)
+  tab = open_with(List.filled(3, (export_text[..], rules[..])), address: "/?stage=paste")
+  for _ in 0..3 { tab.type("Name of this version", "Pilot round Sindhuli") }
+
+  expect tab.texts(role(:tab)) == ["Pilot round Sindhuli", "V2", "V3"]
+  go_to(tab, "Dataset")
+  tab.click("Download the dataset")
+  expect tab.downloads()[0].text().lines()[1].starts_with("H0,Pilot round Sindhuli,yes,")
 }
