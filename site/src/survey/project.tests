@@ -85,3 +85,20 @@ test "lists of choices are saved and outlast a version, and an older project has
   expect project.choice_lists == lists
   expect from_saved("\{\"versions\":[]}")?.choice_lists == some([])
 }
+
+// With no time limit, a test is limited in its steps, which don't depend on the machine.
+test "the work of reading a version grows with its names and its rules, and not their product" {
+  wording = "तपाईंको परिवारले गएको वर्षमा कति जग्गामा खेती गर्नुभयो"
+  names = List.filled_by(900, n => "Q{n}. {wording} {n}?")
+
+  // A rule can call a question by its number, by the rest, or by its whole name.
+  form = each("QN", "{wording} N", "QN. {wording} N?")
+  called = List.filled_by(names.size, n => form.replace("N", "{n}"))
+  rules = called.chunks(3).map(it => {
+    "in {it[0]}: 1 means yes\nask {it[1]} to {it[2]} if {it[0]} = yes"
+  })
+
+  version = version_with("id,{names.join(",")}\nA", rules_text: rules.join("\n"))
+  found = version.reading("").form() else panic("it has a mistake")
+  expect found.rules.size == 300 and found.rules[299].targets == [899, 900]
+}
