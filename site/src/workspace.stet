@@ -1,6 +1,7 @@
 // The supervisor's project, which is saved in the browser, and all that follows from it.
 import storage
 import widgets/dialog
+import ./navigation
 import ./sample/sample
 import ./survey/changes
 import ./survey/choice_lists { ChoiceList }
@@ -42,7 +43,22 @@ pub live waived = @current.unticked.map(it => it.group)
 pub live findings = @current.findings
 pub live lists = @current.choice_lists
 
-pub live readings = @versions.map(version => version.reading(@blank_marks))
+// The results keep a version's old name until she leaves Paste, which shows none of theirs. So
+// typing a name doesn't have every interview retraced at each key.
+var names_before_typing = Map<Int, Text>()
+
+live versions_in_use = @versions.map(version => {
+  held = if navigation.stage == :paste { @names_before_typing.get(version.id) } else { none }
+  Version { ..version, name: held else version.name }
+})
+
+task use_typed_names {
+  restart on navigation.stage
+
+  @names_before_typing.clear()
+}
+
+pub live readings = @versions_in_use.map(version => version.reading(@blank_marks))
 pub live exported = @readings.filter_map(reading => reading.form())
 pub live combined = Dataset(@exported.map(version => version.with_findings(@findings)), @links)
 pub live record = ledger.lines(@findings, @versions, @exported)
@@ -74,6 +90,11 @@ pub fn remove_version(id: Int) { @saved.change(it => it.remove_version(id)) }
 
 pub fn change_version(id: Int, change: pure fn(edit Version)) {
   @saved.change(it => it.change_version(id, change))
+}
+
+pub fn rename_version(version: Version, name: Text) {
+  _ = @names_before_typing.get_or_insert(version.id, version.name)
+  change_version(version.id, it => it.name = copy name)
 }
 
 // The pause keeps a half-typed rule from being called a mistake, and a large survey from being

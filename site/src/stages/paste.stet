@@ -81,10 +81,7 @@ view Editor(version: Version, reading: Reading) {
     <div class="row naming">
       <label>
         "Name of this version"
-        <input
-          value={version.name}
-          on.input={workspace.change_version(version.id, it => it.name = copy value)}
-        />
+        <input value={version.name} on.input={workspace.rename_version(version, value)}/>
       </label>
       <button class="ghost end" on.click={remove()}>
         <Icon name={icons.trash}/>"Remove this version"

@@ -39,6 +39,18 @@ test "two versions are pasted, combined, and still there after a reload" {
   expect tab.texts(css(".band .band-title")) == ["Version 1", "Monsoon"]
 }
 
+test "a typed name is in the results as soon as she leaves Paste, by a link or by Back" {
+  set_time_limit(120s)
+  tab = open_with(farm_survey)
+  for name in ["Pilot", "Monsoon"] {
+    go_to(tab, "Paste exports")
+    tab.type("Name of this version", name)
+    expect tab.texts(role(:tab)) == [name, "V2"]
+    if name == "Pilot" { go_to_overview(tab) } else { tab.back() }
+    expect tab.texts(css(".band .band-title")) == [name, "V2"]
+  }
+}
+
 test "there are no results while a version has a mistake, and the page leads to it" {
   tab = open_with([farm_survey[0], (farm_survey[1].0, "\nskip land if farm = no")])
   expect tab.texts(css("h1")) == ["V2 needs mending"]

@@ -243,7 +243,8 @@ fn Test.is_included(self, answer: Answer) -> Bool {
 fn Test.without_wider_choices(self, answer: Answer) -> Text {
   var text = copy answer.text
   for code in answer.codes() {
-    if code.written.has('_') and words.has_phrase(code.written, @value)
+    if code.written.has('_')
+        and words.has_phrase(code.written, @value)
         and not words.has_choice(code.written, @value) {
       text = text.replace(code.meaning, code.written)
     }

@@ -16,8 +16,8 @@ fn split(name: Str) -> (Text, Text) {
   first_word = found.find_where(word => not is_number(word)) else return ("", words.key(name))
 
   // The number ends at a space, so "Q7. 30 day spend" keeps its 30.
-  before_space = name.words().list().map(run => words.of(run).size).first_where(size => size > 0)
-  start = min(first_word, before_space else 0)
+  first_run = name.words().list().first_where(run => not words.of(run).is_empty())
+  start = min(first_word, words.of(first_run else "").size)
   (found[..start].join(" "), found[start..].join(" "))
 }
 
@@ -54,8 +54,8 @@ pub fn read(name: Str) -> Name {
 fn cut_numbering(name: Str) -> (Text, Text)? {
   if split(name).0.is_empty() { return none }
 
-  visible = name.chars.list().filter(char => not unicode.is_default_ignorable(char))
-  written = digits.unify(visible.map(char => "{char}").join("")).lower_ascii()
+  visible = unicode.split_where(name, unicode.is_default_ignorable).join("")
+  written = digits.unify(visible).lower_ascii()
   text = unicode.split_prefix_where(written, char => not unicode.is_word_char(char)).1
   var rest = try after_number(text.strip_prefix("q") else text)
   next = try rest.chars.list().first()
@@ -77,18 +77,30 @@ fn after_number(text: Str) -> Str? {
   unicode.split_prefix_where(rest, unicode.is_letter).1
 }
 
-// Returns the columns that a rule could mean by `name`: a whole name, a topic or a number.
-pub fn find(name: Str, columns: [Text]) -> List<Size> {
-  wanted = words.key(name)
-  if columns.find_where(column => words.key(column) == wanted) is some(exact) { return [exact] }
+// An export's names, each read once, however many rules look for one.
+pub type Header {
+  pub readonly names: List<Text>,
+  by_whole: Map<Text, Size>,
+  by_part: Map<Text, List<Size>>,
+}
 
-  var found = List<Size>()
-  for index, column in columns {
-    (number, rest) = split(column)
-    if wanted == number or wanted == rest { found.push(index) }
+pub fn Header.new(names: [Text]) -> Header {
+  var by_whole = Map<Text, Size>(), by_part = Map<Text, List<Size>>()
+  for column, name in names {
+    _ = by_whole.get_or_insert(words.key(name), column)
+    (number, rest) = split(name)
+    for part in Set.of([number, rest]) { by_part.get_or_insert(part, []).push(column) }
   }
 
-  found
+  Header { names, by_whole, by_part }
+}
+
+// Returns the columns that a rule could mean by `name`: a whole name, a topic or a number.
+pub fn Header.find(self, name: Str) -> List<Size> {
+  wanted = words.key(name)
+  if @by_whole.get(wanted) is some(exact) { return [exact] }
+
+  @by_part.get(wanted) else []
 }
 
 expect topic("Q४. HH size") == "hh size" and topic("q12b_crops") == "crops"
@@ -116,10 +128,10 @@ test "numbering is one number that's marked as such, with its dotted parts" {
 }
 
 test "a column is found by its whole name, its topic or its number" {
-  columns: List<Text> = ["Q1. Farms", "Q2. Other", "Q3. Other", "crops", "Q5. Crops"]
-  expect find("q1 farms", columns) == [0] and find("FARMS", columns) == [0]
-  expect find("Q३", columns) == [2]
-  expect find("other", columns) == [1, 2]
-  expect find("crops", columns) == [3]
-  expect find("goats", columns).is_empty()
+  columns = Header(["Q1. Farms", "Q2. Other", "Q3. Other", "crops", "Q5. Crops"])
+  expect columns.find("q1 farms") == [0] and columns.find("FARMS") == [0]
+  expect columns.find("Q३") == [2]
+  expect columns.find("other") == [1, 2]
+  expect columns.find("crops") == [3]
+  expect columns.find("goats").is_empty()
 }

@@ -71,7 +71,9 @@ fn wishes(version: Form, usual: Map<Text, Text>, links: [Link]) -> List<Wish> {
 // Returns the group that each column's name leads to. Where a version has two questions called
 // "Other", only their numbers tell them apart, so those go by their whole names in every version.
 pub fn usual_groups(exports: [List<Text>]) -> Map<Text, Text> {
-  names = exports.map(columns => columns.map(header.read))
+  read_once = Map.of(Set.of(exports.flatten()).keys(), name => (name, header.read(name)))
+  names =
+    exports.map(columns => columns.map(it => read_once.get(it) else panic("it was just read")))
   repeats = names.map(own => sharing(own, name => name.wording))
 
   // So do "8. Roof" and "8_roof", which are one name, though only the first is like "9. Roof".

@@ -85,7 +85,7 @@ test "a link in one version displaces no column of another" {
 test "a number that begins a question's wording isn't taken for part of its numbering" {
   forms = [make_form(1, "id,Q7. 7 day food spend"), make_form(2, "id,Q7. 30 day food spend")]
   expect show(forms, []) == ["Q7. 7 day food spend=1,-", "Q7. 30 day food spend=-,1"]
-  expect header.find("Q7", forms[1].columns) == [1]
+  expect header.Header(forms[1].columns).find("Q7") == [1]
 }
 
 test "only a number that's marked as numbering is left out of a name" {

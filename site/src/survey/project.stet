@@ -122,7 +122,7 @@ fn Project.shift(self) -> Shift {
 }
 
 // Gives each choice the group and the columns that its question has today. This has to come after
-// every change to an export, the matches or the choices.
+// every change to the columns, the matches or the choices.
 fn Project.follow_questions(edit self) {
   claim @findings == old @findings
 
@@ -151,8 +151,10 @@ fn Project.follow_questions(edit self) {
 // would, unless a likelier name has turned up.
 fn Project.follow_guess(edit self, layout: Layout) {
   guess = visits.likely_place(layout.questions)
-  names = @place_origins.map(it => it.column)
-  is_likelier = guess is some(it) and names.all(name => visits.is_likelier_place(it.name, name))
+  earlier = @place_origins.filter_map(it => visits.place_rank(it.column))
+  is_likelier = guess is some(it)
+    and visits.place_rank(it.name) is some(rank)
+    and earlier.all(other => rank < other)
   if layout.home(@place_origins) is some(group) and guess?.group != group and not is_likelier {
     @place = :named(group)
   } else if guess is some(question) {
@@ -190,9 +192,15 @@ pub fn Project.remove_version(edit self, id: Int) {
 // Does nothing if another tab has removed the version.
 pub fn Project.change_version(edit self, id: Int, change: fn(edit Version)) {
   at = @versions.find_where(version => version.id == id) else return
-  before = (copy @versions[at].export_text, copy @versions[at].household_column)
+  before = copy @versions[at]
   change(edit @versions[at])
-  if (@versions[at].export_text, @versions[at].household_column) != before { @follow_questions() }
+  if not before.has_columns_of(@versions[at]) { @follow_questions() }
+}
+
+fn Version.has_columns_of(self, other: Version) -> Bool {
+  @household_column == other.household_column
+    and (@export_text == other.export_text
+      or sheet.outline(@export_text) == sheet.outline(other.export_text))
 }
 
 // Makes `column` the one that `version` has for `question`, or leaves it with none.
@@ -303,8 +311,10 @@ const usual_id_names = [
 pub fn Version.find_household_column(self, columns: [Text]) -> Size? {
   if @household_column == :nothing { return none }
   if @household_column is :named(name) and columns.find(name) is some(chosen) { return chosen }
+
+  keys = columns.map(column => words.key(column))
   for usual in usual_id_names {
-    if columns.find_where(column => words.key(column) == usual) is some(found) { return found }
+    if keys.find(usual) is some(found) { return found }
   }
 
   none

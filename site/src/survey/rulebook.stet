@@ -7,7 +7,7 @@ import unicode
 import ./codes { Code }
 import ./condition { Comparison, Condition, Test }
 import ./digits
-import ./header
+import ./header { Header }
 import ./path { Effect, Rule }
 import ./sheet { Problem }
 import ./tokens { Mistake, Token, join, split_at }
@@ -16,7 +16,7 @@ import ./words
 pub data Rulebook { rules: List<Rule> = [], codes: List<Code> = [], problems: List<Problem> = [] }
 
 // Goes on past a line that it can't read, so that every mistake is reported at once.
-pub fn parse(text: Str, columns: [Text]) -> Rulebook {
+pub fn parse(text: Str, names: [Text]) -> Rulebook {
   claim path.have_tests(result.rules)
 
   // No code has two meanings, of which an answer could only get one.
@@ -27,6 +27,7 @@ pub fn parse(text: Str, columns: [Text]) -> Rulebook {
     result.problems.any(it => it.line == index + 1) or is_in(result.rules, index + 1, line)
   }
 
+  columns = Header(names)
   var book = Rulebook {}
   for index, line in text.lines() {
     book.add_line(index + 1, line, columns) catch mistake {
@@ -46,7 +47,7 @@ spec fn is_in(rules: [Rule], number: Int, line: Str) -> Bool {
 
 fn mistake(message: Str) -> Mistake { Mistake { message } }
 
-fn Rulebook.add_line(edit self, number: Size, line: Str, columns: [Text]) fails Mistake {
+fn Rulebook.add_line(edit self, number: Size, line: Str, columns: Header) fails Mistake {
   claim @problems == old @problems
   claim every rule in old @rules { @rules.has(rule) }
   claim every rule in @rules { (old @rules).has(rule) or rule.condition.has_tests() }
@@ -63,7 +64,7 @@ fn Rulebook.add_line(edit self, number: Size, line: Str, columns: [Text]) fails 
     for code in parse_codes(found[1..], columns) {
       if @codes.first_where(it => code.contradicts(it)) is some(earlier) {
         fail mistake(
-          "In “{columns[code.column]}”, {code.written} already means “{earlier.meaning}”."
+          "In “{columns.names[code.column]}”, {code.written} already means “{earlier.meaning}”."
         )
       }
 
@@ -74,7 +75,7 @@ fn Rulebook.add_line(edit self, number: Size, line: Str, columns: [Text]) fails 
   }
 }
 
-fn parse_rule(line: Size, effect: Effect, rest: [Token], columns: [Text]) -> Rule fails Mistake {
+fn parse_rule(line: Size, effect: Effect, rest: [Token], columns: Header) -> Rule fails Mistake {
   claim if succeeds {
     result.line == line and result.effect == effect and result.condition.has_tests()
   }
@@ -87,7 +88,7 @@ fn parse_rule(line: Size, effect: Effect, rest: [Token], columns: [Text]) -> Rul
   for tested in condition.tests() {
     early = targets.first_where(target => target <= tested.column) else continue
     fail mistake(
-      "“{columns[tested.column]}” can't decide “{columns[early]}”, since it doesn't come before it in the export."
+      "“{columns.names[tested.column]}” can't decide “{columns.names[early]}”, since it doesn't come before it in the export."
     )
   }
 
@@ -95,12 +96,12 @@ fn parse_rule(line: Size, effect: Effect, rest: [Token], columns: [Text]) -> Rul
 }
 
 // Reads a list such as `land to harvest, goats`.
-fn parse_questions(list: [Token], columns: [Text]) -> List<Size> fails Mistake {
+fn parse_questions(list: [Token], columns: Header) -> List<Size> fails Mistake {
   var found = Set<Size>()
   for part in list.split_where(token => token.is_one_of([",", "and"])) {
     (first, last) = parse_range(part, columns)
     if last < first {
-      fail mistake("“{columns[first]}” comes after “{columns[last]}” in the export.")
+      fail mistake("“{columns.names[first]}” comes after “{columns.names[last]}” in the export.")
     }
 
     for column in first..=last { found.add(column) }
@@ -109,9 +110,9 @@ fn parse_questions(list: [Token], columns: [Text]) -> List<Size> fails Mistake {
   found.keys().sorted()
 }
 
-fn parse_range(part: [Token], columns: [Text]) -> (Size, Size) fails Mistake {
+fn parse_range(part: [Token], columns: Header) -> (Size, Size) fails Mistake {
   // A name can have "to" in it, as "distance to school" does.
-  if header.find(join(part), columns).is_empty() and split_at(part, "to") is [from, to] {
+  if columns.find(join(part)).is_empty() and split_at(part, "to") is [from, to] {
     return (find_column(from, columns), find_column(to, columns))
   }
 
@@ -119,10 +120,10 @@ fn parse_range(part: [Token], columns: [Text]) -> (Size, Size) fails Mistake {
   (column, column)
 }
 
-fn find_column(name: [Token], columns: [Text]) -> Size fails Mistake {
+fn find_column(name: [Token], columns: Header) -> Size fails Mistake {
   if name.is_empty() { fail mistake("A question's name is missing.") }
 
-  column = match header.find(join(name), columns) {
+  column = match columns.find(join(name)) {
     [only] => only
     [] => fail mistake("This export has no question called “{join(name)}”.")
     else => fail mistake("Several questions are called “{join(name)}”. Give the whole name.")
@@ -130,7 +131,7 @@ fn find_column(name: [Token], columns: [Text]) -> Size fails Mistake {
 
   // A sign at either end has to be part of the column's name, as in "children <5".
   sign = tokens.leading_operator(name) else tokens.trailing_operator(name) else return column
-  if not squeezed(columns[column]).contains(squeezed(join(name))) { fail stray(sign, name) }
+  if not squeezed(columns.names[column]).contains(squeezed(join(name))) { fail stray(sign, name) }
 
   column
 }
@@ -145,7 +146,7 @@ fn stray(sign: Char, around: [Token]) -> Mistake {
   )
 }
 
-fn parse_condition(rest: [Token], columns: [Text]) -> Condition fails Mistake {
+fn parse_condition(rest: [Token], columns: Header) -> Condition fails Mistake {
   // There's a side for each `or`, with a test for each of its `and`s.
   claim if succeeds {
     result.alternatives.size == split_at(rest, "or").size
@@ -185,7 +186,7 @@ fn leading_comparison(rest: [Token]) -> (Comparison, Size)? {
   none
 }
 
-fn parse_test(one: [Token], columns: [Text]) -> Test fails Mistake {
+fn parse_test(one: [Token], columns: Header) -> Test fails Mistake {
   // The search is from the end, since a name such as "has goats" may have a sign's word in it.
   for start in reverse 0..one.size {
     (comparison, size) = leading_comparison(one[start..]) else continue
@@ -217,7 +218,7 @@ fn parse_value(value: [Token]) -> Text fails Mistake {
   digits.unify(join(value))
 }
 
-fn parse_codes(rest: [Token], columns: [Text]) -> List<Code> fails Mistake {
+fn parse_codes(rest: [Token], columns: Header) -> List<Code> fails Mistake {
   usage = "Write codes like this: in farms: 1 means yes, 2 means no"
   [questions, meanings] = split_at(rest, ":") else fail mistake(usage)
 

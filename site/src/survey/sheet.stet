@@ -177,11 +177,12 @@ fn column_names(header: Row) -> List<Text> fails Problem {
       fail Problem { line: header.line, message: "Column {index + 1} has no name." }
     }
 
-    if keys.has(words.key(name)) {
+    key = words.key(name)
+    if keys.has(key) {
       fail Problem { line: header.line, message: "Two columns are called “{name}”. Rename one." }
     }
 
-    keys.add(words.key(name))
+    keys.add(key)
     names.push(name)
   }
 

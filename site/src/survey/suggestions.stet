@@ -27,7 +27,8 @@ const similar_percent = 40
 
 // No question is in more than one suggestion, and the likeliest pairs are taken first.
 pub fn find(combined: Dataset, kept_apart: [(Text, Text)]) -> List<Suggestion> {
-  candidates = combined.questions.filter(it => it.columns.has(none) and not matching.is_apart(it.group))
+  candidates =
+    combined.questions.filter(it => it.columns.has(none) and not matching.is_apart(it.group))
   profiles = candidates.map(it => profile(it, combined))
   var ranked = List<(Int, Suggestion)>()
   for a in profiles {

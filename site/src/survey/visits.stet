@@ -231,18 +231,15 @@ fn note_for(errand: Errand, version: Form, cells: [Cell]) -> Text {
 
 const place_words = ["village", "गाउँ", "tole", "टोल", "ward", "वडा"]
 
-// Guesses which question says where a household is.
-pub fn likely_place(questions: [Question]) -> Question? {
-  for word in place_words {
-    if questions.first_where(it => words.has_phrase(it.name, word)) is some(found) { return found }
-  }
-
-  none
+// Returns the position of the first of those words that a name has.
+pub fn place_rank(name: Str) -> Size? {
+  own = words.of(name)
+  place_words.find_where(word => own.has(word))
 }
 
-pub fn is_likelier_place(name: Str, other: Str) -> Bool {
-  first = place_words.first_where(word => words.has_phrase(name, word) or words.has_phrase(other, word))
-  first is some(word) and not words.has_phrase(other, word)
+// Guesses which question says where a household is.
+pub fn likely_place(questions: [Question]) -> Question? {
+  questions.filter_map(it => (try place_rank(it.name), it)).min_by(it => it.0)?.1
 }
 
 pub fn place_question(choice: Choice, questions: [Question]) -> Question? {

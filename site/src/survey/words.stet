@@ -6,9 +6,10 @@ import ./digits
 // meaning counts as a word, so that "children <5" isn't taken for "children >5".
 pub fn of(text: Str) -> List<Text> {
   var found = List<Text>(), word = ""
-  for char in unicode.lower(unicode.nfc(digits.unify(text))).chars {
-    if unicode.is_default_ignorable(char) { continue }
-    if unicode.is_word_char(char) {
+  for char in normalized(text).chars {
+    is_usual = is_usual_letter(char)
+    if not is_usual and unicode.is_default_ignorable(char) { continue }
+    if is_usual or (char > '\u{7f}' and unicode.is_word_char(char)) {
       word.push_char(char)
       continue
     }
@@ -20,6 +21,18 @@ pub fn of(text: Str) -> List<Text> {
   if not word.is_empty() { found.push(word) }
 
   found
+}
+
+// Unicode's tables are slow, and the usual English and Nepali letters don't need them. This leaves
+// out the nukta and the letters that can be written with one, and the marks for stress.
+fn is_usual_letter(char: Char) -> Bool {
+  char is 'a'..='z' | '0'..='9' | '\u{900}'..='\u{93b}' | '\u{93d}'..='\u{950}'
+}
+
+fn normalized(text: Str) -> Text {
+  if text.chars.all(char => char <= '\u{7f}' or is_usual_letter(char)) { return text.lower_ascii() }
+
+  unicode.lower(unicode.nfc(digits.unify(text)))
 }
 
 // Two spellings have the same key if they differ only in case, punctuation or the script of their
