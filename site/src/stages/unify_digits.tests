@@ -1,6 +1,6 @@
 import test_tabs { css, wait }
 import ../workspace { typing_pause }
-import ./helpers { open_with }
+import ./helpers { dataset, findings_file, go_to, open_with, record_answer, tasks }
 
 with test_tabs
 
@@ -56,4 +56,25 @@ test "an entry that can't be seen is listed in words" {
     == "size|invisible characters|a blank|Marks for a blank|1"
   tab.click(css("nav a", showing: "Retrace paths"))
   expect tab.texts(css(".answer small")) == ["written in invisible characters"]
+}
+
+test "household 99 keeps its id and its findings when 99 is a blank mark" {
+  set_time_limit(120s)
+  tab = open_with(
+    [("id,age,goats\n98,99,1\n९९,30,\nNA,40,2", "")],
+    address: "/?stage=return_visits",
+  )
+  is_recorded_first = each(false, true)
+  if is_recorded_first { record_answer(tab, "goats for 99", "3") }
+  go_to(tab, "Unify digits")
+  tab.type(css(".marks input"), "NA, 99")
+  go_to(tab, "Return visits")
+  if not is_recorded_first {
+    expect tasks(tab) == "98 Ask age. 99 Ask goats."
+    record_answer(tab, "goats for 99", "3")
+  }
+
+  expect findings_file(tab) == ["99|V1|goats||3||used"]
+  expect dataset(tab)
+    == ["98|V1||missing|1|answered", "99|V1|30|answered|3|answered", "|V1|40|answered|2|answered"]
 }
