@@ -104,6 +104,15 @@ pub fn Form.new(
       }
   }
 
+  // An id that's a number is never lost, whatever the marks are.
+  claim every at, row in pasted.rows {
+    if household_column is some(column)
+        and row.entries.get(column) is some(written)
+        and tidy.is_number(written) {
+      result.interviews[at].household == digits.unify(unicode.trim(written))
+    }
+  }
+
   // The statuses come from these entries and these rules.
   claim every interview in result.interviews {
     interview.cells == path.retrace(result.rules, interview.entries.map(entry => entry.answer))

@@ -30,6 +30,12 @@ pub fn blank_marks(list: Str) -> List<Text> { list.split(',').list().map(as_mark
 
 fn as_mark(text: Str) -> Text { unicode.lower(digits.unify(unicode.trim(text))) }
 
+pub spec fn is_number(written: Str) -> Bool {
+  unicode.trim(written) != ""
+    and not words.looks_empty(written)
+    and words.number(as_mark(written)) is not none
+}
+
 // छ is both "yes" and "six", and छैन can be a count of none. So such words are only rewritten in
 // a column where they make up most of the answers. What the codes mean counts towards that, except
 // for a छ that was written out.
