@@ -9,6 +9,7 @@ import ./rulebook { Rulebook }
 import ./sheet { Sheet }
 import ./standing { Place }
 import ./tidy { Entry, Style }
+import ./words
 
 // `entries` and `cells` have an item for each of the version's columns. `findings` has those
 // that are in use, by their columns.
@@ -67,7 +68,8 @@ pub fn Form.new(
   // It has no findings yet, and would read one by its column's codes.
   claim every interview in result.interviews { interview.findings.is_empty() }
   claim every column, style in result.styles {
-    style.blank_marks == blank_marks and style.codes == codes.of_column(column, book.codes)
+    style.blank_marks == marks_for(column, household_column, blank_marks)
+      and style.codes == codes.of_column(column, book.codes)
   }
 
   // No rule is left out, and each is read by the version's codes.
@@ -81,7 +83,7 @@ pub fn Form.new(
       tidy.is_reading_of(
         written,
         result.interviews[at].entries[column].answer,
-        blank_marks,
+        marks_for(column, household_column, blank_marks),
         codes.of_column(column, book.codes),
       )
     }
@@ -136,7 +138,8 @@ pub fn Form.new(
 
   styles = List.filled_by(pasted.columns.size, column => {
     written = pasted.rows.map(row => row.entries[column])
-    tidy.style_of(written, blank_marks, codes.of_column(column, book.codes))
+    marks = marks_for(column, household_column, blank_marks)
+    tidy.style_of(written, marks, codes.of_column(column, book.codes))
   })
 
   rules = book.rules.map(rule => rule.with_codes(book.codes))
@@ -152,6 +155,16 @@ pub fn Form.new(
     styles,
     rows_by_id,
   }
+}
+
+// Teams write 99 for no answer, but that's some household's id too.
+fn marks_for(column: Size, household_column: Size?, marks: [Text]) -> List<Text> {
+  claim every mark: Text {
+    result.has(mark)
+      == (marks.has(mark) and (household_column != column or words.number(mark) is none))
+  }
+
+  marks.filter(mark => household_column != column or words.number(mark) is none)
 }
 
 // An id leads to just the interviews that have it, each once.
@@ -341,4 +354,12 @@ test "a rule sees answers after they're tidied, whether it names a code or its m
       [(:answered, "no"), (:skipped, none), (:off_path, "rice")],
       [(:answered, "yes"), (:answered, "2"), (:missing, none)],
     ]
+}
+
+test "a rule reads the id 99 as a number, though it's a mark in any other column" {
+  pasted = sheet.parse("id,a\n99,\n-९,-9\nna,99")
+  book = rulebook.parse("ask a if id > 0", pasted.columns)
+  form = Form(1, "A", pasted, 0, book, tidy.blank_marks("NA, ९९, -9"))
+  expect form.interviews.map(it => (it.household, it.cells[1]))
+    == [("99", :missing), ("-9", :skipped), ("", :undecided)]
 }
