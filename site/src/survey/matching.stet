@@ -16,15 +16,15 @@ pub fn Link.origin(self) -> Origin { Origin { version_id: @form_id, column: @col
 pub data Question { key name: Text, group: Text, columns: List<Size?> }
 
 pub fn questions(forms: [Form], links: [Link]) -> List<Question> {
-  claim every question in result { fits(question, forms) }
-  claim has_each_column_once(result, forms)
-  claim are_distinct(result.map(question => question.name))
-
   questions_in(usual_groups(forms.map(it => it.columns)), forms, links)
 }
 
 // `usual` has the group that each column's name leads to.
 pub fn questions_in(usual: Map<Text, Text>, forms: [Form], links: [Link]) -> List<Question> {
+  claim every question in result { fits(question, forms) }
+  claim has_each_column_once(result, forms)
+  claim are_distinct(result.map(question => question.name))
+
   wished = forms.map(version => wishes(version, usual, links))
   prove every index, version in forms {
     every column: Size {
