@@ -1,6 +1,6 @@
 import test_tabs { BrowserTab, css, open_tab, role, wait }
 import ../workspace { typing_pause }
-import ./helpers { farm_survey, go_to, open_with, record_answer, record_nothing_new }
+import ./helpers { dataset, farm_survey, go_to, open_with, record_answer, record_nothing_new }
 
 with test_tabs
 
@@ -223,4 +223,16 @@ test "a line that doesn't become one interview is pointed out" {
   )
   tab = open_with([(export_text, "")], address: "/?stage=paste")
   expect tab.has_text(css(".drop-zone"), warning)
+}
+
+test "a # in a rule is a mistake, even in saved rules, unless it's in quotes or begins its line" {
+  set_time_limit(120s)
+  line =
+    each("in seed: 1 means Khumal #4, 2 means Khumal #8", "in seed: 1 means rice # from the form")
+  tab = open_with([("id,seed\nA,1\nB,2", line)], address: "/?stage=paste")
+  expect tab.texts(role(:alert)) == [
+    "Line 1: A # only begins a comment at the start of a line. Put it in quotes, or give the comment its own line.",
+  ]
+  type_rules(tab, " # seeds\nin seed: 1 means \"Khumal #4\", 2 means \"Khumal #8\"")
+  expect dataset(tab) == ["A|V1|Khumal #4|answered", "B|V1|Khumal #8|answered"]
 }
