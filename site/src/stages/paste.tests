@@ -235,4 +235,7 @@ test "a # in a rule is a mistake, even in saved rules, unless it's in quotes or 
   ]
   type_rules(tab, " # seeds\nin seed: 1 means \"Khumal #4\", 2 means \"Khumal #8\"")
   expect dataset(tab) == ["A|V1|Khumal #4|answered", "B|V1|Khumal #8|answered"]
+  go_to(tab, "Paste exports")
+  tab.click("How to write rules")
+  expect tab.has_text(css(".help"), "A comment, on a line of its own.")
 }

@@ -59,6 +59,7 @@ const examples = [
   ("ask fees if children > 0 and school != public", "Also <, >=, <= and “or”."),
   ("ask rice_kg if crops has rice", "One of several choices."),
   ("in farms, toilet: 1 means yes, 2 means no", "Codes that stand for answers."),
+  ("# From page 2 of the form", "A comment, on a line of its own. Put any other # in quotes."),
 ]
 
 view Help(is_open: Bool) {

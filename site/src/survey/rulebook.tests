@@ -88,10 +88,11 @@ test "any jumble of words is either a mistake or a rule that only looks back" (p
   }
 }
 
-test "only a # ends a rule early" {
+test "no sign ends a rule early, and a # is a mistake" {
   sign = each(";", ".", "/", "-", "'", "।")
-  expect tests_of("crops = a{sign} {sign}b or land = 1 # or land = 2")
+  expect tests_of("crops = a{sign} {sign}b or land = 1")
     == [[(2, :equal, "a{sign} {sign}b")], [(1, :equal, "1")]]
+  expect complaint("ask fees if land = 1 # or land = 2").starts_with("A # only begins a comment")
 }
 
 test "codes reach every question of a long run" {

@@ -20,10 +20,12 @@ fn is_in_word(char: Char) -> Bool {
   not (char.is_space() or is_sign(char) or is_quote(char) or char is ',' | ':' | '(' | ')' | '#')
 }
 
-// Everything after a # is a comment.
+// A line that begins with # is a comment, and has no tokens.
 pub fn split(line: Str) -> List<Token> fails Mistake {
+  if unicode.trim(line).starts_with("#") { return [] }
+
   var input = scan.new(unicode.trim(line)), tokens = List<Token>()
-  while input.peek() is some(char) and char != '#' {
+  while input.peek() is some(char) {
     if char.is_space() {
       _ = input.eat_chars_while(it => it.is_space())
     } else {
@@ -40,6 +42,12 @@ fn next_token(edit input: scan.Scanner, first: Char) -> Token fails Mistake {
   if first is '(' | ')' {
     fail Mistake {
       message: "Brackets only work inside quotes. To group conditions, write two rules.",
+    }
+  }
+
+  if first == '#' {
+    fail Mistake {
+      message: "A # only begins a comment at the start of a line. Put it in quotes, or give the comment its own line.",
     }
   }
 
@@ -84,7 +92,7 @@ fn first_operator(chars: [Char]) -> Char? {
 }
 
 test "signs need no spaces, and quotes keep a phrase whole" {
-  found = split("ask “food and fuel”,b if खेत>=२ # why")
+  found = split("ask “food and fuel”,b if खेत>=२")
   expect found.map(it => it.text) == ["ask", "food and fuel", ",", "b", "if", "खेत", ">=", "२"]
   expect not split(`"if"`)[0].is_one_of(["if"])
   expect split_at(split("a and and b and"), "and").map(join) == ["a", "", "b", ""]
