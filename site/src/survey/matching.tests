@@ -1,4 +1,8 @@
+import ./dataset { Dataset }
+import ./downloads
 import ./helpers { make_form }
+import ./rulebook
+import ./sheet
 import ./words
 
 // Writes each question as its name and then its columns, such as "farms=1,-".
@@ -218,4 +222,26 @@ test "a name with a wording of its own isn't joined by number, and nor is a chos
     Link { form_id: 2, column: "Q4", group: "q3" },
   ]
   expect by_number(["Q1,Q2,Q3", "Q1,Q2,Q4"], links: chosen) == "Q2"
+}
+
+test "dollars and rupees are two questions, and a rule may leave out the only sign" {
+  forms = [
+    make_form(1, "id,remittance ($),use\nA,100,", rules: "ask use if remittance > 0"),
+    make_form(2, "id,Remittance $\nB,5"),
+    make_form(3, "id,remittance (₹)\nC,13000"),
+  ]
+  expect downloads.dataset_rows(Dataset(forms, [])).map(row => row.join("|")) == [
+    "household|version|remittance ($)|remittance ($)_status|use|use_status|remittance (₹)|remittance (₹)_status",
+    "A|V1|100|answered||missing||absent",
+    "B|V2|5|answered||absent||absent",
+    "C|V3||absent||absent|13000|answered",
+  ]
+}
+
+test "an export may have both, and then a rule has to say which" {
+  columns = sheet.parse("id,remittance ($),remittance (₹),use").columns
+  book = rulebook.parse("ask use if remittance > 0\nask use if \"remittance (₹)\" > 0", columns)
+  expect book.problems.map(it => (it.line, it.message))
+    == [(1, "Several questions are called “remittance”. Give the whole name.")]
+  expect book.rules[0].condition.tests()[0].column == 2
 }
