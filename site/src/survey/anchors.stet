@@ -27,8 +27,13 @@ pub type Shift {
 
 // `unfinished` has the versions with no interviews. Such an export has been emptied, or its names
 // are still being typed, so what it had before is remembered. `in_use` has the choices' groups.
-pub fn Shift.new(forms: [Form], unfinished: [Int], seen: [Sighting], in_use: [Text]) -> Shift {
-  usual = matching.usual_groups(forms.map(it => it.columns))
+pub fn Shift.new(
+  forms: [Form],
+  take usual: Map<Text, Text>,
+  unfinished: [Int],
+  seen: [Sighting],
+  in_use: [Text],
+) -> Shift {
   var today = Map<Origin, Text>()
   for version in forms {
     for column in version.questions() {

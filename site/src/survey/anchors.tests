@@ -215,3 +215,34 @@ test "an older project's list is on its own question, even if it had moved from 
 
   expect project.from_saved(json.encode(older)).map(shown) == expected
 }
+
+test "a match doesn't follow its question into another currency" {
+  var saved = begin(["Q1 fee ($)", "शुल्क"])
+  choose(edit saved, "Q1 fee ($)", 2, "शुल्क")
+  paste(edit saved, 1, "Q1 fee (₹)")
+  expect shown(saved) == "Q1 fee (₹), शुल्क"
+  paste(edit saved, 1, "Q1 fee (₹),Q2 fee ($)")
+  expect shown(saved) == "Q1 fee (₹), Q2 fee ($)+शुल्क"
+}
+
+test "an older project's choices hold, though its groups left out currency signs" {
+  (link, expected) = each(
+    ((3, "शुल्क", "fee"), "fee ($)+शुल्क[yam], fee (₹)"),
+    ((2, "fee (₹)", "fee"), "fee ($)+fee (₹)[yam], शुल्क"),
+    ((1, "fee ($)", "fee/1/fee ($)"), "fee ($), fee (₹)[yam], शुल्क"),
+  )
+  older = Project {
+    versions: begin(["fee ($)", "fee (₹)", "शुल्क"]).versions,
+    links: [Link { form_id: link.0, column: link.1, group: link.2 }],
+    kept_apart: [("fee", "शुल्क")],
+    place: :named("fee"),
+    waived: ["fee"],
+    has_groups_by_wording: each(false, true),
+    choice_lists: [ChoiceList { group: "fee", origins: [], typed: "yam" }],
+  }
+
+  saved = project.from_saved(json.encode(older)) else panic("it can't be read")
+  group = saved.choice_lists[0].group
+  expect shown(saved) == expected and saved.kept_apart == [("fee $", "शुल्क")]
+  expect saved.place == :named(group) and saved.unticked.map(it => it.group) == [group]
+}

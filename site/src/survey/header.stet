@@ -24,6 +24,18 @@ fn split(name: Str) -> (Text, Text) {
 // A topic leaves out whatever may be numbering, so it's only good for suggesting a match.
 pub fn topic(name: Str) -> Text { split(name).1 }
 
+// Returns a name's currency signs, each after a space. The $ in a form's `${farms}` isn't one.
+fn currency(name: Str) -> Text {
+  signs = name.replace("$\{", "").chars.list().filter(char => {
+    not words.is_usual_letter(char) and unicode.category(char) == :currency_symbol
+  })
+
+  signs.map(char => " {char}").join("")
+}
+
+// No two of an export's columns may have the same key.
+pub fn key(name: Str) -> Text { words.key(name) + currency(name) }
+
 // A name as it's matched. Questions are often renumbered between versions, so the two are apart.
 pub data Name { numbering: Text = "", wording: Text }
 
@@ -39,10 +51,16 @@ pub fn Name.without_number(self) -> Text {
   found = words.of(@wording).filter(word => not is_number(word))
   letters =
     found.flat_map(word => unicode.split_where(word, char => char.is_digit()).map(it => Text(it)))
-  letters.filter(it => it is not "" | "q").join(" ")
+  letters.filter(it => it is not "" | "q").join(" ") + currency(@wording)
 }
 
 pub fn read(name: Str) -> Name {
+  Name { numbering, wording } = read_without_currency(name)
+  Name { numbering, wording: wording + currency(name) }
+}
+
+// This is how an older project's names were read.
+pub fn read_without_currency(name: Str) -> Name {
   (numbering, rest) = cut_numbering(name) else ("", Text(name))
 
   // A key leaves out numbers such as ½ and ².
@@ -87,17 +105,21 @@ pub type Header {
 pub fn Header.new(names: [Text]) -> Header {
   var by_whole = Map<Text, Size>(), by_part = Map<Text, List<Size>>()
   for column, name in names {
-    _ = by_whole.get_or_insert(words.key(name), column)
+    (whole, signs) = (words.key(name), currency(name))
+    _ = by_whole.get_or_insert(whole + signs, column)
     (number, rest) = split(name)
-    for part in Set.of([number, rest]) { by_part.get_or_insert(part, []).push(column) }
+    for part in Set.of([whole, number, rest, number + signs, rest + signs]) {
+      by_part.get_or_insert(part, []).push(column)
+    }
   }
 
   Header { names, by_whole, by_part }
 }
 
-// Returns the columns that a rule could mean by `name`: a whole name, a topic or a number.
+// Returns the columns that a rule could mean by `name`: a whole name, a topic or a number. It may
+// leave out a currency sign, but not give another.
 pub fn Header.find(self, name: Str) -> List<Size> {
-  wanted = words.key(name)
+  wanted = key(name)
   if @by_whole.get(wanted) is some(exact) { return [exact] }
 
   @by_part.get(wanted) else []

@@ -44,3 +44,10 @@ test "whatever else two names have, a currency sign tells them apart" (one: Pric
     expect filled_sheet.read(filled, [version]) fails filled_sheet.Mistakes { .. }
   }
 }
+
+test "a rule may only leave out the sign where one column fits" {
+  columns = Header(["Q1 fee", "Q2 fee ($)", "rent ($)", "Q4 rent (₹)", "tax", "tax ₹", "Q7 wage ₹"])
+  expect ["fee", "rent", "tax", "wage", "q7 wage", "Q7", "$\{wage}", "fee $", "rent ₹"].map(
+    it => columns.find(it)
+  ) == [[0, 1], [2, 3], [4], [6], [6], [6], [6], [1], [3]]
+}

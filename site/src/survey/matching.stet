@@ -5,6 +5,7 @@ import ./anchors { Origin }
 import ./form { Form }
 import ./header { Name }
 import ./lineup { Line, Wish }
+import ./words
 
 // The supervisor's choice of a group for one column. It names the column, and so still applies
 // after a newer export is pasted. `origins` are the columns whose names lead to that group.
@@ -70,8 +71,11 @@ fn wishes(version: Form, usual: Map<Text, Text>, links: [Link]) -> List<Wish> {
 
 // Returns the group that each column's name leads to. Where a version has two questions called
 // "Other", only their numbers tell them apart, so those go by their whole names in every version.
-pub fn usual_groups(exports: [List<Text>]) -> Map<Text, Text> {
-  read_once = Map.of(Set.of(exports.flatten()).keys(), name => (name, header.read(name)))
+pub fn usual_groups(
+  exports: [List<Text>],
+  read_name: fn(Str) -> Name = header.read,
+) -> Map<Text, Text> {
+  read_once = Map.of(Set.of(exports.flatten()).keys(), name => (name, read_name(name)))
   names =
     exports.map(columns => columns.map(it => read_once.get(it) else panic("it was just read")))
   repeats = names.map(own => sharing(own, name => name.wording))
@@ -126,7 +130,7 @@ pub fn joined_by_number(found: [Question], forms: [Form], links: [Link]) -> List
 
 // Returns those of a version's names that only a number tells apart.
 fn told_by_number(names: [Name]) -> List<Name> {
-  names.filter(name => name.without_number().is_empty())
+  names.filter(name => words.of(name.without_number()).is_empty())
     + sharing(names, name => name.without_number()).keys()
     + sharing(names, name => name.wording).keys()
 }

@@ -245,3 +245,8 @@ test "an export may have both, and then a rule has to say which" {
     == [(1, "Several questions are called “remittance”. Give the whole name.")]
   expect book.rules[0].condition.tests()[0].column == 2
 }
+
+test "a currency sign tells names apart as a word does, but is no wording by itself" {
+  expect by_number(["fee $,fee ₹", "fee $,fee ₹,goats"]) == ""
+  expect by_number(["Q5 $,2_fee $,Q4 fee $", "Q5 $,2_fee $,goats"]) == "Q5 $,2_fee $"
+}

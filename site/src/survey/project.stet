@@ -7,7 +7,7 @@ import ./choice_lists { ChoiceList }
 import ./dataset { Dataset }
 import ./finding { Finding }
 import ./form { Form }
-import ./header
+import ./header { Name }
 import ./matching { Link, Question }
 import ./rulebook { Rulebook }
 import ./sheet { Problem, Sheet }
@@ -68,7 +68,7 @@ fn with_groups_by_wording(take saved: Project) -> Project {
 // A group that was named by its topic goes with its first column, whose name the page showed.
 fn renamed_groups(versions: [Version]) -> Map<Text, Text> {
   exports = versions.map(it => sheet.parse(it.export_text).columns catch _ { [] })
-  groups = matching.usual_groups(exports)
+  groups = matching.usual_groups(exports, read_name: header.read_without_currency)
   var renamed = Map<Text, Text>(), seen = Set<Text>()
   for columns in exports {
     topics = columns.map(header.topic)
@@ -86,11 +86,13 @@ fn renamed_groups(versions: [Version]) -> Map<Text, Text> {
 
 fn now(group: Str, renamed: Map<Text, Text>) -> Text { renamed.get(group) else group }
 
-// An older project has its choices by group alone, except that a list has the columns that it was
-// typed for. Those only count if the group has since passed to another question.
+// An older project has its choices by group alone, and its groups leave out currency signs. A list
+// also has the columns that it was typed for, which only count if its group has passed to another
+// question.
 pub fn Project.add_anchors(edit self) {
-  @sightings = @shift().sightings()
-  layout = Layout(@shift(), @links)
+  @sightings = @shift(header.read_without_currency).sightings()
+  older = @shift(header.read_without_currency)
+  layout = Layout(older, @links)
   for edit list in @choice_lists {
     own = layout.columns(list.group)
     has_passed =
@@ -101,11 +103,17 @@ pub fn Project.add_anchors(edit self) {
   @unticked = @waived.map(group => Anchor { group })
   @waived.clear()
   @has_anchors = true
+  @follow(older)
   @follow_questions()
+
+  var renamed = Map<Text, Text>()
+  for at, one in older.sightings() { _ = renamed.get_or_insert(one.group, @sightings[at].group) }
+
+  @kept_apart = @kept_apart.map(((a, b)) => (now(a, renamed), now(b, renamed)))
 }
 
 // Reads the exports' names, even where a version's rows or rules have a mistake.
-fn Project.shift(self) -> Shift {
+fn Project.shift(self, read_name: fn(Str) -> Name) -> Shift {
   var forms = List<Form>(), unfinished = @versions.map(it => it.id)
   for version in @versions {
     (names, has_rows) = sheet.outline(version.export_text) else continue
@@ -118,15 +126,17 @@ fn Project.shift(self) -> Shift {
     + @choice_lists.map(it => it.group)
     + @unticked.map(it => it.group)
     + if @place is :named(group) { [group] } else { [] }
-  Shift(forms, unfinished, @sightings, in_use)
+  usual = matching.usual_groups(forms.map(it => it.columns), read_name: read_name)
+  Shift(forms, usual, unfinished, @sightings, in_use)
 }
 
 // Gives each choice the group and the columns that its question has today. This has to come after
 // every change to the columns, the matches or the choices.
-fn Project.follow_questions(edit self) {
+fn Project.follow_questions(edit self) { @follow(@shift(header.read)) }
+
+fn Project.follow(edit self, take shift: Shift) {
   claim @findings == old @findings
 
-  shift = @shift()
   links = shift.redirect(@links)
   @sightings = shift.sightings()
 

@@ -1,6 +1,7 @@
 // Reads a pasted export: a row of question names, and then a row for each interview.
 import csv
 import unicode
+import ./header
 import ./words
 
 // A mistake in pasted text, and the line that it's on.
@@ -28,12 +29,12 @@ pub fn parse(text: Str) -> Sheet fails Problem {
     row => not row.entries.all(is_empty),
     row => not row.entries.all(is_nothing),
   )
-  header = lines.first() else fail Problem {
+  names = lines.first() else fail Problem {
     line: 1,
     message: "Paste the export, with its row of question names first.",
   }
 
-  columns = column_names(header)
+  columns = column_names(names)
 
   Sheet { columns, rows: lines[1..].map(row => fit(row, columns.size)) }
 }
@@ -163,23 +164,23 @@ fn unreadable(error: csv.ParseError) -> Problem {
 
 fn is_empty(entry: Str) -> Bool { words.looks_empty(entry) }
 
-fn column_names(header: Row) -> List<Text> fails Problem {
-  claim if succeeds { are_names_in(result, header.entries) }
+fn column_names(top: Row) -> List<Text> fails Problem {
+  claim if succeeds { are_names_in(result, top.entries) }
   claim if succeeds { result.all_distinct(name => name) }
 
-  last = header.entries.find_last_where(name => not is_empty(name)) else 0
+  last = top.entries.find_last_where(name => not is_empty(name)) else 0
   var names = List<Text>(), keys = Set<Text>()
-  for index, written in header.entries.first_items(last + 1) {
-    invariant names.all_distinct(it => it) and every done in names { keys.has(words.key(done)) }
+  for index, written in top.entries.first_items(last + 1) {
+    invariant names.all_distinct(it => it) and every done in names { keys.has(header.key(done)) }
 
     name = unicode.trim(written)
     if name.is_empty() {
-      fail Problem { line: header.line, message: "Column {index + 1} has no name." }
+      fail Problem { line: top.line, message: "Column {index + 1} has no name." }
     }
 
-    key = words.key(name)
+    key = header.key(name)
     if keys.has(key) {
-      fail Problem { line: header.line, message: "Two columns are called “{name}”. Rename one." }
+      fail Problem { line: top.line, message: "Two columns are called “{name}”. Rename one." }
     }
 
     keys.add(key)

@@ -25,7 +25,7 @@ pub fn of(text: Str) -> List<Text> {
 
 // Unicode's tables are slow, and the usual English and Nepali letters don't need them. This leaves
 // out the nukta and the letters that can be written with one, and the marks for stress.
-fn is_usual_letter(char: Char) -> Bool {
+pub fn is_usual_letter(char: Char) -> Bool {
   char is 'a'..='z' | '0'..='9' | '\u{900}'..='\u{93b}' | '\u{93d}'..='\u{950}'
 }
 
