@@ -1,5 +1,7 @@
 import test_tabs { BrowserTab, css, role }
-import ./helpers { dataset, findings_file, last_download, open_visits, tasks }
+import ./helpers {
+  dataset, findings_file, last_download, open_visits, open_with, record_answer, tasks,
+}
 
 with test_tabs
 
@@ -53,4 +55,17 @@ test "the page says if a rule can't read some of a sheet's answers" {
   tab = open_visits()
   paste_sheet(tab, "household,version,question,answer,nothing_new\nC,V1,land,lots,\nA,V1,farms,no,")
   expect tab.is_visible("2 findings were recorded. A rule can't read 1 of them.")
+}
+
+test "findings.csv can be pasted back, and gives no answer an apostrophe" {
+  set_time_limit(120s)
+  tab = open_with([("id,note\nA,\nB,", "")], address: "/?stage=return_visits")
+  record_answer(tab, "note for A", "-2 goats")
+  record_answer(tab, "note for B", "'tis fine")
+  expect findings_file(tab) == ["A|V1|note||'-2 goats||used", "B|V1|note||'tis fine||used"]
+  (file, saved) = (tab.downloads()[0].text(), tab.stored(:local, "project"))
+  paste_sheet(tab, file)
+  expect tab.is_visible("2 findings were recorded.") and tab.stored(:local, "project") == saved
+  _ = findings_file(tab)
+  expect tab.downloads()[1].text() == file
 }
