@@ -1,6 +1,8 @@
 import ./dataset { Dataset }
 import ./downloads
 import ./helpers { make_form, visited_form }
+import ./ledger
+import ./project
 import ./visits
 
 const names = "household,version,question,answer,nothing_new"
@@ -93,4 +95,29 @@ fn comes_back(id: Str, question: Str) -> Bool {
 
 test "the download comes back filled in, even with names that a spreadsheet would run" {
   expect comes_back(each("=", "-", "'", "'=", "०१", "a,b", "a\"b", "a\nb"), each("", ", =c", "\"d"))
+}
+
+const answer_parts = ["'", "-", "+", "=", "@", "2", "007", " goats", ",", ";", "\"", "\n", "true"]
+
+type Part = Size where it < answer_parts.size
+
+fn pasted_back(file: Str) -> List<Text?> {
+  found = read(file, [make_form(1, "id,note\nA,")]) catch _ { panic("{file}") }
+  found.map(it => it.outcome.typed())
+}
+
+test "any answer comes back from findings.csv as it was" (parts: List<Part>) {
+  typed = parts.map(at => Text(answer_parts[at])).join("")
+  version = make_form(1, "id,note\nA,")
+  if version.styles[1].is_blank(typed) { return }
+
+  versions = [project.Version { id: 1, name: "V1" }]
+  lines =
+    ledger.lines([helpers.finding_in(version, "A", "note", :answer(typed))], versions, [version])
+  expect pasted_back(downloads.as_csv(downloads.finding_rows(lines))) == [some(typed)]
+}
+
+test "an apostrophe that no download would have added is part of the answer" {
+  typed = each("'tis", "'", "'-2", "'007", "'1-3", "'true", "' =a", "'+977 98")
+  expect pasted_back("{names}\nA,V1,note,{typed},") == [some(Text(typed))]
 }
