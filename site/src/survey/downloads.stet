@@ -17,6 +17,16 @@ pub fn as_csv(rows: [List<Text>]) -> Text {
   "\u{feff}{writer.take_text()}"
 }
 
+// Undoes the ' that `as_csv` puts before what a spreadsheet would run. The library would also take
+// the one in "'007", which no download has, so that was typed.
+pub fn before_download(cell: Str) -> Text {
+  plain = csv.unescape_formula(cell)
+  if plain == cell { return cell }
+
+  written = csv.rows(as_csv([[plain]]), ',') catch _ { panic("a download can be read") }
+  if written == [[cell]] { plain } else { cell }
+}
+
 // The dataset's file, in which a question's status is followed by a column for each listed choice.
 pub fn dataset_rows(combined: Dataset, lists: [ChoiceList] = []) -> List<List<Text>> {
   spec before = answer_rows(combined)

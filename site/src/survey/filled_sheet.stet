@@ -2,6 +2,7 @@
 import csv
 import unicode
 import ./digits
+import ./downloads
 import ./finding { Finding, Outcome, Subject }
 import ./form { Form }
 import ./header
@@ -78,7 +79,7 @@ fn filled_rows(text: Str) -> List<Filled> fails Problem {
     household: digits.unify(name_at(household, row)),
     version: name_at(version, row),
     question: name_at(question, row),
-    answer: row.entries.get(answer) else "",
+    answer: downloads.before_download(row.entries.get(answer) else ""),
     nothing_new: row.entries.get(nothing_new) else "",
     is_too_long: row.entries.find_last_where(it => not words.looks_empty(it)) is some(last)
       and last >= names.entries.size,

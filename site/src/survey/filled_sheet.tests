@@ -1,5 +1,4 @@
 import ./dataset { Dataset }
-import ./downloads
 import ./helpers { make_form, visited_form }
 import ./ledger
 import ./project
