@@ -91,16 +91,17 @@ fn Shift.without_columns(self, group: Str) -> Text {
 
 // Points each link at the group that its question's names lead to today.
 pub fn Shift.redirect(self, links: [Link]) -> List<Link> {
-  var found = List<Link>()
+  var found = List<Link>(), taken = Set<(Int, Text)>()
   for link in links {
     var group = @kept(link.origins)?.1 else @without_columns(link.group)
 
     // Two questions that become one have room for only one of this version's columns.
     if @today.has(link.origin()) {
-      rivals = found.filter(it => it.form_id == link.form_id and @today.has(it.origin()))
-      while rivals.any(it => it.group == group) {
+      while taken.has((link.form_id, group)) {
         group = matching.apart_from(group, link.form_id, link.column)
       }
+
+      taken.add((link.form_id, group))
     }
 
     found.push(Link { ..link, group })

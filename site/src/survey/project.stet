@@ -137,17 +137,20 @@ fn Project.follow_questions(edit self) { @follow(@shift(header.read)) }
 fn Project.follow(edit self, take shift: Shift) {
   claim @findings == old @findings
 
+  // No list or untick is lost on the way.
+  claim @choice_lists.map(it => it.typed) == (old @choice_lists).map(it => it.typed)
+  claim @unticked.size == (old @unticked).size
+
   links = shift.redirect(@links)
   @sightings = shift.sightings()
 
   layout = Layout(shift, links)
   @links = layout.anchored(links)
   @unticked = @unticked.map(it => layout.follow(it))
-  for edit list in @choice_lists {
+  @choice_lists = @choice_lists.map(list => {
     Anchor { group, origins } = layout.follow(Anchor { group: list.group, origins: list.origins })
-    list.group = group
-    list.origins = origins
-  }
+    ChoiceList { ..list, group, origins }
+  })
 
   if @place == :guess { @follow_guess(layout) }
   if @place is :named(chosen) {
