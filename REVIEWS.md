@@ -93,3 +93,7 @@ README.md allows these or is silent on them, but they could hurt a user. I saw e
 7. **Should `in` lines be read back, or warn of a code that nobody gave?** `in fuel: 1 means wood, 2 or 3 means gas` is accepted, and leaves 2 and 3 as they are. `'1' means yes` does nothing either.
 8. **Should `=` ignore punctuation that carries the meaning?** The answer A meets `= A-`, and both 1.2 and 1-2 meet `= 1/2`, with no warning.
 9. **Should "household" be guessed as the id ahead of "id"?** With `id,household,x / A,5, / B,,1`, A is known as 5, and B's blank household isn't counted as missing. It shows in the choice of column under the export.
+
+## Since these reviews
+
+The owner's ticket of 2027-01-09 settled them. The first review's bugs 1, 3 and 4 are fixed, and so are the second's 1 and 2, along with choices that have underscores, the sheet's apostrophe and household 99. The two bugs that are left, and the questions that were settled as the page behaves, are under Limits in README.md.
