@@ -17,6 +17,10 @@ pub fn Link.origin(self) -> Origin { Origin { version_id: @form_id, column: @col
 pub data Question { key name: Text, group: Text, columns: List<Size?> }
 
 pub fn questions(forms: [Form], links: [Link]) -> List<Question> {
+  claim every question in result { fits(question, forms) }
+  claim has_each_column_once(result, forms)
+  claim are_distinct(result.map(question => question.name))
+
   questions_in(usual_groups(forms.map(it => it.columns)), forms, links)
 }
 
