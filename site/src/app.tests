@@ -1,5 +1,5 @@
 import test_tabs { css, open_blank_tab, open_tab, role }
-import ./stages/helpers { findings_file, go_to, open_with }
+import ./stages/helpers { download, go_to, open_with, rows_of }
 
 with test_tabs
 
@@ -97,7 +97,7 @@ test "a survey of 1,500 interviews is counted in full" {
   (a, b, c) = (large_version("A"), large_version("B"), large_version("C"))
   tab = open_with([(a.0, a.1), (b.0, b.1), (c.0, c.1)])
   expect tab.texts(css(".legend strong")) == ["30,300", "30,000", "0", "1,200", "0", "0", "0", "0"]
-  tab.click(css("nav a", showing: "Return visits"))
+  go_to(tab, "Return visits")
   expect tab.has_text(css("hgroup p"), "1,200 questions for 30 households.")
 }
 
@@ -119,7 +119,7 @@ test "2,000 findings about 1,500 interviews are recorded, counted and downloaded
   expect tab.is_visible("2,000 findings were recorded.")
   tab.reload()
   expect tab.has_text(css("hgroup p"), "1,120 questions for 30 households.")
-  expect findings_file(tab).count(row => row.ends_with("|used")) == 2000
+  expect rows_of(tab, :findings).count(row => row.ends_with("|used")) == 2000
   tab.visit("/")
   expect tab.texts(css(".legend strong")) == ["30,340", "30,000", "0", "1,120", "40", "0", "0", "0"]
 }
@@ -158,7 +158,5 @@ test "a version's name keeps up with typing in a large survey, and is in the fil
   for _ in 0..3 { tab.type("Name of this version", "Pilot round Sindhuli") }
 
   expect tab.texts(role(:tab)) == ["Pilot round Sindhuli", "V2", "V3"]
-  go_to(tab, "Dataset")
-  tab.click("Download the dataset")
-  expect tab.downloads()[0].text().lines()[1].starts_with("H0,Pilot round Sindhuli,yes,")
+  expect download(tab, :dataset).lines()[1].starts_with("H0,Pilot round Sindhuli,yes,")
 }

@@ -1,7 +1,7 @@
 import test_tabs { css, open_tab, wait }
 import ../survey/helpers as surveys
 import ./helpers {
-  dataset, go_to, last_download, open_visits, open_with, record_answer, record_nothing_new, tasks,
+  go_to, open_visits, open_with, record_answer, record_nothing_new, rows_of, tasks,
 }
 
 with test_tabs
@@ -12,11 +12,11 @@ test "an answer opens the next question, outlasts a reload, and leaves the expor
   expect tasks(tab) == "A Ask farms. B Recheck farms. C Clarify land."
   record_answer(tab, "farms for A", "हो")
   expect tasks(tab) == "A Ask land. B Recheck farms. C Clarify land."
-  expect dataset(tab)[0] == "A|V1|yes|answered||missing||undecided"
+  expect rows_of(tab, :dataset)[1] == "A|V1|yes|answered||missing||undecided"
   record_answer(tab, "land for A", "२")
   tab.reload()
   expect tasks(tab) == "A Ask crops. B Recheck farms. C Clarify land."
-  expect dataset(tab)[0] == "A|V1|yes|answered|2|answered||missing"
+  expect rows_of(tab, :dataset)[1] == "A|V1|yes|answered|2|answered||missing"
   go_to(tab, "Paste exports")
   expect tab.value("Export text") == surveys.visited_export
 }
@@ -27,18 +27,13 @@ test "nothing new empties the list, and only the missing answer becomes declined
   for item in ["farms for A", "farms for B", "land for C"] { record_nothing_new(tab, item) }
 
   expect tab.is_visible("Nobody needs a return visit")
-  expect dataset(tab)[..3] == [
+  expect rows_of(tab, :dataset)[1..4] == [
     "A|V1||declined||undecided||undecided",
     "B|V1|no|answered|3|off_path||skipped",
     "C|V1|yes|answered|some|answered||undecided",
   ]
-  go_to(tab, "Dataset")
-  tab.click("Other files")
-  tab.click("Status counts")
-  expect last_download(tab)[1] == "farms|3|0|0|0|1|0|0|0|4"
-  tab.click("Other files")
-  tab.click("Reasons for blanks and flags")
-  expect last_download(tab)[1..3] == [
+  expect rows_of(tab, :counts)[1] == "farms|3|0|0|0|1|0|0|0|4"
+  expect rows_of(tab, :reasons)[1..3] == [
     "A|V1|farms||declined|Every household is asked this, but a return visit got no answer.",
     "A|V1|land||undecided|May or may not apply, because farms was declined.",
   ]

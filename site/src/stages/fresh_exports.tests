@@ -1,20 +1,8 @@
 // What the supervisor has chosen stays with its question when the exports change.
 import test_tabs { BrowserTab, css, open_blank_tab }
-import ./helpers { go_to, last_download, list_choices, open_with, tasks }
+import ./helpers { go_to, list_choices, open_with, paste_export, rows_of, tasks }
 
 with test_tabs
-
-fn paste_afresh(tab: BrowserTab, export_text: Str) {
-  go_to(tab, "Paste exports")
-  tab.type("Export text", export_text)
-}
-
-// Returns the rows of the dataset's file, without the versions' names.
-fn file(tab: BrowserTab) -> List<Text> {
-  go_to(tab, "Dataset")
-  tab.click("Download the dataset")
-  last_download(tab).map(row => row.replace("|version", "").replace("|V1", "").replace("|V2", ""))
-}
 
 test "a match and a list stay with “Q4 other” when a fresh export adds a namesake" {
   set_time_limit(120s)
@@ -24,17 +12,17 @@ test "a match and a list stay with “Q4 other” when a fresh export adds a nam
   go_to(tab, "Dataset")
   list_choices(tab, "Q4 other", "yam")
   if each(false, true) {
-    paste_afresh(tab, "")
+    paste_export(tab, "")
     tab.reload()
   }
 
   added = each("other", "Q2 other")
-  paste_afresh(tab, "id,{added},Q4 other\nA,gas,yam")
+  paste_export(tab, "id,{added},Q4 other\nA,gas,yam")
   for _ in 0..2 {
-    expect file(tab) == [
-      "household|{added}|{added}_status|Q4 other|Q4 other_status|Q4 other/yam",
-      "A|gas|answered|yam|answered|1",
-      "B||absent|taro|answered|0",
+    expect rows_of(tab, :dataset) == [
+      "household|version|{added}|{added}_status|Q4 other|Q4 other_status|Q4 other/yam",
+      "A|V1|gas|answered|yam|answered|1",
+      "B|V2||absent|taro|answered|0",
     ]
     tab.reload()
   }
@@ -49,8 +37,7 @@ test "the place and an untick stay with their questions, even if the place was a
   }
 
   tab.click("Q4 other (1)")
-  paste_afresh(tab, "id,tole,other,Q2 tole,Q4 other\nA,upper,,Khudi,")
-  go_to(tab, "Return visits")
+  paste_export(tab, "id,tole,other,Q2 tole,Q4 other\nA,upper,,Khudi,")
   expect tab.texts(css(".trip h2")) == ["Q2 tole: Khudi"] and tasks(tab) == "A Ask other."
 }
 
@@ -62,7 +49,7 @@ test "a list stays with its question when the version that named it is removed" 
   go_to(tab, "Paste exports")
   tab.click("Remove this version")
   tab.click("Remove")
-  expect file(tab)[0].split('|').list().filter(it => it.has('/')) == ["Q4 other/yam"]
+  expect rows_of(tab, :dataset)[0].split('|').list().filter(it => it.has('/')) == ["Q4 other/yam"]
 }
 
 test "what was chosen in an older project stays with its question too" {
@@ -79,8 +66,8 @@ test "what was chosen in an older project stays with its question too" {
     """
   tab.store(:local, "project", saved)
   tab.visit("/")
-  paste_afresh(tab, "id,area,other,Q2 area,Q4 other\nA,upper,,Khudi,")
+  paste_export(tab, "id,area,other,Q2 area,Q4 other\nA,upper,,Khudi,")
   go_to(tab, "Return visits")
   expect tab.texts(css(".trip h2")) == ["Q2 area: Khudi"] and tasks(tab) == "A Ask other."
-  expect file(tab)[2] == "B||absent||absent||absent|taro|answered|1"
+  expect rows_of(tab, :dataset)[2] == "B|V2||absent||absent||absent|taro|answered|1"
 }

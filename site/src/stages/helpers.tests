@@ -1,6 +1,7 @@
 import csv
 import json
-import test_tabs { BrowserTab, css, open_blank_tab }
+import test_tabs { BrowserTab, css, open_blank_tab, role }
+import ../navigation { Stage }
 import ../survey/helpers { visited_export, visited_rules }
 import ../survey/project { Project, Version }
 
@@ -19,7 +20,7 @@ pub fn open_with(pasted: [(Str, Str)], address: Str = "/") -> BrowserTab {
 }
 
 // Between them, these two versions have every status.
-pub const farm_survey: [(Str, Str)] = [
+pub const every_status: [(Str, Str)] = [
   (
     "id,ward,farms,land,crops\nA,1,yes,2,rice\nB,1,no,,\nC,2,no,0,\nD,2,,,\nE,2,yes,,maize",
     "ask land if farms = yes\nask crops if land > 0",
@@ -48,27 +49,50 @@ pub fn record_nothing_new(tab: BrowserTab, item: Str) {
   tab.click("Nothing new")
 }
 
-pub fn last_download(tab: BrowserTab) -> List<Text> {
-  file = tab.downloads().last()?.text() else panic("nothing was downloaded")
-  csv.rows(file, ',').map(row => row.join("|"))
+// Takes some steps at a stage, and then comes back to the one that was showing.
+fn at_stage(tab: BrowserTab, stage: Stage, steps: fn()) {
+  showing = Stage.from_name(tab.address().cut('=').1 else "") else :overview
+  if showing != stage { go_to(tab, stage.label) }
+  steps()
+  if showing != stage { go_to(tab, showing.label) }
 }
 
-// Returns the rows of the dataset's file, and comes back to the visits.
-pub fn dataset(tab: BrowserTab) -> List<Text> {
-  go_to(tab, "Dataset")
-  tab.click("Download the dataset")
-  go_to(tab, "Return visits")
-  last_download(tab)[1..]
+// Replaces the export of the version that's named, or else of the one that's open.
+pub fn paste_export(tab: BrowserTab, export_text: Str, version: Str = "") {
+  at_stage(tab, :paste, () => {
+    if not version.is_empty() { tab.click(role(:tab, version)) }
+    tab.type("Export text", export_text)
+  })
 }
 
 pub fn open_findings(tab: BrowserTab) { tab.click(css("[role=tab]:last-of-type")) }
 
-// Returns the rows of findings.csv.
-pub fn findings_file(tab: BrowserTab) -> List<Text> {
-  open_findings(tab)
-  tab.click("Download the findings")
-  tab.click("To visit")
-  last_download(tab)[1..]
+pub table Download | stage: Stage   | file_name: Str      | button: Str {
+  dataset          | :results       | "dataset.csv"       | "Download the dataset"
+  reasons          | :results       | "reasons.csv"       | "Reasons for blanks and flags"
+  counts           | :results       | "counts.csv"        | "Status counts"
+  visits           | :return_visits | "return-visits.csv" | "Download"
+  findings         | :return_visits | "findings.csv"      | "Download the findings"
+}
+
+// Downloads a file, and returns its text. Chromium drops any downloads beyond ten in a burst.
+pub fn download(tab: BrowserTab, which: Download) -> Text {
+  earlier = tab.downloads().size
+  at_stage(tab, which.stage, () => {
+    if which is :reasons | :counts { tab.click("Other files") }
+    if which == :findings { open_findings(tab) }
+    tab.click(which.button)
+    if which == :findings { tab.click("To visit") }
+  })
+
+  file = tab.downloads().get(earlier) else panic("nothing was downloaded")
+  expect file.name == which.file_name
+  file.text()
+}
+
+// Downloads a file, and returns its rows with a | between their cells. The names are row 0.
+pub fn rows_of(tab: BrowserTab, which: Download) -> List<Text> {
+  csv.rows(download(tab, which), ',').map(row => row.join("|"))
 }
 
 pub fn list_choices(tab: BrowserTab, question: Str, typed: Str) {

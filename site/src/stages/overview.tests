@@ -1,5 +1,5 @@
 import test_tabs { css, open_tab, role }
-import ./helpers { farm_survey, open_with }
+import ./helpers { every_status, open_with }
 
 with test_tabs
 
@@ -10,7 +10,7 @@ test "the example's figures are those that were counted from its files" {
 }
 
 test "each mark shows its own interview and question" {
-  tab = open_with(farm_survey)
+  tab = open_with(every_status)
   expect tab.texts(css(".weave .name")) == ["ward", "farms", "land", "crops", "goats"]
   expect tab.count(css(".tile")) == 35
   for (label, mark) in [
@@ -27,7 +27,7 @@ test "each mark shows its own interview and question" {
 }
 
 test "a click or an arrow key picks a mark to explain" {
-  tab = open_with(farm_survey)
+  tab = open_with(every_status)
   expect tab.texts(css(".explanation h2")) == ["C · land · “0”"]
   tab.click("E, land: Missing")
   expect tab.is_visible("Should have been asked, because farms is “yes”.")
@@ -40,7 +40,7 @@ test "a click or an arrow key picks a mark to explain" {
 }
 
 test "the legend highlights one status, until it's pressed again" {
-  tab = open_with(farm_survey)
+  tab = open_with(every_status)
   tab.click("Missing: 4")
   expect tab.count(css(".tile.faded")) == 31
   expect tab.texts(css(".explanation h2")) == ["D · farms"]

@@ -1,6 +1,6 @@
 import test_tabs { BrowserTab, css, open_tab, role, wait }
 import ../workspace { typing_pause }
-import ./helpers { dataset, farm_survey, go_to, open_with, record_answer, record_nothing_new }
+import ./helpers { every_status, go_to, open_with, record_answer, record_nothing_new, rows_of }
 
 with test_tabs
 
@@ -15,63 +15,61 @@ fn type_rules(tab: BrowserTab, rules: Str) {
   wait(typing_pause)
 }
 
-fn go_to_overview(tab: BrowserTab) { tab.click(css("nav a", showing: "Overview")) }
-
 test "two versions are pasted, combined, and still there after a reload" {
   set_time_limit(120s)
   tab = open_blank()
-  tab.type("Export text", farm_survey[0].0)
+  tab.type("Export text", every_status[0].0)
   expect tab.is_visible("5 interviews and 4 questions")
   expect tab.is_visible("With no rules, every blank in this version counts as missing.")
-  type_rules(tab, farm_survey[0].1)
+  type_rules(tab, every_status[0].1)
   expect tab.texts(css(".read-back p"))
     == ["Ask land only if farms is yes.", "Ask crops only if land is more than 0."]
 
   tab.click("Add a version")
   expect tab.value("Export text") == "" and tab.value("Skip rules text") == ""
-  tab.paste("Export text", farm_survey[1].0.replace(",", "\t"))
-  type_rules(tab, farm_survey[1].1)
+  tab.paste("Export text", every_status[1].0.replace(",", "\t"))
+  type_rules(tab, every_status[1].1)
   tab.type("Name of this version", "Monsoon")
   tab.reload()
-  expect tab.value("Export text") == farm_survey[0].0
-  go_to_overview(tab)
+  expect tab.value("Export text") == every_status[0].0
+  go_to(tab, "Overview")
   expect tab.texts(css(".legend strong")) == ["16", "4", "7", "4", "0", "2", "1", "1"]
   expect tab.texts(css(".band .band-title")) == ["Version 1", "Monsoon"]
 }
 
 test "a typed name is in the results as soon as she leaves Paste, by a link or by Back" {
   set_time_limit(120s)
-  tab = open_with(farm_survey)
+  tab = open_with(every_status)
   for name in ["Pilot", "Monsoon"] {
     go_to(tab, "Paste exports")
     tab.type("Name of this version", name)
     expect tab.texts(role(:tab)) == [name, "V2"]
-    if name == "Pilot" { go_to_overview(tab) } else { tab.back() }
+    if name == "Pilot" { go_to(tab, "Overview") } else { tab.back() }
     expect tab.texts(css(".band .band-title")) == [name, "V2"]
   }
 }
 
 test "there are no results while a version has a mistake, and the page leads to it" {
-  tab = open_with([farm_survey[0], (farm_survey[1].0, "\nskip land if farm = no")])
+  tab = open_with([every_status[0], (every_status[1].0, "\nskip land if farm = no")])
   expect tab.texts(css("h1")) == ["V2 needs mending"]
   tab.click("Show me the mistake")
   expect tab.texts(role(:alert)) == ["Line 2: This export has no question called “farm”."]
-  type_rules(tab, farm_survey[1].1)
+  type_rules(tab, every_status[1].1)
   tab.back()
   expect tab.texts(css("h1")) == ["17 blanks, each with a reason"]
 }
 
 test "rules that were just typed stay with their version, whatever is pressed next" {
-  tab = open_with(farm_survey, address: "/?stage=paste")
+  tab = open_with(every_status, address: "/?stage=paste")
   tab.type("Skip rules text", "ask crops if farms = yes")
   tab.click("V2")
   tab.type("Skip rules text", "half a rul")
-  tab.type("Skip rules text", farm_survey[1].1)
+  tab.type("Skip rules text", every_status[1].1)
   wait(typing_pause)
   tab.reload()
   expect tab.value("Skip rules text") == "ask crops if farms = yes"
   tab.click("V2")
-  expect tab.value("Skip rules text") == farm_survey[1].1
+  expect tab.value("Skip rules text") == every_status[1].1
 }
 
 test "rules that were just typed don't outlive clearing everything" {
@@ -95,7 +93,7 @@ test "an export's mistakes and short rows are pointed out" {
 }
 
 test "a rule that doesn't fit the answers gets a warning" {
-  tab = open_with([(farm_survey[0].0, "ask crops if farms = yse")], address: "/?stage=paste")
+  tab = open_with([(every_status[0].0, "ask crops if farms = yse")], address: "/?stage=paste")
   expect tab.texts(css(".read-back small")) == ["No answer to farms is “yse”. Check its spelling."]
 }
 
@@ -115,7 +113,7 @@ test "a skip rule that a skipped question doesn't meet gets a warning, and the r
 
   type_rules(tab, "skip irrigated to source if farms = no\n{second_rule}")
   expect tab.count(css(".read-back small")) == 0
-  go_to_overview(tab)
+  go_to(tab, "Overview")
   expect tab.is_visible("A, source: Rightly skipped")
 }
 
@@ -145,7 +143,7 @@ test "the supervisor says which column is the household's id" {
   expect tab.is_visible("1 interview and 2 questions")
   tab.type("Column that identifies the household", "house")
   expect tab.is_visible("1 interview and 1 question")
-  go_to_overview(tab)
+  go_to(tab, "Overview")
   expect tab.texts(css(".explanation h2")) == ["K7 · farms · “yes”"]
 }
 
@@ -160,26 +158,26 @@ test "a file can be dropped in, unless it isn't text" {
 }
 
 test "pasted work is only erased after a yes" {
-  tab = open_with(farm_survey, address: "/?stage=paste")
+  tab = open_with(every_status, address: "/?stage=paste")
   tab.click(each("Remove this version", "Clear everything", "Load the example"))
   tab.click("Cancel")
   expect tab.texts(role(:tab)) == ["V1", "V2"]
   tab.click("Remove this version")
   tab.click("Remove")
-  expect tab.texts(role(:tab)) == ["V2"] and tab.value("Export text") == farm_survey[1].0
+  expect tab.texts(role(:tab)) == ["V2"] and tab.value("Export text") == every_status[1].0
   tab.click("Clear everything")
   tab.click("Erase")
   expect tab.texts(role(:tab)) == ["Version 1"] and tab.value("Export text") == ""
 }
 
 test "a file only replaces a pasted export after a yes" {
-  tab = open_with(farm_survey, address: "/?stage=paste")
+  tab = open_with(every_status, address: "/?stage=paste")
   tab.add_file("ward.csv", "text/csv", "id,farms,land,crops\nZ,no,,".bytes)
   tab.drop_files(css(".drop-zone"), ["ward.csv"])
-  expect tab.value("Export text") == farm_survey[0].0
+  expect tab.value("Export text") == every_status[0].0
   tab.click("Cancel")
   tab.reload()
-  expect tab.value("Export text") == farm_survey[0].0
+  expect tab.value("Export text") == every_status[0].0
   tab.drop_files(css(".drop-zone"), ["ward.csv"])
   tab.click("Replace")
   tab.reload()
@@ -193,7 +191,7 @@ test "made-up interviews aren't left among real ones unnoticed" {
 }
 
 test "two tabs can each change a version without undoing the other" {
-  first = open_with(farm_survey, address: "/?stage=paste")
+  first = open_with(every_status, address: "/?stage=paste")
   second = open_tab("/?stage=paste")
   first.type("Export text", "id,farms,land\nZ,no,")
   type_rules(second, "ask land if farms = yes")
@@ -206,10 +204,10 @@ test "two tabs can each change a version without undoing the other" {
 test "if the browser can't save, the page says so and goes on working" {
   tab = open_blank()
   tab.set_storage_full(true)
-  tab.type("Export text", farm_survey[0].0)
-  type_rules(tab, farm_survey[0].1)
+  tab.type("Export text", every_status[0].0)
+  type_rules(tab, every_status[0].1)
   expect tab.has_text(role(:alert), "couldn't save")
-  go_to_overview(tab)
+  go_to(tab, "Overview")
   expect tab.texts(css("h1")) == ["7 blanks, each with a reason"]
 }
 
@@ -234,8 +232,7 @@ test "a # in a rule is a mistake, even in saved rules, unless it's in quotes or 
     "Line 1: A # only begins a comment at the start of a line. Put it in quotes, or give the comment its own line.",
   ]
   type_rules(tab, " # seeds\nin seed: 1 means \"Khumal #4\", 2 means \"Khumal #8\"")
-  expect dataset(tab) == ["A|V1|Khumal #4|answered", "B|V1|Khumal #8|answered"]
-  go_to(tab, "Paste exports")
+  expect rows_of(tab, :dataset)[1..] == ["A|V1|Khumal #4|answered", "B|V1|Khumal #8|answered"]
   tab.click("How to write rules")
   expect tab.has_text(css(".help"), "A comment, on a line of its own.")
 }

@@ -1,7 +1,6 @@
-import csv
 import test_tabs { BrowserTab, css }
 import ../survey/cell { Status }
-import ./helpers { farm_survey, open_with }
+import ./helpers { every_status, go_to, open_with, rows_of }
 
 with test_tabs
 
@@ -11,13 +10,8 @@ fn table_rows(tab: BrowserTab, width: Int) -> List<Text> {
   tab.texts(css("tbody td")).chunks(width).list().map(row => row.join("|"))
 }
 
-fn downloaded(tab: BrowserTab, name: Str) -> List<Text> {
-  file = tab.downloads().first_where(it => it.name == name)?.text() else panic("there's no {name}")
-  csv.rows(file, ',').map(row => row.join("|"))
-}
-
 test "the table shows an answer or a status in every cell" {
-  tab = open_with(farm_survey, address: address)
+  tab = open_with(every_status, address: address)
   expect tab.texts(css("thead th"))
     == ["Household", "Version", "ward", "farms", "land", "crops", "goats"]
   expect table_rows(tab, 7) == [
@@ -36,7 +30,7 @@ test "the table shows an answer or a status in every cell" {
 }
 
 test "each question's counts add up to the seven interviews" {
-  tab = open_with(farm_survey, address: address)
+  tab = open_with(every_status, address: address)
   tab.click("Counts by question")
   expect tab.texts(css("thead th"))[1..9] == Status.all.map(it => Text(it.label))
   expect table_rows(tab, 10) == [
@@ -51,20 +45,14 @@ test "each question's counts add up to the seven interviews" {
 }
 
 test "the downloads have every interview, whatever the table is narrowed to" {
-  tab = open_with(farm_survey, address: address)
+  tab = open_with(every_status, address: address)
   tab.type(css("input[type=search]"), "maize")
   expect tab.texts(css("tbody button")) == ["E"]
-  tab.click("Download the dataset")
-  for item in ["Reasons for blanks and flags", "Status counts"] {
-    tab.click("Other files")
-    tab.click(item)
-  }
-
-  expect downloaded(tab, "dataset.csv").size == 8
-  expect downloaded(tab, "dataset.csv")[3]
-    == "C|V1|2|answered|no|answered|0|off_path||skipped||absent"
-  expect downloaded(tab, "reasons.csv").has("G|V2|land||skipped|Not asked, because farms is “no”.")
-  expect downloaded(tab, "counts.csv")[3] == "land|2|2|0|1|0|1|1|0|7"
+  dataset = rows_of(tab, :dataset)
+  expect dataset.size == 8
+  expect dataset[3] == "C|V1|2|answered|no|answered|0|off_path||skipped||absent"
+  expect rows_of(tab, :reasons).has("G|V2|land||skipped|Not asked, because farms is “no”.")
+  expect rows_of(tab, :counts)[3] == "land|2|2|0|1|0|1|1|0|7"
 }
 
 test "a household that comes twice is pointed out" {
@@ -101,15 +89,13 @@ test "coded answers show as their meanings, and the reasons and visits follow th
     "B|V1|refused|rice; rice bean|Missing|secondary|teacher",
     "C|V1|98 thousand|1 other|40|primary|Missing",
   ]
-  tab.click("Other files")
-  tab.click("Reasons for blanks and flags")
-  expect downloaded(tab, "reasons.csv")[1..] == [
+  expect rows_of(tab, :reasons)[1..] == [
     "A|V1|kg||skipped|Not asked, because crops is “rice bean”.",
     "A|V1|job||skipped|Not asked, because edu is “none”.",
     "B|V1|kg||missing|Should have been asked, because crops is “rice; rice bean”.",
     "C|V1|job||missing|Should have been asked, because edu is “primary”.",
   ]
-  tab.click(css("nav a", showing: "Return visits"))
+  go_to(tab, "Return visits")
   expect tab.texts(css(".visit h3 button, .visit b")) == ["B", "Ask kg.", "C", "Ask job."]
 }
 
@@ -123,7 +109,7 @@ test "a fourth and a fifth version are in the results too" {
 
 test "the counts' total is in view on a laptop" {
   set_time_limit(120s)
-  tab = open_with(farm_survey, address: address)
+  tab = open_with(every_status, address: address)
   tab.resize(1280, 800)
   tab.click("Counts by question")
   total = tab.bounding_box(css("thead th:last-child"))

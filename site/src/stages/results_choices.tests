@@ -1,5 +1,7 @@
 import test_tabs { BrowserTab, css }
-import ./helpers { farm_survey, go_to, last_download, list_choices, open_findings, open_with }
+import ./helpers {
+  every_status, go_to, list_choices, open_findings, open_with, paste_export, rows_of,
+}
 
 with test_tabs
 
@@ -22,31 +24,20 @@ fn open_listed() -> BrowserTab {
 
 fn counts(tab: BrowserTab) -> Text { tab.texts(css(".listed h3, .listed li")).join(" | ") }
 
-fn file(tab: BrowserTab) -> List<Text> {
-  tab.click("Download the dataset")
-  last_download(tab)
-}
-
-fn other_file(tab: BrowserTab, item: Str) -> List<Text> {
-  tab.click("Other files")
-  tab.click(item)
-  last_download(tab)
-}
-
 test "listed choices are counted and downloaded, until the list is cleared" {
   tab = open_with([(crops_export, "")], address: address)
-  at_first = file(tab)
+  at_first = rows_of(tab, :dataset)
   list_choices(tab, "crops", "rice, maize, barley")
   for _ in 0..2 {
-    expect file(tab) == with_three_choices
+    expect rows_of(tab, :dataset) == with_three_choices
     expect counts(tab) == "crops | rice: 2 | maize: 1 | barley: 0"
     expect tab.texts(css(".listed li.warning")) == ["barley: 0"]
     tab.reload()
   }
 
-  expect other_file(tab, "Status counts")[1..] == ["crops|4|0|0|0|0|0|0|0|4"]
+  expect rows_of(tab, :counts)[1..] == ["crops|4|0|0|0|0|0|0|0|4"]
   tab.click("Clear the choices of crops")
-  expect file(tab) == at_first and counts(tab) == ""
+  expect rows_of(tab, :dataset) == at_first and counts(tab) == ""
 }
 
 // Returns the tables, the sidebar and the other files.
@@ -55,7 +46,7 @@ fn all_else(tab: BrowserTab) -> List<Text> {
   tab.click("Counts by question")
   found += tab.texts(css("th, td"))
   tab.click("Interviews")
-  found += other_file(tab, "Status counts") + other_file(tab, "Reasons for blanks and flags")
+  found += rows_of(tab, :counts) + rows_of(tab, :reasons)
   go_to(tab, "Return visits")
   found += tab.texts(css(".visit"))
   go_to(tab, "Dataset")
@@ -64,7 +55,7 @@ fn all_else(tab: BrowserTab) -> List<Text> {
 
 test "listing choices changes no table, other file or visit" {
   set_time_limit(120s)
-  tab = open_with(farm_survey, address: address)
+  tab = open_with(every_status, address: address)
   before = all_else(tab)
   list_choices(tab, "crops", "maize, rice")
   list_choices(tab, "farms", "yes")
@@ -109,7 +100,7 @@ test "the columns and their counts go by the findings" {
   tab.paste("Sheet text", "household,version,question,answer,nothing_new\nB,V1,crops,barley maize,")
   tab.click("Record the findings")
   go_to(tab, "Dataset")
-  expect file(tab)[2] == "B|V1|barley maize|answered|0|1|1"
+  expect rows_of(tab, :dataset)[2] == "B|V1|barley maize|answered|0|1|1"
   expect counts(tab) == "crops | rice: 2 | maize: 2 | barley: 1"
 
   go_to(tab, "Return visits")
@@ -117,30 +108,24 @@ test "the columns and their counts go by the findings" {
   tab.click("Remove crops for B, V1")
   tab.click("Remove")
   go_to(tab, "Dataset")
-  expect file(tab) == with_three_choices
-}
-
-fn paste_afresh(tab: BrowserTab, export_text: Str) {
-  go_to(tab, "Paste exports")
-  tab.type("Export text", export_text)
-  go_to(tab, "Dataset")
+  expect rows_of(tab, :dataset) == with_three_choices
 }
 
 test "a list waits while a fresh export lacks its question, and can be cleared then" {
   set_time_limit(120s)
   tab = open_listed()
-  paste_afresh(tab, "id,fuel\nA,wood")
-  expect file(tab) == ["household|version|fuel|fuel_status", "A|V1|wood|answered"]
+  paste_export(tab, "id,fuel\nA,wood")
+  expect rows_of(tab, :dataset) == ["household|version|fuel|fuel_status", "A|V1|wood|answered"]
   expect tab.texts(css(".listed h3, .listed p"))
     == ["crops", "Waiting until this question is back in the dataset: rice, maize, barley"]
 
   is_cleared = each(false, true)
   if is_cleared { tab.click("Clear the choices of crops") }
-  paste_afresh(tab, crops_export)
+  paste_export(tab, crops_export)
   if is_cleared {
-    expect file(tab)[0] == "household|version|crops|crops_status"
+    expect rows_of(tab, :dataset)[0] == "household|version|crops|crops_status"
   } else {
-    expect file(tab) == with_three_choices
+    expect rows_of(tab, :dataset) == with_three_choices
   }
 }
 

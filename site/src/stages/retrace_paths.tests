@@ -1,5 +1,7 @@
 import test_tabs { BrowserTab, css, open_tab }
-import ./helpers { farm_survey, go_to, open_visits, open_with, record_answer, record_nothing_new }
+import ./helpers {
+  every_status, go_to, open_visits, open_with, paste_export, record_answer, record_nothing_new,
+}
 
 with test_tabs
 
@@ -8,7 +10,7 @@ const address = "/?stage=retrace_paths"
 fn households(tab: BrowserTab) -> List<Text> { tab.texts(css(".picker li b")) }
 
 test "the first interview with trouble is open, with its skipped questions beside the line" {
-  tab = open_with(farm_survey, address: address)
+  tab = open_with(every_status, address: address)
   expect tab.texts(css("article h2")) == ["C"] and tab.is_visible("V1, line 4 of its export")
   expect tab.texts(css(".trail .answer b")) == ["2", "no", "0"]
   expect tab.texts(css(".beside .question")) == ["land", "crops"]
@@ -18,7 +20,7 @@ test "the first interview with trouble is open, with its skipped questions besid
 }
 
 test "an interview shows what was written, where that was changed" {
-  tab = open_with(farm_survey, address: address)
+  tab = open_with(every_status, address: address)
   tab.click("F, V2")
   expect tab.texts(css(".trail .answer"))
     == ["1 written १", "yes written हो", "4 written ४", "3 written ३"]
@@ -38,14 +40,14 @@ test "the list can be narrowed, in either script's digits" {
 }
 
 test "a mark on the overview leads to its interview" {
-  tab = open_with(farm_survey)
+  tab = open_with(every_status)
   tab.click("E, land: Missing")
   tab.click("Retrace this interview")
   expect tab.texts(css("article h2")) == ["E"]
 }
 
 test "each interview in the list is marked with its own troubles" {
-  tab = open_with(farm_survey, address: address)
+  tab = open_with(every_status, address: address)
   marked = ["missing", "undecided", "off_path", "unconfirmed"].map(mark => {
     tab.texts(css(".picker li:has([data-status={mark}]) b")).join(" ")
   })
@@ -67,8 +69,6 @@ test "a finding in use is marked, beside what the export has" {
   ]
   expect tab.texts(css("[data-status=declined] .reason"))
     == ["Declined. To be asked, because land is “3”, but a return visit got no answer."]
-  go_to(tab, "Paste exports")
-  tab.type("Export text", "id,farms,land,crops\nB,yes,3,rice")
-  go_to(tab, "Retrace paths")
+  paste_export(tab, "id,farms,land,crops\nB,yes,3,rice")
   expect tab.texts(css(".trail .answer")) == ["yes", "3", "rice"]
 }

@@ -1,8 +1,8 @@
 import test_tabs { BrowserTab, css, wait }
 import ../survey/helpers as surveys
 import ./helpers {
-  dataset, findings_file, go_to, open_findings, open_visits, open_with, record_answer,
-  record_nothing_new, tasks,
+  Download, download, go_to, open_findings, open_visits, open_with, paste_export, record_answer,
+  record_nothing_new, rows_of, tasks,
 }
 
 with test_tabs
@@ -18,34 +18,14 @@ fn remove_finding(tab: BrowserTab, item: Str) {
   tab.click("To visit")
 }
 
-fn paste_export(tab: BrowserTab, text: Str) {
-  go_to(tab, "Paste exports")
-  tab.type("Export text", text)
-  go_to(tab, "Return visits")
-}
-
-// Chromium drops any downloads beyond ten in a burst, so a test can only call this twice.
-fn all_files(tab: BrowserTab) -> List<Text> {
-  tab.click("Download")
-  go_to(tab, "Dataset")
-  tab.click("Download the dataset")
-  for item in ["Reasons for blanks and flags", "Status counts"] {
-    tab.click("Other files")
-    tab.click(item)
-  }
-
-  go_to(tab, "Return visits")
-  files = tab.downloads().map(it => it.text())
-  files[files.size - 4..]
-}
-
 test "once its findings are removed, every file is as it was at first" {
   set_time_limit(120s)
   tab = open_visits()
-  at_first = all_files(tab)
+  files = [Download.visits, Download.dataset, Download.reasons, Download.counts]
+  at_first = files.map(it => download(tab, it))
   record_answer(tab, "farms for A", "हो")
   record_answer(tab, "land for A", "२")
-  expect dataset(tab)[0] == "A|V1|yes|answered|2|answered||missing"
+  expect rows_of(tab, :dataset)[1] == "A|V1|yes|answered|2|answered||missing"
   open_findings(tab)
   expect shown(tab) == ["A|V1|farms|a blank|हो|Used", "A|V1|land|a blank|२|Used"]
   tab.click("Remove farms for A, V1")
@@ -53,19 +33,19 @@ test "once its findings are removed, every file is as it was at first" {
   expect tab.is_visible("Findings (2)")
   for item in ["farms for A", "land for A"] { remove_finding(tab, item) }
 
-  expect all_files(tab) == at_first
+  expect files.map(it => download(tab, it)) == at_first
 }
 
 test "removing an answer brings its item back, and leaves nothing declined off the path" {
   set_time_limit(120s)
   tab = open_visits()
   record_answer(tab, "farms for B", "yes")
-  expect dataset(tab)[1] == "B|V1|yes|answered|3|answered||missing"
-  expect findings_file(tab) == ["B|V1|farms|no|yes||used"]
+  expect rows_of(tab, :dataset)[2] == "B|V1|yes|answered|3|answered||missing"
+  expect rows_of(tab, :findings)[1..] == ["B|V1|farms|no|yes||used"]
   record_nothing_new(tab, "crops for B")
-  expect dataset(tab)[1] == "B|V1|yes|answered|3|answered||declined"
+  expect rows_of(tab, :dataset)[2] == "B|V1|yes|answered|3|answered||declined"
   remove_finding(tab, "farms for B")
-  expect dataset(tab)[1] == "B|V1|no|answered|3|off_path||skipped"
+  expect rows_of(tab, :dataset)[2] == "B|V1|no|answered|3|off_path||skipped"
   expect tasks(tab) == "A Ask farms. B Recheck farms. C Clarify land."
 }
 
@@ -75,7 +55,7 @@ test "an answer that a rule can't read is pointed out, and can be changed" {
   record_answer(tab, "land for C", "4 ropani")
   expect tab.is_visible("Recorded land for C, but a rule can't read it.")
   expect tasks(tab) == "A Ask farms. B Recheck farms."
-  expect dataset(tab)[2] == "C|V1|yes|answered|4 ropani|answered||undecided"
+  expect rows_of(tab, :dataset)[3] == "C|V1|yes|answered|4 ropani|answered||undecided"
   open_findings(tab)
   expect shown(tab) == ["C|V1|land|“some”|4 ropani A rule can't read it.|Used"]
   tab.click("Change land for C, V1")
@@ -83,8 +63,8 @@ test "an answer that a rule can't read is pointed out, and can be changed" {
   tab.type("Answer", "0")
   tab.click("Save the answer")
   expect shown(tab) == ["C|V1|land|“some”|0|Used"]
-  expect dataset(tab)[2] == "C|V1|yes|answered|0|answered||skipped"
-  expect findings_file(tab) == ["C|V1|land|some|0||used"]
+  expect rows_of(tab, :dataset)[3] == "C|V1|yes|answered|0|answered||skipped"
+  expect rows_of(tab, :findings)[1..] == ["C|V1|land|some|0||used"]
 }
 
 test "findings outlast fresh exports, and are set aside while one doesn't fit them" {
@@ -94,13 +74,14 @@ test "findings outlast fresh exports, and are set aside while one doesn't fit th
   record_answer(tab, "land for C", "0")
   in_use: List<Text> = ["A|V1|farms||yes||used", "C|V1|land|some|0||used"]
   paste_export(tab, "id,farms,land,crops\nE,no,,\nD,yes,2,rice\nC,yes,some,\nB,no,3,\nA,,,")
-  expect findings_file(tab) == in_use and tasks(tab) == "B Recheck farms. A Ask land."
+  expect rows_of(tab, :findings)[1..] == in_use and tasks(tab) == "B Recheck farms. A Ask land."
 
   paste_export(tab, "id,farms,land,crops\nA,no,,\nB,no,3,\nC,yes,some,\nC,yes,some,")
   expect tab.has_text(css(".alert.warning"), "2 findings are set aside")
-  expect dataset(tab)[0] == "A|V1|no|answered||skipped||skipped"
-  expect dataset(tab)[2..] == List.filled(2, Text("C|V1|yes|answered|some|answered||undecided"))
-  expect findings_file(tab) == in_use.map(row => row.replace("used", "set_aside"))
+  expect rows_of(tab, :dataset)[1] == "A|V1|no|answered||skipped||skipped"
+  expect rows_of(tab, :dataset)[3..]
+    == List.filled(2, Text("C|V1|yes|answered|some|answered||undecided"))
+  expect rows_of(tab, :findings)[1..] == in_use.map(row => row.replace("used", "set_aside"))
   open_findings(tab)
   expect shown(tab) == [
     "A|V1|farms|a blank|yes|Set aside The export's entry has changed. It's now “no”.",
@@ -108,7 +89,7 @@ test "findings outlast fresh exports, and are set aside while one doesn't fit th
   ]
 
   paste_export(tab, surveys.visited_export)
-  expect findings_file(tab) == in_use and tab.count(css(".alert.warning")) == 0
+  expect rows_of(tab, :findings)[1..] == in_use and tab.count(css(".alert.warning")) == 0
 }
 
 test "a finding outlasts a new name and new rules, and waits while ids come from elsewhere" {
@@ -121,11 +102,12 @@ test "a finding outlasts a new name and new rules, and waits while ids come from
   wait(workspace.typing_pause)
   tab.type("Column that identifies the household", "house")
   go_to(tab, "Return visits")
-  expect tasks(tab) == "2 Ask a. 1 Ask a." and findings_file(tab) == ["1|Monsoon|a||5||set_aside"]
+  expect tasks(tab) == "2 Ask a. 1 Ask a."
+    and rows_of(tab, :findings)[1..] == ["1|Monsoon|a||5||set_aside"]
   go_to(tab, "Paste exports")
   tab.type("Column that identifies the household", "id")
   go_to(tab, "Return visits")
-  expect tasks(tab) == "2 Ask a." and findings_file(tab) == ["1|Monsoon|a||5||used"]
+  expect tasks(tab) == "2 Ask a." and rows_of(tab, :findings)[1..] == ["1|Monsoon|a||5||used"]
 }
 
 test "the findings are still listed while there are no results" {

@@ -1,5 +1,7 @@
 import test_tabs { BrowserTab, css, open_tab }
-import ./helpers { farm_survey, open_findings, open_visits, open_with, record_answer }
+import ./helpers {
+  download, every_status, open_findings, open_visits, open_with, paste_export, record_answer,
+}
 
 with test_tabs
 
@@ -10,7 +12,7 @@ fn outline(tab: BrowserTab) -> Text {
 }
 
 test "households are listed by place, each with its questions" {
-  tab = open_with(farm_survey, address: address)
+  tab = open_with(every_status, address: address)
   expect tab.has_text(css("hgroup p"), "5 questions for 4 households.")
   expect outline(tab)
     == "ward: 2 C Recheck farms. D Ask farms. E Ask land. ward: not recorded G Ask ward. Ask goats."
@@ -35,15 +37,14 @@ test "the example's visits are the slips that were put in it" {
 }
 
 test "a question that isn't worth the walk leaves the list, but still counts as missing" {
-  tab = open_with(farm_survey, address: address)
+  tab = open_with(every_status, address: address)
   for label in ["farms (2)", "ward (1)", "goats (1)"] { tab.click(label) }
   tab.reload()
   expect outline(tab) == "ward: 2 E Ask land."
   tab.click("Copy")
   expect tab.copied()
     == "ward: 2\nE – Ask land. It was left blank. The answer decides whether to ask crops."
-  tab.click("Download")
-  expect tab.downloads()[0].text().lines().size == 2
+  expect download(tab, :visits).lines().size == 2
   tab.click("land (1)")
   expect tab.is_visible("Nobody needs a return visit")
   tab.click("goats (1)")
@@ -55,9 +56,7 @@ test "a question that isn't worth the walk leaves the list, but still counts as 
 test "an answer that's put into the export leaves the list, and may open the next question" {
   tab = open_with([("id,farms,land\nA,,", "ask land if farms = yes")], address: address)
   expect outline(tab) == "All households A Ask farms."
-  tab.click(css("nav a", showing: "Paste exports"))
-  tab.type("Export text", "id,farms,land\nA,yes,")
-  tab.back()
+  paste_export(tab, "id,farms,land\nA,yes,")
   expect outline(tab) == "All households A Ask land."
 }
 

@@ -1,14 +1,11 @@
 import test_tabs { BrowserTab, css, role }
-import ./helpers {
-  dataset, findings_file, last_download, open_visits, open_with, record_answer, tasks,
-}
+import ./helpers { download, open_visits, open_with, record_answer, rows_of, tasks }
 
 with test_tabs
 
 // A's row gets an answer and B's an x, and a row for A's land is added above them.
 fn filled_in(tab: BrowserTab, separator: Str) -> Text {
-  tab.click("Download")
-  [names, a, b, c] = last_download(tab) else panic("there should be three items")
+  [names, a, b, c] = rows_of(tab, :visits) else panic("there should be three items")
   rows = [names, "|A|V1||land||0|", "{a[..a.size - 1]}yes|", "{b}x", c]
   rows.map(row => row.split('|').list().map(it => "\"{it}\"").join(separator)).join("\n")
 }
@@ -26,8 +23,8 @@ test "the filled sheet is recorded at once, and pasting it again changes nothing
   paste_sheet(tab, text)
   expect tab.is_visible("3 findings were recorded.")
   expect tasks(tab) == "C Clarify land."
-  expect dataset(tab)[0] == "A|V1|yes|answered|0|answered||skipped"
-  expect findings_file(tab)
+  expect rows_of(tab, :dataset)[1] == "A|V1|yes|answered|0|answered||skipped"
+  expect rows_of(tab, :findings)[1..]
     == ["A|V1|land||0||used", "A|V1|farms||yes||used", "B|V1|farms|no||x|used"]
   saved = tab.stored(:local, "project")
   paste_sheet(tab, text)
@@ -62,10 +59,10 @@ test "findings.csv can be pasted back, and gives no answer an apostrophe" {
   tab = open_with([("id,note\nA,\nB,", "")], address: "/?stage=return_visits")
   record_answer(tab, "note for A", "-2 goats")
   record_answer(tab, "note for B", "'tis fine")
-  expect findings_file(tab) == ["A|V1|note||'-2 goats||used", "B|V1|note||'tis fine||used"]
-  (file, saved) = (tab.downloads()[0].text(), tab.stored(:local, "project"))
+  expect rows_of(tab, :findings)[1..]
+    == ["A|V1|note||'-2 goats||used", "B|V1|note||'tis fine||used"]
+  (file, saved) = (download(tab, :findings), tab.stored(:local, "project"))
   paste_sheet(tab, file)
   expect tab.is_visible("2 findings were recorded.") and tab.stored(:local, "project") == saved
-  _ = findings_file(tab)
-  expect tab.downloads()[1].text() == file
+  expect download(tab, :findings) == file
 }

@@ -1,6 +1,6 @@
 import test_tabs { css, wait }
 import ../workspace { typing_pause }
-import ./helpers { dataset, findings_file, go_to, open_with, record_answer, tasks }
+import ./helpers { go_to, open_with, record_answer, rows_of, tasks }
 
 with test_tabs
 
@@ -25,13 +25,13 @@ test "the supervisor decides which marks are blanks" {
   tab = open_with([("id,size\nA,-99\nB,4", "")], address: address)
   expect tab.is_visible("Every entry was read just as it was written.")
   tab.type(css(".marks input"), "-99")
-  tab.click(css("nav a", showing: "Overview"))
+  go_to(tab, "Overview")
   expect tab.is_visible("A, size: Missing") and tab.is_visible("B, size: Answered")
 }
 
 test "marks that were typed are kept, though she goes Back without leaving the field" {
   tab = open_with([("id,size\nA,-99\nB,4", "")])
-  tab.click(css("nav a", showing: "Unify digits"))
+  go_to(tab, "Unify digits")
   tab.type(css(".marks input"), "-99")
   tab.back()
   wait(typing_pause)
@@ -54,7 +54,7 @@ test "an entry that can't be seen is listed in words" {
   tab = open_with([("id,size\nA,\u{200d}\nB,4", "")], address: address)
   expect tab.texts(css("tbody td")).join("|")
     == "size|invisible characters|a blank|Marks for a blank|1"
-  tab.click(css("nav a", showing: "Retrace paths"))
+  go_to(tab, "Retrace paths")
   expect tab.texts(css(".answer small")) == ["written in invisible characters"]
 }
 
@@ -74,7 +74,7 @@ test "household 99 keeps its id and its findings when 99 is a blank mark" {
     record_answer(tab, "goats for 99", "3")
   }
 
-  expect findings_file(tab) == ["99|V1|goats||3||used"]
-  expect dataset(tab)
+  expect rows_of(tab, :findings)[1..] == ["99|V1|goats||3||used"]
+  expect rows_of(tab, :dataset)[1..]
     == ["98|V1||missing|1|answered", "99|V1|30|answered|3|answered", "|V1|40|answered|2|answered"]
 }
