@@ -1,31 +1,8 @@
 import json
 import ./choice_lists { ChoiceList }
-import ./dataset { Dataset }
-import ./helpers { question_named }
+import ./helpers { begin, combine, list_for, outline, paste, question_named }
 import ./project { Project }
 import ./visits
-
-// Each version is given by its questions' names. Their ids are 1, 2 and so on.
-fn begin(versions: [Str]) -> Project {
-  var saved = Project.blank()
-  for at, names in versions {
-    if at > 0 { _ = saved.add_version() }
-    paste(edit saved, at + 1, names)
-  }
-
-  saved
-}
-
-fn paste(edit saved: Project, id: Int, names: Str) {
-  saved.change_version(
-    id,
-    it => it.export_text = if names.is_empty() { "" } else { "id,{names}\nA" },
-  )
-}
-
-fn combine(saved: Project) -> Dataset {
-  Dataset(saved.versions.filter_map(it => it.reading("").form()), saved.links)
-}
 
 // With no column, the version is left with none for the question.
 fn choose(edit saved: Project, name: Str, id: Int, column: Str) {
@@ -37,34 +14,17 @@ fn choose(edit saved: Project, name: Str, id: Int, column: Str) {
 
 fn list(edit saved: Project, name: Str, typed: Str) {
   combined = combine(saved)
-  saved.set_list(ChoiceList(typed, question_named(combined, name)), combined)
-}
-
-// Gives each question as its columns, and then any choices, as in "crops+bali[rice]".
-fn shown(saved: Project) -> Text {
-  combined = combine(saved)
-  listed = choice_lists.by_question(saved.choice_lists, combined)
-  List
-    .filled_by(listed.size, at => {
-      columns = List.filled_by(combined.forms.size, version => {
-        combined.questions[at].columns[version].map(it => combined.forms[version].columns[it])
-      })
-
-      choices = if listed[at].is_empty() { "" } else { "[{listed[at].join(" ")}]" }
-      columns.filter_map(it => it).join("+") + choices
-    })
-    .sorted()
-    .join(", ")
+  saved.set_list(list_for(combined, name, typed), combined)
 }
 
 test "a list stays with its column when another gets the same wording" {
   var saved = begin(["Q4 other"])
   list(edit saved, "Q4 other", "yam")
   paste(edit saved, 1, "Q2 other,Q4 other")
-  expect shown(saved) == "Q2 other, Q4 other[yam]"
+  expect outline(saved) == "Q2 other, Q4 other[yam]"
   paste(edit saved, 1, "Q4 other")
   paste(edit saved, 1, "Q5 other")
-  expect shown(saved) == "Q5 other[yam]"
+  expect outline(saved) == "Q5 other[yam]"
 }
 
 test "a match and a list follow a renumbering, and then stay with the new name" {
@@ -73,9 +33,9 @@ test "a match and a list follow a renumbering, and then stay with the new name" 
   list(edit saved, "Q4 other", "yam")
   if each(false, true) { paste(edit saved, 1, "") }
   paste(edit saved, 1, "Q5 other")
-  expect shown(saved) == "Q5 other+अन्य[yam]"
+  expect outline(saved) == "Q5 other+अन्य[yam]"
   paste(edit saved, 1, "other,Q4 other,Q5 other")
-  expect shown(saved) == "Q4 other, Q5 other+अन्य[yam], other"
+  expect outline(saved) == "Q4 other, Q5 other+अन्य[yam], other"
 }
 
 test "names that are typed a key at a time aren't taken for a renumbering" {
@@ -89,14 +49,14 @@ test "names that are typed a key at a time aren't taken for a renumbering" {
   text = "id,{names}\nA"
   for size in 0..=text.size { saved.change_version(1, it => it.export_text = text[..size]) }
 
-  expect shown(saved) == expected
+  expect outline(saved) == expected
 }
 
 test "a renumbering that reuses a name takes a list along with that name" {
   var saved = begin(["Q2 other,Q4 other"])
   list(edit saved, "Q4 other", "yam")
   paste(edit saved, 1, "Q4 other,Q6 other")
-  expect shown(saved) == "Q4 other[yam], Q6 other"
+  expect outline(saved) == "Q4 other[yam], Q6 other"
 }
 
 test "a match and a list wait for their question, and don't go to the namesake that's left" {
@@ -106,11 +66,11 @@ test "a match and a list wait for their question, and don't go to the namesake t
   if is_matched { choose(edit saved, "other", 2, "अन्य") }
   for left in ["Q4 other", "Q5 other"] {
     paste(edit saved, 1, left)
-    expect shown(saved) == "{left}, अन्य{if is_matched { "[yam]" } else { "" }}"
+    expect outline(saved) == "{left}, अन्य{if is_matched { "[yam]" } else { "" }}"
   }
 
   paste(edit saved, 1, "other,Q5 other")
-  expect shown(saved).contains(if is_matched { "other+अन्य[yam]" } else { "other[yam]" })
+  expect outline(saved).contains(if is_matched { "other+अन्य[yam]" } else { "other[yam]" })
 }
 
 test "a list stays with its question while the rules need mending, or its export moves" {
@@ -120,7 +80,7 @@ test "a list stays with its question while the rules need mending, or its export
   paste(edit saved, 1, "Q5 other")
   saved.remove_version(1)
   paste(edit saved, 2, "other,Q5 other")
-  expect shown(saved) == "Q5 other[yam], other"
+  expect outline(saved) == "Q5 other[yam], other"
 }
 
 test "a list doesn't pass to a namesake that was set apart" {
@@ -128,7 +88,7 @@ test "a list doesn't pass to a namesake that was set apart" {
   choose(edit saved, "crops", 2, "")
   list(edit saved, "crops", "rice")
   paste(edit saved, 1, "fuel")
-  expect shown(saved) == "crops, fuel"
+  expect outline(saved) == "crops, fuel"
 }
 
 test "two questions that are joined have both lists, which part with them or are changed as one" {
@@ -136,14 +96,14 @@ test "two questions that are joined have both lists, which part with them or are
   list(edit saved, "crops", "rice, maize")
   list(edit saved, "bali", "millet, Rice")
   choose(edit saved, "crops", 2, "bali")
-  expect shown(saved) == "crops+bali[rice maize millet]"
+  expect outline(saved) == "crops+bali[rice maize millet]"
 
   var parted = copy saved
   choose(edit parted, "crops", 2, "")
-  expect shown(parted) == "bali[millet Rice], crops[rice maize]"
+  expect outline(parted) == "bali[millet Rice], crops[rice maize]"
 
   list(edit saved, "crops", "yam")
-  expect shown(saved) == "crops+bali[yam]"
+  expect outline(saved) == "crops+bali[yam]"
   list(edit saved, "crops", "")
   expect saved.choice_lists == []
 }
@@ -153,7 +113,7 @@ test "a list stays with the question that its column was joined to, when that co
   list(edit saved, "bali", "rice")
   choose(edit saved, "crops", 2, "bali")
   paste(edit saved, 2, "crops")
-  expect shown(saved) == "crops+crops[rice]"
+  expect outline(saved) == "crops+crops[rice]"
 }
 
 test "a list stays with its question when she takes one of its columns out" {
@@ -161,7 +121,7 @@ test "a list stays with its question when she takes one of its columns out" {
   list(edit saved, "q1", "rice")
   version = each(1, 2)
   choose(edit saved, "q2", version, "q1")
-  expect shown(saved) == if version == 1 { "q1+q2, q1[rice], q2" } else { "q1[rice], q2, q2+q1" }
+  expect outline(saved) == if version == 1 { "q1+q2, q1[rice], q2" } else { "q1[rice], q2, q2+q1" }
 }
 
 test "a match with a displaced column outlasts what displaced that" {
@@ -169,7 +129,7 @@ test "a match with a displaced column outlasts what displaced that" {
   choose(edit saved, "a", 2, "b")
   choose(edit saved, "a (Version 2)", 3, "c")
   paste(edit saved, 2, "a")
-  expect shown(saved) == "a, a+c"
+  expect outline(saved) == "a, a+c"
 }
 
 test "two matches come back to their own questions after those were one for a while" {
@@ -178,9 +138,9 @@ test "two matches come back to their own questions after those were one for a wh
   choose(edit saved, "Q7 other", 4, "b")
   list(edit saved, "Q7 other", "yam")
   paste(edit saved, 2, "")
-  expect shown(saved) == "Q4 other+Q7 other+a[yam], b"
+  expect outline(saved) == "Q4 other+Q7 other+a[yam], b"
   paste(edit saved, 2, "Q2 other,Q4 other")
-  expect shown(saved) == "Q2 other, Q4 other+Q4 other+a, Q7 other+b[yam]"
+  expect outline(saved) == "Q2 other, Q4 other+Q4 other+a, Q7 other+b[yam]"
 }
 
 test "a guessed place stays with its question, unless a likelier name turns up" {
@@ -213,16 +173,16 @@ test "an older project's list is on its own question, even if it had moved from 
     choice_lists: [ChoiceList { group: "other", origins, typed: "yam" }],
   }
 
-  expect project.from_saved(json.encode(older)).map(shown) == expected
+  expect project.from_saved(json.encode(older)).map(outline) == expected
 }
 
 test "a match doesn't follow its question into another currency" {
   var saved = begin(["Q1 fee ($)", "शुल्क"])
   choose(edit saved, "Q1 fee ($)", 2, "शुल्क")
   paste(edit saved, 1, "Q1 fee (₹)")
-  expect shown(saved) == "Q1 fee (₹), शुल्क"
+  expect outline(saved) == "Q1 fee (₹), शुल्क"
   paste(edit saved, 1, "Q1 fee (₹),Q2 fee ($)")
-  expect shown(saved) == "Q1 fee (₹), Q2 fee ($)+शुल्क"
+  expect outline(saved) == "Q1 fee (₹), Q2 fee ($)+शुल्क"
 }
 
 test "an older project's choices hold, though its groups left out currency signs" {
@@ -243,6 +203,6 @@ test "an older project's choices hold, though its groups left out currency signs
 
   saved = project.from_saved(json.encode(older)) else panic("it can't be read")
   group = saved.choice_lists[0].group
-  expect shown(saved) == expected and saved.kept_apart == [("fee $", "शुल्क")]
+  expect outline(saved) == expected and saved.kept_apart == [("fee $", "शुल्क")]
   expect saved.place == :named(group) and saved.unticked.map(it => it.group) == [group]
 }

@@ -3,6 +3,7 @@
 import json
 import ./choice_lists { ChoiceList }
 import ./dataset { Dataset }
+import ./helpers { begin, combine, paste }
 import ./project { Project }
 
 // They're much alike, so that which of them match depends on the others.
@@ -25,10 +26,6 @@ type Steps = List<Step> where it.size <= 8
 // A version's id, and the name of one of its columns.
 type Column = (Int, Text)
 
-fn combine(saved: Project) -> Dataset {
-  Dataset(saved.versions.filter_map(it => it.reading("").form()), saved.links)
-}
-
 // Returns the columns of the question that has this group, if any does.
 fn columns_of(group: Str, combined: Dataset) -> List<Column> {
   var found = List<Column>()
@@ -48,18 +45,18 @@ fn group_of(column: Column, combined: Dataset) -> Text? {
   combined.questions.first_where(it => columns_of(it.group, combined).has(column))?.group
 }
 
-fn paste(edit saved: Project, at: Third, header: [Text]) {
-  text = if header.is_empty() { "" } else { "id,{Set.of(header).keys().join(",")}\nA" }
-  saved.change_version(saved.versions[at].id, it => it.export_text = copy text)
-}
+// An export can't have a name twice.
+fn as_header(own: [Text]) -> Text { Set.of(own).keys().join(",") }
+
+fn header_of(drawn: Names) -> Text { as_header(drawn.map(it => Text(names[it]))) }
 
 fn apply(edit saved: Project, step: Step) {
   combined = combine(saved)
   match step {
-    :paste(at, drawn) => paste(edit saved, at, drawn.map(it => Text(names[it])))
+    :paste(at, drawn) => paste(edit saved, saved.versions[at].id, header_of(drawn))
     :add_column(at, added) => {
       header = saved.versions[at].export_text.cut('\n').0.split(',').list()[1..].map(it => Text(it))
-      paste(edit saved, at, [Text(names[added])] + header)
+      paste(edit saved, saved.versions[at].id, as_header([Text(names[added])] + header))
     }
     :remove(at) => {
       saved.remove_version(saved.versions[at].id)
@@ -80,14 +77,6 @@ fn apply(edit saved: Project, step: Step) {
 
   // Whatever keeps a choice with its question has to outlast a reload.
   saved = project.from_saved(json.encode(saved)) else panic("it can't be read")
-}
-
-fn begin(exports: [Names]) -> Project {
-  var saved = Project.blank()
-  for _ in 0..2 { _ = saved.add_version() }
-  for at in 0..3 { apply(edit saved, :paste(at, exports[at])) }
-
-  saved
 }
 
 // A question has room for one column of each version, so one can be displaced, and come back.
@@ -121,7 +110,7 @@ test "a list, an untick and the place stay with a column that keeps its name" (
   pick: Pick,
   later: Steps,
 ) {
-  var saved = begin(exports)
+  var saved = begin(exports.map(header_of))
   for step in earlier { apply(edit saved, step) }
 
   first = combine(saved)
@@ -154,7 +143,7 @@ test "a matched column stays with a column that keeps its name, whatever is past
   matches: List<(Pick, Third, Pick)>,
   steps: Steps,
 ) {
-  var saved = begin(exports), emptied = List<Column>()
+  var saved = begin(exports.map(header_of)), emptied = List<Column>()
   for (question, version, column) in matches.first_items(3) {
     apply(edit saved, :choose(question, version, column))
   }

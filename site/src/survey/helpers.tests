@@ -3,6 +3,7 @@ import ./dataset { Dataset }
 import ./finding { Finding, Outcome, Subject }
 import ./matching { Question }
 import ./form { Form }
+import ./project { Project }
 import ./rulebook
 import ./sheet
 import ./standing
@@ -60,4 +61,44 @@ pub fn cells_of(version: Form) -> List<Text> {
     cells = it.cells[1..].map(found => "{found.answer() else ""}:{found.status().name}")
     "{it.household} {cells.join(" ")}"
   })
+}
+
+// Each version is given by its questions' names. Their ids are 1, 2 and so on.
+pub fn begin(versions: [Text]) -> Project {
+  var saved = Project.blank()
+  for at, names in versions {
+    if at > 0 { _ = saved.add_version() }
+    paste(edit saved, at + 1, names)
+  }
+
+  saved
+}
+
+// Gives a version these questions and one interview. With no names, its export is emptied.
+pub fn paste(edit saved: Project, id: Int, names: Str) {
+  saved.change_version(
+    id,
+    it => it.export_text = if names.is_empty() { "" } else { "id,{names}\nA" },
+  )
+}
+
+pub fn combine(saved: Project) -> Dataset {
+  Dataset(saved.versions.filter_map(it => it.reading("").form()), saved.links)
+}
+
+// Gives each question as its columns, and then any choices, as in "crops+bali[rice]".
+pub fn outline(saved: Project) -> Text {
+  combined = combine(saved)
+  listed = choice_lists.by_question(saved.choice_lists, combined)
+  List
+    .filled_by(listed.size, at => {
+      columns = List.filled_by(combined.forms.size, version => {
+        combined.questions[at].columns[version].map(it => combined.forms[version].columns[it])
+      })
+
+      choices = if listed[at].is_empty() { "" } else { "[{listed[at].join(" ")}]" }
+      columns.filter_map(it => it).join("+") + choices
+    })
+    .sorted()
+    .join(", ")
 }
