@@ -1,5 +1,5 @@
 import test_tabs { css, open_blank_tab, open_tab, role }
-import ./stages/helpers { download, go_to, open_with, rows_of }
+import ./stages/helpers { download, go_to, open_saved, open_with, rows_of }
 
 with test_tabs
 
@@ -60,9 +60,7 @@ test "a stage opens at its top, with the interview that was asked for in view" {
 }
 
 test "saved work that can't be read isn't passed over in silence" {
-  tab = open_blank_tab()
-  tab.store(:local, "project", "\{\"versions\":7}")
-  tab.visit("/")
+  tab = open_saved("\{\"versions\":7}")
   expect tab.has_text(role(:alert), "can't be read")
 }
 

@@ -13,8 +13,13 @@ pub fn open_with(pasted: [(Str, Str)], address: Str = "/") -> BrowserTab {
     saved.versions[index] = Version { id, name: "V{id}", export_text, rules_text }
   }
 
+  open_saved(json.encode(saved), address: address)
+}
+
+// Opens the page in a browser that has this text as its saved project.
+pub fn open_saved(text: Str, address: Str = "/") -> BrowserTab {
   tab = open_blank_tab()
-  tab.store(:local, "project", json.encode(saved))
+  tab.store(:local, "project", text)
   tab.visit(address)
   tab
 }

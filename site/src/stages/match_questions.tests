@@ -1,5 +1,5 @@
-import test_tabs { BrowserTab, css, open_blank_tab, open_tab }
-import ./helpers { open_with }
+import test_tabs { BrowserTab, css, open_tab }
+import ./helpers { open_saved, open_with }
 
 with test_tabs
 
@@ -75,12 +75,11 @@ test "names that differ in a number are two questions, until she says that they'
 }
 
 test "a match that was saved when “8_roof” went by “roof” still holds" {
-  tab = open_blank_tab()
   first = `{"id":1,"name":"V1","export_text":"id,8_roof\nA,tin"}`
   second = `{"id":2,"name":"V2","export_text":"id,छाना\nB,slate"}`
   links = `[{"form_id":2,"column":"छाना","group":"roof"}]`
-  tab.store(:local, "project", "\{\"versions\":[{first},{second}],\"next_id\":3,\"links\":{links}}")
-  tab.visit(address)
+  saved = "\{\"versions\":[{first},{second}],\"next_id\":3,\"links\":{links}}"
+  tab = open_saved(saved, address: address)
   expect questions(tab) == ["8_roof"] and tab.value("8_roof in V2") == "छाना"
 }
 

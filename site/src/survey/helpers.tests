@@ -102,3 +102,21 @@ pub fn outline(saved: Project) -> Text {
     .sorted()
     .join(", ")
 }
+
+// A project as the page saves it, apart from the line breaks.
+pub const saved_today = """
+  \{"versions":[
+    \{"id":1,"name":"V1","export_text":"id,Q2 area,Q4 other\\nA,Khudi,","rules_text":"","household_column":"guess"},
+    \{"id":2,"name":"V2","export_text":"id,अन्य\\nB,taro","rules_text":"","household_column":"guess"}],
+  "next_id":3,"blank_marks":"NA, N/A, -, .",
+  "links":[\{"form_id":2,"column":"अन्य","group":"other","origins":[\{"version_id":1,"column":"Q4 other"}]}],
+  "kept_apart":[],"place":\{"named":"area"},"waived":[],"has_groups_by_wording":true,"findings":[],
+  "choice_lists":[\{"group":"other","origins":[\{"version_id":1,"column":"Q4 other"},\{"version_id":2,"column":"अन्य"}],"typed":"taro"}],
+  "unticked":[\{"group":"other","origins":[\{"version_id":1,"column":"Q4 other"},\{"version_id":2,"column":"अन्य"}]}],
+  "place_origins":[\{"version_id":1,"column":"Q2 area"}],
+  "sightings":[
+    \{"origin":\{"version_id":1,"column":"Q2 area"},"group":"area"},
+    \{"origin":\{"version_id":1,"column":"Q4 other"},"group":"other"},
+    \{"origin":\{"version_id":2,"column":"अन्य"},"group":"अन्य"}],
+  "has_anchors":true}
+  """
