@@ -10,10 +10,11 @@ import ./survey/finding { Finding, Outcome, Subject }
 import ./survey/form { Form }
 import ./survey/ledger
 import ./survey/matching { Question }
-import ./survey/project { Choice, Project, Version }
+import ./survey/project { Choice, Project }
 import ./survey/standing { Obstacle }
 import ./survey/suggestions { Suggestion }
 import ./survey/tidy
+import ./survey/versions { Version }
 import ./survey/visits
 
 pub const typing_pause = 300ms

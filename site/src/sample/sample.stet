@@ -1,6 +1,7 @@
 // A made-up survey of three villages, which the page opens with.
 import ../survey/matching { Link }
-import ../survey/project { Project, Version }
+import ../survey/project { Project }
+import ../survey/versions { Version }
 
 const first_export: Str = embed "version-1.csv"
 const first_rules: Str = embed "version-1.rules"

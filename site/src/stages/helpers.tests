@@ -3,7 +3,8 @@ import json
 import test_tabs { BrowserTab, css, open_blank_tab, role }
 import ../navigation { Stage }
 import ../survey/helpers { visited_export, visited_rules }
-import ../survey/project { Project, Version }
+import ../survey/project { Project }
+import ../survey/versions { Version }
 
 // Opens the page on a saved project, whose versions each have an export and its rules.
 pub fn open_with(pasted: [(Str, Str)], address: Str = "/") -> BrowserTab {

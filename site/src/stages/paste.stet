@@ -5,7 +5,8 @@ import widgets/tabs
 import ../navigation
 import ../parts/notices
 import ../sample/sample
-import ../survey/project { Project, Reading, Version }
+import ../survey/project { Project }
+import ../survey/versions { Reading, Version }
 import ../workspace
 import ./paste_export { ExportPanel }
 import ./paste_rules { RulesPanel }

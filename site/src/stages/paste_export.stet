@@ -5,8 +5,8 @@ import extra/code_view { CodeField }
 import widgets/dialog
 import ../parts/problems { Problems, marks_for }
 import ../sample/sample
-import ../survey/project { Choice, Reading, Version }
 import ../survey/sheet { Problem, Sheet }
+import ../survey/versions { IdColumn, Reading, Version }
 import ../workspace
 
 pub view ExportPanel(version: Version, reading: Reading) {
@@ -84,8 +84,8 @@ view Contents(version: Version, found: Sheet) {
   live warnings = found.warnings()
 
   fn choose_household_column(name: Text) {
-    choice: Choice = if name.is_empty() { :nothing } else { :named(name) }
-    workspace.change_version(version.id, it => it.household_column = choice)
+    column: IdColumn = if name.is_empty() { :nothing } else { :named(name) }
+    workspace.change_version(version.id, it => it.household_column = column)
   }
 
   questions = found.columns.size - (if @household_column is none { 0 } else { 1 })

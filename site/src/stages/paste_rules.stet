@@ -3,9 +3,9 @@ import extra/code_view { CodeField }
 import ../parts/problems { Problems, marks_for }
 import ../survey/doubts
 import ../survey/form { Form }
-import ../survey/project { Reading, Version }
 import ../survey/reasons
 import ../survey/sheet { Problem }
+import ../survey/versions { Reading, Version }
 import ../workspace
 
 pub view RulesPanel(version: Version, reading: Reading) {

@@ -1,5 +1,5 @@
 import ./helpers { farm_survey, finding_in, list_for, make_form, visited_form }
-import ./project { Version }
+import ./versions { Version }
 
 fn lines(rows: [List<Text>]) -> List<Text> { rows.map(row => row.join("|")) }
 

@@ -1,7 +1,7 @@
 import ./dataset { Dataset }
 import ./helpers { make_form, visited_form }
 import ./ledger
-import ./project
+import ./versions { Version }
 import ./visits
 
 const names = "household,version,question,answer,nothing_new"
@@ -110,9 +110,9 @@ test "any answer comes back from findings.csv as it was" (parts: List<Part>) {
   version = make_form(1, "id,note\nA,")
   if version.styles[1].is_blank(typed) { return }
 
-  versions = [project.Version { id: 1, name: "V1" }]
+  pasted = [Version { id: 1, name: "V1" }]
   lines =
-    ledger.lines([helpers.finding_in(version, "A", "note", :answer(typed))], versions, [version])
+    ledger.lines([helpers.finding_in(version, "A", "note", :answer(typed))], pasted, [version])
   expect pasted_back(downloads.as_csv(downloads.finding_rows(lines))) == [some(typed)]
 }
 

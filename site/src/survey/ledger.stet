@@ -1,9 +1,9 @@
 // The record of all the findings, with how each one stands against today's exports.
 import ./finding { Finding, Outcome, Subject }
 import ./form { Form }
-import ./project { Version }
 import ./standing { Obstacle, Place, Standing }
 import ./tidy { Style }
+import ./versions { Version }
 
 // `exported` is what the export has there now, if it still has that interview and question.
 pub data Line {

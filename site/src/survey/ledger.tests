@@ -1,6 +1,6 @@
 import ./helpers { finding_in, make_form, visited_form }
 
-const versions = [Version { id: 1, name: "Monsoon" }]
+const pasted = [Version { id: 1, name: "Monsoon" }]
 
 test "an answer that a rule can't read is pointed out, while it's in use" {
   version = visited_form()
@@ -11,18 +11,18 @@ test "an answer that a rule can't read is pointed out, while it's in use" {
     finding_in(version, "B", "crops", :answer("perhaps")),
     finding_in(version, "D", "land", :nothing_new),
   ]
-  expect lines(found, versions, [version]).map(it => it.is_unreadable)
+  expect lines(found, pasted, [version]).map(it => it.is_unreadable)
     == [true, false, true, false, false]
-  expect lines(found, versions, []).map(it => (it.version, it.standing, it.is_unreadable))
+  expect lines(found, pasted, []).map(it => (it.version, it.standing, it.is_unreadable))
     == List.filled(5, (Text("Monsoon"), Standing.set_aside(:unread_version), false))
 }
 
 test "changing a finding whose entry has changed puts it back in use" {
   older = finding_in(visited_form(), "C", "land", :answer("0"))
   fresh = [make_form(1, "id,land\nC,5")]
-  expect lines([older], versions, fresh)[0].exported == "5"
+  expect lines([older], pasted, fresh)[0].exported == "5"
   newer = revised(older.about, :answer("6"), [older], fresh, [])
-  expect newer.was == "5" and lines([newer], versions, fresh)[0].standing is :used(_)
+  expect newer.was == "5" and lines([newer], pasted, fresh)[0].standing is :used(_)
 }
 
 test "a finding whose household has gone can be changed, but not made" {

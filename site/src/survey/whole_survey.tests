@@ -10,8 +10,8 @@ import ./downloads
 import ./filled_sheet
 import ./finding { Finding }
 import ./ledger
-import ./project { Version }
 import ./tidy
+import ./versions { Version }
 import ./visits
 
 type Topic = farms | land | crops | goats | fees
