@@ -2,6 +2,7 @@
 // is in the group "other" depends on what other columns there are.
 import json { Json }
 import ./form { Form }
+import ./grouping { Group }
 import ./header
 import ./matching { Link, Question }
 
@@ -10,31 +11,31 @@ pub data Origin is Json { version_id: Int, column: Text }
 
 // The question that a choice is about. `group` is its group today, or one that no question has if
 // it's waiting. If the columns in `origins` are parted, the choice goes with the first.
-pub data Anchor is Json { group: Text, origins: List<Origin> = [] }
+pub data Anchor is Json { group: Group, origins: List<Origin> = [] }
 
 // A column, and the group that its name led to.
-pub data Sighting is Json { origin: Origin, group: Text }
+pub data Sighting is Json { origin: Origin, group: Group }
 
 // Today's columns and those that were last seen, each with the group that its name leads to.
 pub type Shift {
   forms: List<Form>,
-  usual: Map<Text, Text>,
-  today: Map<Origin, Text>,
-  before: Map<Origin, Text>,
+  usual: Map<Text, Group>,
+  today: Map<Origin, Group>,
+  before: Map<Origin, Group>,
   unfinished: List<Int>,
-  in_use: List<Text>,
+  in_use: List<Group>,
 }
 
 // `unfinished` has the versions with no interviews. Such an export has been emptied, or its names
 // are still being typed, so what it had before is remembered. `in_use` has the choices' groups.
 pub fn Shift.new(
   forms: [Form],
-  take usual: Map<Text, Text>,
+  take usual: Map<Text, Group>,
   unfinished: [Int],
   seen: [Sighting],
-  in_use: [Text],
+  in_use: [Group],
 ) -> Shift {
-  var today = Map<Origin, Text>()
+  var today = Map<Origin, Group>()
   for version in forms {
     for column in version.questions() {
       name = version.columns[column]
@@ -62,7 +63,7 @@ pub fn Shift.sightings(self) -> List<Sighting> {
 
 // Returns the first of these that still has its name, and the group that this leads to. If none
 // does, a new column with the same name will do, as when an export is moved to another version.
-fn Shift.kept(self, origins: [Origin]) -> (Origin, Text)? {
+fn Shift.kept(self, origins: [Origin]) -> (Origin, Group)? {
   for origin in origins {
     if @today.get(origin) is some(group) { return (origin, group) }
   }
@@ -79,26 +80,23 @@ fn Shift.kept(self, origins: [Origin]) -> (Origin, Text)? {
 
 // A choice that has lost its columns keeps its group, which outlasts a renumbering. But if that has
 // passed to a question that was there before, the choice waits under a group of its own.
-fn Shift.without_columns(self, group: Str) -> Text {
+fn Shift.without_columns(self, group: Str) -> Group {
   earlier = @today.filter((_, usual) => usual == group).map((origin, _) => @before.get(origin))
   if earlier.has(none) or earlier.all(it => it == group) { return group }
 
-  var own = "{group}~"
-  while @in_use.has(own) { own.add("~") }
-
-  own
+  grouping.waiting_for(group, @in_use)
 }
 
 // Points each link at the group that its question's names lead to today.
 pub fn Shift.redirect(self, links: [Link]) -> List<Link> {
-  var found = List<Link>(), taken = Set<(Int, Text)>()
+  var found = List<Link>(), taken = Set<(Int, Group)>()
   for link in links {
     var group = @kept(link.origins)?.1 else @without_columns(link.group)
 
     // Two questions that become one have room for only one of this version's columns.
     if @today.has(link.origin()) {
       while taken.has((link.form_id, group)) {
-        group = matching.apart_from(group, link.form_id, link.column)
+        group = grouping.apart_from(group, link.form_id, link.column)
       }
 
       taken.add((link.form_id, group))
@@ -111,11 +109,11 @@ pub fn Shift.redirect(self, links: [Link]) -> List<Link> {
 }
 
 // Today's questions, once the links have been redirected.
-pub type Layout { pub readonly questions: List<Question>, shift: Shift, groups: Map<Origin, Text> }
+pub type Layout { pub readonly questions: List<Question>, shift: Shift, groups: Map<Origin, Group> }
 
 pub fn Layout.new(take shift: Shift, links: [Link]) -> Layout {
   questions = matching.questions_in(shift.usual, shift.forms, links)
-  var groups = Map<Origin, Text>()
+  var groups = Map<Origin, Group>()
   for at, version in shift.forms {
     for question in questions {
       column = question.columns[at] else continue
@@ -136,7 +134,7 @@ pub fn Layout.is_by_name(self, origin: Origin) -> Bool {
 }
 
 // Returns the group of the question that these columns belonged to, if one still has its name.
-pub fn Layout.home(self, origins: [Origin]) -> Text? {
+pub fn Layout.home(self, origins: [Origin]) -> Group? {
   (first, usual) = try @shift.kept(origins)
 
   // A column that she takes out of a question doesn't take its choices along, unless it's the last.
@@ -173,7 +171,7 @@ fn shares_version(origin: Origin, others: [Origin]) -> Bool {
 pub fn Layout.anchored(self, links: [Link]) -> List<Link> {
   linked = Set.of(links.map(it => it.origin()))
   var found = links.map(link => {
-    if matching.is_apart(link.group) { return link }
+    if grouping.is_apart(link.group) { return link }
 
     earlier = link.origins + links.filter(it => it.group == link.group).flat_map(it => it.origins)
     own = @columns(link.group).filter(it => @is_by_name(it)).sorted_by(it => linked.has(it))
@@ -181,7 +179,7 @@ pub fn Layout.anchored(self, links: [Link]) -> List<Link> {
   })
 
   for origin, group in @groups {
-    if matching.is_apart(group) and not linked.has(origin) and links.any(it => it.group == group) {
+    if grouping.is_apart(group) and not linked.has(origin) and links.any(it => it.group == group) {
       found.push(Link { form_id: origin.version_id, column: origin.column, group })
     }
   }

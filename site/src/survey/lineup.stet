@@ -1,11 +1,12 @@
 // Lines up the columns of several versions as one list of questions.
+import ./grouping { Group }
 
 // A column, and the group that it should be put with. Two versions' columns are the same question
 // if they're in the same group.
-pub data Wish { column: Size, group: Text }
+pub data Wish { column: Size, group: Group }
 
 // `columns` has the question's column in each version, or none where that version lacks it.
-pub data Line { group: Text, columns: List<Size?> }
+pub data Line { group: Group, columns: List<Size?> }
 
 // A question that only a later version has goes after the one that it follows there.
 pub fn line_up(wishes: [List<Wish>]) -> List<Line> {

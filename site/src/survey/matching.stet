@@ -3,29 +3,30 @@
 import json { Json }
 import ./anchors { Origin }
 import ./form { Form }
+import ./grouping { Group }
 import ./header { Name }
 import ./lineup { Line, Wish }
 import ./words
 
 // The supervisor's choice of a group for one column. It names the column, and so still applies
 // after a newer export is pasted. `origins` are the columns whose names lead to that group.
-pub data Link is Json { form_id: Int, column: Text, group: Text, origins: List<Origin> = [] }
+pub data Link is Json { form_id: Int, column: Text, group: Group, origins: List<Origin> = [] }
 
 pub fn Link.origin(self) -> Origin { Origin { version_id: @form_id, column: @column } }
 
 // `columns` has the question's column in each version, or none where that version lacks it.
-pub data Question { key name: Text, group: Text, columns: List<Size?> }
+pub data Question { key name: Text, group: Group, columns: List<Size?> }
 
 pub fn questions(forms: [Form], links: [Link]) -> List<Question> {
   claim every question in result { fits(question, forms) }
   claim has_each_column_once(result, forms)
   claim are_distinct(result.map(question => question.name))
 
-  questions_in(usual_groups(forms.map(it => it.columns)), forms, links)
+  questions_in(grouping.by_name(forms.map(it => it.columns)), forms, links)
 }
 
 // `usual` has the group that each column's name leads to.
-pub fn questions_in(usual: Map<Text, Text>, forms: [Form], links: [Link]) -> List<Question> {
+pub fn questions_in(usual: Map<Text, Group>, forms: [Form], links: [Link]) -> List<Question> {
   claim every question in result { fits(question, forms) }
   claim has_each_column_once(result, forms)
   claim are_distinct(result.map(question => question.name))
@@ -61,7 +62,7 @@ pub spec fn has_each_column_once(found: [Question], forms: [Form]) -> Bool {
   }
 }
 
-fn wishes(version: Form, usual: Map<Text, Text>, links: [Link]) -> List<Wish> {
+fn wishes(version: Form, usual: Map<Text, Group>, links: [Link]) -> List<Wish> {
   claim result.map(wish => wish.column) == version.questions()
 
   own_links = links.filter(link => link.form_id == version.id and version.columns.has(link.column))
@@ -71,45 +72,6 @@ fn wishes(version: Form, usual: Map<Text, Text>, links: [Link]) -> List<Wish> {
     group = usual.get(name) else panic("every column's name has a group")
     Wish { column, group: linked else first_free(group, version, column, own_links) }
   })
-}
-
-// Returns the group that each column's name leads to. Where a version has two questions called
-// "Other", only their numbers tell them apart, so those go by their whole names in every version.
-pub fn usual_groups(
-  exports: [List<Text>],
-  read_name: fn(Str) -> Name = header.read,
-) -> Map<Text, Text> {
-  read_once = Map.of(Set.of(exports.flatten()).keys(), name => (name, read_name(name)))
-  names =
-    exports.map(columns => columns.map(it => read_once.get(it) else panic("it was just read")))
-  repeats = names.map(own => sharing(own, name => name.wording))
-
-  // So do "8. Roof" and "8_roof", which are one name, though only the first is like "9. Roof".
-  read_two_ways = sharing(Set.of(names.flatten()).keys(), name => name.whole())
-  var groups = Map<Text, Text>(), by_match = Map<(Bool, Text), Text>(), taken = Set<Text>()
-  for index, columns in exports {
-    for at, name in names[index] {
-      is_by_whole = read_two_ways.has(name)
-        or (not name.numbering.is_empty() and repeats.any(it => it.has(name)))
-      matched_by = (is_by_whole, if is_by_whole { name.whole() } else { name.wording })
-      if not by_match.has(matched_by) {
-        // A choice follows a renumbering by its group, so that doesn't depend on any later version.
-        var group = if repeats[index].has(name) { name.whole() } else { name.wording }
-        while taken.has(group) { group.add("_") }
-        taken.add(group)
-        by_match[matched_by] = group
-      }
-
-      groups[columns[at]] = by_match.get(matched_by) else panic("it was just added")
-    }
-  }
-
-  groups
-}
-
-// Returns the names that have `part` in common with another.
-fn sharing(names: [Name], part: fn(Name) -> Text) -> Set<Name> {
-  Set.of(names.group_by(name => part(name)).values().filter(alike => alike.size > 1).flatten())
 }
 
 // Returns the questions that would have the wrong columns if a version had been renumbered. A
@@ -135,26 +97,19 @@ pub fn joined_by_number(found: [Question], forms: [Form], links: [Link]) -> List
 // Returns those of a version's names that only a number tells apart.
 fn told_by_number(names: [Name]) -> List<Name> {
   names.filter(name => words.of(name.without_number()).is_empty())
-    + sharing(names, name => name.without_number()).keys()
-    + sharing(names, name => name.wording).keys()
+    + grouping.sharing(names, name => name.without_number()).keys()
+    + grouping.sharing(names, name => name.wording).keys()
 }
 
 // Returns `wanted`, unless another of the version's columns has been linked to that.
-fn first_free(wanted: Str, version: Form, column: Size, links: [Link]) -> Text {
+fn first_free(wanted: Str, version: Form, column: Size, links: [Link]) -> Group {
   var group = Text(wanted)
   while links.any(link => link.form_id == version.id and link.group == group) {
-    group = apart_from(group, version.id, version.columns[column])
+    group = grouping.apart_from(group, version.id, version.columns[column])
   }
 
   group
 }
-
-// Returns a group that no name leads to, since a name's key has no punctuation.
-pub fn apart_from(group: Str, version_id: Int, column: Str) -> Text {
-  "{group}/{version_id}/{column}"
-}
-
-pub fn is_apart(group: Str) -> Bool { group.has('/') }
 
 // An empty name is left out of this, since `sheet.parse` refuses a column that has one.
 spec fn are_distinct(names: [Text]) -> Bool {
@@ -197,10 +152,11 @@ pub fn link(edit links: List<Link>, question: Question, version: Form, column: S
 // belongs, or else stands alone.
 pub fn unlink(edit links: List<Link>, question: Question, version: Form, forms: [Form]) {
   links.retain(it => it.form_id != version.id or it.group != question.group)
-  wished = wishes(version, usual_groups(forms.map(it => it.columns)), links)
+  wished = wishes(version, grouping.by_name(forms.map(it => it.columns)), links)
   namesake = wished.first_where(it => it.group == question.group)?.column else return
   name = version.columns[namesake]
-  group = first_free(apart_from(question.group, version.id, name), version, namesake, links)
+  group =
+    first_free(grouping.apart_from(question.group, version.id, name), version, namesake, links)
   links.push(Link { form_id: version.id, column: name, group })
 }
 

@@ -6,7 +6,8 @@ import ./choice_lists { ChoiceList }
 import ./dataset { Dataset }
 import ./finding { Finding }
 import ./form { Form }
-import ./header { Name }
+import ./grouping { Group }
+import ./header
 import ./matching { Link, Question }
 import ./rulebook { Rulebook }
 import ./sheet
@@ -23,9 +24,9 @@ pub data Project is Json {
   next_id: Int = 1,
   blank_marks: Text = tidy.usual_blank_marks,
   links: List<Link> = [],
-  kept_apart: List<(Text, Text)> = [],  // Pairs of groups that were suggested as a match in vain.
-  place: Choice = :guess,               // The group of the question that says where a household is.
-  waived: List<Text> = [],              // An older project has this in place of `unticked`.
+  kept_apart: List<(Group, Group)> = [],  // Pairs of groups that were suggested as a match in vain.
+  place: Choice = :guess,  // The group of the question that says where a household is.
+  waived: List<Text> = [],  // An older project has this in place of `unticked`.
   has_groups_by_wording: Bool = false,  // It's only false in an older project.
   findings: List<Finding> = [],
   choice_lists: List<ChoiceList> = [],
@@ -60,7 +61,7 @@ fn with_groups_by_wording(take saved: Project) -> Project {
 // A group that was named by its topic goes with its first column, whose name the page showed.
 fn renamed_groups(versions: [Version]) -> Map<Text, Text> {
   exports = versions.map(it => sheet.parse(it.export_text).columns catch _ { [] })
-  groups = matching.usual_groups(exports, read_name: header.read_without_currency)
+  groups = groups_without_currency(exports)
   var renamed = Map<Text, Text>(), seen = Set<Text>()
   for columns in exports {
     topics = columns.map(header.topic)
@@ -76,14 +77,19 @@ fn renamed_groups(versions: [Version]) -> Map<Text, Text> {
   renamed
 }
 
+fn groups_without_currency(exports: [List<Text>]) -> Map<Text, Group> {
+  names = Set.of(exports.flatten()).keys()
+  grouping.for_names(exports, Map.of(names, it => (it, header.read_without_currency(it))))
+}
+
 fn now(group: Str, renamed: Map<Text, Text>) -> Text { renamed.get(group) else group }
 
 // An older project has its choices by group alone, and its groups leave out currency signs. A list
 // also has the columns that it was typed for, which only count if its group has passed to another
 // question.
 pub fn Project.add_anchors(edit self) {
-  @sightings = @shift(header.read_without_currency).sightings()
-  older = @shift(header.read_without_currency)
+  @sightings = @shift(groups_without_currency).sightings()
+  older = @shift(groups_without_currency)
   layout = Layout(older, @links)
   for edit list in @choice_lists {
     own = layout.columns(list.group)
@@ -105,7 +111,7 @@ pub fn Project.add_anchors(edit self) {
 }
 
 // Reads the exports' names, even where a version's rows or rules have a mistake.
-fn Project.shift(self, read_name: fn(Str) -> Name) -> Shift {
+fn Project.shift(self, groups_of: fn([List<Text>]) -> Map<Text, Group>) -> Shift {
   var forms = List<Form>(), unfinished = @versions.map(it => it.id)
   for version in @versions {
     (names, has_rows) = sheet.outline(version.export_text) else continue
@@ -118,13 +124,13 @@ fn Project.shift(self, read_name: fn(Str) -> Name) -> Shift {
     + @choice_lists.map(it => it.group)
     + @unticked.map(it => it.group)
     + if @place is :named(group) { [group] } else { [] }
-  usual = matching.usual_groups(forms.map(it => it.columns), read_name: read_name)
+  usual = groups_of(forms.map(it => it.columns))
   Shift(forms, usual, unfinished, @sightings, in_use)
 }
 
 // Gives each choice the group and the columns that its question has today. This has to come after
 // every change to the columns, the matches or the choices.
-fn Project.follow_questions(edit self) { @follow(@shift(header.read)) }
+fn Project.follow_questions(edit self) { @follow(@shift(grouping.by_name)) }
 
 fn Project.follow(edit self, take shift: Shift) {
   claim @findings == old @findings

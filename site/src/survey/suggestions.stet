@@ -1,6 +1,7 @@
 // Finds questions that may have been renamed between versions. They're only ever suggested, since
 // two that look alike can differ, as rice in kilograms and rice in muri do.
 import ./dataset { Dataset }
+import ./grouping { Group }
 import ./header
 import ./matching { Question }
 import ./words
@@ -9,7 +10,7 @@ pub type Evidence = similar_names | same_place
 
 pub data Suggestion { earlier: Question, later: Question, evidence: Evidence }
 
-pub fn Suggestion.groups(self) -> (Text, Text) { (@earlier.group, @later.group) }
+pub fn Suggestion.groups(self) -> (Group, Group) { (@earlier.group, @later.group) }
 
 type Kind = yes_or_no | number | other
 
@@ -19,16 +20,16 @@ data Profile {
   question: Question,
   kind: Kind?,
   letter_pairs: Set<(Char, Char)>,
-  follows: List<Text?>,
+  follows: List<Group?>,
 }
 
 // Names count as similar if they share at least this many of their letter pairs, in percent.
 const similar_percent = 40
 
 // No question is in more than one suggestion, and the likeliest pairs are taken first.
-pub fn find(combined: Dataset, kept_apart: [(Text, Text)]) -> List<Suggestion> {
+pub fn find(combined: Dataset, kept_apart: [(Group, Group)]) -> List<Suggestion> {
   candidates =
-    combined.questions.filter(it => it.columns.has(none) and not matching.is_apart(it.group))
+    combined.questions.filter(it => it.columns.has(none) and not grouping.is_apart(it.group))
   profiles = candidates.map(it => profile(it, combined))
   var ranked = List<(Int, Suggestion)>()
   for a in profiles {
@@ -38,7 +39,7 @@ pub fn find(combined: Dataset, kept_apart: [(Text, Text)]) -> List<Suggestion> {
     }
   }
 
-  var found = List<Suggestion>(), used = Set<Text>()
+  var found = List<Suggestion>(), used = Set<Group>()
   for (_, suggestion) in ranked.sorted_by(it => -it.0) {
     (earlier, later) = suggestion.groups()
     if kept_apart.has((earlier, later)) or used.has(earlier) or used.has(later) { continue }
@@ -84,7 +85,7 @@ fn could_join(earlier: Question, later: Question) -> Bool {
 
 fn profile(question: Question, combined: Dataset) -> Profile {
   letters = " {header.topic(question.name)} ".chars.list()
-  var follows = List<Text?>()
+  var follows = List<Group?>()
   for version, column in question.columns {
     if column is some(at) { follows.push(group_before(at, version, combined)) }
   }
@@ -97,7 +98,7 @@ fn profile(question: Question, combined: Dataset) -> Profile {
   }
 }
 
-fn group_before(column: Size, version: Size, combined: Dataset) -> Text? {
+fn group_before(column: Size, version: Size, combined: Dataset) -> Group? {
   if column == 0 { return none }
 
   combined.questions.first_where(it => it.columns[version] == column - 1)?.group

@@ -4,6 +4,7 @@ import ./dataset { Dataset, Interview }
 import ./errands { Errand, Need }
 import ./finding { Subject }
 import ./form { Form }
+import ./grouping { Group }
 import ./matching { Question }
 import ./project { Choice }
 import ./reasons { listed }
@@ -13,7 +14,7 @@ import ./path
 
 // An errand as the enumerator reads it. `question` has the name in the household's own version.
 // `group` is none for the household's id, which is the one column that isn't a question.
-pub data Item { key question: Text, group: Text?, need: Need, note: Text, takes: Takes }
+pub data Item { key question: Text, group: Group?, need: Need, note: Text, takes: Takes }
 
 pub type Takes = finding(Subject) | no_finding(Obstacle)
 
@@ -91,7 +92,7 @@ spec fn has_trouble(combined: Dataset, interview: Interview) -> Bool {
 }
 
 // `waived` has the groups of the questions that the supervisor says aren't worth the trip.
-pub fn without(waived: [Text], planned: [Visit]) -> List<Visit> {
+pub fn without(waived: [Group], planned: [Visit]) -> List<Visit> {
   // Only what's waived leaves the list, and all of that does.
   claim every visit in planned {
     every item in visit.items {
@@ -112,7 +113,7 @@ pub fn without(waived: [Text], planned: [Visit]) -> List<Visit> {
   shortened.filter(visit => not visit.items.is_empty())
 }
 
-spec fn is_waived(item: Item, waived: [Text]) -> Bool {
+spec fn is_waived(item: Item, waived: [Group]) -> Bool {
   any group in waived { item.group == group }
 }
 
