@@ -1,19 +1,18 @@
 // All that the supervisor has pasted and chosen. It's what the page saves, and everything else is
 // worked out from it.
 import json { Json }
-import ./anchors { Anchor, Layout, Origin, Shift, Sighting }
+import ./anchors { Anchor, Layout, Origin, Sighting }
 import ./choice_lists { ChoiceList }
 import ./dataset { Dataset }
 import ./finding { Finding }
+import ./following { follow_questions }
 import ./form { Form }
 import ./grouping { Group }
 import ./header
 import ./matching { Link, Question }
-import ./rulebook { Rulebook }
 import ./sheet
 import ./tidy
 import ./versions { Version }
-import ./visits
 import ./words
 
 // A choice of a column or a question, which the page guesses at until the supervisor makes it.
@@ -88,8 +87,10 @@ fn now(group: Str, renamed: Map<Text, Text>) -> Text { renamed.get(group) else g
 // also has the columns that it was typed for, which only count if its group has passed to another
 // question.
 pub fn Project.add_anchors(edit self) {
-  @sightings = @shift(groups_without_currency).sightings()
-  older = @shift(groups_without_currency)
+  exports = following.Outlines(@versions)
+  usual = groups_without_currency(exports.names())
+  @sightings = following.shift_of(self, exports, usual).sightings()
+  older = following.shift_of(self, exports, usual)
   layout = Layout(older, @links)
   for edit list in @choice_lists {
     own = layout.columns(list.group)
@@ -101,76 +102,13 @@ pub fn Project.add_anchors(edit self) {
   @unticked = @waived.map(group => Anchor { group })
   @waived.clear()
   @has_anchors = true
-  @follow(older)
-  @follow_questions()
+  following.follow(edit self, older)
+  follow_questions(edit self)
 
   var renamed = Map<Text, Text>()
   for at, one in older.sightings() { _ = renamed.get_or_insert(one.group, @sightings[at].group) }
 
   @kept_apart = @kept_apart.map(((a, b)) => (now(a, renamed), now(b, renamed)))
-}
-
-// Reads the exports' names, even where a version's rows or rules have a mistake.
-fn Project.shift(self, groups_of: fn([List<Text>]) -> Map<Text, Group>) -> Shift {
-  var forms = List<Form>(), unfinished = @versions.map(it => it.id)
-  for version in @versions {
-    (names, has_rows) = sheet.outline(version.export_text) else continue
-    household_column = version.find_household_column(names.columns)
-    forms.push(Form(version.id, version.title(), names, household_column, Rulebook {}, []))
-    if has_rows { unfinished.retain(id => id != version.id) }
-  }
-
-  in_use = @links.map(it => it.group)
-    + @choice_lists.map(it => it.group)
-    + @unticked.map(it => it.group)
-    + if @place is :named(group) { [group] } else { [] }
-  usual = groups_of(forms.map(it => it.columns))
-  Shift(forms, usual, unfinished, @sightings, in_use)
-}
-
-// Gives each choice the group and the columns that its question has today. This has to come after
-// every change to the columns, the matches or the choices.
-fn Project.follow_questions(edit self) { @follow(@shift(grouping.by_name)) }
-
-fn Project.follow(edit self, take shift: Shift) {
-  claim @findings == old @findings
-
-  // No list or untick is lost on the way.
-  claim @choice_lists.map(it => it.typed) == (old @choice_lists).map(it => it.typed)
-  claim @unticked.size == (old @unticked).size
-
-  links = shift.redirect(@links)
-  @sightings = shift.sightings()
-
-  layout = Layout(shift, links)
-  @links = layout.anchored(links)
-  @unticked = @unticked.map(it => layout.follow(it))
-  @choice_lists = @choice_lists.map(list => {
-    Anchor { group, origins } = layout.follow(Anchor { group: list.group, origins: list.origins })
-    ChoiceList { ..list, group, origins }
-  })
-
-  if @place == :guess { @follow_guess(layout) }
-  if @place is :named(chosen) {
-    Anchor { group, origins } = layout.follow(Anchor { group: chosen, origins: @place_origins })
-    @place = :named(group)
-    @place_origins = origins
-  }
-}
-
-// She can't pick the place that's already showing, so a guess stays with its question as a choice
-// would, unless a likelier name has turned up.
-fn Project.follow_guess(edit self, layout: Layout) {
-  guess = visits.likely_place(layout.questions)
-  earlier = @place_origins.filter_map(it => visits.place_rank(it.column))
-  is_likelier = guess is some(it)
-    and visits.place_rank(it.name) is some(rank)
-    and earlier.all(other => rank < other)
-  if layout.home(@place_origins) is some(group) and guess?.group != group and not is_likelier {
-    @place = :named(group)
-  } else if guess is some(question) {
-    @place_origins = layout.origins(question.group, @place_origins)
-  }
 }
 
 pub fn Project.blank() -> Project {
@@ -197,7 +135,7 @@ pub fn Project.remove_version(edit self, id: Int) {
   @versions.retain(version => version.id != id)
   @links.retain(link => link.form_id != id)
   if @versions.is_empty() { _ = @add_version() }
-  @follow_questions()
+  follow_questions(edit self)
 }
 
 // Does nothing if another tab has removed the version.
@@ -205,7 +143,7 @@ pub fn Project.change_version(edit self, id: Int, change: fn(edit Version)) {
   at = @versions.find_where(version => version.id == id) else return
   before = copy @versions[at]
   change(edit @versions[at])
-  if not before.has_columns_of(@versions[at]) { @follow_questions() }
+  if not before.has_columns_of(@versions[at]) { follow_questions(edit self) }
 }
 
 // Makes `column` the one that `version` has for `question`, or leaves it with none.
@@ -221,34 +159,34 @@ pub fn Project.choose_column(
     none => matching.unlink(edit @links, question, version, forms)
   }
 
-  @follow_questions()
+  follow_questions(edit self)
 }
 
 pub fn Project.join(edit self, earlier: Question, later: Question, forms: [Form]) {
   matching.join(edit @links, earlier, later, forms)
-  @follow_questions()
+  follow_questions(edit self)
 }
 
 pub fn Project.reset_matches(edit self) {
   @links.clear()
   @kept_apart.clear()
-  @follow_questions()
+  follow_questions(edit self)
 }
 
 pub fn Project.set_place(edit self, choice: Choice) {
   @place = choice
   @place_origins.clear()
-  @follow_questions()
+  follow_questions(edit self)
 }
 
 pub fn Project.set_waived(edit self, group: Str, is_waived: Bool) {
   @unticked.retain(it => it.group != group)
   if is_waived { @unticked.push(Anchor { group }) }
-  @follow_questions()
+  follow_questions(edit self)
 }
 
 // A list with no choices clears the one that's there.
 pub fn Project.set_list(edit self, newer: ChoiceList, combined: Dataset) {
   @choice_lists = choice_lists.with_list(newer, @choice_lists, combined)
-  @follow_questions()
+  follow_questions(edit self)
 }
