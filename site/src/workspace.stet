@@ -11,6 +11,7 @@ import ./survey/form { Form }
 import ./survey/ledger
 import ./survey/matching { Question }
 import ./survey/project { Choice, Project }
+import ./survey/saving
 import ./survey/standing { Obstacle }
 import ./survey/suggestions { Suggestion }
 import ./survey/tidy
@@ -24,13 +25,13 @@ pub var generation = 0
 
 live saved = storage.slot(
   "project",
-  sample.example(),
-  from_text: project.from_saved,
+  saving.pack(sample.example()),
+  from_text: saving.from_text,
   shows_notice: false,
   on.outside_change: @generation += 1,
 )
 
-live current = @saved.value
+live current = @saved.value.unpack()
 pub live has_save_failed = @saved.has_failed
 pub live is_save_unreadable = @saved.is_unreadable
 
@@ -81,16 +82,20 @@ pub live has_results = @unmended is none and @totals.total() > 0
 pub fn replace_project(next: Project) {
   set_rules_after_pause.stop()
   set_blank_marks_after_pause.stop()
-  @saved.set(next)
+  @saved.set(saving.pack(next))
   @generation += 1
 }
 
-pub fn add_version() -> Int { @saved.change(it => it.add_version()) }
+fn change_project<R: Owned>(change: pure fn(edit Project) -> R) -> R {
+  @saved.change(it => it.change(change))
+}
 
-pub fn remove_version(id: Int) { @saved.change(it => it.remove_version(id)) }
+pub fn add_version() -> Int { change_project(it => it.add_version()) }
+
+pub fn remove_version(id: Int) { change_project(it => it.remove_version(id)) }
 
 pub fn change_version(id: Int, change: pure fn(edit Version)) {
-  @saved.change(it => it.change_version(id, change))
+  change_project(it => it.change_version(id, change))
 }
 
 pub fn rename_version(version: Version, name: Text) {
@@ -109,16 +114,16 @@ pub action set_rules_after_pause(id: Int, rules_text: Text) {
 
 pub fn choose_column(question: Question, version: Form, column: Size?) {
   forms = copy @combined.forms
-  @saved.change(it => it.choose_column(question, version, column, forms))
+  change_project(it => it.choose_column(question, version, column, forms))
 }
 
 pub fn join(suggestion: Suggestion) {
   forms = copy @combined.forms
-  @saved.change(it => it.join(suggestion.earlier, suggestion.later, forms))
+  change_project(it => it.join(suggestion.earlier, suggestion.later, forms))
 }
 
 pub fn keep_apart(suggestion: Suggestion) {
-  @saved.change(it => it.kept_apart.push(suggestion.groups()))
+  change_project(it => it.kept_apart.push(suggestion.groups()))
 }
 
 pub action reset_matches() {
@@ -126,11 +131,11 @@ pub action reset_matches() {
 
   question = "Forget the matches that you've chosen?"
   if await dialog.confirm(question, accept: "Forget them", is_destructive: true) {
-    @saved.change(it => it.reset_matches())
+    change_project(it => it.reset_matches())
   }
 }
 
-pub fn set_blank_marks(marks: Text) { @saved.change(it => it.blank_marks = marks) }
+pub fn set_blank_marks(marks: Text) { change_project(it => it.blank_marks = marks) }
 
 // A field that's removed while it has the focus, as by Back, never says that it has changed.
 pub action set_blank_marks_after_pause(marks: Text) {
@@ -140,10 +145,10 @@ pub action set_blank_marks_after_pause(marks: Text) {
   set_blank_marks(marks)
 }
 
-pub fn set_place(choice: Choice) { @saved.change(it => it.set_place(choice)) }
+pub fn set_place(choice: Choice) { change_project(it => it.set_place(choice)) }
 
 pub fn set_waived(group: Text, is_waived: Bool) {
-  @saved.change(it => it.set_waived(group, is_waived))
+  change_project(it => it.set_waived(group, is_waived))
 }
 
 pub fn record_one(about: Subject, outcome: Outcome) fails Obstacle {
@@ -151,14 +156,14 @@ pub fn record_one(about: Subject, outcome: Outcome) fails Obstacle {
 }
 
 pub fn record_all(newer: [Finding]) {
-  @saved.change(it => it.findings = finding.recorded(it.findings, newer))
+  change_project(it => it.findings = finding.recorded(it.findings, newer))
 }
 
 pub fn remove_finding(about: Subject) {
-  @saved.change(it => it.findings = finding.without(about, it.findings))
+  change_project(it => it.findings = finding.without(about, it.findings))
 }
 
 pub fn set_list(newer: ChoiceList) {
   survey = copy @combined
-  @saved.change(it => it.set_list(newer, survey))
+  change_project(it => it.set_list(newer, survey))
 }

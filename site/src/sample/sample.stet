@@ -1,4 +1,5 @@
 // A made-up survey of three villages, which the page opens with.
+import ../survey/following
 import ../survey/matching { Link }
 import ../survey/project { Project }
 import ../survey/versions { Version }
@@ -19,10 +20,9 @@ pub fn example() -> Project {
     ],
     next_id: 4,
     links: [Link { form_id: 2, column: "गाउँ", group: "village" }],
-    has_groups_by_wording: true,
   }
 
-  project.add_anchors()
+  following.follow_questions(edit project)
   project
 }
 
@@ -34,5 +34,3 @@ test "the example has no mistakes" {
   sizes = example().versions.map(it => it.reading(example().blank_marks).form()?.interviews.size)
   expect sizes == [11, 13, 12]
 }
-
-expect example().has_groups_by_wording

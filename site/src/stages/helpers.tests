@@ -4,17 +4,18 @@ import test_tabs { BrowserTab, css, open_blank_tab, role }
 import ../navigation { Stage }
 import ../survey/helpers { visited_export, visited_rules }
 import ../survey/project { Project }
+import ../survey/saving
 import ../survey/versions { Version }
 
 // Opens the page on a saved project, whose versions each have an export and its rules.
 pub fn open_with(pasted: [(Str, Str)], address: Str = "/") -> BrowserTab {
   var saved = Project {}
-  for index, (export_text, rules_text) in pasted {
+  for (export_text, rules_text) in pasted {
     id = saved.add_version()
-    saved.versions[index] = Version { id, name: "V{id}", export_text, rules_text }
+    saved.change_version(id, it => it = Version { id, name: "V{id}", export_text, rules_text })
   }
 
-  open_saved(json.encode(saved), address: address)
+  open_saved(json.encode(saving.pack(saved)), address: address)
 }
 
 // Opens the page in a browser that has this text as its saved project.

@@ -1,5 +1,3 @@
-import json
-import ./choice_lists { ChoiceList }
 import ./helpers { begin, combine, list_for, outline, paste, question_named }
 import ./project { Project }
 import ./visits
@@ -156,26 +154,6 @@ test "a guessed place stays with its question, unless a likelier name turns up" 
   expect visits.place_question(saved.place, combine(saved).questions)?.name == place
 }
 
-test "an older project's list is on its own question, even if it had moved from that" {
-  (first, second, link, expected) = each(
-    ("other,Q4 other", "", "", "Q4 other[yam], other"),
-    ("Q5 other", "", "", "Q5 other[yam]"),
-    ("Q4 other", "other", "other/1/Q4 other", "Q4 other, other[yam]"),
-    ("fuel", "Q4 other", "other/2/Q4 other", "Q4 other, fuel"),
-  )
-  origins = [Origin { version_id: 1, column: "Q4 other" }]
-  older = Project {
-    versions: begin([first, second]).versions,
-    has_groups_by_wording: true,
-    links: [1, 2]
-      .filter(id => link.contains("/{id}/"))
-      .map(form_id => Link { form_id, column: "Q4 other", group: link }),
-    choice_lists: [ChoiceList { group: "other", origins, typed: "yam" }],
-  }
-
-  expect project.from_saved(json.encode(older)).map(outline) == expected
-}
-
 test "a match doesn't follow its question into another currency" {
   var saved = begin(["Q1 fee ($)", "शुल्क"])
   choose(edit saved, "Q1 fee ($)", 2, "शुल्क")
@@ -183,26 +161,4 @@ test "a match doesn't follow its question into another currency" {
   expect outline(saved) == "Q1 fee (₹), शुल्क"
   paste(edit saved, 1, "Q1 fee (₹),Q2 fee ($)")
   expect outline(saved) == "Q1 fee (₹), Q2 fee ($)+शुल्क"
-}
-
-test "an older project's choices hold, though its groups left out currency signs" {
-  (link, expected) = each(
-    ((3, "शुल्क", "fee"), "fee ($)+शुल्क[yam], fee (₹)"),
-    ((2, "fee (₹)", "fee"), "fee ($)+fee (₹)[yam], शुल्क"),
-    ((1, "fee ($)", "fee/1/fee ($)"), "fee ($), fee (₹)[yam], शुल्क"),
-  )
-  older = Project {
-    versions: begin(["fee ($)", "fee (₹)", "शुल्क"]).versions,
-    links: [Link { form_id: link.0, column: link.1, group: link.2 }],
-    kept_apart: [("fee", "शुल्क")],
-    place: :named("fee"),
-    waived: ["fee"],
-    has_groups_by_wording: each(false, true),
-    choice_lists: [ChoiceList { group: "fee", origins: [], typed: "yam" }],
-  }
-
-  saved = project.from_saved(json.encode(older)) else panic("it can't be read")
-  group = saved.choice_lists[0].group
-  expect outline(saved) == expected and saved.kept_apart == [("fee $", "शुल्क")]
-  expect saved.place == :named(group) and saved.unticked.map(it => it.group) == [group]
 }

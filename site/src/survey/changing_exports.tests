@@ -1,9 +1,8 @@
 // Draws what a supervisor might do, and checks after each step that nothing she has chosen has left
 // its question. A question is known here by its columns alone, as it is to her.
-import json
 import ./choice_lists { ChoiceList }
 import ./dataset { Dataset }
-import ./helpers { begin, combine, paste }
+import ./helpers { begin, combine, paste, reloaded }
 import ./project { Project }
 
 // They're much alike, so that which of them match depends on the others.
@@ -76,7 +75,7 @@ fn apply(edit saved: Project, step: Step) {
   }
 
   // Whatever keeps a choice with its question has to outlast a reload.
-  saved = project.from_saved(json.encode(saved)) else panic("it can't be read")
+  saved = reloaded(saved)
 }
 
 // A question has room for one column of each version, so one can be displaced, and come back.

@@ -63,7 +63,8 @@ pub fn follow(edit current: Project, take shift: Shift) {
 
   if current.place == :guess { follow_guess(edit current, layout) }
   if current.place is :named(chosen) {
-    Anchor { group, origins } = layout.follow(Anchor { group: chosen, origins: current.place_origins })
+    Anchor { group, origins } =
+      layout.follow(Anchor { group: chosen, origins: current.place_origins })
     current.place = :named(group)
     current.place_origins = origins
   }
@@ -77,7 +78,9 @@ fn follow_guess(edit current: Project, layout: Layout) {
   is_likelier = guess is some(it)
     and visits.place_rank(it.name) is some(rank)
     and earlier.all(other => rank < other)
-  if layout.home(current.place_origins) is some(group) and guess?.group != group and not is_likelier {
+  if layout.home(current.place_origins) is some(group)
+      and guess?.group != group
+      and not is_likelier {
     current.place = :named(group)
   } else if guess is some(question) {
     current.place_origins = layout.origins(question.group, current.place_origins)

@@ -1,3 +1,4 @@
+import json
 import ./choice_lists { ChoiceList }
 import ./dataset { Dataset }
 import ./finding { Finding, Outcome, Subject }
@@ -5,6 +6,7 @@ import ./matching { Question }
 import ./form { Form }
 import ./project { Project }
 import ./rulebook
+import ./saving
 import ./sheet
 import ./standing
 import ./tidy
@@ -81,6 +83,12 @@ pub fn paste(edit saved: Project, id: Int, names: Str) {
     it => it.export_text = if names.is_empty() { "" } else { "id,{names}\nA" },
   )
 }
+
+pub fn opened(saved_text: Str) -> Project {
+  saving.from_text(saved_text)?.unpack() else panic("it can't be read")
+}
+
+pub fn reloaded(current: Project) -> Project { opened(json.encode(saving.pack(current))) }
 
 pub fn combine(saved: Project) -> Dataset {
   Dataset(saved.versions.filter_map(it => it.reading("").form()), saved.links)
