@@ -8,9 +8,10 @@ import ./survey/choice_lists { ChoiceList }
 import ./survey/dataset { Dataset }
 import ./survey/finding { Finding, Outcome, Subject }
 import ./survey/form { Form }
+import ./survey/grouping { Group }
 import ./survey/ledger
 import ./survey/matching { Question }
-import ./survey/project { Choice, Project }
+import ./survey/project { Project }
 import ./survey/saving
 import ./survey/standing { Obstacle }
 import ./survey/suggestions { Suggestion }
@@ -40,7 +41,7 @@ pub live versions = @current.versions
 pub live blank_marks = @current.blank_marks
 live links = @current.links
 live kept_apart = @current.kept_apart
-live place_choice = @current.place
+live place_setting = @current.place
 pub live waived = @current.unticked.map(it => it.group)
 pub live findings = @current.findings
 pub live lists = @current.choice_lists
@@ -71,7 +72,7 @@ pub live suggested = suggestions.find(@combined, @kept_apart)
 pub live joined_by_number = matching.joined_by_number(@combined.questions, @combined.forms, @links)
 pub live has_own_matches = not (@links.is_empty() and @kept_apart.is_empty())
 
-pub live place = visits.place_question(@place_choice, @combined.questions)
+pub live place = @place_setting.question(@combined.questions)
 pub live possible_visits = visits.plan(@combined, @place)
 pub live planned = visits.without(@waived, @possible_visits)
 
@@ -145,9 +146,9 @@ pub action set_blank_marks_after_pause(marks: Text) {
   set_blank_marks(marks)
 }
 
-pub fn set_place(choice: Choice) { change_project(it => it.set_place(choice)) }
+pub fn set_place(group: Group?) { change_project(it => it.set_place(group)) }
 
-pub fn set_waived(group: Text, is_waived: Bool) {
+pub fn set_waived(group: Group, is_waived: Bool) {
   change_project(it => it.set_waived(group, is_waived))
 }
 

@@ -19,7 +19,7 @@ pub fn example() -> Project {
       Version { id: 3, name: "Version 3", export_text: third_export, rules_text: third_rules },
     ],
     next_id: 4,
-    links: [Link { form_id: 2, column: "गाउँ", group: "village" }],
+    links: [Link(2, "गाउँ", "village")],
   }
 
   following.follow_questions(edit project)

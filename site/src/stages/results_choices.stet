@@ -69,7 +69,7 @@ view Listed(combined: Dataset, question: Question, own: [Text], on.revise) {
 }
 
 view Waiting(list: ChoiceList) {
-  name = list.origins.first()?.column else list.group
+  name = list.anchor.origins.first()?.column else list.anchor.group
 
   <div class="listed">
     <h3>{name}</h3>

@@ -1,13 +1,12 @@
 // The supervisor's say in the return visits: how they're grouped, and what's worth the walk.
-import ../survey/project { Choice }
+import ../survey/grouping { Group }
 import ../workspace
 
 pub view Choices() {
   live counts = count_by_group()
 
-  fn choose_place(group: Text) {
-    choice: Choice = if group.is_empty() { :nothing } else { :named(group) }
-    workspace.set_place(choice)
+  fn choose_place(group: Group) {
+    workspace.set_place(if group.is_empty() { none } else { some(group) })
   }
 
   if @counts.is_empty() { return }
@@ -41,8 +40,8 @@ pub view Choices() {
   </div>
 }
 
-fn count_by_group() -> Map<Text?, Int> {
-  var counts = Map<Text?, Int>()
+fn count_by_group() -> Map<Group?, Int> {
+  var counts = Map<Group?, Int>()
   for visit in workspace.possible_visits {
     for item in visit.items { counts.get_or_insert(item.group, 0) += 1 }
   }

@@ -13,6 +13,11 @@ pub data Origin is Json { version_id: Int, column: Text }
 // it's waiting. If the columns in `origins` are parted, the choice goes with the first.
 pub data Anchor is Json { group: Group, origins: List<Origin> = [] }
 
+// Returns the position of its question, unless it's waiting.
+pub fn Anchor.find_in(self, questions: [Question]) -> Size? {
+  questions.find_where(it => it.group == @group)
+}
+
 // A column, and the group that its name led to.
 pub data Sighting is Json { origin: Origin, group: Group }
 
@@ -91,18 +96,19 @@ fn Shift.without_columns(self, group: Str) -> Group {
 pub fn Shift.redirect(self, links: [Link]) -> List<Link> {
   var found = List<Link>(), taken = Set<(Int, Group)>()
   for link in links {
-    var group = @kept(link.origins)?.1 else @without_columns(link.group)
+    (origin, anchor) = (link.origin, link.anchor)
+    var group = @kept(anchor.origins)?.1 else @without_columns(anchor.group)
 
     // Two questions that become one have room for only one of this version's columns.
-    if @today.has(link.origin()) {
-      while taken.has((link.form_id, group)) {
-        group = grouping.apart_from(group, link.form_id, link.column)
+    if @today.has(origin) {
+      while taken.has((origin.version_id, group)) {
+        group = grouping.apart_from(group, origin.version_id, origin.column)
       }
 
-      taken.add((link.form_id, group))
+      taken.add((origin.version_id, group))
     }
 
-    found.push(Link { ..link, group })
+    found.push(Link { origin, anchor: Anchor { ..anchor, group } })
   }
 
   found
@@ -169,18 +175,23 @@ fn shares_version(origin: Origin, others: [Origin]) -> Bool {
 // A link remembers the columns whose names lead to its group, and shares them with the group's
 // other links. A group that was set apart has none, so each of its columns gets a link instead.
 pub fn Layout.anchored(self, links: [Link]) -> List<Link> {
-  linked = Set.of(links.map(it => it.origin()))
+  linked = Set.of(links.map(it => it.origin))
+  anchors = links.map(it => it.anchor)
   var found = links.map(link => {
-    if grouping.is_apart(link.group) { return link }
+    group = link.anchor.group
+    if grouping.is_apart(group) { return link }
 
-    earlier = link.origins + links.filter(it => it.group == link.group).flat_map(it => it.origins)
-    own = @columns(link.group).filter(it => @is_by_name(it)).sorted_by(it => linked.has(it))
-    Link { ..link, origins: @renewed(earlier, own) }
+    earlier =
+      link.anchor.origins + anchors.filter(it => it.group == group).flat_map(it => it.origins)
+    own = @columns(group).filter(it => @is_by_name(it)).sorted_by(it => linked.has(it))
+    Link { ..link, anchor: Anchor { group, origins: @renewed(earlier, own) } }
   })
 
   for origin, group in @groups {
-    if grouping.is_apart(group) and not linked.has(origin) and links.any(it => it.group == group) {
-      found.push(Link { form_id: origin.version_id, column: origin.column, group })
+    if grouping.is_apart(group)
+        and not linked.has(origin)
+        and anchors.any(it => it.group == group) {
+      found.push(Link { origin, anchor: Anchor { group } })
     }
   }
 

@@ -1,6 +1,5 @@
 import ./helpers { begin, combine, list_for, outline, paste, question_named }
 import ./project { Project }
-import ./visits
 
 // With no column, the version is left with none for the question.
 fn choose(edit saved: Project, name: Str, id: Int, column: Str) {
@@ -151,7 +150,7 @@ test "a guessed place stays with its question, unless a likelier name turns up" 
     ("ward", "ward"),
   )
   paste(edit saved, 1, names)
-  expect visits.place_question(saved.place, combine(saved).questions)?.name == place
+  expect saved.place.question(combine(saved).questions)?.name == place
 }
 
 test "a match doesn't follow its question into another currency" {

@@ -99,7 +99,12 @@ fn is_another_question(columns: [Column], before: Dataset, after: Dataset) -> Bo
 fn chosen(saved: Project) -> List<List<Column>> {
   combined = combine(saved)
   listed = saved.choice_lists[0].home(combined).map(at => combined.questions[at].group)
-  place = if saved.place is :named(group) { group } else { panic("the place was forgotten") }
+  place = if saved.place is :chosen(anchor) {
+    anchor.group
+  } else {
+    panic("the place was forgotten")
+  }
+
   [listed else "", saved.unticked[0].group, place].map(group => columns_of(group, combined))
 }
 
@@ -116,7 +121,7 @@ test "a list, an untick and the place stay with a column that keeps its name" (
   question = first.questions.get(pick % max(1, first.questions.size)) else return
   saved.set_list(ChoiceList("yam", question), first)
   saved.set_waived(question.group, true)
-  saved.set_place(:named(question.group))
+  saved.set_place(question.group)
   expect chosen(saved).all(it => it == columns_of(question.group, first))
 
   // A column whose export was emptied is still its question's.
@@ -148,7 +153,8 @@ test "a matched column stays with a column that keeps its name, whatever is past
   }
 
   for step in steps {
-    (before, links) = (combine(saved), saved.links.map(it => (it.form_id, it.column)))
+    (before, links) =
+      (combine(saved), saved.links.map(it => (it.origin.version_id, it.origin.column)))
     apply(edit saved, step)
     after = combine(saved)
     (were, are) = (all_columns(before), all_columns(after))

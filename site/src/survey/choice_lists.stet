@@ -1,21 +1,17 @@
 // The lists of choices that the supervisor has typed, and which question each belongs to.
-import json { Json }
-import ./anchors { Origin }
+import ./anchors { Anchor }
 import ./choices
 import ./dataset { Dataset }
 import ./matching { Question }
 
-// `group` and `origins` are its anchor, which the project keeps up to date.
-pub data ChoiceList is Json { group: Text, origins: List<Origin>, typed: Text }
+pub data ChoiceList { anchor: Anchor, typed: Text }
 
 pub fn ChoiceList.new(typed: Str, question: Question) -> ChoiceList {
-  ChoiceList { group: question.group, origins: [], typed }
+  ChoiceList { anchor: Anchor { group: question.group }, typed }
 }
 
 // Returns the position of its question, if the dataset has that.
-pub fn ChoiceList.home(self, combined: Dataset) -> Size? {
-  combined.questions.find_where(it => it.group == @group)
-}
+pub fn ChoiceList.home(self, combined: Dataset) -> Size? { @anchor.find_in(combined.questions) }
 
 // Returns the choices of each of the dataset's questions. One that was joined from two has both
 // their lists.
@@ -43,9 +39,10 @@ pub fn with_list(newer: ChoiceList, lists: [ChoiceList], combined: Dataset) -> L
     }
   }
 
-  home = newer.home(combined)
+  // Two lists that are waiting may have one group, and then only their columns tell them apart.
+  is_waiting = newer.home(combined) is none
   var kept = lists.filter(it => {
-    it.group != newer.group or (home is none and it.origins != newer.origins)
+    if is_waiting { it.anchor != newer.anchor } else { it.anchor.group != newer.anchor.group }
   })
 
   if not choices.read(newer.typed).is_empty() { kept.push(newer) }

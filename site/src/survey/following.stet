@@ -1,5 +1,5 @@
 // Brings a project's settings up to date with its questions.
-import ./anchors { Anchor, Layout, Shift }
+import ./anchors { Layout, Shift }
 import ./choice_lists { ChoiceList }
 import ./form { Form }
 import ./grouping { Group }
@@ -7,7 +7,6 @@ import ./project { Project }
 import ./rulebook { Rulebook }
 import ./sheet
 import ./versions { Version }
-import ./visits
 
 // Gives each setting the group and the columns that its question has today. This has to come after
 // every change to the columns or the settings.
@@ -36,10 +35,11 @@ pub fn Outlines.names(self) -> List<List<Text>> { @forms.map(it => it.columns) }
 
 // `usual` has the group that each of the exports' names leads to.
 pub fn shift_of(current: Project, exports: Outlines, take usual: Map<Text, Group>) -> Shift {
-  in_use = current.links.map(it => it.group)
-    + current.choice_lists.map(it => it.group)
-    + current.unticked.map(it => it.group)
-    + if current.place is :named(group) { [group] } else { [] }
+  settings = current.links.map(it => it.anchor)
+    + current.choice_lists.map(it => it.anchor)
+    + current.unticked
+    + if current.place is :chosen(anchor) { [anchor] } else { [] }
+  in_use = settings.map(it => it.group)
   Shift(exports.forms, usual, exports.unfinished, current.sightings, in_use)
 }
 
@@ -56,33 +56,7 @@ pub fn follow(edit current: Project, take shift: Shift) {
   layout = Layout(shift, links)
   current.links = layout.anchored(links)
   current.unticked = current.unticked.map(it => layout.follow(it))
-  current.choice_lists = current.choice_lists.map(list => {
-    Anchor { group, origins } = layout.follow(Anchor { group: list.group, origins: list.origins })
-    ChoiceList { ..list, group, origins }
-  })
-
-  if current.place == :guess { follow_guess(edit current, layout) }
-  if current.place is :named(chosen) {
-    Anchor { group, origins } =
-      layout.follow(Anchor { group: chosen, origins: current.place_origins })
-    current.place = :named(group)
-    current.place_origins = origins
-  }
-}
-
-// She can't pick the place that's already showing, so a guess stays with its question as a choice
-// would, unless a likelier name has turned up.
-fn follow_guess(edit current: Project, layout: Layout) {
-  guess = visits.likely_place(layout.questions)
-  earlier = current.place_origins.filter_map(it => visits.place_rank(it.column))
-  is_likelier = guess is some(it)
-    and visits.place_rank(it.name) is some(rank)
-    and earlier.all(other => rank < other)
-  if layout.home(current.place_origins) is some(group)
-      and guess?.group != group
-      and not is_likelier {
-    current.place = :named(group)
-  } else if guess is some(question) {
-    current.place_origins = layout.origins(question.group, current.place_origins)
-  }
+  current.choice_lists =
+    current.choice_lists.map(it => ChoiceList { ..it, anchor: layout.follow(it.anchor) })
+  current.place = current.place.followed(layout)
 }

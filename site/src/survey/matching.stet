@@ -1,18 +1,26 @@
 // Decides which columns of different versions are the same question. They match by name, unless
 // the supervisor has said otherwise.
-import json { Json }
-import ./anchors { Origin }
+import ./anchors { Anchor, Origin }
 import ./form { Form }
 import ./grouping { Group }
 import ./header { Name }
 import ./lineup { Line, Wish }
 import ./words
 
-// The supervisor's choice of a group for one column. It names the column, and so still applies
-// after a newer export is pasted. `origins` are the columns whose names lead to that group.
-pub data Link is Json { form_id: Int, column: Text, group: Group, origins: List<Origin> = [] }
+// A match that the supervisor has made, which puts one column in a question. It names the column,
+// and so still applies after a newer export is pasted.
+pub data Link { origin: Origin, anchor: Anchor }
 
-pub fn Link.origin(self) -> Origin { Origin { version_id: @form_id, column: @column } }
+pub fn Link.new(version_id: Int, column: Str, group: Str) -> Link {
+  Link { origin: Origin { version_id, column }, anchor: Anchor { group } }
+}
+
+fn Link.is_in(self, version: Form) -> Bool { @origin.version_id == version.id }
+
+// Whether it says which column `version` has for `group`.
+fn Link.fills(self, group: Str, version: Form) -> Bool {
+  @is_in(version) and @anchor.group == group
+}
 
 // `columns` has the question's column in each version, or none where that version lacks it.
 pub data Question { key name: Text, group: Group, columns: List<Size?> }
@@ -65,10 +73,10 @@ pub spec fn has_each_column_once(found: [Question], forms: [Form]) -> Bool {
 fn wishes(version: Form, usual: Map<Text, Group>, links: [Link]) -> List<Wish> {
   claim result.map(wish => wish.column) == version.questions()
 
-  own_links = links.filter(link => link.form_id == version.id and version.columns.has(link.column))
+  own_links = links.filter(link => link.is_in(version) and version.columns.has(link.origin.column))
   version.questions().map(column => {
     name = version.columns[column]
-    linked = own_links.first_where(link => link.column == name)?.group
+    linked = own_links.first_where(link => link.origin.column == name)?.anchor.group
     group = usual.get(name) else panic("every column's name has a group")
     Wish { column, group: linked else first_free(group, version, column, own_links) }
   })
@@ -85,7 +93,7 @@ pub fn joined_by_number(found: [Question], forms: [Form], links: [Link]) -> List
     for index, version in forms {
       column = question.columns[index] else continue
       whole = wholes[index][column]
-      is_chosen = links.any(it => it.form_id == version.id and it.column == version.columns[column])
+      is_chosen = links.any(it => it.is_in(version) and it.origin.column == version.columns[column])
       if is_chosen or not unsure.has(whole) { continue }
       if wholes[first_with.get_or_insert(whole, index)] != wholes[index] { return true }
     }
@@ -104,7 +112,7 @@ fn told_by_number(names: [Name]) -> List<Name> {
 // Returns `wanted`, unless another of the version's columns has been linked to that.
 fn first_free(wanted: Str, version: Form, column: Size, links: [Link]) -> Group {
   var group = Text(wanted)
-  while links.any(link => link.form_id == version.id and link.group == group) {
+  while links.any(link => link.fills(group, version)) {
     group = grouping.apart_from(group, version.id, version.columns[column])
   }
 
@@ -144,20 +152,21 @@ fn unique_names(lines: [Line], forms: [Form]) -> List<Text> {
 // Makes `column` the one that `version` has for `question`, in place of any other.
 pub fn link(edit links: List<Link>, question: Question, version: Form, column: Size) {
   name = version.columns[column]
-  links.retain(it => it.form_id != version.id or (it.column != name and it.group != question.group))
-  links.push(Link { form_id: version.id, column: name, group: question.group })
+  links.retain(it => not (it.is_in(version) and it.origin.column == name))
+  links.retain(it => not it.fills(question.group, version))
+  links.push(Link(version.id, name, question.group))
 }
 
 // Leaves `version` with no column for `question`. The one that it had goes back to where its name
 // belongs, or else stands alone.
 pub fn unlink(edit links: List<Link>, question: Question, version: Form, forms: [Form]) {
-  links.retain(it => it.form_id != version.id or it.group != question.group)
+  links.retain(it => not it.fills(question.group, version))
   wished = wishes(version, grouping.by_name(forms.map(it => it.columns)), links)
   namesake = wished.first_where(it => it.group == question.group)?.column else return
   name = version.columns[namesake]
   group =
     first_free(grouping.apart_from(question.group, version.id, name), version, namesake, links)
-  links.push(Link { form_id: version.id, column: name, group })
+  links.push(Link(version.id, name, group))
 }
 
 // Moves all of `later`'s columns to `earlier`.

@@ -54,7 +54,7 @@ test "a displaced column doesn't slip back when its question is emptied" {
 
 test "a link to a column that's no longer in the export does nothing" {
   forms = [make_form(1, "id,farms"), make_form(2, "id,farms")]
-  expect show(forms, [Link { form_id: 2, column: "kheti", group: "farms" }]) == ["farms=1,1"]
+  expect show(forms, [Link(2, "kheti", "farms")]) == ["farms=1,1"]
 }
 
 test "after any choices, the latest one shows and each column is in one question" (
@@ -83,7 +83,7 @@ test "after any choices, the latest one shows and each column is in one question
 
 test "a link in one version displaces no column of another" {
   forms = [make_form(1, "id,farms"), make_form(2, "id,kheti"), make_form(3, "id,farms")]
-  expect show(forms, [Link { form_id: 2, column: "kheti", group: "farms" }]) == ["farms=1,1,1"]
+  expect show(forms, [Link(2, "kheti", "farms")]) == ["farms=1,1,1"]
 }
 
 test "a number that begins a question's wording isn't taken for part of its numbering" {
@@ -218,8 +218,8 @@ test "a name with a wording of its own isn't joined by number, and nor is a chos
   expect by_number(["Q1 farms,7 day spend", "Q1 farms,7 day spend,goats"]) == ""
   expect by_number(["Q1. 7 day,Q2. 30 day", "Q1. 7 day,Q2. 30 day,goats"]) == ""
   chosen = [
-    Link { form_id: 2, column: "Q1", group: "q1" },
-    Link { form_id: 2, column: "Q4", group: "q3" },
+    Link(2, "Q1", "q1"),
+    Link(2, "Q4", "q3"),
   ]
   expect by_number(["Q1,Q2,Q3", "Q1,Q2,Q4"], links: chosen) == "Q2"
 }

@@ -1,7 +1,6 @@
 // All that the supervisor has pasted and set, and her edits to it. Everything else is worked out
 // from this.
-import json { Json }
-import ./anchors { Anchor, Origin, Sighting }
+import ./anchors { Anchor, Sighting }
 import ./choice_lists { ChoiceList }
 import ./dataset { Dataset }
 import ./finding { Finding }
@@ -9,11 +8,9 @@ import ./following { follow_questions }
 import ./form { Form }
 import ./grouping { Group }
 import ./matching { Link, Question }
+import ./places { Place }
 import ./tidy
 import ./versions { Version }
-
-// A choice of a column or a question, which the page guesses at until the supervisor makes it.
-pub type Choice is Json = guess | nothing | named(Text)
 
 // A field that's added here has to be added to saving.stet too.
 pub data Project {
@@ -24,10 +21,9 @@ pub data Project {
   links: List<Link> = [],
   kept_apart: List<(Group, Group)> = [],  // Pairs that were suggested as a match in vain.
   choice_lists: List<ChoiceList> = [],
-  unticked: List<Anchor> = [],       // The questions that aren't worth a visit.
-  place: Choice = :guess,            // The group of the question that says where a household is.
-  place_origins: List<Origin> = [],  // The place's columns, even if it's a guess.
-  sightings: List<Sighting> = [],    // The columns that there were at the last change.
+  unticked: List<Anchor> = [],  // The questions that aren't worth a visit.
+  place: Place = :guess([]),
+  sightings: List<Sighting> = [],  // The columns that there were at the last change.
 }
 
 pub fn Project.blank() -> Project {
@@ -52,7 +48,7 @@ pub fn Project.remove_version(edit self, id: Int) {
 
   @findings.retain(it => it.about.version_id != id)
   @versions.retain(version => version.id != id)
-  @links.retain(link => link.form_id != id)
+  @links.retain(link => link.origin.version_id != id)
   if @versions.is_empty() { _ = @add_version() }
   follow_questions(edit self)
 }
@@ -92,9 +88,9 @@ pub fn Project.reset_matches(edit self) {
   follow_questions(edit self)
 }
 
-pub fn Project.set_place(edit self, choice: Choice) {
-  @place = choice
-  @place_origins.clear()
+// With no group, the visits aren't listed by place.
+pub fn Project.set_place(edit self, group: Group?) {
+  @place = if group is some(chosen) { :chosen(Anchor { group: chosen }) } else { :nothing }
   follow_questions(edit self)
 }
 

@@ -1,3 +1,4 @@
+import ./anchors { Origin }
 import ./helpers { opened, reloaded }
 
 test "a new version never takes an old one's id or another's name" {
@@ -9,7 +10,7 @@ test "a new version never takes an old one's id or another's name" {
 }
 
 test "a version's matches go with it" {
-  links = [1, 2].map(form_id => Link { form_id, column: "a", group: "b" })
+  links = [1, 2].map(id => Link(id, "a", "b"))
   var project = Project { ..Project.blank(), links }
   project.remove_version(1)
   expect project.links == [links[1]]
@@ -31,7 +32,7 @@ test "a version's findings go with it, and an older project has none" {
 
 test "lists of choices are saved and outlast a version, and an older project has none" {
   origins = [Origin { version_id: 1, column: "Q4_crops" }]
-  lists = [ChoiceList { group: "crops", origins, typed: "rice, धान" }]
+  lists = [ChoiceList { anchor: Anchor { group: "crops", origins }, typed: "rice, धान" }]
   var project = Project { ..Project.blank(), choice_lists: lists }
   expect reloaded(project) == project
   project.remove_version(1)

@@ -3,8 +3,7 @@ import ./anchors { Anchor, Layout }
 import ./following { Outlines }
 import ./grouping { Group }
 import ./header
-import ./matching { Link }
-import ./saving { SavedProject }
+import ./saving { SavedLink, SavedProject }
 import ./sheet
 import ./versions { Version }
 import ./words
@@ -19,7 +18,7 @@ fn with_groups_by_wording(saved: SavedProject) -> SavedProject {
   renamed = wordings_by_topic(saved.versions)
   SavedProject {
     ..saved,
-    links: saved.links.map(link => Link { ..link, group: now(link.group, renamed) }),
+    links: saved.links.map(link => SavedLink { ..link, group: now(link.group, renamed) }),
     kept_apart: saved.kept_apart.map(((a, b)) => (now(a, renamed), now(b, renamed))),
     place: if saved.place is :named(group) { :named(now(group, renamed)) } else { saved.place },
     waived: saved.waived.map(group => now(group, renamed)),
@@ -60,10 +59,10 @@ fn with_anchors(saved: SavedProject) -> SavedProject {
   // another question.
   layout = Layout(older, current.links)
   for edit list in current.choice_lists {
-    own = layout.columns(list.group)
-    has_passed =
-      not list.origins.any(it => own.has(it)) and list.origins.any(it => layout.is_by_name(it))
-    if not own.is_empty() and not has_passed { list.origins.clear() }
+    own = layout.columns(list.anchor.group)
+    has_passed = not list.anchor.origins.any(it => own.has(it))
+      and list.anchor.origins.any(it => layout.is_by_name(it))
+    if not own.is_empty() and not has_passed { list.anchor.origins.clear() }
   }
 
   current.unticked = saved.waived.map(group => Anchor { group })

@@ -1,8 +1,8 @@
 import json
 import ./anchors { Origin }
-import ./choice_lists { ChoiceList }
 import ./helpers { begin, opened, outline, reloaded }
 import ./project { Project }
+import ./saving { SavedList }
 
 test "an older project's settings follow their columns, once" {
   saved = """
@@ -16,9 +16,10 @@ test "an older project's settings follow their columns, once" {
     """
   current = opened(saved)
   expect current.versions.size == 3 and current.next_id == 4 and current.blank_marks == "-99"
-  expect current.links.map(it => (it.form_id, it.column, it.group))
+  expect current.links.map(it => (it.origin.version_id, it.origin.column, it.anchor.group))
     == [(2, "weekly", "7 day spend")]
-  expect current.kept_apart == [("1 kg", "9 roof")] and current.place == :named("2 tole")
+  expect current.kept_apart == [("1 kg", "9 roof")]
+    and saving.pack(current).place == :named("2 tole")
   expect current.unticked.map(it => it.group) == ["2 kg", "q8 other", "other", "gone"]
 
   newer = Project {
@@ -43,8 +44,8 @@ test "an older project's list is on its own question, even if it had moved from 
     has_groups_by_wording: true,
     links: [1, 2]
       .filter(id => link.contains("/{id}/"))
-      .map(form_id => Link { form_id, column: "Q4 other", group: link }),
-    choice_lists: [ChoiceList { group: "other", origins, typed: "yam" }],
+      .map(form_id => SavedLink { form_id, column: "Q4 other", group: link }),
+    choice_lists: [SavedList { group: "other", origins, typed: "yam" }],
   }
 
   expect outline(opened(json.encode(older))) == expected
@@ -58,16 +59,16 @@ test "an older project's settings hold, though its groups left out currency sign
   )
   older = SavedProject {
     versions: begin(["fee ($)", "fee (₹)", "शुल्क"]).versions,
-    links: [Link { form_id: link.0, column: link.1, group: link.2 }],
+    links: [SavedLink { form_id: link.0, column: link.1, group: link.2 }],
     kept_apart: [("fee", "शुल्क")],
     place: :named("fee"),
     waived: ["fee"],
     has_groups_by_wording: each(false, true),
-    choice_lists: [ChoiceList { group: "fee", origins: [], typed: "yam" }],
+    choice_lists: [SavedList { group: "fee", origins: [], typed: "yam" }],
   }
 
   saved = opened(json.encode(older))
-  group = saved.choice_lists[0].group
+  group = saved.choice_lists[0].anchor.group
   expect outline(saved) == expected and saved.kept_apart == [("fee $", "शुल्क")]
-  expect saved.place == :named(group) and saved.unticked.map(it => it.group) == [group]
+  expect saving.pack(saved).place == :named(group) and saved.unticked.map(it => it.group) == [group]
 }

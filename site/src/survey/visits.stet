@@ -6,7 +6,6 @@ import ./finding { Subject }
 import ./form { Form }
 import ./grouping { Group }
 import ./matching { Question }
-import ./project { Choice }
 import ./reasons { listed }
 import ./standing { Obstacle, Place }
 import ./words
@@ -228,28 +227,6 @@ fn note_for(errand: Errand, version: Form, cells: [Cell]) -> Text {
     :clarify => "It says “{answer}”, which doesn't settle whether to ask {later}."
     :recheck => "It says “{answer}”, and yet there's an answer for {later}."
   }
-}
-
-const place_words = ["village", "गाउँ", "tole", "टोल", "ward", "वडा"]
-
-// Returns the position of the first of those words that a name has.
-pub fn place_rank(name: Str) -> Size? {
-  own = words.of(name)
-  place_words.find_where(word => own.has(word))
-}
-
-// Guesses which question says where a household is.
-pub fn likely_place(questions: [Question]) -> Question? {
-  questions.filter_map(it => (try place_rank(it.name), it)).min_by(it => it.0)?.1
-}
-
-pub fn place_question(choice: Choice, questions: [Question]) -> Question? {
-  if choice == :nothing { return none }
-  if choice is :named(group) and questions.first_where(it => it.group == group) is some(chosen) {
-    return chosen
-  }
-
-  likely_place(questions)
 }
 
 // The visits to one place, however its name was capitalized.

@@ -1,5 +1,6 @@
 import ./finding { Outcome }
 import ./helpers { farm_survey, finding_in, make_form, visited_form }
+import ./places
 import ./rulebook
 import ./sheet
 
@@ -38,7 +39,7 @@ test "a household drops off the list when all its questions are waived" {
 
 test "visits go in order of place, with unknown places last" {
   combined = Dataset([make_form(1, "id,Ward no,a\nA,,1\nB,१०,\nC,2,\nD,Besi,\nE,10,\n,3,1")], [])
-  expect plan(combined, likely_place(combined.questions)).map(it => (it.household, it.place))
+  expect plan(combined, places.likeliest(combined.questions)).map(it => (it.household, it.place))
     == [("C", "2"), ("B", "10"), ("E", "10"), ("D", "Besi"), ("A", none)]
 }
 
