@@ -1,5 +1,5 @@
 // Brings a project's settings up to date with its questions.
-import ./anchors { Layout, Shift }
+import ./anchors { MatchedColumns, NamedColumns }
 import ./choice_lists { ChoiceList }
 import ./form { Form }
 import ./grouping { Group }
@@ -12,7 +12,7 @@ import ./versions { Version }
 // every change to the columns or the settings.
 pub fn follow_questions(edit current: Project) {
   exports = Outlines(current.versions)
-  follow(edit current, shift_of(current, exports, grouping.by_name(exports.names())))
+  follow(edit current, named_columns(current, exports, grouping.by_name(exports.names())))
 }
 
 // The exports' names, which are read even where a version's rows or rules have a mistake. `forms`
@@ -33,30 +33,30 @@ pub fn Outlines.new(pasted: [Version]) -> Outlines {
 
 pub fn Outlines.names(self) -> List<List<Text>> { @forms.map(it => it.columns) }
 
-// `usual` has the group that each of the exports' names leads to.
-pub fn shift_of(current: Project, exports: Outlines, take usual: Map<Text, Group>) -> Shift {
+// `groups_by_name` has the group that each of the exports' names leads to.
+pub fn named_columns(current: Project, exports: Outlines, take groups_by_name: Map<Text, Group>) -> NamedColumns {
   settings = current.links.map(it => it.anchor)
     + current.choice_lists.map(it => it.anchor)
     + current.unticked
     + if current.place is :chosen(anchor) { [anchor] } else { [] }
   in_use = settings.map(it => it.group)
-  Shift(exports.forms, usual, exports.unfinished, current.sightings, in_use)
+  NamedColumns(exports.forms, groups_by_name, exports.unfinished, current.sightings, in_use)
 }
 
-pub fn follow(edit current: Project, take shift: Shift) {
+pub fn follow(edit current: Project, take named: NamedColumns) {
   claim current.findings == old current.findings
 
   // No list or untick is lost on the way.
   claim current.choice_lists.map(it => it.typed) == (old current.choice_lists).map(it => it.typed)
   claim current.unticked.size == (old current.unticked).size
 
-  links = shift.redirect(current.links)
-  current.sightings = shift.sightings()
+  links = named.redirect(current.links)
+  current.sightings = named.sightings()
 
-  layout = Layout(shift, links)
-  current.links = layout.anchored(links)
-  current.unticked = current.unticked.map(it => layout.follow(it))
+  matched = MatchedColumns(named, links)
+  current.links = matched.anchored(links)
+  current.unticked = current.unticked.map(it => matched.follow(it))
   current.choice_lists =
-    current.choice_lists.map(it => ChoiceList { ..it, anchor: layout.follow(it.anchor) })
-  current.place = current.place.followed(layout)
+    current.choice_lists.map(it => ChoiceList { ..it, anchor: matched.follow(it.anchor) })
+  current.place = current.place.followed(matched)
 }

@@ -1,5 +1,5 @@
 // The question that says where a household is, by which the visits are listed.
-import ./anchors { Anchor, Layout, Origin }
+import ./anchors { Anchor, MatchedColumns, Origin }
 import ./matching { Question }
 import ./words
 
@@ -17,26 +17,26 @@ pub fn Place.question(self, questions: [Question]) -> Question? {
   }
 }
 
-pub fn Place.followed(self, layout: Layout) -> Place {
+pub fn Place.followed(self, matched: MatchedColumns) -> Place {
   match self {
     :nothing => :nothing
-    :chosen(anchor) => :chosen(layout.follow(anchor))
-    :guess(origins) => followed_guess(origins, layout)
+    :chosen(anchor) => :chosen(matched.follow(anchor))
+    :guess(origins) => followed_guess(origins, matched)
   }
 }
 
 // She can't pick the place that's already showing, so a guess stays with its question as if she
 // had, unless a likelier name has turned up.
-fn followed_guess(origins: [Origin], layout: Layout) -> Place {
-  guess = likeliest(layout.questions)
+fn followed_guess(origins: [Origin], matched: MatchedColumns) -> Place {
+  guess = likeliest(matched.questions)
   earlier = origins.filter_map(it => rank(it.column))
   is_likelier =
     guess is some(it) and rank(it.name) is some(own) and earlier.all(other => own < other)
-  if layout.home(origins) is some(group) and guess?.group != group and not is_likelier {
-    return :chosen(layout.follow(Anchor { group, origins }))
+  if matched.home(origins) is some(group) and guess?.group != group and not is_likelier {
+    return :chosen(matched.follow(Anchor { group, origins }))
   }
 
-  :guess(if guess is some(question) { layout.origins(question.group, origins) } else { origins })
+  :guess(if guess is some(question) { matched.origins(question.group, origins) } else { origins })
 }
 
 const place_words = ["village", "गाउँ", "tole", "टोल", "ward", "वडा"]

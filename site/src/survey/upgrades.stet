@@ -1,5 +1,5 @@
 // Brings what older pages saved up to date, as it's opened. Nothing else knows about those pages.
-import ./anchors { Anchor, Layout }
+import ./anchors { Anchor, MatchedColumns }
 import ./following { Outlines }
 import ./grouping { Group }
 import ./header
@@ -52,16 +52,16 @@ fn with_anchors(saved: SavedProject) -> SavedProject {
   var current = saved.unpack()
   exports = Outlines(current.versions)
   older_groups = groups_without_currency(exports.names())
-  current.sightings = following.shift_of(current, exports, older_groups).sightings()
-  older = following.shift_of(current, exports, older_groups)
+  current.sightings = following.named_columns(current, exports, older_groups).sightings()
+  older = following.named_columns(current, exports, older_groups)
 
   // A list also had the columns that it was typed for, which only count if its group has passed to
   // another question.
-  layout = Layout(older, current.links)
+  matched = MatchedColumns(older, current.links)
   for edit list in current.choice_lists {
-    own = layout.columns(list.anchor.group)
+    own = matched.of_group(list.anchor.group)
     has_passed = not list.anchor.origins.any(it => own.has(it))
-      and list.anchor.origins.any(it => layout.is_by_name(it))
+      and list.anchor.origins.any(it => matched.is_by_name(it))
     if not own.is_empty() and not has_passed { list.anchor.origins.clear() }
   }
 
