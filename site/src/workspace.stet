@@ -36,13 +36,13 @@ live current = @saved.value.unpack()
 pub live has_save_failed = @saved.has_failed
 pub live is_save_unreadable = @saved.is_unreadable
 
-// These are taken out first, so that a later stage's choices don't have the exports read again.
+// These are taken out first, so that a later stage's settings don't have the exports read again.
 pub live versions = @current.versions
 pub live blank_marks = @current.blank_marks
 live links = @current.links
 live kept_apart = @current.kept_apart
 live place_setting = @current.place
-pub live waived = @current.unticked.map(it => it.group)
+pub live unticked = @current.unticked.map(it => it.group)
 pub live findings = @current.findings
 pub live lists = @current.choice_lists
 
@@ -74,7 +74,7 @@ pub live has_own_matches = not (@links.is_empty() and @kept_apart.is_empty())
 
 pub live place = @place_setting.question(@combined.questions)
 pub live possible_visits = visits.plan(@combined, @place)
-pub live planned = visits.without(@waived, @possible_visits)
+pub live planned = visits.without(@unticked, @possible_visits)
 
 // Results that left a version out would look complete, so there are none until it's mended.
 pub live unmended: Version? = @readings.find_where(it => it.has_mistake()).map(at => @versions[at])
@@ -148,8 +148,8 @@ pub action set_blank_marks_after_pause(marks: Text) {
 
 pub fn set_place(group: Group?) { change_project(it => it.set_place(group)) }
 
-pub fn set_waived(group: Group, is_waived: Bool) {
-  change_project(it => it.set_waived(group, is_waived))
+pub fn set_unticked(group: Group, is_unticked: Bool) {
+  change_project(it => it.set_unticked(group, is_unticked))
 }
 
 pub fn record_one(about: Subject, outcome: Outcome) fails Obstacle {

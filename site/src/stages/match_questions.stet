@@ -56,7 +56,7 @@ pub view MatchQuestions() {
       view cell(row, field) {
         question = workspace.combined.questions.get(row.position) else return
         if field.to_int() is some(version) {
-          <ColumnChoice
+          <ColumnPicker
             question={question}
             version={workspace.combined.forms[version]}
             column={question.columns[version]}
@@ -81,7 +81,7 @@ view JoinedByNumber() {
   </p>
 }
 
-view ColumnChoice(question: Question, version: Form, column: Size?) {
+view ColumnPicker(question: Question, version: Form, column: Size?) {
   <select
     class.absent={column is none}
     aria-label="{question.name} in {version.name}"

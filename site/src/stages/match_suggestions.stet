@@ -7,7 +7,7 @@ const answers_shown = 5
 
 table describe(evidence: Evidence) -> Str {
   :similar_names => "Their names are alike. Check that their units are too."
-  :same_place    => "They come at the same point in the questionnaire."
+  :same_position => "They come at the same point in the questionnaire."
 }
 
 pub view Suggestions() {

@@ -11,8 +11,8 @@ import ../survey/errands { Need }
 import ../survey/visits { Visit }
 import ../workspace
 import ./finding_dialog { Draft, FindingDialog }
-import ./return_choices { Choices }
 import ./return_findings { FindingsTable, SetAsideWarning }
+import ./return_settings { VisitSettings }
 import ./sheet_dialog { SheetDialog }
 
 table cause_of(need: Need) -> Status {
@@ -89,7 +89,7 @@ pub view ReturnVisits() {
     if @part == :findings { <FindingsTable/> }
     // It's the list that's printed, whichever is open.
     <div class="stack" class.print-only={@part != :to_visit}>
-      <Choices/>
+      <VisitSettings/>
       if @trips.is_empty() {
         <div class="empty"><Icon name={icons.house}/><h2>"Nobody needs a return visit"</h2></div>
       }

@@ -40,7 +40,7 @@ test "a question that isn't worth the walk leaves the list, but still counts as 
   tab = open_with(every_status, address: address)
   for label in ["farms (2)", "ward (1)", "goats (1)"] { tab.click(label) }
   tab.reload()
-  expect outline(tab) == "ward: 2 E Ask land."
+  expect outline(tab) == "ward: 2 E Ask land." and tab.count(css(".settings input")) == 4
   tab.click("Copy")
   expect tab.copied()
     == "ward: 2\nE – Ask land. It was left blank. The answer decides whether to ask crops."
@@ -68,7 +68,7 @@ test "a village is one trip, however it was capitalized" {
 test "an id that a rule turns on is asked for, and can't be unticked" {
   tab = open_with([("id,ward,a\n,1,", "ask a if id > 100")], address: address)
   expect outline(tab) == "ward: 1 No id (line 2) Ask id."
-  expect tab.count(css(".choices input")) == 0
+  expect tab.count(css(".settings input")) == 0
 }
 
 test "on paper the list has room to write and no controls, even with the findings open" {

@@ -74,7 +74,7 @@ fn apply(edit saved: Project, step: Step) {
     :reset => saved.reset_matches()
   }
 
-  // Whatever keeps a choice with its question has to outlast a reload.
+  // Whatever keeps a setting with its question has to outlast a reload.
   saved = reloaded(saved)
 }
 
@@ -120,7 +120,7 @@ test "a list, an untick and the place stay with a column that keeps its name" (
   first = combine(saved)
   question = first.questions.get(pick % max(1, first.questions.size)) else return
   saved.set_list(ChoiceList("yam", question), first)
-  saved.set_waived(question.group, true)
+  saved.set_unticked(question.group, true)
   saved.set_place(question.group)
   expect chosen(saved).all(it => it == columns_of(question.group, first))
 

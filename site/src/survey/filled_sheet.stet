@@ -7,7 +7,7 @@ import ./finding { Finding, Outcome, Subject }
 import ./form { Form }
 import ./header
 import ./sheet { Problem, Row }
-import ./standing { Obstacle, Place }
+import ./standing { Coordinates, Obstacle }
 import ./words
 
 // Has one problem for each bad line.
@@ -130,7 +130,7 @@ fn finding_in(
       else => fail Slip { message: "{version.name} has no question called “{row.question}”." }
     }
 
-  about = standing.subject_at(Place { row: interview, column }, version) catch obstacle {
+  about = standing.subject_at(Coordinates { row: interview, column }, version) catch obstacle {
     fail Slip { message: "{obstacle.reason} So it takes no finding." }
   }
 
@@ -152,10 +152,10 @@ fn interview_for(row: Filled, forms: [Form]) -> (Size, Size) fails Slip {
   found = versions_for(row.version, forms)
     .filter_map(at => { (at, try forms[at].rows_with_id(row.household).first()) })
 
-  place = if row.version.is_empty() { "" } else { " in {row.version}" }
+  in_version = if row.version.is_empty() { "" } else { " in {row.version}" }
   match found {
     [only] => only
-    [] => fail Slip { message: "No interview{place} has the id “{row.household}”." }
+    [] => fail Slip { message: "No interview{in_version} has the id “{row.household}”." }
     else => fail Slip {
       message: "More than one version has “{row.household}”, so give a name that only one version has.",
     }

@@ -34,7 +34,11 @@ pub fn Outlines.new(pasted: [Version]) -> Outlines {
 pub fn Outlines.names(self) -> List<List<Text>> { @forms.map(it => it.columns) }
 
 // `groups_by_name` has the group that each of the exports' names leads to.
-pub fn named_columns(current: Project, exports: Outlines, take groups_by_name: Map<Text, Group>) -> NamedColumns {
+pub fn named_columns(
+  current: Project,
+  exports: Outlines,
+  take groups_by_name: Map<Text, Group>,
+) -> NamedColumns {
   settings = current.links.map(it => it.anchor)
     + current.choice_lists.map(it => it.anchor)
     + current.unticked

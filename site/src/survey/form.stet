@@ -7,7 +7,7 @@ import ./finding { Finding }
 import ./path { Rule }
 import ./rulebook { Rulebook }
 import ./sheet { Sheet }
-import ./standing { Place }
+import ./standing { Coordinates }
 import ./tidy { Entry, Style }
 import ./words
 
@@ -214,9 +214,9 @@ pub fn Form.with_findings(self, findings: [Finding]) -> Form {
 
   // Every finding that isn't set aside is used, or else a later one for the same question is.
   claim every one in findings {
-    if standing.of(one, self) returns :used(place) {
-      is_revisit(result.interviews[place.row], @interviews[place.row], self)
-        and result.interviews[place.row].findings.get(place.column)?.about == one.about
+    if standing.of(one, self) returns :used(coordinates) {
+      is_revisit(result.interviews[coordinates.row], @interviews[coordinates.row], self)
+        and result.interviews[coordinates.row].findings.get(coordinates.column)?.about == one.about
     }
   }
 
@@ -225,12 +225,14 @@ pub fn Form.with_findings(self, findings: [Finding]) -> Form {
     invariant used.size == @interviews.size
     invariant every row, own in used { are_used_in(own, row, findings, self) }
     invariant every done in findings[..at] {
-      if standing.of(done, self) returns :used(place) {
-        used[place.row].get(place.column)?.about == done.about
+      if standing.of(done, self) returns :used(coordinates) {
+        used[coordinates.row].get(coordinates.column)?.about == done.about
       }
     }
 
-    if standing.of(one, self) is :used(place) { used[place.row][place.column] = one }
+    if standing.of(one, self) is :used(coordinates) {
+      used[coordinates.row][coordinates.column] = one
+    }
   }
 
   interviews = List.filled_by(@interviews.size, row => @revisit(@interviews[row], used[row]))
@@ -244,7 +246,7 @@ spec fn are_used_in(
   version: Form,
 ) -> Bool {
   every column, one in own {
-    findings.has(one) and standing.of(one, version) == :used(Place { row, column })
+    findings.has(one) and standing.of(one, version) == :used(Coordinates { row, column })
   }
 }
 

@@ -1,7 +1,7 @@
 // The record of all the findings, with how each one stands against today's exports.
 import ./finding { Finding, Outcome, Subject }
 import ./form { Form }
-import ./standing { Obstacle, Place, Standing }
+import ./standing { Coordinates, Obstacle, Standing }
 import ./tidy { Style }
 import ./versions { Version }
 
@@ -42,9 +42,10 @@ fn line_for(one: Finding, title: Str, forms: [Form]) -> Line {
 
   version = form_of(one.about, forms) else return line
   line.standing = standing.of(one, version)
-  place = standing.locate(one.about, version) catch _ { return line }
-  line.exported = version.interviews[place.row].exported(place.column)
-  line.is_unreadable = line.standing is :used(_) and is_unreadable(one.outcome, place, version)
+  coordinates = standing.locate(one.about, version) catch _ { return line }
+  line.exported = version.interviews[coordinates.row].exported(coordinates.column)
+  line.is_unreadable =
+    line.standing is :used(_) and is_unreadable(one.outcome, coordinates, version)
   line
 }
 
@@ -52,15 +53,16 @@ fn form_of(about: Subject, forms: [Form]) -> read Form? {
   forms.first_where(it => it.id == about.version_id)
 }
 
-fn is_unreadable(outcome: Outcome, place: Place, version: Form) -> Bool {
+fn is_unreadable(outcome: Outcome, coordinates: Coordinates, version: Form) -> Bool {
   typed = outcome.typed() else return false
-  answer = version.styles[place.column].tidy(typed).answer else return false
+  answer = version.styles[coordinates.column].tidy(typed).answer else return false
   version.rules.any(rule => {
-    rule.condition.tests().any(it => it.column == place.column and it.compare(answer) == :unknown)
+    rule.condition.tests()
+      .any(it => it.column == coordinates.column and it.compare(answer) == :unknown)
   })
 }
 
-// Returns the finding to record. One that the exports have no place for can still be changed, and
+// Returns the finding to record. One whose interview or question is gone can still be changed, and
 // then stays set aside until the entry that it remembers is back.
 pub fn revised(
   about: Subject,

@@ -53,12 +53,12 @@ fn add_version(edit lines: List<Line>, versions: Size, version: Size, wishes: [W
   for wish in wishes {
     // The questions that this version dropped come before those that it added.
     while next < lines.size and not wishes.any(it => it.group == lines[next].group) { next += 1 }
-    next = place(edit lines, versions, version, wish, next) + 1
+    next = put(edit lines, versions, version, wish, next) + 1
   }
 }
 
 // Puts the column on its group's line, or else on a new line at `next`, and returns where that is.
-fn place(edit lines: List<Line>, versions: Size, version: Size, wish: Wish, next: Size) -> Size {
+fn put(edit lines: List<Line>, versions: Size, version: Size, wish: Wish, next: Size) -> Size {
   proved require version < versions and lines.all(line => line.columns.size == versions)
   claim every line in lines { line.columns.size == versions }
   claim every other in 0..versions {

@@ -57,12 +57,12 @@ test "a link to a column that's no longer in the export does nothing" {
   expect show(forms, [Link(2, "kheti", "farms")]) == ["farms=1,1"]
 }
 
-test "after any choices, the latest one shows and each column is in one question" (
-  choices: List<(u8, u8, u8, Bool)>,
+test "after any matches, the latest one shows and each column is in one question" (
+  picks: List<(u8, u8, u8, Bool)>,
 ) {
   forms = [make_form(1, "id,a,b,c"), make_form(2, "id,b,1 d,2 d"), make_form(3, "id,c,a,d")]
   var links = List<Link>()
-  for (which, version_pick, column_pick, is_linking) in choices {
+  for (which, version_pick, column_pick, is_linking) in picks {
     before = questions(forms, links)
     question = before[which % before.size]
     version = version_pick % 3

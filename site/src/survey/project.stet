@@ -94,9 +94,9 @@ pub fn Project.set_place(edit self, group: Group?) {
   follow_questions(edit self)
 }
 
-pub fn Project.set_waived(edit self, group: Str, is_waived: Bool) {
+pub fn Project.set_unticked(edit self, group: Str, is_unticked: Bool) {
   @unticked.retain(it => it.group != group)
-  if is_waived { @unticked.push(Anchor { group }) }
+  if is_unticked { @unticked.push(Anchor { group }) }
   follow_questions(edit self)
 }
 

@@ -17,32 +17,32 @@ pub table Obstacle | reason: Str {
 }
 
 // Positions in a version's interviews and columns.
-pub data Place { row: Size, column: Size }
+pub data Coordinates { row: Size, column: Size }
 
-pub type Standing = used(Place) | set_aside(Obstacle)
+pub type Standing = used(Coordinates) | set_aside(Obstacle)
 
 // Names a question in an interview as a finding would, if it takes one.
-pub fn subject_at(place: Place, version: Form) -> Subject fails Obstacle {
-  claim if succeeds { locate(result, version) returns place }
+pub fn subject_at(coordinates: Coordinates, version: Form) -> Subject fails Obstacle {
+  claim if succeeds { locate(result, version) returns coordinates }
 
   id_column = version.household_column else fail Obstacle.no_ids
   about = Subject {
     version_id: version.id,
     id_column: version.columns[id_column],
-    household: version.interviews[place.row].household,
-    column: version.columns[place.column],
+    household: version.interviews[coordinates.row].household,
+    column: version.columns[coordinates.column],
   }
 
   _ = locate(about, version)
   about
 }
 
-pub fn locate(about: Subject, version: Form) -> Place fails Obstacle {
-  claim if succeeds { is_place_of(about, result, version) }
+pub fn locate(about: Subject, version: Form) -> Coordinates fails Obstacle {
+  claim if succeeds { is_at(about, result, version) }
 
-  // It's only refused if there's no such place.
+  // It's only refused if there's no such interview or question.
   claim if fails {
-    every place: Place { not is_place_of(about, place, version) }
+    every coordinates: Coordinates { not is_at(about, coordinates, version) }
   }
 
   if about.version_id != version.id { fail Obstacle.unread_version }
@@ -53,7 +53,7 @@ pub fn locate(about: Subject, version: Form) -> Place fails Obstacle {
   if not version.is_question(column) { fail Obstacle.is_id }
   if about.household.is_empty() { fail Obstacle.blank_id }
 
-  Place { row: only_row(about.household, version), column }
+  Coordinates { row: only_row(about.household, version), column }
 }
 
 fn only_row(household: Str, version: Form) -> Size fails Obstacle {
@@ -77,14 +77,14 @@ spec fn is_only_row(row: Size, household: Str, version: Form) -> Bool {
 }
 
 // It's that version's question of that name, in the only interview with that id.
-pub spec fn is_place_of(about: Subject, place: Place, version: Form) -> Bool {
+pub spec fn is_at(about: Subject, coordinates: Coordinates, version: Form) -> Bool {
   about.version_id == version.id
     and version.household_column is some(id_column)
     and version.columns.get(id_column) == about.id_column
-    and version.is_question(place.column)
-    and version.columns[place.column] == about.column
+    and version.is_question(coordinates.column)
+    and version.columns[coordinates.column] == about.column
     and about.household != ""
-    and is_only_row(place.row, about.household, version)
+    and is_only_row(coordinates.row, about.household, version)
 }
 
 // Makes a finding that remembers what the export has now.
@@ -92,37 +92,43 @@ pub fn new_finding(about: Subject, outcome: Outcome, version: Form) -> Finding f
   claim if succeeds { result.about == about and result.outcome == outcome }
   claim if succeeds { of(result, version) is :used(_) }
 
-  place = locate(about, version)
-  if is_blank(outcome, place, version) { fail Obstacle.blank_answer }
+  coordinates = locate(about, version)
+  if is_blank(outcome, coordinates, version) { fail Obstacle.blank_answer }
 
-  Finding { about, was: version.interviews[place.row].exported(place.column), outcome }
+  Finding { about, was: version.interviews[coordinates.row].exported(coordinates.column), outcome }
 }
 
-fn is_blank(outcome: Outcome, place: Place, version: Form) -> Bool {
-  outcome is :answer(typed) and version.styles[place.column].is_blank(typed)
+fn is_blank(outcome: Outcome, coordinates: Coordinates, version: Form) -> Bool {
+  outcome is :answer(typed) and version.styles[coordinates.column].is_blank(typed)
 }
 
 pub fn of(one: Finding, version: Form) -> Standing {
   // A finding is only used where it was recorded, while that entry is as it was.
-  claim if result is :used(place) {
-    is_place_of(one.about, place, version)
-      and version.interviews[place.row].exported(place.column) == one.was
-      and if one.outcome is :answer(typed) { not version.styles[place.column].is_blank(typed) }
+  claim if result is :used(coordinates) {
+    is_at(one.about, coordinates, version)
+      and version.interviews[coordinates.row].exported(coordinates.column) == one.was
+      and if one.outcome is :answer(typed) {
+        not version.styles[coordinates.column].is_blank(typed)
+      }
   }
 
   // It's in use whenever all that holds, whatever happened in between.
-  claim every place: Place {
-    if is_place_of(one.about, place, version)
-        and version.interviews[place.row].exported(place.column) == one.was
-        and not is_blank(one.outcome, place, version) {
-      result == :used(place)
+  claim every coordinates: Coordinates {
+    if is_at(one.about, coordinates, version)
+        and version.interviews[coordinates.row].exported(coordinates.column) == one.was
+        and not is_blank(one.outcome, coordinates, version) {
+      result == :used(coordinates)
     }
   }
 
-  place = locate(one.about, version) catch obstacle { return :set_aside(obstacle) }
-  if version.interviews[place.row].exported(place.column) != one.was {
+  coordinates = locate(one.about, version) catch obstacle { return :set_aside(obstacle) }
+  if version.interviews[coordinates.row].exported(coordinates.column) != one.was {
     return :set_aside(:changed_entry)
   }
 
-  if is_blank(one.outcome, place, version) { :set_aside(:blank_answer) } else { :used(place) }
+  if is_blank(one.outcome, coordinates, version) {
+    :set_aside(:blank_answer)
+  } else {
+    :used(coordinates)
+  }
 }

@@ -24,7 +24,7 @@ test "nothing new only makes a blank declined while it would be missing" {
 
 test "a blank or a blank mark isn't accepted" {
   version = visited_form()
-  about = subject_at(Place { row: 2, column: 2 }, version)
+  about = subject_at(Coordinates { row: 2, column: 2 }, version)
   typed = each("NA", " ", "", " n/a ", "\u{200d}")
   expect new_finding(about, :answer(typed), version) fails Obstacle.blank_answer
 }
@@ -54,16 +54,16 @@ test "a finding stays in its own version" {
 
 test "the id takes no finding, and nor does an interview that its id doesn't single out" {
   version = make_form(1, "id,a\n७,\n7,\nNA,\nK,")
-  expect subject_at(Place { row: each(0, 1), column: 1 }, version) fails Obstacle.repeated_id
-  expect subject_at(Place { row: 2, column: 1 }, version) fails Obstacle.blank_id
-  expect subject_at(Place { row: 3, column: 0 }, version) fails Obstacle.is_id
-  expect subject_at(Place { row: 3, column: 1 }, version).household == "K"
+  expect subject_at(Coordinates { row: each(0, 1), column: 1 }, version) fails Obstacle.repeated_id
+  expect subject_at(Coordinates { row: 2, column: 1 }, version) fails Obstacle.blank_id
+  expect subject_at(Coordinates { row: 3, column: 0 }, version) fails Obstacle.is_id
+  expect subject_at(Coordinates { row: 3, column: 1 }, version).household == "K"
 }
 
 test "a finding follows its household and its column through a fresh export" {
   land = finding_in(visited_form(), "C", "land", :answer("0"))
   fresh = visited_form(export_text: "id,goats,farms,land,crops\nC,1,yes,some,\nE,1,no,,")
-  expect of(land, fresh) == :used(Place { row: 0, column: 3 })
+  expect of(land, fresh) == :used(Coordinates { row: 0, column: 3 })
   expect of(land, fresh.with_findings([land])) == of(land, fresh)
 }
 

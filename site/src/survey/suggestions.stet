@@ -6,7 +6,7 @@ import ./header
 import ./matching { Question }
 import ./words
 
-pub type Evidence = similar_names | same_place
+pub type Evidence = similar_names | same_position
 
 pub data Suggestion { earlier: Question, later: Question, evidence: Evidence }
 
@@ -61,10 +61,10 @@ fn compare(earlier: Profile, later: Profile) -> (Int, Evidence)? {
   percent = 200 * shared / max(1, earlier.letter_pairs.size + later.letter_pairs.size)
   if percent >= similar_percent { return (percent, :similar_names) }
 
-  // A name in English and one in Nepali have no letters in common, so their places have to do.
+  // A name in English and one in Nepali have no letters in common, so their positions have to do.
   is_translated = is_english(earlier.question.name) != is_english(later.question.name)
   if is_translated and earlier.follows.any(group => later.follows.has(group)) {
-    return (0, :same_place)
+    return (0, :same_position)
   }
 
   none

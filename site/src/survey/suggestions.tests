@@ -10,8 +10,8 @@ test "a similar name is suggested wherever it is, and only the most similar" {
     == ["goats~n_goats similar_names"]
 }
 
-test "a name in another language is suggested by its place" {
-  expect suggested("id,a,farms\n1,x,yes", "id,a,खेती\n1,x,छ") == ["farms~खेती same_place"]
+test "a name in another language is suggested by its position" {
+  expect suggested("id,a,farms\n1,x,yes", "id,a,खेती\n1,x,छ") == ["farms~खेती same_position"]
   expect suggested("id,a,farms\n1,x,yes", "id,खेती,a\n1,छ,x").is_empty()
   expect suggested("id,a,farms\n1,x,yes", "id,a,toilet\n1,x,no").is_empty()
 }

@@ -7,7 +7,7 @@ import ./form { Form }
 import ./grouping { Group }
 import ./matching { Question }
 import ./reasons { listed }
-import ./standing { Obstacle, Place }
+import ./standing { Coordinates, Obstacle }
 import ./words
 import ./path
 
@@ -90,30 +90,30 @@ spec fn has_trouble(combined: Dataset, interview: Interview) -> Bool {
   any column, found in cells { version.is_question(column) and found.status().is_trouble() }
 }
 
-// `waived` has the groups of the questions that the supervisor says aren't worth the trip.
-pub fn without(waived: [Group], planned: [Visit]) -> List<Visit> {
-  // Only what's waived leaves the list, and all of that does.
+// `unticked` has the groups of the questions that the supervisor says aren't worth the trip.
+pub fn without(unticked: [Group], planned: [Visit]) -> List<Visit> {
+  // Only what's unticked leaves the list, and all of that does.
   claim every visit in planned {
     every item in visit.items {
-      is_waived(item, waived)
+      is_unticked(item, unticked)
         or result.any(it => it.position == visit.position and it.items.has(item))
     }
   }
 
   claim every visit in result {
-    visit.items.size > 0 and every item in visit.items { not is_waived(item, waived) }
+    visit.items.size > 0 and every item in visit.items { not is_unticked(item, unticked) }
   }
 
   shortened = planned.map(visit => Visit {
     ..visit,
-    items: visit.items.filter(it => not (it.group is some(group) and waived.has(group))),
+    items: visit.items.filter(it => not (it.group is some(group) and unticked.has(group))),
   })
 
   shortened.filter(visit => not visit.items.is_empty())
 }
 
-spec fn is_waived(item: Item, waived: [Group]) -> Bool {
-  any group in waived { item.group == group }
+spec fn is_unticked(item: Item, unticked: [Group]) -> Bool {
+  any group in unticked { item.group == group }
 }
 
 // Ward 2 comes before ward 10, and households with no place come last.
@@ -135,7 +135,7 @@ fn items_for(combined: Dataset, interview: Interview) -> List<Item> {
     result[at].question == own.columns[errand.column] and result[at].need == errand.need
   }
 
-  // It's waived with its own question, and with no other.
+  // It's unticked with its own question, and with no other.
   claim every at, errand in due {
     result[at].group == combined.question_at(interview.version, errand.column)?.group
   }
@@ -153,7 +153,7 @@ fn items_for(combined: Dataset, interview: Interview) -> List<Item> {
   // What's recorded for an item goes to its own interview and question.
   claim every at, errand in due {
     if result[at].takes is :finding(about) {
-      standing.is_place_of(about, Place { row: interview.row, column: errand.column }, own)
+      standing.is_at(about, Coordinates { row: interview.row, column: errand.column }, own)
     }
   }
 
@@ -165,12 +165,14 @@ fn items_for(combined: Dataset, interview: Interview) -> List<Item> {
     group: combined.question_at(interview.version, errand.column)?.group,
     need: errand.need,
     note: note_for(errand, version, retraced.cells),
-    takes: takes_at(Place { row: interview.row, column: errand.column }, version),
+    takes: takes_at(Coordinates { row: interview.row, column: errand.column }, version),
   })
 }
 
-fn takes_at(place: Place, version: Form) -> Takes {
-  :finding(standing.subject_at(place, version) catch obstacle { return :no_finding(obstacle) })
+fn takes_at(coordinates: Coordinates, version: Form) -> Takes {
+  :finding(standing.subject_at(coordinates, version) catch obstacle {
+    return :no_finding(obstacle)
+  })
 }
 
 // The household's id isn't worth a visit in itself, but it is if it decides a question.

@@ -31,7 +31,7 @@ test "an answer off the path is traced back through the questions that were skip
   ]
 }
 
-test "a household drops off the list when all its questions are waived" {
+test "a household drops off the list when all its questions are unticked" {
   expect without(["farms", "goats"], plan(farm_survey(), none))
       .map(it => (it.household, it.items.size))
     == [("E", 1), ("A", 1)]

@@ -2,7 +2,7 @@
 import ../survey/grouping { Group }
 import ../workspace
 
-pub view Choices() {
+pub view VisitSettings() {
   live counts = count_by_group()
 
   fn choose_place(group: Group) {
@@ -11,7 +11,7 @@ pub view Choices() {
 
   if @counts.is_empty() { return }
 
-  <div class="choices screen-only">
+  <div class="settings screen-only">
     <label>
       "Group by"
       <select value={workspace.place?.group else ""} on.change={choose_place(value)}>
@@ -29,8 +29,8 @@ pub view Choices() {
           <label>
             <input
               type="checkbox"
-              checked={not workspace.waived.has(question.group)}
-              on.change={workspace.set_waived(question.group, not checked)}
+              checked={not workspace.unticked.has(question.group)}
+              on.change={workspace.set_unticked(question.group, not checked)}
             />
             "{question.name} ({count})"
           </label>
