@@ -106,7 +106,7 @@ fn positions_of(wanted: Str, names: [Text]) -> List<Size> {
 }
 
 // Case and punctuation don't count, but the whole name does, so no other question is taken for it.
-fn loosely(name: Str) -> Text { header.read(name).whole() }
+fn loosely(name: Str) -> Text { header.read(name).whole().text() }
 
 // `names` has each version's columns, loosely. `first_lines` has what the earlier rows were about.
 fn finding_in(

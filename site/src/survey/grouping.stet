@@ -1,5 +1,5 @@
 // What a group is, and every way that one is named.
-import ./header { Name }
+import ./header { Key, Name }
 
 // A group is the label that makes columns of different versions one question. Each column is in one
 // group: the one that its name leads to, unless a match has put it in another.
@@ -30,7 +30,7 @@ pub fn for_names(exports: [List<Text>], read_as: Map<Text, Name>) -> Map<Text, G
 
   // So do "8. Roof" and "8_roof", which are one name, though only the first is like "9. Roof".
   read_two_ways = sharing(Set.of(names.flatten()).keys(), name => name.whole())
-  var groups = Map<Text, Group>(), by_match = Map<(Bool, Text), Group>(), taken = Set<Group>()
+  var groups = Map<Text, Group>(), by_match = Map<(Bool, Key), Group>(), taken = Set<Group>()
   for index, columns in exports {
     for at, name in names[index] {
       is_by_whole = read_two_ways.has(name)
@@ -39,7 +39,7 @@ pub fn for_names(exports: [List<Text>], read_as: Map<Text, Name>) -> Map<Text, G
       if not by_match.has(matched_by) {
         // A setting follows a renumbering by its group, so that doesn't depend on any later
         // version.
-        var group = if repeats[index].has(name) { name.whole() } else { name.wording }
+        var group = (if repeats[index].has(name) { name.whole() } else { name.wording }).text()
         while taken.has(group) { group.add("_") }
         taken.add(group)
         by_match[matched_by] = group
@@ -53,7 +53,7 @@ pub fn for_names(exports: [List<Text>], read_as: Map<Text, Name>) -> Map<Text, G
 }
 
 // Returns the names that have `part` in common with another.
-pub fn sharing(names: [Name], part: fn(Name) -> Text) -> Set<Name> {
+pub fn sharing(names: [Name], part: fn(Name) -> Key) -> Set<Name> {
   Set.of(names.group_by(name => part(name)).values().filter(alike => alike.size > 1).flatten())
 }
 

@@ -3,7 +3,7 @@
 import ./anchors { Anchor, Origin }
 import ./form { Form }
 import ./grouping { Group }
-import ./header { Name }
+import ./header { Key, Name }
 import ./lineup { Line, Wish }
 import ./words
 
@@ -89,7 +89,7 @@ pub fn joined_by_number(found: [Question], forms: [Form], links: [Link]) -> List
   wholes = names.map(own => own.map(name => name.whole()))
   unsure = Set.of(names.flat_map(told_by_number).map(name => name.whole()))
   found.filter(question => {
-    var first_with = Map<Text, Size>()
+    var first_with = Map<Key, Size>()
     for index, version in forms {
       column = question.columns[index] else continue
       whole = wholes[index][column]
@@ -104,7 +104,7 @@ pub fn joined_by_number(found: [Question], forms: [Form], links: [Link]) -> List
 
 // Returns those of a version's names that only a number tells apart.
 fn told_by_number(names: [Name]) -> List<Name> {
-  names.filter(name => words.of(name.without_number()).is_empty())
+  names.filter(name => words.of(name.without_number().words).is_empty())
     + grouping.sharing(names, name => name.without_number()).keys()
     + grouping.sharing(names, name => name.wording).keys()
 }

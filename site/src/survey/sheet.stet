@@ -169,7 +169,7 @@ fn column_names(top: Row) -> List<Text> fails Problem {
   claim if succeeds { result.all_distinct(name => name) }
 
   last = top.entries.find_last_where(name => not is_empty(name)) else 0
-  var names = List<Text>(), keys = Set<Text>()
+  var names = List<Text>(), keys = Set<header.Key>()
   for index, written in top.entries.first_items(last + 1) {
     invariant names.all_distinct(it => it) and every done in names { keys.has(header.key(done)) }
 

@@ -2,7 +2,7 @@
 import ./anchors { Anchor, MatchedColumns }
 import ./following { Outlines }
 import ./grouping { Group }
-import ./header
+import ./header { Key, Name }
 import ./saving { SavedLink, SavedProject }
 import ./sheet
 import ./versions { Version }
@@ -81,7 +81,11 @@ fn with_anchors(saved: SavedProject) -> SavedProject {
 
 fn groups_without_currency(exports: [List<Text>]) -> Map<Text, Group> {
   names = Set.of(exports.flatten()).keys()
-  grouping.for_names(exports, Map.of(names, it => (it, header.read_without_currency(it))))
+  grouping.for_names(exports, Map.of(names, it => (it, without_currency(header.read(it)))))
+}
+
+fn without_currency(name: Name) -> Name {
+  Name { ..name, wording: Key { words: name.wording.words } }
 }
 
 fn now(group: Str, renamed: Map<Group, Group>) -> Group { renamed.get(group) else group }
