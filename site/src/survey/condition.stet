@@ -1,7 +1,8 @@
 // The condition of a skip rule, such as `farms = yes and land > 0`. It can be true, false, or
 // unknown for want of an answer.
 import ./cell { Cell }
-import ./codes { Answer, Code, decode, find, find_exactly, meaning_named, parts }
+import ./codes { Answer, Code, decode, find, find_exactly, meaning_named }
+import ./has { Search }
 import ./words
 
 pub type Verdict = holds | does_not_hold | unknown
@@ -16,15 +17,15 @@ pub table Comparison | wording: Str {
   has                | "includes"
 }
 
-// Compares the answer in a column with a value. `names_code` says that the value stands for one of
-// the column's codes. `spellings` are what else it may be in an answer whose codes aren't replaced.
-pub data Test {
-  column: Size,
-  comparison: Comparison,
-  value: Text,
-  names_code: Bool = false,
-  spellings: List<Text> = [],
-}
+// What a column's codes make of a test's value, which depends on the comparison.
+pub type Role =
+  | plain           // It's compared with the answer's text.
+  | on_scale        // For >, >=, < and <=: it's one of the codes, so it's compared with the code.
+  | meaning         // For = and !=: it's what one of the codes means.
+  | choice(Search)  // For `has`.
+
+// Compares the answer in a column with a value.
+pub data Test { column: Size, comparison: Comparison, value: Text, role: Role = :plain }
 
 pub fn Test.with_codes(self, codes: [Code]) -> Test {
   claim result.column == @column and result.comparison == @comparison
@@ -32,18 +33,18 @@ pub fn Test.with_codes(self, codes: [Code]) -> Test {
 
   if @comparison is :more | :at_least | :less | :at_most {
     number = words.number(@value)
-    return Test { ..self, names_code: codes.any(code => words.number(code.written) == number) }
+    is_code = codes.any(code => words.number(code.written) == number)
+    return Test { ..self, role: if is_code { :on_scale } else { :plain } }
   }
 
   // A rule may test for a code or for its meaning, and the answers will have the meaning.
   meaning = meaning_named(@value, codes)
   value = meaning else decode(@value, codes).text
-  var spellings = codes.filter(it => it.means(value)).flat_map(it => [it.written, it.meaning])
+  if @comparison == :has {
+    return Test { ..self, value, role: :choice(Search(@value, value, meaning is not none, codes)) }
+  }
 
-  // The rule may have a spelling of its own, such as "01" or "1 2".
-  if value != @value and find_exactly(@value, codes) is none { spellings.push(@value) }
-
-  Test { ..self, value, names_code: meaning is not none, spellings }
+  Test { ..self, value, role: if meaning is none { :plain } else { :meaning } }
 }
 
 // It's the same test whichever is named, unless the meaning is itself one of the codes.
@@ -154,7 +155,7 @@ pub fn Test.verdict(self, cell: Cell) -> Verdict {
 // An answer of the wrong kind, such as "a few" where a number is needed, decides nothing.
 pub fn Test.compare(self, answer: Answer) -> Verdict {
   // Codes apart, a number is compared as a number, and nothing else is taken for one.
-  claim if not @names_code and words.number(@value) is some(limit) {
+  claim if @role != :on_scale and words.number(@value) is some(limit) {
     if @comparison is :more | :at_least | :less | :at_most {
       result == match words.number(answer.text) {
         some(given) => if is_met(given, @comparison, limit) { :holds } else { :does_not_hold }
@@ -164,7 +165,7 @@ pub fn Test.compare(self, answer: Answer) -> Verdict {
   }
 
   // Only a yes or a no settles `= yes` or `= no`, unless one code is compared with another.
-  spec are_both_codes = @names_code and answer.coding is :one(_)
+  spec are_both_codes = @role == :meaning and answer.coding is :one(_)
   claim if @comparison == :equal
       and not are_both_codes
       and words.yes_or_no(@value) is some(wanted) {
@@ -217,56 +218,21 @@ pub proof fn equal_is_included(one: Test, answer: Answer) {
 }
 
 fn Test.is_same(self, answer: Answer) -> Bool? {
-  if @names_code and answer.coding is :one(code) { return code.means(@value) }
-  if words.yes_or_no(@value) is some(wanted) { return (try words.yes_or_no(answer.text)) == wanted }
-  if words.number(@value) is some(wanted) { return (try words.number(answer.text)) == wanted }
+  match answer.coding {
+    :one(code) if @role == :meaning => code.means(@value)
 
-  // Rice and bean together aren't rice bean.
-  if @names_code and answer.coding is :listed(_) { return false }
-
-  words.key(answer.text) == words.key(@value)
+    // Rice and bean together aren't rice bean.
+    :listed(_) if @role == :meaning and not words.is_yes_no_or_number(@value) => false
+    else => words.are_same(answer.text, @value)
+  }
 }
 
 fn Test.is_included(self, answer: Answer) -> Bool {
-  if @names_code and answer.codes().any(code => code.means(@value)) { return true }
-
-  // The words of a code's meaning can mislead, since rice bean isn't rice.
-  if answer.coding is :one(_) | :listed(_) {
-    return not @names_code and @is_in(@without_wider_choices(answer))
-  }
-
-  @is_in(answer.text)
-    or @spellings.any(value => Test { column: @column, comparison: :has, value }.is_in(answer.text))
+  if @role is :choice(search) { search.finds(@value, answer) } else { Search {}.finds(@value, answer) }
 }
 
-// An answer that was written as "rice_bean" hasn't rice, though its meaning is "rice bean".
-fn Test.without_wider_choices(self, answer: Answer) -> Text {
-  var text = copy answer.text
-  for code in answer.codes() {
-    if code.written.has('_')
-        and words.has_phrase(code.written, @value)
-        and not words.has_choice(code.written, @value) {
-      text = text.replace(code.meaning, code.written)
-    }
-  }
-
-  text
-}
-
-// This is `has` as it is in a column with no codes.
-fn Test.is_in(self, text: Str) -> Bool {
-  if @is_same(Answer { text }) == some(true) { return true }
-
-  wanted = words.number(@value) else return words.has_choice(text, @value)
-  parts(text).any(part => match words.number(part) {
-    some(given) => given == wanted
-    none => words.has_choice(part, @value)
-  })
-}
-
-// A number that's one of the codes is a place on their scale, so it's compared with the code.
 fn Test.excess(self, answer: Answer) -> F64? {
-  compared = if @names_code and answer.coding is :one(code) { code.written } else { answer.text }
+  compared = if @role == :on_scale and answer.coding is :one(code) { code.written } else { answer.text }
   (try words.number(compared)) - (try words.number(@value))
 }
 

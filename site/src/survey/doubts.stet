@@ -47,15 +47,11 @@ fn doubt(one: Test, version: Form) -> Text? {
     return "It can't read {count} to {name} as {kind}, such as “{first.text}”."
   }
 
-  if answers.is_empty() or is_yes_no_or_number(one.value) { return none }
+  if answers.is_empty() or words.is_yes_no_or_number(one.value) { return none }
 
   // Whichever way the test is put, its value ought to be somebody's answer.
   sought = if one.comparison == :different { Test { ..one, comparison: :equal } } else { one }
   if answers.any(answer => sought.compare(answer) == :holds) { return none }
 
   "No answer to {name} {sought.comparison.wording} “{one.value}”. Check its spelling."
-}
-
-fn is_yes_no_or_number(value: Str) -> Bool {
-  words.yes_or_no(value) is not none or words.number(value) is not none
 }

@@ -49,45 +49,6 @@ pub fn is_unseen(char: Char) -> Bool {
 // A Nepali keyboard can leave a zero-width joiner behind in a field that was cleared.
 pub fn looks_empty(text: Str) -> Bool { text.chars.all(is_unseen) }
 
-pub fn has_phrase(text: Str, phrase: Str) -> Bool { " {key(text)} ".contains(" {key(phrase)} ") }
-
-// Kobo writes one choice as "rice_bean", so words that are joined like that are only found whole.
-pub fn has_choice(answer: Str, choice: Str) -> Bool {
-  if not answer.has('_') { return has_phrase(answer, choice) }
-
-  (found, wanted) = (joined_words(answer), key(choice))
-  for start in 0..found.size {
-    var run = copy found[start]
-    for next in found[start + 1..] {
-      if run.size >= wanted.size { break }
-      run.add(" {next}")
-    }
-
-    if run == wanted { return true }
-  }
-
-  false
-}
-
-// Returns the words, with any that underscores join as one item, such as "rice bean".
-fn joined_words(text: Str) -> List<Text> {
-  var found = List<Text>()
-  for run in unicode.split_where(text, char => char.is_space() or char is ',' | ';' | '|' | '/') {
-    before = found.size
-    for piece in run.split('_') {
-      for at, word in of(piece) {
-        if at == 0 and found.size > before {
-          found[found.size - 1].add(" {word}")
-        } else {
-          found.push(word)
-        }
-      }
-    }
-  }
-
-  found
-}
-
 pub fn yes_or_no(text: Str) -> Bool? {
   match key(text) {
     "yes" | "y" | "हो" | "छ" | "ho" | "chha" => true
@@ -111,6 +72,19 @@ pub fn number(text: Str) -> F64? {
   text.replace(",", "").to_float()
 }
 
+pub fn is_yes_no_or_number(text: Str) -> Bool {
+  yes_or_no(text) is not none or number(text) is not none
+}
+
+// Whether an answer says the same as a rule's value. If that's a yes, a no or a number, an answer
+// of another kind can't be compared with it.
+pub fn are_same(answer: Str, value: Str) -> Bool? {
+  if yes_or_no(value) is some(wanted) { return (try yes_or_no(answer)) == wanted }
+  if number(value) is some(wanted) { return (try number(answer)) == wanted }
+
+  key(answer) == key(value)
+}
+
 pub fn is_digits(text: Str) -> Bool {
   not text.is_empty() and text.bytes.all(byte => byte.is_digit())
 }
@@ -119,13 +93,6 @@ expect key(" HH_Size? ") == "hh size"
 expect key("प्रश्न ३") == "प्रश्न 3"
 expect key("children<5") == "children < 5" and key("children >5") == "children > 5"
 expect key("#") == "#"
-
-expect has_phrase("Maize, RICE", "rice")
-expect has_phrase("maize sweet_potato", "sweet potato")
-expect not has_phrase("ricebean", "rice")
-
-expect has_choice("maize sweet_potato", "Maize, sweet potato")
-expect has_choice("rice_bean+maize", "maize") and not has_choice("rice_(local)", "rice")
 
 expect yes_or_no("Yes") == some(true) and yes_or_no("छ") == some(true)
 expect yes_or_no("होइन") == some(false) and yes_or_no("छैन।") == some(false)
