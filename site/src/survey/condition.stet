@@ -228,11 +228,20 @@ fn Test.is_same(self, answer: Answer) -> Bool? {
 }
 
 fn Test.is_included(self, answer: Answer) -> Bool {
-  if @role is :choice(search) { search.finds(@value, answer) } else { Search {}.finds(@value, answer) }
+  if @role is :choice(search) {
+    search.finds(@value, answer)
+  } else {
+    Search {}.finds(@value, answer)
+  }
 }
 
 fn Test.excess(self, answer: Answer) -> F64? {
-  compared = if @role == :on_scale and answer.coding is :one(code) { code.written } else { answer.text }
+  compared = if @role == :on_scale and answer.coding is :one(code) {
+    code.written
+  } else {
+    answer.text
+  }
+
   (try words.number(compared)) - (try words.number(@value))
 }
 

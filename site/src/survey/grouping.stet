@@ -33,6 +33,7 @@ pub fn for_names(exports: [List<Text>], read_as: Map<Text, Name>) -> Map<Text, G
   var groups = Map<Text, Group>(), by_match = Map<(Bool, Key), Group>(), taken = Set<Group>()
   for index, columns in exports {
     for at, name in names[index] {
+      if groups.has(columns[at]) { continue }
       is_by_whole = read_two_ways.has(name)
         or (not name.numbering.is_empty() and repeats.any(it => it.has(name)))
       matched_by = (is_by_whole, if is_by_whole { name.whole() } else { name.wording })
@@ -54,7 +55,9 @@ pub fn for_names(exports: [List<Text>], read_as: Map<Text, Name>) -> Map<Text, G
 
 // Returns the names that have `part` in common with another.
 pub fn sharing(names: [Name], part: fn(Name) -> Key) -> Set<Name> {
-  Set.of(names.group_by(name => part(name)).values().filter(alike => alike.size > 1).flatten())
+  Set.of(
+    names.group_by(name => part(name).text()).values().filter(alike => alike.size > 1).flatten()
+  )
 }
 
 // Returns a group for one column that has been taken out of `group`, or has no room in it.

@@ -41,7 +41,7 @@ pub fn from_text(text: Str) -> SavedProject? {
   upgrades.up_to_date(try json.try_decode<SavedProject>(text))
 }
 
-pub fn pack(current: Project) -> SavedProject {
+pub fn pack(take current: Project) -> SavedProject {
   (place, place_origins) = pack_place(current.place)
   SavedProject {
     versions: current.versions,

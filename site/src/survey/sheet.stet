@@ -169,16 +169,17 @@ fn column_names(top: Row) -> List<Text> fails Problem {
   claim if succeeds { result.all_distinct(name => name) }
 
   last = top.entries.find_last_where(name => not is_empty(name)) else 0
-  var names = List<Text>(), keys = Set<header.Key>()
+  var names = List<Text>(), keys = Set<Text>()
   for index, written in top.entries.first_items(last + 1) {
-    invariant names.all_distinct(it => it) and every done in names { keys.has(header.key(done)) }
+    invariant names.all_distinct(it => it)
+      and every done in names { keys.has(header.key(done).text()) }
 
     name = unicode.trim(written)
     if name.is_empty() {
       fail Problem { line: top.line, message: "Column {index + 1} has no name." }
     }
 
-    key = header.key(name)
+    key = header.key(name).text()
     if keys.has(key) {
       fail Problem { line: top.line, message: "Two columns are called “{name}”. Rename one." }
     }
