@@ -1,4 +1,4 @@
-import test_tabs { css, open_blank_tab, open_tab, role }
+import test_tabs { css, open_blank_tab, open_tab, role, wait }
 import ./stages/helpers { download, go_to, open_saved, open_with, rows_of }
 
 with test_tabs
@@ -23,6 +23,42 @@ test "the Next buttons lead through every stage, and Back retraces them" {
   ]
   tab.back()
   expect tab.texts(css("h1")) == ["One dataset"]
+}
+
+test "the example in README.md runs as it's shown" {
+  set_time_limit(120s)
+  tab = open_tab("/")
+  tab.click("Use my own exports")
+  tab.paste("Export text", "id,village,farms,crops\nA,Khudi,yes,rice\nB,Khudi,no,\nC,Besi,yes,")
+  tab.paste("Skip rules text", "ask crops if farms = yes")
+  tab.click("Add a version")
+  tab.paste(
+    "Export text",
+    "id,village,Q2 farms,Q3 crops,Q4 goats\nD,Besi,१,maize,३\nE,Khudi,२,millet,०",
+  )
+  tab.paste("Skip rules text", "in farms: 1 means yes, 2 means no\nask crops if farms = yes")
+  wait(workspace.typing_pause)
+
+  dataset = """
+    household,version,village,village_status,farms,farms_status,crops,crops_status,Q4 goats,Q4 goats_status
+    A,Version 1,Khudi,answered,yes,answered,rice,answered,,absent
+    B,Version 1,Khudi,answered,no,answered,,skipped,,absent
+    C,Version 1,Besi,answered,yes,answered,,missing,,absent
+    D,Version 2,Besi,answered,yes,answered,maize,answered,3,answered
+    E,Version 2,Khudi,answered,no,answered,millet,off_path,0,answered
+    """
+  expect rows_of(tab, :dataset) == dataset.lines().map(row => row.replace(",", "|"))
+
+  go_to(tab, "Return visits")
+  tab.click("Copy")
+  message = """
+    village: Besi
+    C – Ask crops. It was left blank.
+
+    village: Khudi
+    E – Recheck Q2 farms. It says “no”, and yet there's an answer for Q3 crops.
+    """
+  expect tab.copied() == message
 }
 
 test "the sidebar says how each stage stands" {
