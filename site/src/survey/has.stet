@@ -34,8 +34,7 @@ pub fn Search.finds(self, value: Str, answer: Answer) -> Bool {
   }
 }
 
-// Rule 1. A number is compared as one with each part that is one, so "01 03" has 1, and "-1"
-// doesn't.
+// Rule 1. Two numbers are compared by their values, so "01 03" has 1, and "-1" doesn't.
 fn is_in_text(value: Str, text: Str) -> Bool {
   if words.are_same(text, value) == some(true) { return true }
 

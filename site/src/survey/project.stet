@@ -12,7 +12,8 @@ import ./places { Place }
 import ./tidy
 import ./versions { Version }
 
-// A field that's added here has to be added to saving.stet too.
+// The links, the lists, the unticks and the place are her settings, each of which is about one
+// question (anchors.stet). A field that's added here has to be added to saving.stet too.
 pub data Project {
   versions: List<Version> = [],
   next_id: Int = 1,
